@@ -1,0 +1,80 @@
+// A hull is cut from a round sheet of paper. It's kept as how far the paper reaches along each of
+// a ring of spokes, so no cut can tangle the outline or leave it in two pieces.
+//
+// The middle of the sheet is (0, 0), the bow points along x, and starboard is along y.
+import math { tau }
+import ./vector { Vector }
+
+pub const spoke_count = 60
+const shortest_reach = 70
+const longest_reach = 320
+const reaches_per_mm = 10.0
+pub const sheet_radius = F64(longest_reach) / reaches_per_mm
+
+pub type Reach = Int where shortest_reach <= it <= longest_reach
+pub data Hull { reaches: List<Reach> } where reaches.size == spoke_count
+
+// A direction from the middle of the sheet, in half degrees clockwise from the bow.
+pub type Bearing = Int where 0 <= it < full_turn
+pub const full_turn = 720
+pub const astern = full_turn / 2
+
+pub fn bearing_of(point: Vector) -> Bearing {
+  (point.angle() / tau * F64(full_turn)).round().to_int_clamped().floor_mod(full_turn)
+}
+
+pub fn direction_of(bearing: Bearing) -> Vector {
+  Vector.toward(F64(bearing) / F64(full_turn) * tau)
+}
+
+const spokes: List<Vector> =
+  List.filled_by(spoke_count, i => Vector.toward(F64(i) / F64(spoke_count) * tau))
+
+pub fn Hull.uncut() -> Hull {
+  Hull { reaches: List.filled(spoke_count, Reach(longest_reach)) }
+}
+
+pub fn Hull.corner(self, spoke: Int) -> Vector {
+  spokes[spoke] * (F64(@reaches[spoke]) / reaches_per_mm)
+}
+
+// The corners run clockwise from the bow.
+pub fn Hull.outline(self) -> List<Vector> { List.filled_by(spoke_count, i => @corner(i)) }
+
+// Returns the point of the outline that lies on this bearing.
+pub fn Hull.edge_at(self, bearing: Bearing) -> Vector {
+  spoke = bearing * spoke_count / full_turn
+  (from, to) = (@corner(spoke), @corner((spoke + 1) % spoke_count))
+  direction = direction_of(bearing)
+  direction * (from.cross(to) / direction.cross(to - from))
+}
+
+// Moves one corner to this distance from the middle, or as near as the sheet allows. On folded
+// paper, its twin on the other side moves too.
+pub fn Hull.set_reach(edit self, spoke: Int, distance: F64, is_folded: Bool) {
+  reach = (distance * reaches_per_mm).round().to_int_clamped(shortest_reach, longest_reach)
+  @reaches[spoke] = reach
+  if is_folded { @reaches[(spoke_count - spoke) % spoke_count] = reach }
+}
+
+// Makes the outline follow one straight stroke of the scissors. A stroke outside the hull gives
+// paper back, so a slip never spoils the sheet.
+pub fn Hull.cut(edit self, from: Vector, to: Vector, is_folded: Bool) {
+  for spoke, direction in spokes {
+    if crossing(direction, from, to) is some(distance) { @set_reach(spoke, distance, is_folded) }
+  }
+}
+
+// Returns how far along a spoke a stroke crosses it, if it does.
+fn crossing(spoke: Vector, from: Vector, to: Vector) -> F64? {
+  rounding = 1e-9
+  slant = spoke.cross(to - from)
+  if slant.abs() < rounding { return none }
+  part_of_stroke = from.cross(spoke) / slant
+  distance = from.cross(to) / slant
+  if -rounding <= part_of_stroke <= 1.0 + rounding and distance > rounding {
+    distance
+  } else {
+    none
+  }
+}
