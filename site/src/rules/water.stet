@@ -1,0 +1,77 @@
+// The water in the tray, and how hard its surface pulls at each place.
+import ./crew { Source, sources }
+import ./film { Film, cell_count, cell_size, columns, rows }
+import ./spot { Spot, ticks_per_mm }
+import ./vector { Vector }
+
+// Tensions are in micronewtons per meter, and these two are about those of real water.
+pub const clean_tension = 72_000
+pub const soapy_tension = 30_000
+
+// A cell with this much soap is full, and more makes no difference to it.
+pub const saturation = 10_000
+
+// Each source's soap is kept apart, only so that the replay can show whose it is.
+pub data Water { films: List<Film> } where films.size == sources.size
+
+pub fn Water.even(soap: i32) -> Water {
+  Water { films: sources.map(source => Film.even(if source == :spill { soap } else { 0 })) }
+}
+
+pub fn Water.pour(edit self, source: Source, center: Vector, radius: F64, peak: F64) {
+  @films[source.index()].pour(center, radius, peak)
+}
+
+pub fn Water.spread(edit self) {
+  for edit layer in @films { layer.spread() }
+}
+
+pub fn Water.soap_in(self, cell: Int) -> Int { @films.sum(layer => Int(layer.amounts[cell])) }
+
+pub spec fn Water.is_even(self) -> Bool {
+  every cell in 0..cell_count { @soap_in(cell) == @soap_in(0) }
+}
+
+// The first traces of soap weaken the surface most, as they do in a real tray.
+pub fn tension_of(soap: Int) -> Int {
+  claim soapy_tension <= result <= clean_tension
+
+  room = saturation - soap.clamp(0, saturation)
+  soapy_tension + (clean_tension - soapy_tension) * (room * room) / (saturation * saturation)
+}
+
+pub proof fn soap_only_weakens(less: Int, more: Int) {
+  claim if less <= more { tension_of(more) <= tension_of(less) }
+  claim if more > 0 { tension_of(more) < tension_of(0) }
+}
+
+// Blends the tensions of the four nearest cells.
+pub fn Water.tension_at(self, place: Spot) -> Int {
+  claim if @is_even() { result == tension_of(@soap_in(0)) }
+
+  (column, across) = locate(place.x, columns)
+  (row, down) = locate(place.y, rows)
+  (above, below) = (row * columns + column, (row + 1) * columns + column)
+  blend(
+    blend(tension_of(@soap_in(above)), tension_of(@soap_in(above + 1)), across),
+    blend(tension_of(@soap_in(below)), tension_of(@soap_in(below + 1)), across),
+    down,
+  )
+}
+
+// How much of one source's soap is at this place.
+pub fn Water.soap_from(self, source: Source, place: Spot) -> Int {
+  column = (place.x / cell_ticks).clamp(0, columns - 1)
+  row = (place.y / cell_ticks).clamp(0, rows - 1)
+  @films[source.index()].amounts[row * columns + column]
+}
+
+const cell_ticks = cell_size * ticks_per_mm
+
+// Returns the cell whose center comes before this position, and how many ticks before.
+fn locate(position: Int, count: Int) -> (Int, Int) {
+  from_first = (position - cell_ticks / 2).clamp(0, (count - 1) * cell_ticks - 1)
+  (from_first / cell_ticks, from_first % cell_ticks)
+}
+
+fn blend(from: Int, to: Int, ticks: Int) -> Int { from + (to - from) * ticks / cell_ticks }
