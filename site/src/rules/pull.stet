@@ -1,0 +1,53 @@
+// The water's surface pulls outward on every edge of a hull, by its tension there times the edge's
+// length. What's left when those pulls are added up is all that drives a boat or steers it.
+import ./pull_law { first_edges }
+import ./spot { Spot }
+import ./water { Water }
+
+// `x` and `y` are the force, in tension times ticks. `twist` is twice the clockwise torque, which
+// keeps it a whole number.
+pub data Pull { x: Int = 0, y: Int = 0, twist: Int = 0 }
+
+// Adds up the water's pull on a hull whose corners run clockwise round `center`.
+pub fn on_hull(surface: Water, corners: [Spot], center: Spot) -> Pull {
+  // Evenly soapy water gives no push and no turn, whatever the hull's shape.
+  claim if surface.is_even() { result == Pull {} }
+
+  tensions = tensions_around(surface, corners)
+  proof pull_law.even_tension_cancels(
+    corners,
+    center,
+    tensions,
+    water.tension_of(surface.soap_in(0)),
+  )
+  total(corners, center, tensions)
+}
+
+// Returns the tension at the middle of each edge. Edge `i` starts at corner `i`.
+pub fn tensions_around(surface: Water, corners: [Spot]) -> List<Int> {
+  List.filled_by(corners.size, i => {
+    (from, to) = (corners[i], corner_after(corners, i))
+    surface.tension_at(Spot { x: (from.x + to.x) / 2, y: (from.y + to.y) / 2 })
+  })
+}
+
+pub fn corner_after(corners: [Spot], i: Int) -> Spot {
+  corners[if i + 1 == corners.size { 0 } else { i + 1 }]
+}
+
+fn total(corners: [Spot], center: Spot, tensions: [Int]) -> Pull {
+  require tensions.size == corners.size
+  claim (result.x, result.y, result.twist) == first_edges(corners, center, tensions, corners.size)
+
+  var sum = Pull {}
+  for i, tension in tensions {
+    invariant (sum.x, sum.y, sum.twist) == first_edges(corners, center, tensions, i)
+
+    (from, to) = (corners[i], corner_after(corners, i))
+    sum.x += tension * (to.y - from.y)
+    sum.y += tension * (from.x - to.x)
+    sum.twist += tension * (from.squared_distance_to(center) - to.squared_distance_to(center))
+  }
+
+  sum
+}
