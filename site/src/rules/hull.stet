@@ -49,6 +49,15 @@ pub fn Hull.edge_at(self, bearing: Bearing) -> Vector {
   direction * (from.cross(to) / direction.cross(to - from))
 }
 
+// Returns the way that the outline faces on this bearing. It goes by a short stretch to each side,
+// so that it swings smoothly round a corner.
+pub fn Hull.outward_at(self, bearing: Bearing) -> Vector {
+  stretch = full_turn / 30
+  before = @edge_at((bearing - stretch).floor_mod(full_turn))
+  after = @edge_at((bearing + stretch) % full_turn)
+  (before - after).quarter_turned().direction()
+}
+
 // Moves one corner to this distance from the middle, or as near as the sheet allows. On folded
 // paper, its twin on the other side moves too.
 pub fn Hull.set_reach(edit self, spoke: Int, distance: F64, is_folded: Bool) {

@@ -38,7 +38,8 @@ test "scissors that don't move cut nothing" {
 
 test "the edge is found between the corners too" {
   edge = Pattern.skiff.hull().edge_at(astern - 30)
-  expect edge.distance_to(Vector(-18.0, 4.82)) < 0.1
+  expect edge.distance_to(Vector(-16.5, 4.42)) < 0.1
+  expect Pattern.skiff.hull().outward_at(astern - 30).distance_to(Vector(-1.0, 0.0)) < 0.02
   expect bearing_of(edge) == astern - 30
 }
 

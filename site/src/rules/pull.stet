@@ -4,6 +4,10 @@ import ./pull_law { first_edges }
 import ./spot { Spot }
 import ./water { Water }
 
+// An edge is pulled by the open water this many millimeters away, and not by what's under the
+// paper.
+const meniscus_width = 2.5
+
 // `x` and `y` are the force, in tension times ticks. `twist` is twice the clockwise torque, which
 // keeps it a whole number.
 pub data Pull { x: Int = 0, y: Int = 0, twist: Int = 0 }
@@ -23,11 +27,12 @@ pub fn on_hull(surface: Water, corners: [Spot], center: Spot) -> Pull {
   total(corners, center, tensions)
 }
 
-// Returns the tension at the middle of each edge. Edge `i` starts at corner `i`.
+// Returns the tension just off the middle of each edge. Edge `i` starts at corner `i`.
 pub fn tensions_around(surface: Water, corners: [Spot]) -> List<Int> {
   List.filled_by(corners.size, i => {
-    (from, to) = (corners[i], corner_after(corners, i))
-    surface.tension_at(Spot { x: (from.x + to.x) / 2, y: (from.y + to.y) / 2 })
+    (from, to) = (corners[i].vector(), corner_after(corners, i).vector())
+    outward = (from - to).quarter_turned().direction()
+    surface.tension_at(Spot.nearest((from + to) / 2.0 + outward * meniscus_width))
   })
 }
 

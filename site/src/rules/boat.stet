@@ -1,0 +1,81 @@
+// One boat on the water.
+import ./body { Body, Motion, Pose }
+import ./crew { Crew }
+import ./design { Design }
+import ./harbor { Harbor }
+import ./pull { Pull }
+import ./spot { Spot, ticks_per_mm }
+import ./vector { Vector }
+import ./water { Water }
+
+pub const steps_per_second = 30
+pub const seconds_per_dab = 2
+pub const steps_per_dab = seconds_per_dab * steps_per_second
+const step_seconds = 1.0 / F64(steps_per_second)
+
+// In each step, a notch that still has soap pours a mound of this size.
+const plume_radius = 9.0
+const plume_peak = 9_000.0
+
+// The mound lies this far out from the notch, since soap can't spread under the paper.
+const plume_offset = 7.0
+
+// This turns tension times millimeters into the units of force that the drag is in.
+const pull_strength = 0.1
+
+pub type Boat {
+  pub readonly crew: Crew,
+  pub readonly design: Design,
+  pub readonly body: Body,
+  pub readonly harbor: Harbor,
+  pub readonly pose: Pose,
+  pub readonly velocity: Motion = Motion {},
+  pub readonly steps_afloat: Int = 0,
+  pub readonly is_docked: Bool = false,
+}
+  // A boat is only ever docked with its whole hull inside its harbor.
+  claim if @is_docked { @harbor.holds(@body.corners_at(@pose)) }
+
+pub fn Boat.new(name: Crew, take built: Design, berth: Pose, home: Harbor) -> Boat {
+  Boat { crew: name, body: Body(built.hull), design: built, harbor: home, pose: berth }
+}
+
+pub fn Boat.corners(self) -> List<Spot> { @body.corners_at(@pose) }
+pub fn Boat.speed(self) -> F64 { @velocity.linear.length() }
+
+pub fn Boat.has_soap(self) -> Bool {
+  @design.notches.any(notch => @steps_afloat < notch.dabs * steps_per_dab)
+}
+
+// All the notches dissolve at once, each a dab at a time. That goes on in the harbor too.
+pub fn Boat.shed_soap(edit self, edit surface: Water) {
+  for notch in @design.notches {
+    if @steps_afloat >= notch.dabs * steps_per_dab { continue }
+    outlet =
+      @design.hull.edge_at(notch.bearing) + @design.hull.outward_at(notch.bearing) * plume_offset
+    surface.pour(:boat(@crew), @pose.place(outlet - @body.balance_point), plume_radius, plume_peak)
+  }
+
+  @steps_afloat += 1
+}
+
+// Moves the boat for one step, by the surface's pull and the water's drag.
+pub fn Boat.sail(edit self, surface: Water) {
+  // It docks as soon as it's wholly inside, and no sooner.
+  claim @is_docked == @harbor.holds(@body.corners_at(@pose))
+  claim if old @is_docked { identical(self, old self) }
+
+  if @is_docked { return }
+  drag = @body.drag(@velocity.turned(-@pose.heading)).turned(@pose.heading)
+  force = force_of(pull.on_hull(surface, @corners(), Spot.nearest(@pose.position))) + drag
+  @velocity.linear += force.linear * (step_seconds / @body.mass)
+  @velocity.angular += force.angular * (step_seconds / @body.inertia)
+  @pose += Pose { position: @velocity.linear, heading: @velocity.angular } * step_seconds
+  @is_docked = @harbor.holds(@body.corners_at(@pose))
+}
+
+fn force_of(sum: Pull) -> Motion {
+  ticks = F64(ticks_per_mm)
+  linear = Vector(F64(sum.x), F64(sum.y)) / ticks
+  Motion { linear, angular: F64(sum.twist) / (2.0 * ticks * ticks) } * pull_strength
+}
