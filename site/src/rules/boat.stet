@@ -1,5 +1,7 @@
 // One boat on the water.
+import math
 import ./body { Body, Motion, Pose }
+import ./course { Contact, Disc }
 import ./crew { Crew }
 import ./design { Design }
 import ./harbor { Harbor }
@@ -14,14 +16,17 @@ pub const steps_per_dab = seconds_per_dab * steps_per_second
 const step_seconds = 1.0 / F64(steps_per_second)
 
 // In each step, a notch that still has soap pours a mound of this size.
-const plume_radius = 9.0
-const plume_peak = 9_000.0
+const plume_radius = 11.0
+const plume_peak = 16_000.0
 
 // The mound lies this far out from the notch, since soap can't spread under the paper.
-const plume_offset = 7.0
+const plume_offset = 10.0
 
 // This turns tension times millimeters into the units of force that the drag is in.
-const pull_strength = 0.1
+const pull_strength = 0.115
+
+// A boat that's launched on top of another slides off it, this many millimeters a step.
+const longest_shove = 4.0
 
 pub type Boat {
   pub readonly crew: Crew,
@@ -43,8 +48,10 @@ pub fn Boat.new(name: Crew, take built: Design, berth: Pose, home: Harbor) -> Bo
 pub fn Boat.corners(self) -> List<Spot> { @body.corners_at(@pose) }
 pub fn Boat.speed(self) -> F64 { @velocity.linear.length() }
 
-pub fn Boat.has_soap(self) -> Bool {
-  @design.notches.any(notch => @steps_afloat < notch.dabs * steps_per_dab)
+pub fn Boat.has_soap(self) -> Bool { @steps_afloat < @steps_of_soap() }
+
+pub fn Boat.steps_of_soap(self) -> Int {
+  (@design.notches.map(notch => notch.dabs).max() else 0) * steps_per_dab
 }
 
 // All the notches dissolve at once, each a dab at a time. That goes on in the harbor too.
@@ -78,4 +85,26 @@ fn force_of(sum: Pull) -> Motion {
   ticks = F64(ticks_per_mm)
   linear = Vector(F64(sum.x), F64(sum.y)) / ticks
   Motion { linear, angular: F64(sum.twist) / (2.0 * ticks * ticks) } * pull_strength
+}
+
+// Other boats bump into this disc, which is about as large as the hull.
+pub fn Boat.fender(self) -> Disc {
+  Disc { center: @pose.position, radius: (@body.area / math.pi).sqrt() }
+}
+
+// Stops a corner from going further into what it has hit. Wet paper doesn't bounce, so this only
+// ever takes energy away.
+pub fn Boat.bump(edit self, contact: Contact) {
+  claim if old @is_docked { identical(self, old self) }
+
+  if @is_docked { return }
+  arm = contact.corner - @pose.position
+  @pose.position += contact.outward * min(contact.depth, longest_shove)
+  closing_speed =
+    -(@velocity.linear + arm.quarter_turned() * @velocity.angular).dot(contact.outward)
+  if closing_speed <= 0.0 { return }
+  lever = arm.cross(contact.outward)
+  impulse = closing_speed / (1.0 / @body.mass + lever * lever / @body.inertia)
+  @velocity.linear += contact.outward * (impulse / @body.mass)
+  @velocity.angular += lever * impulse / @body.inertia
 }

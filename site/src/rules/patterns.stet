@@ -5,7 +5,7 @@ import ./vector { Vector }
 pub table Pattern | title: Str | habit: Str {
   skiff           | "Skiff"    | "A good all-rounder"
   dart            | "Dart"     | "Fast, but hard to turn"
-  barge           | "Barge"    | "Heavy, so it coasts a long way"
+  barge           | "Barge"    | "Slow to start, and slow to stop"
   pip             | "Pip"      | "Fits small harbors, but stalls easily"
   fish            | "Fish"     | "Its forked tail steers sharply"
 }

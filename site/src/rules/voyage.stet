@@ -1,0 +1,130 @@
+// The log of one boat's race. Times are in steps from the first launch.
+import ./boat { Boat }
+import ./body { Pose }
+import ./crew { Source, sources }
+import ./pull
+import ./water { Water, clean_tension, soapy_tension }
+
+// A boat that's slower than this, in millimeters a second, is only drifting.
+const drifting_speed = 18.0
+
+// Water counts as used when it has lost half of the tension that soap can take from it.
+const used_tension = (clean_tension + soapy_tension) / 2
+
+const trace_of_soap = water.saturation / 10
+
+// A stretch of used water, which the boat was in from `first_step` to `last_step`.
+pub data Encounter { source: Source, first_step: Int, last_step: Int, stalled_at: Int? = none }
+
+pub type Ending = docked | no_soap | stalled(Source) | blocked | out_of_soap
+
+pub data Voyage {
+  boat: Boat,
+  launch_step: Int,
+  // The first of these is the pose at the launch, and there's one more for each step since.
+  track: List<Pose>,
+  encounters: List<Encounter> = [],
+  docked_at: Int? = none,
+  // The last step at which the boat was doing more than drifting.
+  last_under_way: Int,
+  is_blocked: Bool = false,
+}
+
+pub fn Voyage.new(take vessel: Boat, launch_step: Int) -> Voyage {
+  Voyage { track: [vessel.pose], boat: vessel, launch_step, last_under_way: launch_step }
+}
+
+// Logs the step that the boat has just taken.
+pub fn Voyage.log(edit self, step: Int, surface: Water, has_bumped: Bool) {
+  @track.push(@boat.pose)
+  if @boat.is_docked {
+    @docked_at = @docked_at else step
+    return
+  }
+
+  is_under_way = @boat.speed() >= drifting_speed
+  if is_under_way {
+    @last_under_way = step
+    @is_blocked = false
+  }
+
+  is_racing = @boat.has_soap() or @last_under_way >= step - 1
+  if has_bumped and is_racing { @is_blocked = true }
+  if is_racing and not @is_blocked and @boat.design.dabs() > 0 {
+    @log_used_water(step, surface, is_under_way)
+  }
+}
+
+fn Voyage.log_used_water(edit self, step: Int, surface: Water, is_under_way: Bool) {
+  source = used_water_around(@boat, surface) else return
+
+  // A boat's own soap always catches up with it after the last dab, which isn't worth a mention.
+  if source == :boat(@boat.crew) and not @boat.has_soap() and not @is_in_used_water(step - 1) {
+    return
+  }
+
+  if not @is_in_used_water(step - 1) {
+    @encounters.push(Encounter { source, first_step: step, last_step: step })
+  }
+
+  edit encounter = @encounters[@encounters.size - 1]
+  encounter.last_step = step
+  has_had_time_to_start = step - @launch_step > boat.steps_per_second
+  if has_had_time_to_start and not is_under_way {
+    encounter.stalled_at = encounter.stalled_at else step
+  }
+}
+
+// A boat is in used water when there's no clean water at any edge to pull it. This returns whose
+// soap is to blame. Its own is always thickest astern, so that's blamed only if no other is near.
+fn used_water_around(vessel: Boat, surface: Water) -> Source? {
+  corners = vessel.corners()
+  if pull.tensions_around(surface, corners).any(tension => tension >= used_tension) { return none }
+  own = Source.boat(vessel.crew)
+  var blamed = own, thickest = trace_of_soap
+  for source in sources.filter(it => it != own) {
+    soap = corners.map(corner => surface.soap_from(source, corner)).max() else continue
+    if soap > thickest {
+      blamed = source
+      thickest = soap
+    }
+  }
+
+  blamed
+}
+
+pub fn Voyage.is_in_used_water(self, step: Int) -> Bool {
+  @encounters.any(it => it.first_step <= step <= it.last_step)
+}
+
+pub fn Voyage.is_over(self) -> Bool {
+  @track.size > 1 and (@boat.is_docked or (not @boat.has_soap() and @boat.speed() < drifting_speed))
+}
+
+// Returns how a finished voyage ended, and at which step.
+pub fn Voyage.ending(self) -> (Ending, Int) {
+  claim (result.0 == :docked) == @boat.is_docked
+
+  if @boat.is_docked {
+    return (:docked, @docked_at else panic("the docking wasn't logged"))
+  }
+
+  if @boat.design.dabs() == 0 { return (:no_soap, @launch_step) }
+  for encounter in @encounters {
+    if encounter.stalled_at is some(step) and step > @last_under_way {
+      return (:stalled(encounter.source), step)
+    }
+  }
+
+  if @is_blocked { return (:blocked, @last_under_way) }
+  (:out_of_soap, max(@last_under_way, @launch_step + @boat.steps_of_soap()))
+}
+
+// The step may fall between two of the race's own.
+pub fn Voyage.pose_at(self, step: F64) -> Pose {
+  last = @track.size - 1
+  afloat = (step - F64(@launch_step)).clamp(0.0, F64(last))
+  before = afloat.to_int_clamped(0, last)
+  (from, to) = (@track[before], @track[min(before + 1, last)])
+  from + (to - from) * (afloat - F64(before))
+}
