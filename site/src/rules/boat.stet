@@ -17,13 +17,13 @@ const step_seconds = 1.0 / F64(steps_per_second)
 
 // In each step, a notch that still has soap pours a mound of this size.
 const plume_radius = 11.0
-const plume_peak = 16_000.0
+const plume_peak = 15_000.0
 
 // The mound lies this far out from the notch, since soap can't spread under the paper.
 const plume_offset = 10.0
 
 // This turns tension times millimeters into the units of force that the drag is in.
-const pull_strength = 0.115
+const pull_strength = 0.082
 
 // A boat that's launched on top of another slides off it, this many millimeters a step.
 const longest_shove = 4.0

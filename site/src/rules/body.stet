@@ -4,11 +4,11 @@ import ./spot { Spot }
 import ./vector { Vector }
 
 // An edge drags far more when it shoves water aside than when it slides along.
-const shoving_drag = 19.0
-const sliding_drag = 2.5
+const shoving_drag = 14.0
+const sliding_drag = 0.7
 
 // The water under the paper resists spinning too, which keeps the turns wide enough to aim.
-const spin_drag = 1.0
+const spin_drag = 0.7
 
 // A strip of water this many millimeters wide moves with the hull. Its weight also keeps the steps
 // stable for a spiky hull, which has a lot of edge and little paper.

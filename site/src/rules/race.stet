@@ -6,7 +6,7 @@ import ./design { Design }
 import ./voyage { Voyage }
 import ./water { Water }
 
-pub const seconds_between_launches = 3
+pub const seconds_between_launches = 2
 
 // The race goes on this long after the last boat has stopped, to let the tray settle.
 const settling_steps = steps_per_second

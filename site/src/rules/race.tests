@@ -31,27 +31,27 @@ fn raced(entries: [Entry], tray: Course = crossing) -> Race {
   run(tray, entries, (_, _) => {})
 }
 
-test "the boats leave in the order given, three seconds apart" {
+test "the boats leave in the order given, two seconds apart" {
   race = raced([entry(:iris, :skiff, 1), entry(:coral, :skiff, 1), entry(:sunny, :skiff, 1)])
   expect race.voyages.map(it => (it.boat.crew, it.launch_step))
-    == [(:iris, 0), (:coral, 90), (:sunny, 180)]
-  expect race.voyages[1].pose_at(90.0) == crossing.leg(:coral).berth
-  expect race.voyages[1].pose_at(120.0).position.x > 70.0
+    == [(:iris, 0), (:coral, 60), (:sunny, 120)]
+  expect race.voyages[1].pose_at(60.0) == crossing.leg(:coral).berth
+  expect race.voyages[1].pose_at(90.0).position.x > 70.0
 }
 
-test "a boat that docks on its own stalls in the wake of the boat before" {
+test "a boat that docks on its own stalls in an earlier boat's wake" {
   alone = trial(crossing, entry(:sunny, :skiff, 2))
   expect alone.boat.is_docked and alone.encounters.is_empty()
 
-  race = raced([entry(:coral, :skiff, 3), entry(:sunny, :skiff, 2)])
-  second = race.voyages[1]
-  (ending, step) = second.ending()
+  race = raced([entry(:coral, :skiff, 3), entry(:iris, :skiff, 0), entry(:sunny, :skiff, 2)])
+  last = race.voyages[2]
+  (ending, step) = last.ending()
   expect race.docked_count() == 1
   expect ending == :stalled(:boat(:coral))
 
   // Coral's wake lies along y = 180.
-  met = second.pose_at(F64(second.encounters[0].first_step)).position.y
-  expect 120.0 < met < second.pose_at(F64(step)).position.y < 200.0
+  met = last.pose_at(F64(last.encounters[0].first_step)).position.y
+  expect 120.0 < met < last.pose_at(F64(step)).position.y < 200.0
 }
 
 test "a boat that's short of soap is said to be" {

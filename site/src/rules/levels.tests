@@ -1,0 +1,74 @@
+import ./crew { Crew }
+import ./hull { Hull, astern }
+import ./patterns { Pattern }
+import ./plan { Plan }
+import ./race
+
+// One boat of a solution: its hull, how far its notch is to port of the stern, and its dabs.
+type Rig = (Crew, Hull, Int, Int)
+
+fn speck() -> Hull {
+  var paper = Hull.uncut()
+  paper.cut(Vector(10, 0), Vector(0, 8), is_folded: true)
+  paper.cut(Vector(0, 8), Vector(-7, 8), is_folded: true)
+  paper.cut(Vector(-7, 8), Vector(-7, 0), is_folded: true)
+  paper
+}
+
+const skiff = Pattern.skiff.hull()
+const dart = Pattern.dart.hull()
+const pip = Pattern.pip.hull()
+
+// The boats are in launch order.
+table solution(level: Level) -> List<Rig> {
+  :lanes      => [(:coral, skiff, 0, 1), (:sunny, skiff, 0, 3), (:iris, skiff, 0, 2)]
+  :fan        => [(:coral, skiff, -39, 2), (:sunny, skiff, 33, 2), (:iris, skiff, -33, 2)]
+  :crossroads => [(:iris, skiff, 0, 3), (:coral, skiff, 0, 2), (:sunny, skiff, 0, 2)]
+  :squeeze    => [(:coral, skiff, 2, 3), (:sunny, pip, -1, 2), (:iris, speck(), -6, 1)]
+  :ducks      => [(:coral, pip, 45, 2), (:sunny, pip, 21, 3), (:iris, pip, 6, 3)]
+  :suds       => [(:coral, skiff, 30, 3), (:iris, skiff, 9, 3), (:sunny, dart, 3, 3)]
+  :regatta    => [(:iris, pip, 51, 2), (:sunny, skiff, -1, 3), (:coral, skiff, -20, 3)]
+  :sink       => [(:coral, skiff, 0, 3), (:iris, skiff, 0, 3), (:sunny, skiff, 0, 3)]
+}
+
+fn docked_count(level: Level, rigs: [Rig]) -> Int {
+  var fleet = Plan(level)
+  for place, (boat, paper, offset, dabs) in rigs {
+    fleet.launch_at(boat, place)
+    fleet.set_hull(boat, paper)
+    fleet.move_notch(boat, 0, astern + offset)
+    for _ in 1..dabs { expect fleet.add_dab(boat, 0) }
+  }
+
+  race.run(level.course(), fleet.entries(), (_, _) => {}).docked_count()
+}
+
+test "every level can be won within its allowance" {
+  level = each(Level.all)
+  expect docked_count(level, solution(level)) == 3
+}
+
+test "no level is won by the fleet that it starts with" {
+  level = each(Level.all)
+  expect docked_count(level, []) < 3
+}
+
+test "at the crossroads, the same boats lose in the wrong order" {
+  expect docked_count(:crossroads, solution(:crossroads).sorted_by(rig => Int(rig.0))) == 2
+}
+
+test "no pattern fits the tightest harbor, so it needs the scissors" {
+  outline = each(Pattern.all).hull().outline()
+  radius = Level.squeeze.course().leg(:iris).harbor.radius_mm()
+
+  // The patterns are symmetrical, so the best fit is somewhere along the keel.
+  for tenths in -100..100 {
+    expect outline.any(corner => corner.distance_to(Vector(F64(tenths) / 10.0, 0.0)) > radius)
+  }
+}
+
+test "even an uncut sheet starts clear of the ducks and the tray's sides" {
+  tray = each(Level.all).course()
+  corners = body.Body(Hull.uncut()).corners_at(tray.leg(each(Crew.all)).berth)
+  expect course.deepest_contact(corners, tray.ducks) is none
+}

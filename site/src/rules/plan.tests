@@ -1,0 +1,44 @@
+fn dabs_of(plan: Plan) -> List<List<Int>> {
+  plan.designs.map(built => built.notches.map(notch => Int(notch.dabs)))
+}
+
+test "the fleet shares one dish, and gets no more when it's empty" {
+  var plan = Plan(:lanes)
+  for _ in 0..9 { plan.add_dab(:sunny, 0) }
+  expect dabs_of(plan) == [[1], [5], [1]] and plan.dabs_remaining == 1
+
+  plan.add_notch(:iris, 300)
+  plan.add_notch(:iris, 400)
+  plan.add_notch(:iris, 500)
+  expect not plan.add_dab(:coral, 0)
+  expect dabs_of(plan) == [[1], [5], [1, 1, 0]] and plan.dabs_remaining == 0
+}
+
+test "soap goes back to the dish when it's wiped off, or its notch is removed" {
+  var plan = Plan(:lanes)
+  plan.add_dab(:sunny, 0)
+  plan.remove_notch(:sunny, 0)
+  plan.remove_dab(:coral, 0)
+  plan.remove_dab(:coral, 0)
+  expect dabs_of(plan) == [[0], [], [1]] and plan.dabs_remaining == 7
+}
+
+test "moving a boat in the launch order keeps the others in theirs" {
+  var plan = Plan(:lanes)
+  plan.launch_at(:iris, 0)
+  expect plan.launch_order == [:iris, :coral, :sunny]
+  plan.launch_at(:iris, 1)
+  expect plan.launch_order == [:coral, :iris, :sunny]
+}
+
+test "a saved plan comes back as it was, unless it has been tampered with" {
+  var plan = Plan(:sink)
+  for boat in Crew.all {
+    for _ in 0..3 { plan.add_dab(boat, 0) }
+  }
+
+  expect Plan.restore(:sink, plan.designs, plan.launch_order) == plan
+  expect Plan.restore(:lanes, plan.designs, plan.launch_order) is none
+  expect Plan.restore(:sink, plan.designs[..2], plan.launch_order) is none
+  expect Plan.restore(:sink, plan.designs, [:iris, :iris, :coral]) is none
+}
