@@ -1,0 +1,61 @@
+import browser
+import ../draw/brush { Pen }
+import ../draw/chart
+import ../draw/scenery
+import ../draw/suds
+import ../rules/crew { Crew }
+import ../rules/film { tray_height, tray_width }
+import ../rules/vector { Vector }
+import ../state/workshop
+
+pub view Tray() {
+  <div class="tray">
+    <canvas
+      id="tray"
+      width={tray_width}
+      height={tray_height}
+      role="img"
+      aria-label="A tray of water, with three boats and their harbors"
+      on.click={select_boat_at(Vector(event.x, event.y) * (F64(tray_width) / event.width))}
+      on.mount={await animate(element)}
+    ></canvas>
+  </div>
+}
+
+// A boat can be chosen by its berth or by its harbor.
+fn select_boat_at(point: Vector) {
+  for boat in Crew.all {
+    leg = workshop.tray.leg(boat)
+    is_on_berth = point.distance_to(leg.berth.position) < 40.0
+    is_in_harbor = point.distance_to(leg.harbor.center.vector()) < leg.harbor.radius_mm()
+    if is_on_berth or is_in_harbor { workshop.select(boat) }
+  }
+}
+
+fn animate(canvas: HTMLCanvasElement) {
+  layer = suds.new_layer()
+  loop {
+    now = await Window.next_frame()
+    seconds = if Window.matches_media("(prefers-reduced-motion: reduce)") {
+      0.0
+    } else {
+      now / 1000.0
+    }
+
+    pen = brush.fitted_to(canvas, F64(tray_width), F64(tray_height)) else return
+    scenery.draw_water(pen, seconds)
+    draw_plan(pen, layer, seconds)
+  }
+}
+
+fn draw_plan(pen: Pen, layer: OffscreenCanvas, seconds: F64) {
+  suds.draw(pen, layer, workshop.starting_soap, is_tinted: true)
+  scenery.draw_fixtures(pen, workshop.tray, seconds)
+  for boat in Crew.all {
+    chart.draw_trial(pen, workshop.trial_of(boat), boat == workshop.selected, seconds)
+  }
+
+  for place, boat in workshop.fleet.launch_order {
+    chart.draw_waiting(pen, workshop.trial_of(boat), place, is_selected: boat == workshop.selected)
+  }
+}
