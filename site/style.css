@@ -69,3 +69,44 @@ h1 {
 .briefing h2 { margin: 0; font-size: 1.15rem; font-weight: 800; white-space: nowrap; }
 .briefing p { margin: 0; }
 .stage { grid-area: stage; }
+
+.controls {
+  grid-area: controls;
+  align-self: start;
+  display: flex;
+  flex-wrap: wrap;
+  align-items: end;
+  gap: 10px 16px;
+}
+
+.side-card {
+  grid-area: side;
+  align-self: start;
+  display: grid;
+  gap: 10px;
+  padding: 8px 14px 14px;
+  border: 1px solid var(--line);
+  border-radius: 18px;
+  background: var(--paper);
+  box-shadow: 0 10px 20px -14px rgb(70 45 10 / 0.55);
+}
+
+.caption { margin: 0 0 4px 4px; font-size: 0.85rem; font-weight: 700; }
+.hint { margin: 0; color: #55606b; font-size: 0.85rem; line-height: 1.35; }
+
+.pennant {
+  display: inline-block;
+  flex: none;
+  width: 18px;
+  height: 14px;
+  background: var(--boat);
+  clip-path: polygon(0 0, 55% 8%, 100% 50%, 55% 92%, 0 100%);
+}
+
+.dab {
+  flex: none;
+  aspect-ratio: 1;
+  border: 1px solid #1d9c72;
+  border-radius: 50%;
+  background: radial-gradient(circle at 30% 28%, white 8%, #7ff0c0 32%);
+}

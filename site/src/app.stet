@@ -1,6 +1,8 @@
 import widgets/tabs
 import ./rules/levels { Level, briefing }
 import ./state/workshop
+import ./views/bench { Bench }
+import ./views/dish { SoapDish }
 import ./views/tray { Tray }
 
 view Page() {
@@ -25,6 +27,8 @@ view Page() {
           <p>{briefing(workshop.level)}</p>
         </div>
         <div class="stage"><Tray/></div>
+        <Bench/>
+        <div class="controls"><SoapDish/></div>
       </tabs.Panel>
     </main>
   </div>

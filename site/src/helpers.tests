@@ -1,5 +1,5 @@
 // Steps that the page tests share. Places in the tray are in its own millimeters.
-import test_tabs { BrowserTab, TestColor, css, open_tab, wait }
+import test_tabs { BrowserTab, TestColor, css, open_tab, role, wait }
 
 pub fn open_level(number: Int) -> BrowserTab {
   tab = open_tab("/")
@@ -25,3 +25,30 @@ pub fn hue(color: TestColor) -> Str {
   if color.b > color.r { return "iris" }
   if color.g > color.b + 50 { "sunny" } else { "coral" }
 }
+
+// Converts a place on the mat, in millimeters right of its middle and below it, to pixels.
+pub fn on_mat(tab: BrowserTab, right: F64, down: F64) -> (F64, F64) {
+  scale = tab.bounding_box(css("#mat")).width / 100.0
+  ((50.0 + right) * scale, (44.0 + down) * scale)
+}
+
+pub fn point_on_mat(tab: BrowserTab, right: F64, down: F64) {
+  (x, y) = on_mat(tab, right, down)
+  tab.point_at(css("#mat"), x, y)
+}
+
+pub fn drag_on_mat(tab: BrowserTab, path: [(F64, F64)]) {
+  for i, (right, down) in path {
+    point_on_mat(tab, right, down)
+    if i == 0 { tab.pointer_down() }
+  }
+
+  tab.pointer_up()
+}
+
+pub fn add_dabs(tab: BrowserTab, boat: Str, count: Int) {
+  tab.click(role(:tab, boat))
+  for _ in 0..count { tab.click("Add a dab to notch A") }
+}
+
+pub fn dish(tab: BrowserTab) -> Text { tab.texts(css(".soap-dish h3"))[0] }

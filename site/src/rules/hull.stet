@@ -23,6 +23,11 @@ pub fn bearing_of(point: Vector) -> Bearing {
   (point.angle() / tau * F64(full_turn)).round().to_int_clamped().floor_mod(full_turn)
 }
 
+// The shorter way round from one bearing to another, which is negative if it's counterclockwise.
+pub fn turn_between(from: Bearing, to: Bearing) -> Int {
+  (to - from + full_turn / 2).floor_mod(full_turn) - full_turn / 2
+}
+
 pub fn direction_of(bearing: Bearing) -> Vector {
   Vector.toward(F64(bearing) / F64(full_turn) * tau)
 }

@@ -46,3 +46,5 @@ test "the edge is found between the corners too" {
 test "every pattern is cut all the way round" {
   expect each(Pattern.all).hull().reaches[1..].all(reach => reach < 320)
 }
+
+expect turn_between(710, 10) == 20 and turn_between(10, 710) == -20

@@ -1,15 +1,25 @@
 // The fleet that's being built.
 import ../rules/crew { Crew }
+import ../rules/hull { bearing_of, full_turn, turn_between }
 import ../rules/levels { Level }
 import ../rules/plan { Plan }
 import ../rules/race { Entry }
 import ../rules/snapshot { Snapshot }
+import ../rules/vector { Vector }
 import ../rules/voyage { Voyage }
+
+// What a pointer has hold of. A notch keeps its offset from the pointer, so that it doesn't jump.
+type Grip = notch(index: Int, offset: Int)
+data Gesture { pointer: Int, before: Plan, grip: Grip }
+
+const widest_grip = full_turn / 30
 
 pub var fleet = Plan(:lanes)
 pub var selected = Crew.coral
+var gesture: Gesture? = none
 
 pub live level = @fleet.level
+pub live on_mat = @fleet.design(@selected)
 pub live tray = @level.course()
 pub live starting_soap = Snapshot.of(@tray.starting_water())
 
@@ -31,8 +41,79 @@ pub fn trial_of(boat: Crew) -> Voyage {
 }
 
 pub fn open(chosen: Level) {
+  finish_gesture()
   @fleet = Plan(chosen)
   @selected = :coral
 }
 
-pub fn select(boat: Crew) { @selected = boat }
+pub fn select(boat: Crew) {
+  finish_gesture()
+  @selected = boat
+}
+
+// A key or a second finger can make a change in the middle of a gesture, which ends the gesture.
+fn change(make_change: fn(edit Plan, Crew)) {
+  finish_gesture()
+  var changed = @fleet
+  make_change(edit changed, @selected)
+  @fleet = changed
+}
+
+pub fn add_dab(notch: Int) { change((it, boat) => it.add_dab(boat, notch)) }
+pub fn remove_dab(notch: Int) { change((it, boat) => it.remove_dab(boat, notch)) }
+
+pub fn add_notch() {
+  change((it, boat) => it.add_notch(boat, it.design(boat).free_bearing()))
+}
+
+pub fn remove_notch(notch: Int) { change((it, boat) => it.remove_notch(boat, notch)) }
+
+// Moves a notch to the next whole degree, clockwise if `direction` is 1, or the other way if
+// it's -1.
+pub fn nudge_notch(notch: Int, direction: Int) {
+  bearing = @on_mat.notches[notch].bearing
+  nudged = (bearing + direction * (2 - bearing % 2)).floor_mod(full_turn)
+  change((it, boat) => it.move_notch(boat, notch, nudged))
+}
+
+// A press on the mat picks up the nearest notch. One that's well away from it fetches it first.
+pub fn press(pointer: Int, point: Vector) {
+  finish_gesture()
+  before = @fleet
+  pressed = bearing_of(point)
+  if @on_mat.notches.is_empty() { @fleet.add_notch(@selected, pressed) }
+  notch = @on_mat.nearest_notch(pressed) else return
+  gap = turn_between(pressed, @on_mat.notches[notch].bearing)
+  @gesture = Gesture {
+    pointer,
+    before,
+    grip: :notch(notch, if gap.abs() <= widest_grip { gap } else { 0 }),
+  }
+
+  drag(pointer, point)
+}
+
+pub fn drag(pointer: Int, point: Vector) {
+  held = gesture_of(pointer) else return
+  match held.grip {
+    :notch(index, offset) =>
+      @fleet.move_notch(@selected, index, (bearing_of(point) + offset).floor_mod(full_turn))
+  }
+}
+
+pub fn release(pointer: Int) {
+  if gesture_of(pointer) is not none { finish_gesture() }
+}
+
+// The browser has taken the pointer away, so what it was doing is put back.
+pub fn cancel(pointer: Int) {
+  held = gesture_of(pointer) else return
+  @fleet = held.before
+  @gesture = none
+}
+
+fn gesture_of(pointer: Int) -> Gesture? {
+  if @gesture?.pointer == pointer { @gesture } else { none }
+}
+
+fn finish_gesture() { @gesture = none }

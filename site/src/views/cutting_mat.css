@@ -1,0 +1,10 @@
+canvas {
+  display: block;
+  width: 100%;
+  height: auto;
+  aspect-ratio: 100 / 88;
+  border-radius: 12px;
+  background: #1c5a50;
+  cursor: grab;
+  touch-action: none;
+}

@@ -1,0 +1,14 @@
+import ../state/workshop
+
+pub view SoapDish() {
+  live remaining = workshop.fleet.dabs_remaining
+
+  <section class="soap-dish" aria-label="Soap dish">
+    <h3 class="caption">"Soap: {@remaining} left, {workshop.fleet.dabs_placed()} placed"</h3>
+    <div class="dish" class.heaped={workshop.level.allowance > 10}>
+      for i in 0..workshop.level.allowance {
+        <span class="dab" class.taken={i >= @remaining}></span>
+      }
+    </div>
+  </section>
+}
