@@ -1,4 +1,5 @@
 import widgets/tabs
+import widgets/tooltips
 import ./rules/levels { Level, briefing }
 import ./state/workshop
 import ./views/bench { Bench }
@@ -31,5 +32,6 @@ view Page() {
         <div class="controls"><SoapDish/></div>
       </tabs.Panel>
     </main>
+    <tooltips.Tooltips/>
   </div>
 }

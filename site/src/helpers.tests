@@ -52,3 +52,9 @@ pub fn add_dabs(tab: BrowserTab, boat: Str, count: Int) {
 }
 
 pub fn dish(tab: BrowserTab) -> Text { tab.texts(css(".soap-dish h3"))[0] }
+
+pub fn mat_color(tab: BrowserTab, right: F64, down: F64) -> TestColor {
+  wait(300ms)
+  (x, y) = on_mat(tab, right, down)
+  tab.color_at(css("#mat"), x, y)
+}

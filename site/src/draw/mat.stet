@@ -12,7 +12,7 @@ import ./paper
 pub const width = 100.0
 pub const height = 88.0
 const middle = Vector(width, height) / 2.0
-pub const handle_radius = 4.6
+const handle_radius = 4.6
 
 // Converts a point of the mat to a point of the sheet.
 pub fn to_sheet(point: Vector) -> Vector { (point - middle).quarter_turned() }
@@ -20,7 +20,7 @@ pub fn to_sheet(point: Vector) -> Vector { (point - middle).quarter_turned() }
 fn from_sheet(point: Vector) -> Vector { middle - point.quarter_turned() }
 
 // A notch's handle is beyond the sheet, where a finger doesn't hide the notch and can aim finely.
-pub fn handle_of(bearing: Bearing) -> Vector { direction_of(bearing) * (sheet_radius + 6.0) }
+fn handle_of(bearing: Bearing) -> Vector { direction_of(bearing) * (sheet_radius + 6.0) }
 
 pub fn draw(pen: Pen, name: Crew, built: Design) {
   draw_grid(pen)
@@ -60,4 +60,22 @@ pub fn draw_handles(pen: Pen, built: Design) {
     paper.draw_soap(pen, handle, handle_radius)
     write(pen, notch_letter(i), handle, 5.0, ink.css())
   }
+}
+
+// Shows where the scissors can cut, and where they are while they're cutting.
+pub fn draw_cutting_guides(pen: Pen, is_folded: Bool, scissors: Vector?) {
+  brush.trace_circle(pen, middle, sheet_radius)
+  fill(pen, white.css(opacity: 0.1))
+  stroke(pen, white.css(opacity: 0.7), 0.4, dashes: [1.5, 1.5])
+  if is_folded {
+    trace_line(pen, [-35.0, 35.0].map(x => from_sheet(Vector(x, 0))))
+    stroke(pen, white.css(), 0.5, dashes: [3.0, 1.5, 0.1, 1.5])
+  }
+
+  point = scissors else return
+  if is_folded {
+    disc(pen, from_sheet(point.mirrored()), 1.2, white.css(opacity: 0.7))
+  }
+
+  write(pen, "✂", from_sheet(point), 9.0, white.css())
 }

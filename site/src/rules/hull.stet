@@ -65,10 +65,19 @@ pub fn Hull.outward_at(self, bearing: Bearing) -> Vector {
 
 // Moves one corner to this distance from the middle, or as near as the sheet allows. On folded
 // paper, its twin on the other side moves too.
-pub fn Hull.set_reach(edit self, spoke: Int, distance: F64, is_folded: Bool) {
+fn Hull.set_reach(edit self, spoke: Int, distance: F64, is_folded: Bool) {
   reach = (distance * reaches_per_mm).round().to_int_clamped(shortest_reach, longest_reach)
   @reaches[spoke] = reach
   if is_folded { @reaches[(spoke_count - spoke) % spoke_count] = reach }
+}
+
+pub fn Hull.scaled(self, factor: F64) -> Hull {
+  var paper = self
+  for spoke, corner in @outline() {
+    paper.set_reach(spoke, corner.length() * factor, is_folded: false)
+  }
+
+  paper
 }
 
 // Makes the outline follow one straight stroke of the scissors. A stroke outside the hull gives

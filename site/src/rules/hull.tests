@@ -48,3 +48,5 @@ test "every pattern is cut all the way round" {
 }
 
 expect turn_between(710, 10) == 20 and turn_between(10, 710) == -20
+expect Hull.uncut().scaled(0.5).reaches.all(reach => reach == 160)
+expect Hull.uncut().scaled(1.5) == Hull.uncut()

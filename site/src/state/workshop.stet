@@ -1,6 +1,7 @@
 // The fleet that's being built.
+import extra/undo
 import ../rules/crew { Crew }
-import ../rules/hull { bearing_of, full_turn, turn_between }
+import ../rules/hull { Hull, bearing_of, full_turn, turn_between }
 import ../rules/levels { Level }
 import ../rules/plan { Plan }
 import ../rules/race { Entry }
@@ -8,18 +9,26 @@ import ../rules/snapshot { Snapshot }
 import ../rules/vector { Vector }
 import ../rules/voyage { Voyage }
 
+pub type Tool = soap | scissors
+
 // What a pointer has hold of. A notch keeps its offset from the pointer, so that it doesn't jump.
-type Grip = notch(index: Int, offset: Int)
+type Grip = notch(index: Int, offset: Int) | scissors(at: Vector)
 data Gesture { pointer: Int, before: Plan, grip: Grip }
 
 const widest_grip = full_turn / 30
 
 pub var fleet = Plan(:lanes)
 pub var selected = Crew.coral
+pub var tool = Tool.soap
+pub var is_folded = true
 var gesture: Gesture? = none
+var history = undo.History<Plan>.new(max_steps: 200)
 
 pub live level = @fleet.level
 pub live on_mat = @fleet.design(@selected)
+pub live can_undo = @history.can_undo()
+pub live can_redo = @history.can_redo()
+pub live scissors: Vector? = if @gesture?.grip is some(:scissors(at)) { at } else { none }
 pub live tray = @level.course()
 pub live starting_soap = Snapshot.of(@tray.starting_water())
 
@@ -44,6 +53,8 @@ pub fn open(chosen: Level) {
   finish_gesture()
   @fleet = Plan(chosen)
   @selected = :coral
+  @tool = :soap
+  @history.clear()
 }
 
 pub fn select(boat: Crew) {
@@ -51,14 +62,34 @@ pub fn select(boat: Crew) {
   @selected = boat
 }
 
+pub fn pick_up(chosen: Tool) { @tool = chosen }
+pub fn set_folded(is_on: Bool) { @is_folded = is_on }
+
+pub fn go_back() {
+  finish_gesture()
+  @history.undo(edit @fleet)
+}
+
+pub fn go_forward() {
+  finish_gesture()
+  @history.redo(edit @fleet)
+}
+
+// Every change to the fleet ends here, once it's complete.
+fn record_change(take before: Plan) {
+  if before == @fleet { return }
+  @history.record(before)
+}
+
 // A key or a second finger can make a change in the middle of a gesture, which ends the gesture.
 fn change(make_change: fn(edit Plan, Crew)) {
   finish_gesture()
   var changed = @fleet
   make_change(edit changed, @selected)
-  @fleet = changed
+  record_change(replace(edit @fleet, changed))
 }
 
+pub fn set_hull(paper: Hull) { change((it, boat) => it.set_hull(boat, paper)) }
 pub fn add_dab(notch: Int) { change((it, boat) => it.add_dab(boat, notch)) }
 pub fn remove_dab(notch: Int) { change((it, boat) => it.remove_dab(boat, notch)) }
 
@@ -76,21 +107,28 @@ pub fn nudge_notch(notch: Int, direction: Int) {
   change((it, boat) => it.move_notch(boat, notch, nudged))
 }
 
-// A press on the mat picks up the nearest notch. One that's well away from it fetches it first.
 pub fn press(pointer: Int, point: Vector) {
   finish_gesture()
   before = @fleet
-  pressed = bearing_of(point)
-  if @on_mat.notches.is_empty() { @fleet.add_notch(@selected, pressed) }
-  notch = @on_mat.nearest_notch(pressed) else return
-  gap = turn_between(pressed, @on_mat.notches[notch].bearing)
-  @gesture = Gesture {
-    pointer,
-    before,
-    grip: :notch(notch, if gap.abs() <= widest_grip { gap } else { 0 }),
+  grip = match @tool {
+    :soap => grip_notch(point)
+    :scissors => Grip.scissors(point)
   }
 
+  @gesture = Gesture { pointer, before, grip }
   drag(pointer, point)
+}
+
+// Takes hold of the nearest notch, or a new one if there's none. One that's far off is fetched.
+fn grip_notch(point: Vector) -> Grip {
+  pressed = bearing_of(point)
+  notch = @on_mat.nearest_notch(pressed) else {
+    @fleet.add_notch(@selected, pressed)
+    return :notch(0, 0)
+  }
+
+  gap = turn_between(pressed, @on_mat.notches[notch].bearing)
+  :notch(notch, if gap.abs() <= widest_grip { gap } else { 0 })
 }
 
 pub fn drag(pointer: Int, point: Vector) {
@@ -98,6 +136,12 @@ pub fn drag(pointer: Int, point: Vector) {
   match held.grip {
     :notch(index, offset) =>
       @fleet.move_notch(@selected, index, (bearing_of(point) + offset).floor_mod(full_turn))
+    :scissors(from) => {
+      var paper = @on_mat.hull
+      paper.cut(from, point, @is_folded)
+      @fleet.set_hull(@selected, paper)
+      @gesture = Gesture { ..held, grip: :scissors(point) }
+    }
   }
 }
 
@@ -116,4 +160,6 @@ fn gesture_of(pointer: Int) -> Gesture? {
   if @gesture?.pointer == pointer { @gesture } else { none }
 }
 
-fn finish_gesture() { @gesture = none }
+fn finish_gesture() {
+  if @gesture.take() is some(held) { record_change(held.before) }
+}

@@ -11,3 +11,7 @@
 
 .forecast { display: flex; align-items: center; gap: 6px; margin: 0; font-weight: 700; }
 .forecast.good { color: #0d7350; }
+
+.tools { display: flex; align-items: center; gap: 4px; }
+.segmented { flex: 1; }
+.segmented button { flex: 1; height: 34px; font-weight: 700; }

@@ -6,6 +6,7 @@ import ../state/workshop
 import ../words
 import ./cutting_mat { CuttingMat }
 import ./notches { Notches }
+import ./scissors { Scissors }
 
 pub view Bench() {
   live trial = workshop.trial_of(workshop.selected)
@@ -30,7 +31,42 @@ pub view Bench() {
         <Icon name={if @trial.boat.is_docked { icons.circle_check } else { icons.circle_dashed }}/>
         {words.forecast(@trial)}
       </p>
-      <Notches/>
+      <Tools/>
+      match workshop.tool {
+        :soap => <Notches/>
+        :scissors => <Scissors/>
+      }
     </tabs.Panel>
   </section>
+}
+
+view Tools() {
+  <div class="tools">
+    <div class="segmented" role="group" aria-label="Tool">
+      <button aria-pressed={workshop.tool == :soap} on.click={workshop.pick_up(:soap)}>
+        <Icon name={icons.droplet}/>"Soap"
+      </button>
+      <button aria-pressed={workshop.tool == :scissors} on.click={workshop.pick_up(:scissors)}>
+        <Icon name={icons.scissors}/>"Scissors"
+      </button>
+    </div>
+    <button
+      class="ghost icon"
+      aria-label="Undo"
+      data-tip="Undo"
+      disabled={not workshop.can_undo}
+      on.click={workshop.go_back()}
+    >
+      <Icon name={icons.undo_2}/>
+    </button>
+    <button
+      class="ghost icon"
+      aria-label="Redo"
+      data-tip="Redo"
+      disabled={not workshop.can_redo}
+      on.click={workshop.go_forward()}
+    >
+      <Icon name={icons.redo_2}/>
+    </button>
+  </div>
 }

@@ -8,3 +8,5 @@ canvas {
   cursor: grab;
   touch-action: none;
 }
+
+.cutting { cursor: crosshair; }

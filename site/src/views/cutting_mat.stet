@@ -7,6 +7,7 @@ import ../state/workshop
 pub view CuttingMat() {
   <canvas
     id="mat"
+    class.cutting={workshop.tool == :scissors}
     role="img"
     aria-label="{workshop.selected.title}'s hull on the cutting mat"
     on.pointerdown={if event.button == 0 { workshop.press(event.id, on_sheet(event)) }}
@@ -25,7 +26,11 @@ fn animate(canvas: HTMLCanvasElement) {
   loop {
     pen = brush.fitted_to(canvas, mat.width, mat.height) else return
     mat.draw(pen, workshop.selected, workshop.on_mat)
-    mat.draw_handles(pen, workshop.on_mat)
+    match workshop.tool {
+      :soap => mat.draw_handles(pen, workshop.on_mat)
+      :scissors => mat.draw_cutting_guides(pen, workshop.is_folded, workshop.scissors)
+    }
+
     _ = await Window.next_frame()
   }
 }

@@ -1,0 +1,24 @@
+.patterns { display: grid; grid-template-columns: repeat(5, 1fr); gap: 5px; }
+
+.patterns button {
+  flex-direction: column;
+  gap: 0;
+  height: auto;
+  padding: 4px 0;
+  font-size: 0.8rem;
+}
+
+.patterns [aria-pressed="true"] { border-color: var(--ink); box-shadow: 0 0 0 1px var(--ink); }
+
+.silhouette {
+  flex: none;
+  width: var(--silhouette-size, 46px);
+  height: var(--silhouette-size, 46px);
+  fill: var(--boat);
+  stroke: var(--ink);
+  stroke-width: 2;
+  stroke-linejoin: round;
+}
+
+.options { display: flex; align-items: center; gap: 6px; }
+.options label { margin-inline-end: auto; font-weight: 700; }

@@ -1,0 +1,52 @@
+import test_tabs { BrowserTab, css, role }
+import ../helpers { choose_level, dish, drag_on_mat, hue, mat_color, open_level }
+
+with test_tabs
+
+fn has_paper(tab: BrowserTab, right: F64, down: F64) -> Bool {
+  hue(mat_color(tab, right, down)) == "coral"
+}
+
+test "one stroke cuts both sides of folded paper, and is one step to undo" {
+  tab = open_level(1)
+  tab.click("Scissors")
+  drag_on_mat(tab, [(8.0, -10.0), (8.0, 1.0), (8.0, 12.0)])
+  expect [-11.0, -5.0, 5.0, 11.0].map(x => has_paper(tab, x, 0.0)) == [false, true, true, false]
+
+  tab.click("Undo")
+  expect has_paper(tab, 11.0, 0.0) and tab.is_disabled("Undo")
+  tab.click("Redo")
+  expect not has_paper(tab, 11.0, 0.0)
+}
+
+test "unfolded paper is cut on one side, and a stroke further out gives paper back" {
+  tab = open_level(1)
+  tab.click("Scissors")
+  tab.click("Fold")
+  drag_on_mat(tab, [(25.0, -10.0), (25.0, 12.0)])
+  expect has_paper(tab, 20.0, 0.0) and not has_paper(tab, -20.0, 0.0)
+}
+
+test "a pattern changes only the selected boat's hull, and leaves its soap" {
+  tab = open_level(1)
+  tab.click("Scissors")
+  tab.click("Barge")
+  expect tab.texts(css(".patterns [aria-pressed=true]")) == ["Barge"] and has_paper(tab, 18.5, 0.0)
+  tab.click("Smaller")
+  expect not has_paper(tab, 19.0, 0.0) and dish(tab) == "Soap: 5 left, 3 placed"
+
+  tab.click(role(:tab, "Sunny"))
+  expect tab.texts(css(".patterns [aria-pressed=true]")) == ["Skiff"]
+}
+
+test "undo skips what changed nothing, and doesn't reach into another level" {
+  tab = open_level(1)
+  tab.click("Scissors")
+  tab.click("Skiff")
+  drag_on_mat(tab, [(20.0, 20.0)])
+  expect tab.is_disabled("Undo")
+  tab.click("Pip")
+  expect tab.is_enabled("Undo")
+  choose_level(tab, 2)
+  expect tab.is_disabled("Undo")
+}
