@@ -58,3 +58,8 @@ pub fn mat_color(tab: BrowserTab, right: F64, down: F64) -> TestColor {
   (x, y) = on_mat(tab, right, down)
   tab.color_at(css("#mat"), x, y)
 }
+
+pub fn forecast(tab: BrowserTab) -> Text {
+  wait(100ms)
+  tab.texts(css(".forecast"))[0]
+}

@@ -13,7 +13,8 @@ pub const cell_count = columns * rows
 // Neighboring cells even out this fraction of their difference in each step.
 const spread_divisor = 7
 
-pub data Film { amounts: List<i32> } where amounts.size == cell_count
+// A film stays even until something is poured on it, and until then there's no need to spread it.
+pub data Film { amounts: List<i32>, is_disturbed: Bool = false } where amounts.size == cell_count
 
 pub fn Film.even(amount: i32) -> Film { Film { amounts: List.filled(cell_count, amount) } }
 
@@ -24,6 +25,7 @@ pub fn cell_center(cell: Int) -> Vector {
 // Adds a smooth mound of soap, which is `peak` high in its middle. A sharp one would push a boat
 // differently each time that it crossed a line of the grid.
 pub fn Film.pour(edit self, center: Vector, radius: F64, peak: F64) {
+  @is_disturbed = true
   (low, high) = ((center - radius) / F64(cell_size), (center + radius) / F64(cell_size))
   for row in low.y.to_int_clamped(0, rows - 1)..=high.y.to_int_clamped(0, rows - 1) {
     for column in low.x.to_int_clamped(0, columns - 1)..=high.x.to_int_clamped(0, columns - 1) {
@@ -40,24 +42,31 @@ pub fn Film.spread(edit self) {
   // Spreading never makes soap or loses any.
   claim @amounts.sum(amount => Int(amount)) == (old @amounts).sum(amount => Int(amount))
 
-  for row in 0..rows { @spread_along(row * columns, 1, columns) }
-  for column in 0..columns { @spread_along(column, columns, rows) }
+  if not @is_disturbed { return }
+  for row in 0..rows { spread_along(edit @amounts, row * columns, 1, columns) }
+  for column in 0..columns { spread_along(edit @amounts, column, columns, rows) }
 }
 
-fn Film.spread_along(edit self, first: Int, stride: Int, count: Int) {
-  claim @amounts.sum(amount => Int(amount)) == (old @amounts).sum(amount => Int(amount))
+type Cell = Int where 0 <= it < cell_count
 
-  // Each flow goes by the amounts from before this pass, so the soap doesn't drift to one side.
-  var behind = @amounts[first], cell = first
+// A race spends most of its time here, so each cell is read once and written once.
+fn spread_along(edit amounts: [i32], first: Cell, stride: Cell, count: Cell) {
+  require stride > 0
+  claim amounts.sum(amount => Int(amount)) == (old amounts).sum(amount => Int(amount))
+
+  var cell = first, here = amounts[first], inflow = i32(0)
   for _ in 1..count {
-    ahead = @amounts[cell + stride]
-    if ahead != behind {
-      flow = (behind - ahead) / spread_divisor
-      @amounts[cell] -= flow
-      @amounts[cell + stride] += flow
-    }
+    invariant amounts.sum(amount => Int(amount)) + inflow
+      == (old amounts).sum(amount => Int(amount))
+    invariant here == amounts[cell]
 
-    behind = ahead
+    ahead = amounts[cell + stride]
+    outflow = (here - ahead) / spread_divisor
+    amounts[cell] = here + inflow - outflow
     cell += stride
+    here = ahead
+    inflow = outflow
   }
+
+  amounts[cell] = here + inflow
 }

@@ -17,7 +17,7 @@ pub fn on_hull(surface: Water, corners: [Spot], center: Spot) -> Pull {
   // Evenly soapy water gives no push and no turn, whatever the hull's shape.
   claim if surface.is_even() { result == Pull {} }
 
-  tensions = tensions_around(surface, corners)
+  tensions = List.filled_by(corners.size, edge => tension_on_edge(surface, corners, edge))
   proof pull_law.even_tension_cancels(
     corners,
     center,
@@ -27,13 +27,11 @@ pub fn on_hull(surface: Water, corners: [Spot], center: Spot) -> Pull {
   total(corners, center, tensions)
 }
 
-// Returns the tension just off the middle of each edge. Edge `i` starts at corner `i`.
-pub fn tensions_around(surface: Water, corners: [Spot]) -> List<Int> {
-  List.filled_by(corners.size, i => {
-    (from, to) = (corners[i].vector(), corner_after(corners, i).vector())
-    outward = (from - to).quarter_turned().direction()
-    surface.tension_at(Spot.nearest((from + to) / 2.0 + outward * meniscus_width))
-  })
+// Returns the tension just off the middle of the edge that starts at this corner.
+pub fn tension_on_edge(surface: Water, corners: [Spot], edge: Int) -> Int {
+  (from, to) = (corners[edge].vector(), corner_after(corners, edge).vector())
+  outward = (from - to).quarter_turned().direction()
+  surface.tension_at(Spot.nearest((from + to) / 2.0 + outward * meniscus_width))
 }
 
 pub fn corner_after(corners: [Spot], i: Int) -> Spot {

@@ -40,7 +40,8 @@ pub fn trial(tray: Course, entry: Entry) -> Voyage {
 
 pub fn Race.docked_count(self) -> Int { @voyages.count(it => it.boat.is_docked) }
 
-fn line_up(tray: Course, entries: [Entry]) -> List<Voyage> {
+// Returns the voyages as they are before the first launch.
+pub fn line_up(tray: Course, entries: [Entry]) -> List<Voyage> {
   List.filled_by(entries.size, place => {
     entry = entries[place]
     leg = tray.leg(entry.crew)

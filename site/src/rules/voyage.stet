@@ -79,7 +79,10 @@ fn Voyage.log_used_water(edit self, step: Int, surface: Water, is_under_way: Boo
 // soap is to blame. Its own is always thickest astern, so that's blamed only if no other is near.
 fn used_water_around(vessel: Boat, surface: Water) -> Source? {
   corners = vessel.corners()
-  if pull.tensions_around(surface, corners).any(tension => tension >= used_tension) { return none }
+  for edge in 0..corners.size {
+    if pull.tension_on_edge(surface, corners, edge) >= used_tension { return none }
+  }
+
   own = Source.boat(vessel.crew)
   var blamed = own, thickest = trace_of_soap
   for source in sources.filter(it => it != own) {

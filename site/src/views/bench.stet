@@ -2,6 +2,7 @@
 import icons { Icon }
 import widgets/tabs
 import ../rules/crew { Crew }
+import ../state/trials
 import ../state/workshop
 import ../words
 import ./cutting_mat { CuttingMat }
@@ -9,8 +10,6 @@ import ./notches { Notches }
 import ./scissors { Scissors }
 
 pub view Bench() {
-  live trial = workshop.trial_of(workshop.selected)
-
   <section class="side-card" aria-label="Workbench">
     <tabs.Tabs
       id="boats"
@@ -27,10 +26,7 @@ pub view Bench() {
     </tabs.Tabs>
     <tabs.Panel id="boats" class="work">
       <CuttingMat/>
-      <p class="forecast" class.good={@trial.boat.is_docked} role="status">
-        <Icon name={if @trial.boat.is_docked { icons.circle_check } else { icons.circle_dashed }}/>
-        {words.forecast(@trial)}
-      </p>
+      <Forecast/>
       <Tools/>
       match workshop.tool {
         :soap => <Notches/>
@@ -38,6 +34,16 @@ pub view Bench() {
       }
     </tabs.Panel>
   </section>
+}
+
+view Forecast() {
+  live trial = trials.of(workshop.selected)
+  live would_dock = @trial?.docked_at is not none
+
+  <p class="forecast" class.good={@would_dock} role="status">
+    <Icon name={if @would_dock { icons.circle_check } else { icons.circle_dashed }}/>
+    if @trial is some(trial) { {words.forecast(trial)} } else { "Testing the water…" }
+  </p>
 }
 
 view Tools() {

@@ -1,5 +1,5 @@
 import test_tabs { css, role }
-import ../helpers { add_dabs, dish, drag_on_mat, on_mat, open_level, point_on_mat }
+import ../helpers { add_dabs, dish, drag_on_mat, forecast, on_mat, open_level, point_on_mat }
 
 with test_tabs
 
@@ -26,13 +26,13 @@ test "dabs move between the dish and the boats until the dish is empty" {
 
 test "the forecast follows the boat that's on the mat" {
   tab = open_level(1)
-  expect tab.texts(css(".forecast")) == ["Alone in the tray, Coral would dock."]
+  expect forecast(tab) == "Alone in the tray, Coral would dock."
   tab.click(role(:tab, "Iris"))
-  expect tab.texts(css(".forecast")) == ["Alone in the tray, Iris wouldn't dock."]
+  expect forecast(tab) == "Alone in the tray, Iris wouldn't dock."
   tab.click("Add a dab to notch A")
-  expect tab.texts(css(".forecast")) == ["Alone in the tray, Iris would dock."]
+  expect forecast(tab) == "Alone in the tray, Iris would dock."
   tab.click("Remove notch A")
-  expect tab.texts(css(".forecast")) == ["Alone in the tray, Iris has no soap to sail on."]
+  expect forecast(tab) == "Alone in the tray, Iris has no soap to sail on."
 }
 
 test "the nearest notch is dragged, and can then be nudged by whole degrees" {

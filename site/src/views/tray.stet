@@ -6,6 +6,7 @@ import ../draw/suds
 import ../rules/crew { Crew }
 import ../rules/film { tray_height, tray_width }
 import ../rules/vector { Vector }
+import ../state/trials
 import ../state/workshop
 
 pub view Tray() {
@@ -16,7 +17,7 @@ pub view Tray() {
       height={tray_height}
       role="img"
       aria-label="A tray of water, with three boats and their harbors"
-      on.click={select_boat_at(Vector(event.x, event.y) * (F64(tray_width) / event.width))}
+      on.pointerdown={select_boat_at(Vector(event.x, event.y) * (F64(tray_width) / event.width))}
       on.mount={await animate(element)}
     ></canvas>
   </div>
@@ -52,10 +53,11 @@ fn draw_plan(pen: Pen, layer: OffscreenCanvas, seconds: F64) {
   suds.draw(pen, layer, workshop.starting_soap, is_tinted: true)
   scenery.draw_fixtures(pen, workshop.tray, seconds)
   for boat in Crew.all {
-    chart.draw_trial(pen, workshop.trial_of(boat), boat == workshop.selected, seconds)
+    trial = trials.of(boat) else continue
+    chart.draw_trial(pen, trial, boat == workshop.selected, seconds)
   }
 
-  for place, boat in workshop.fleet.launch_order {
-    chart.draw_waiting(pen, workshop.trial_of(boat), place, is_selected: boat == workshop.selected)
+  for place, planned in workshop.lineup {
+    chart.draw_waiting(pen, planned, place, is_selected: planned.boat.crew == workshop.selected)
   }
 }

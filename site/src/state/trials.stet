@@ -1,0 +1,31 @@
+// How each boat would do with the tray to itself. A trial takes longer than a frame, so they're
+// run in a worker, and follow a moment behind the plan.
+import worker
+import ../rules/course { Course }
+import ../rules/crew { Crew }
+import ../rules/race { Entry }
+import ../rules/voyage { Voyage }
+import ./workshop
+
+data Trial { tray: Course, outcome: Voyage }
+
+var latest = Map<Crew, Trial>()
+
+live overdue: Entry? =
+  workshop.fleet.entries().first_where(it => of(it.crew)?.boat.design != it.design)
+
+// This is none until the boat has been tried in the present tray.
+pub fn of(boat: Crew) -> Voyage? {
+  trial = try @latest.get(boat)
+  if trial.tray == workshop.tray { trial.outcome } else { none }
+}
+
+task keep_up {
+  loop {
+    await until @overdue is not none
+    entry = @overdue else continue
+    tray = workshop.tray
+    outcome = await worker.run(() => race.trial(tray, entry)) else race.trial(tray, entry)
+    @latest[entry.crew] = Trial { tray, outcome }
+  }
+}
