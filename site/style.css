@@ -110,3 +110,22 @@ h1 {
   border-radius: 50%;
   background: radial-gradient(circle at 30% 28%, white 8%, #7ff0c0 32%);
 }
+
+/* The one button that takes the game on from here. */
+button.go {
+  flex: 1;
+  height: 52px;
+  margin-bottom: 4px;
+  padding-inline: 18px;
+  border: none;
+  border-radius: 16px;
+  color: white;
+  background: #d23c2a;
+  box-shadow: 0 4px 0 #932516;
+  font-size: 1.25rem;
+  font-weight: 800;
+}
+
+button.go:hover { background: #e04632; }
+button.go:active { translate: 0 3px; box-shadow: 0 1px 0 #932516; }
+button.go svg { width: 1.2em; height: 1.2em; }

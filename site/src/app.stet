@@ -1,9 +1,10 @@
 import widgets/tabs
 import widgets/tooltips
 import ./rules/levels { Level, briefing }
+import ./state/playback
 import ./state/workshop
 import ./views/bench { Bench }
-import ./views/dish { SoapDish }
+import ./views/slipway { Slipway }
 import ./views/tray { Tray }
 
 view Page() {
@@ -16,7 +17,7 @@ view Page() {
         aria-label="Levels"
         items={Level.all}
         selected={workshop.level}
-        on.select={workshop.open(value)}
+        on.select={playback.leave_for(value)}
       >
         view label(level) { "{Int(level) + 1}" }
       </tabs.Tabs>
@@ -28,8 +29,14 @@ view Page() {
           <p>{briefing(workshop.level)}</p>
         </div>
         <div class="stage"><Tray/></div>
-        <Bench/>
-        <div class="controls"><SoapDish/></div>
+        if playback.showing is none {
+          <Bench/>
+          <div class="controls"><Slipway/></div>
+        } else {
+          <div class="controls">
+            <button on.click={playback.close()}>"Change the boats"</button>
+          </div>
+        }
       </tabs.Panel>
     </main>
     <tooltips.Tooltips/>

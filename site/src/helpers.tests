@@ -63,3 +63,9 @@ pub fn forecast(tab: BrowserTab) -> Text {
   wait(100ms)
   tab.texts(css(".forecast"))[0]
 }
+
+// Moves a boat to the front of the launch order, by the keyboard.
+pub fn launch_first(tab: BrowserTab, boat: Str) {
+  tab.press_in(css(".order li:has(.boat-{boat}) button"), "space")
+  for key in ["left", "left", "space"] { tab.press(key) }
+}

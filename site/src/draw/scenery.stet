@@ -29,6 +29,14 @@ pub fn draw_water(pen: Pen, seconds: F64) {
   }
 }
 
+pub fn draw_glitter(pen: Pen, specks: [Vector], seconds: F64) {
+  pen.fill_style = "#e4fbff"
+  for i, speck in specks {
+    size = 1.1 + 0.4 * (F64(i) + seconds * 2.0).sin()
+    pen.fill_rect(speck.x - size / 2.0, speck.y - size / 2.0, size, size)
+  }
+}
+
 pub fn draw_fixtures(pen: Pen, tray: Course, seconds: F64) {
   for spill in tray.spills { draw_foam(pen, spill, seconds) }
   for boat in Crew.all { draw_harbor(pen, tray.leg(boat).harbor, boat) }

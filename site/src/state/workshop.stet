@@ -73,6 +73,7 @@ fn change(make_change: fn(edit Plan, Crew)) {
   record_change(replace(edit @fleet, changed))
 }
 
+pub fn launch_at(boat: Crew, place: Int) { change((it, _) => it.launch_at(boat, place)) }
 pub fn set_hull(paper: Hull) { change((it, boat) => it.set_hull(boat, paper)) }
 pub fn add_dab(notch: Int) { change((it, boat) => it.add_dab(boat, notch)) }
 pub fn remove_dab(notch: Int) { change((it, boat) => it.remove_dab(boat, notch)) }
@@ -144,6 +145,6 @@ fn gesture_of(pointer: Int) -> Gesture? {
   if @gesture?.pointer == pointer { @gesture } else { none }
 }
 
-fn finish_gesture() {
+pub fn finish_gesture() {
   if @gesture.take() is some(held) { record_change(held.before) }
 }

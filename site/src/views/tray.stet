@@ -1,11 +1,15 @@
 import browser
 import ../draw/brush { Pen }
 import ../draw/chart
+import ../draw/racing
 import ../draw/scenery
 import ../draw/suds
 import ../rules/crew { Crew }
 import ../rules/film { tray_height, tray_width }
+import ../rules/glitter
+import ../rules/recording { Recording }
 import ../rules/vector { Vector }
+import ../state/playback
 import ../state/trials
 import ../state/workshop
 
@@ -45,12 +49,17 @@ fn animate(canvas: HTMLCanvasElement) {
 
     pen = brush.fitted_to(canvas, F64(tray_width), F64(tray_height)) else return
     scenery.draw_water(pen, seconds)
-    draw_plan(pen, layer, seconds)
+    if playback.showing is some(shown) {
+      draw_race(pen, layer, shown, seconds)
+    } else {
+      draw_plan(pen, layer, seconds)
+    }
   }
 }
 
 fn draw_plan(pen: Pen, layer: OffscreenCanvas, seconds: F64) {
   suds.draw(pen, layer, workshop.starting_soap, is_tinted: true)
+  scenery.draw_glitter(pen, glitter.sprinkled, seconds)
   scenery.draw_fixtures(pen, workshop.tray, seconds)
   for boat in Crew.all {
     trial = trials.of(boat) else continue
@@ -60,4 +69,11 @@ fn draw_plan(pen: Pen, layer: OffscreenCanvas, seconds: F64) {
   for place, planned in workshop.lineup {
     chart.draw_waiting(pen, planned, place, is_selected: planned.boat.crew == workshop.selected)
   }
+}
+
+fn draw_race(pen: Pen, layer: OffscreenCanvas, shown: Recording, seconds: F64) {
+  suds.draw(pen, layer, shown.soap_at(playback.step), is_tinted: false)
+  scenery.draw_glitter(pen, shown.glitter_at(playback.step), seconds)
+  scenery.draw_fixtures(pen, workshop.tray, seconds)
+  racing.draw_boats(pen, shown.race, playback.step)
 }

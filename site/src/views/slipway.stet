@@ -1,0 +1,33 @@
+// The controls under the tray before a race.
+import icons { Icon }
+import extra/sortable { Sortable }
+import ../rules/crew { Crew }
+import ../rules/race { seconds_between_launches }
+import ../state/playback
+import ../state/workshop
+import ./dish { SoapDish }
+
+pub view Slipway() {
+  <section class="order">
+    <h3 class="caption">
+      "Launch order "
+      <span class="hint">"Drag to change. They go {seconds_between_launches} s apart."</span>
+    </h3>
+    <Sortable
+      items={workshop.fleet.launch_order}
+      id={boat => Int(boat)}
+      name={boat => Text(boat.title)}
+      label="Launch order"
+      flow={:across}
+      on.move={workshop.launch_at(Crew.all[value.id], value.to.index)}
+    >
+      view row(boat) {
+        <span class="entrant boat-{boat.name}"><span class="pennant"></span>{boat.title}</span>
+      }
+    </Sortable>
+  </section>
+  <SoapDish/>
+  <button id="launch" class="go" on.click={playback.launch()}>
+    <Icon name={icons.sailboat}/>"Launch!"
+  </button>
+}
