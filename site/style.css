@@ -27,7 +27,7 @@ body {
 
 /* The page is as wide as it can be with the tray and its controls in view. */
 .regatta {
-  max-width: clamp(1060px, (100dvh - 262px) * 1.5 + 420px, 1700px);
+  max-width: clamp(1060px, (100dvh - 226px) * 1.5 + 420px, 1700px);
   margin-inline: auto;
   padding: 12px 20px;
   color: var(--ink);

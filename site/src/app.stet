@@ -4,6 +4,8 @@ import ./rules/levels { Level, briefing }
 import ./state/playback
 import ./state/workshop
 import ./views/bench { Bench }
+import ./views/race_log { RaceLog }
+import ./views/replay { ReplayControls }
 import ./views/slipway { Slipway }
 import ./views/tray { Tray }
 
@@ -29,13 +31,12 @@ view Page() {
           <p>{briefing(workshop.level)}</p>
         </div>
         <div class="stage"><Tray/></div>
-        if playback.showing is none {
+        if playback.showing is some(shown) {
+          <RaceLog shown={shown.race}/>
+          <div class="controls"><ReplayControls shown={shown.race}/></div>
+        } else {
           <Bench/>
           <div class="controls"><Slipway/></div>
-        } else {
-          <div class="controls">
-            <button on.click={playback.close()}>"Change the boats"</button>
-          </div>
         }
       </tabs.Panel>
     </main>

@@ -69,3 +69,17 @@ pub fn launch_first(tab: BrowserTab, boat: Str) {
   tab.press_in(css(".order li:has(.boat-{boat}) button"), "space")
   for key in ["left", "left", "space"] { tab.press(key) }
 }
+
+pub fn race_to_the_end(tab: BrowserTab) {
+  tab.click("Launch!")
+  tab.click("Skip to the end")
+}
+
+// Gives each boat at the crossroads just enough soap to dock on its own.
+pub fn open_crossroads() -> BrowserTab {
+  tab = open_level(3)
+  add_dabs(tab, "Coral", 1)
+  add_dabs(tab, "Sunny", 1)
+  add_dabs(tab, "Iris", 2)
+  tab
+}

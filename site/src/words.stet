@@ -1,5 +1,8 @@
 // How the page puts things in words.
+import ./rules/boat { steps_per_second }
+import ./rules/crew { Crew, Source }
 import ./rules/hull { Bearing, astern }
+import ./rules/story { Happening }
 import ./rules/voyage { Voyage }
 
 pub fn notch_letter(index: Int) -> Str { ["A", "B", "C"][index] }
@@ -22,4 +25,64 @@ pub fn forecast(trial: Voyage) -> Text {
   }
 
   "Alone in the tray, {trial.boat.crew.title} {outcome}."
+}
+
+pub fn time_of(step: F64) -> Text { "{(step / F64(steps_per_second)).to_fixed(1)} s" }
+
+pub table headline_of(what: Happening) -> Str {
+  :launched    => "Launched"
+  :met(_)      => "Used water"
+  :stalled(_)  => "Stalled"
+  :docked      => "Docked!"
+  :no_soap     => "Had no soap"
+  :blocked     => "Bumped to a stop"
+  :out_of_soap => "Out of soap"
+}
+
+pub fn account_of(what: Happening, name: Crew) -> Text {
+  match what {
+    :met(source) => "Met {used_water(source, name)}"
+    :stalled(source) => "Stalled in {used_water(source, name)}"
+    else => headline_of(what)
+  }
+}
+
+fn used_water(source: Source, name: Crew) -> Text {
+  match source {
+    :spill => "the suds"
+    :boat(other) if other == name => "its own wake"
+    :boat(other) => "{other.title}'s wake"
+  }
+}
+
+pub table verdict(docked: Int) -> Str {
+  0    => "No boats home yet"
+  1    => "One boat home"
+  2    => "Two boats home"
+  else => "The whole fleet is home!"
+}
+
+// Suggests what to try next, for a boat that didn't dock.
+pub fn advice(sailed: Voyage, docks_alone: Bool) -> Text {
+  (vessel, ending) = (sailed.boat, sailed.ending().0)
+  name = vessel.crew.title
+  (center, radius) = (vessel.harbor.center.vector(), vessel.harbor.radius_mm())
+  if ending == :no_soap { return "{name} can't sail without a dab of soap." }
+  if docks_alone {
+    return "{name} docks when it's alone. Try another launch order, or a faster hull."
+  }
+
+  if vessel.body.span() > 2.0 * radius {
+    return "{name} is too big for its harbor. Cut it smaller."
+  }
+
+  if sailed.track.any(pose => pose.position.distance_to(center) < radius) {
+    return "So close! All of {name} has to be inside. Aim for the middle, or trim the hull."
+  }
+
+  if ending == :out_of_soap {
+    return "Give {name} more soap, or move its notch to steer it home."
+  }
+
+  "Move {name}'s notch to steer it into clear water."
 }

@@ -33,7 +33,7 @@ fn draw_tick(pen: Pen, center: Vector) {
 // `place` is the boat's position in the launch order, from 0.
 pub fn draw_waiting(pen: Pen, planned: Voyage, place: Int, is_selected: Bool = false) {
   berth = planned.track[0]
-  reach = planned.boat.body.outline.map(corner => corner.length()).max() else 0.0
+  reach = planned.boat.body.reach()
   trace_circle(pen, berth.position, reach + 6.0)
   fill(pen, white.css(opacity: if is_selected { 0.2 } else { 0.07 }))
   if is_selected { stroke(pen, white.css(opacity: 0.8), 1.0) }

@@ -38,7 +38,7 @@ fn paint(edit pixels: [u8], soap: Snapshot, is_tinted: Bool) {
     pixels[4 * cell + 1] = channel(color.green)
     pixels[4 * cell + 2] = channel(color.blue)
     pixels[4 * cell + 3] =
-      channel(if is_tinted { strength * 195.0 } else { strength.sqrt() * 75.0 })
+      channel(if is_tinted { strength * 215.0 } else { strength.sqrt() * 75.0 })
   }
 }
 

@@ -48,6 +48,14 @@ fn edges_of(corners: [Vector]) -> List<(Vector, Vector)> {
   List.filled_by(corners.size, i => (corners[i], corners[(i + 1) % corners.size]))
 }
 
+// How far the furthest corner is from the center of mass.
+pub fn Body.reach(self) -> F64 { @outline.map(corner => corner.length()).max() else 0.0 }
+
+// The longest distance across the hull.
+pub fn Body.span(self) -> F64 {
+  @outline.flat_map(a => @outline.map(b => a.distance_to(b))).max() else 0.0
+}
+
 // Where the hull's corners are in the tray.
 pub fn Body.corners_at(self, pose: Pose) -> List<Spot> {
   claim result.size == @outline.size

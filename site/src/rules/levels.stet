@@ -15,6 +15,8 @@ pub table Level | title: Str      | allowance: Int {
   sink          | "Kitchen Sink"  | 30
 }
 
+pub fn Level.next(self) -> Level? { Level.all.get(Int(self) + 1) }
+
 pub table briefing(level: Level) -> Str {
   :lanes      => "Each dab of soap drives a boat for two seconds. Give every boat enough to reach its harbor."
   :fan        => "Slide a notch along the stern to steer. Soap on the left turns a boat to the right."

@@ -40,6 +40,12 @@ pub fn trial(tray: Course, entry: Entry) -> Voyage {
 
 pub fn Race.docked_count(self) -> Int { @voyages.count(it => it.boat.is_docked) }
 
+pub fn Race.is_won(self) -> Bool { @docked_count() == Crew.all.size }
+
+pub fn Race.docked_by(self, step: Int) -> Int {
+  @voyages.count(it => it.docked_at is some(arrival) and arrival <= step)
+}
+
 // Returns the voyages as they are before the first launch.
 pub fn line_up(tray: Course, entries: [Entry]) -> List<Voyage> {
   List.filled_by(entries.size, place => {

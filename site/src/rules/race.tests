@@ -49,9 +49,10 @@ test "a boat that docks on its own stalls in an earlier boat's wake" {
   expect race.docked_count() == 1
   expect ending == :stalled(:boat(:coral))
 
-  // Coral's wake lies along y = 180.
+  // Coral's wake lies along y = 180, and has spread some 60 mm to each side. Sunny's bow is 25 mm
+  // ahead of its center.
   met = last.pose_at(F64(last.encounters[0].first_step)).position.y
-  expect 120.0 < met < last.pose_at(F64(step)).position.y < 200.0
+  expect 80.0 < met < 120.0 < last.pose_at(F64(step)).position.y < 200.0
 }
 
 test "a boat that's short of soap is said to be" {

@@ -3,15 +3,15 @@ import ./boat { Boat }
 import ./body { Pose }
 import ./crew { Source, sources }
 import ./pull
-import ./water { Water, clean_tension, soapy_tension }
+import ./spot { Spot }
+import ./water { Water }
 
 // A boat that's slower than this, in millimeters a second, is only drifting.
 const drifting_speed = 18.0
 
-// Water counts as used when it has lost half of the tension that soap can take from it.
-const used_tension = (clean_tension + soapy_tension) / 2
-
-const trace_of_soap = water.saturation / 10
+// Thick soap has taken about half of the tension that soap can take, and thin soap about a fifth.
+const thick_soap = water.saturation * 3 / 10
+const thin_soap = water.saturation / 10
 
 // A stretch of used water, which the boat was in from `first_step` to `last_step`.
 pub data Encounter { source: Source, first_step: Int, last_step: Int, stalled_at: Int? = none }
@@ -75,25 +75,22 @@ fn Voyage.log_used_water(edit self, step: Int, surface: Water, is_under_way: Boo
   }
 }
 
-// A boat is in used water when there's no clean water at any edge to pull it. This returns whose
-// soap is to blame. Its own is always thickest astern, so that's blamed only if no other is near.
+// Returns whose used water the boat is in, if any. Another's counts as soon as it's thick at any
+// part of the hull. A boat's own is always astern, so that counts only once it's all round.
 fn used_water_around(vessel: Boat, surface: Water) -> Source? {
-  corners = vessel.corners()
+  (corners, own) = (vessel.corners(), Source.boat(vessel.crew))
+  others = sources.filter(it => it != own).map(it => (it, thickest_soap(it, corners, surface)))
+  (other, soap) = try others.max_by(it => it.1)
+  if soap >= thick_soap { return other }
   for edge in 0..corners.size {
-    if pull.tension_on_edge(surface, corners, edge) >= used_tension { return none }
+    if pull.tension_on_edge(surface, corners, edge) > water.tension_of(thick_soap) { return none }
   }
 
-  own = Source.boat(vessel.crew)
-  var blamed = own, thickest = trace_of_soap
-  for source in sources.filter(it => it != own) {
-    soap = corners.map(corner => surface.soap_from(source, corner)).max() else continue
-    if soap > thickest {
-      blamed = source
-      thickest = soap
-    }
-  }
+  if soap >= thin_soap { other } else { own }
+}
 
-  blamed
+fn thickest_soap(source: Source, corners: [Spot], surface: Water) -> Int {
+  corners.map(corner => surface.soap_from(source, corner)).max() else 0
 }
 
 pub fn Voyage.is_in_used_water(self, step: Int) -> Bool {

@@ -7,14 +7,22 @@ import ./workshop
 pub var showing: Frozen<Recording>? = none
 pub var step = 0.0
 pub var is_playing = false
+pub var is_tinted = false
+
+// Once the race has been seen to its end, what's shown is the replay.
+pub var is_over = false
 
 pub live last_step = @showing?.race.steps else 0
+pub live whole_step = @step.to_int_clamped()
+pub live steps_revealed = if @is_over { @last_step } else { @whole_step }
 
 pub fn launch() {
   workshop.finish_gesture()
   @showing = Frozen.of(Recording(workshop.tray, workshop.fleet.entries()))
   @step = 0.0
   @is_playing = true
+  @is_tinted = false
+  @is_over = false
 }
 
 pub fn close() {
@@ -28,9 +36,23 @@ pub fn leave_for(level: Level) {
 }
 
 pub fn finish() {
-  @step = F64(@last_step)
+  seek(@last_step)
+  if @is_over { return }
+  @is_over = true
+  @is_tinted = true
+}
+
+pub fn seek(to: Int) {
+  @step = F64(to)
   @is_playing = false
 }
+
+pub fn play_or_pause() {
+  if @whole_step >= @last_step { @step = 0.0 }
+  @is_playing = not @is_playing
+}
+
+pub fn set_tinted(is_on: Bool) { @is_tinted = is_on }
 
 task play {
   run while @is_playing

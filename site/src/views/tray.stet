@@ -1,6 +1,7 @@
 import browser
 import ../draw/brush { Pen }
 import ../draw/chart
+import ../draw/marks
 import ../draw/racing
 import ../draw/scenery
 import ../draw/suds
@@ -72,8 +73,15 @@ fn draw_plan(pen: Pen, layer: OffscreenCanvas, seconds: F64) {
 }
 
 fn draw_race(pen: Pen, layer: OffscreenCanvas, shown: Recording, seconds: F64) {
-  suds.draw(pen, layer, shown.soap_at(playback.step), is_tinted: false)
+  suds.draw(pen, layer, shown.soap_at(playback.step), is_tinted: playback.is_tinted)
   scenery.draw_glitter(pen, shown.glitter_at(playback.step), seconds)
   scenery.draw_fixtures(pen, workshop.tray, seconds)
+  if playback.is_tinted {
+    for sailed in shown.race.voyages { marks.draw_track(pen, sailed, playback.whole_step) }
+  }
+
   racing.draw_boats(pen, shown.race, playback.step)
+  if playback.is_tinted {
+    for sailed in shown.race.voyages { marks.draw_incidents(pen, sailed, playback.whole_step) }
+  }
 }

@@ -1,0 +1,89 @@
+import test_tabs { BrowserTab, css, wait }
+import ../helpers {
+  dish, hue, launch_first, open_crossroads, open_level, race_to_the_end, tray_color,
+}
+
+with test_tabs
+
+fn log_of(tab: BrowserTab, boat: Str) -> List<Text> { tab.texts(css(".log.boat-{boat} .what")) }
+fn clock(tab: BrowserTab) -> Text { tab.texts(css(".clock"))[0] }
+
+test "the log says whose wake stalled a boat, and a better order gets it home" {
+  set_time_limit(120s)
+  tab = open_crossroads()
+  race_to_the_end(tab)
+  wait(100ms)
+  expect tab.is_visible("Two boats home") and tab.count(css(".side-card .earned")) == 2
+  expect log_of(tab, "coral") == ["Launched", "Docked!"]
+  expect log_of(tab, "iris")[..3] == ["Launched", "Met Coral's wake", "Stalled in Coral's wake"]
+  expect tab.texts(css(".log button:first-of-type .when")) == ["0.0 s", "2.0 s", "4.0 s"]
+  expect tab.has_text(css(".advice"), "Iris docks when it's alone")
+  expect not tab.is_visible("Next level")
+
+  tab.click("Change boats")
+  expect dish(tab) == "Soap: 0 left, 7 placed"
+  launch_first(tab, "iris")
+  race_to_the_end(tab)
+  expect tab.is_visible("The whole fleet is home!") and tab.count(css(".advice")) == 0
+  tab.click("Next level")
+  expect tab.is_visible("Tight Squeeze") and tab.is_visible("Launch!")
+}
+
+test "the replay tints each wake with its boat's color, as it was at that moment" {
+  set_time_limit(120s)
+  tab = open_crossroads()
+  race_to_the_end(tab)
+  places = [(200.0, 90.0), (345.0, 270.0), (15.0, 200.0)]
+  expect places.map(((x, y)) => hue(tray_color(tab, x, y))) == ["coral", "sunny", "iris"]
+
+  tab.type("Replay time", "57")
+  expect clock(tab) == "1.9 s"
+  expect places.map(((x, y)) => hue(tray_color(tab, x, y))) == ["coral", "water", "water"]
+  tab.click("Tint")
+  expect hue(tray_color(tab, 200.0, 90.0)) == "water"
+}
+
+// Whether the replay has drawn its dark line across the middle of Coral's wake.
+fn is_crossing_marked(tab: BrowserTab) -> Bool {
+  [178.0, 180.0, 182.0, 184.0, 186.0].any(y => tray_color(tab, 165.0, y).b < 80)
+}
+
+test "the replay marks the stretch of used water, once the boat has reached it" {
+  set_time_limit(120s)
+  tab = open_crossroads()
+  race_to_the_end(tab)
+  expect is_crossing_marked(tab)
+  tab.click(css(".log.boat-iris button:first-of-type"))
+  expect clock(tab) == "4.0 s" and not is_crossing_marked(tab)
+}
+
+test "a race gives nothing away until it happens, and ends by itself" {
+  set_time_limit(120s)
+  tab = open_level(1)
+  tab.click("Launch!")
+  wait(3s)
+  expect tab.texts(css(".log .what")) == ["Launched", "Launched"]
+  expect not tab.is_visible("One boat home") and tab.count(css(".side-card .earned")) == 0
+  wait(8s)
+  expect tab.is_visible("One boat home") and log_of(tab, "sunny") == ["Launched", "Out of soap"]
+}
+
+test "the replay starts from the beginning, and can be paused" {
+  set_time_limit(120s)
+  tab = open_level(1)
+  race_to_the_end(tab)
+  tab.click("Play the replay")
+  wait(1.3s)
+  tab.click("Pause")
+  wait(1s)
+  expect clock(tab) == "1.3 s"
+}
+
+test "a double click launches once, and a double click goes back once" {
+  set_time_limit(120s)
+  tab = open_level(1)
+  tab.double_click("Launch!")
+  expect tab.is_visible("And they're off!")
+  tab.double_click("Change boats")
+  expect tab.is_visible("Launch!")
+}

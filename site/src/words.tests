@@ -1,0 +1,17 @@
+import ./rules/design { Design, Notch }
+import ./rules/levels { Level }
+import ./rules/patterns { Pattern }
+import ./rules/race { Entry }
+
+fn advice_for(level: Level, name: Crew, pattern: Pattern, offset: Int, dabs: Int) -> Text {
+  built = Design { hull: pattern.hull(), notches: [Notch { bearing: astern + offset, dabs }] }
+  advice(race.trial(level.course(), Entry { crew: name, design: built }), docks_alone: false)
+}
+
+expect advice_for(:lanes, :iris, :skiff, 0, 0) == "Iris can't sail without a dab of soap."
+expect advice_for(:lanes, :sunny, :skiff, 0, 1).starts_with("Give Sunny more soap")
+expect advice_for(:squeeze, :sunny, :barge, 0, 2).starts_with("Sunny is too big")
+expect advice_for(:squeeze, :coral, :skiff, 0, 3).starts_with("So close!")
+
+// Soap at the bow backs this boat into the side of the tray.
+expect advice_for(:lanes, :sunny, :skiff, -astern, 2).starts_with("Move Sunny's notch")
