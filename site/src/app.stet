@@ -4,6 +4,7 @@ import ./rules/levels { Level, briefing }
 import ./state/playback
 import ./state/workshop
 import ./views/bench { Bench }
+import ./views/level_tabs { LevelTabs }
 import ./views/race_log { RaceLog }
 import ./views/replay { ReplayControls }
 import ./views/slipway { Slipway }
@@ -13,16 +14,7 @@ view Page() {
   <div class="regatta light">
     <header>
       <h1>"Soap Boat Regatta"</h1>
-      <tabs.Tabs
-        id="levels"
-        class="levels"
-        aria-label="Levels"
-        items={Level.all}
-        selected={workshop.level}
-        on.select={playback.leave_for(value)}
-      >
-        view label(level) { "{Int(level) + 1}" }
-      </tabs.Tabs>
+      <LevelTabs/>
     </header>
     <main>
       <tabs.Panel id="levels" class="table-top">

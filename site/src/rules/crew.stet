@@ -1,9 +1,13 @@
+import json { Json }
+
 // The three boats of the fleet. Each has a berth, a harbor and a color of its own.
 pub table Crew | title: Str {
   coral        | "Coral"
   sunny        | "Sunny"
   iris         | "Iris"
 }
+
+Crew is Json
 
 // Where some soap came from. A spill is soap that was in the tray before the race.
 pub type Source = boat(Crew) | spill

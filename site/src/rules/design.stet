@@ -1,4 +1,5 @@
 // A boat as it leaves the workshop.
+import json { Json }
 import ./hull { Bearing, Hull, astern, turn_between }
 
 pub const max_notches = 3
@@ -7,6 +8,7 @@ pub const notch_capacity = 5
 pub type Dabs = Int where 0 <= it <= notch_capacity
 pub data Notch { bearing: Bearing, dabs: Dabs }
 pub data Design { hull: Hull, notches: List<Notch> } where notches.size <= max_notches
+Design is Json
 
 pub fn Design.dabs(self) -> Int { @notches.sum(notch => notch.dabs) }
 

@@ -2,6 +2,7 @@
 // a ring of spokes, so no cut can tangle the outline or leave it in two pieces.
 //
 // The middle of the sheet is (0, 0), the bow points along x, and starboard is along y.
+import json { Json }
 import math { tau }
 import ./vector { Vector }
 
@@ -13,6 +14,7 @@ pub const sheet_radius = F64(longest_reach) / reaches_per_mm
 
 pub type Reach = Int where shortest_reach <= it <= longest_reach
 pub data Hull { reaches: List<Reach> } where reaches.size == spoke_count
+Hull is Json
 
 // A direction from the middle of the sheet, in half degrees clockwise from the bow.
 pub type Bearing = Int where 0 <= it < full_turn

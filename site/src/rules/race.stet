@@ -40,6 +40,7 @@ pub fn trial(tray: Course, entry: Entry) -> Voyage {
 
 pub fn Race.docked_count(self) -> Int { @voyages.count(it => it.boat.is_docked) }
 
+pub fn Race.dabs_used(self) -> Int { @voyages.sum(it => it.boat.design.dabs()) }
 pub fn Race.is_won(self) -> Bool { @docked_count() == Crew.all.size }
 
 pub fn Race.docked_by(self, step: Int) -> Int {

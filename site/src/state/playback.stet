@@ -1,6 +1,7 @@
 // The race that's being watched, if there is one.
 import ../rules/boat { steps_per_second }
 import ../rules/levels { Level }
+import ../rules/logbook { Score }
 import ../rules/recording { Recording }
 import ./workshop
 
@@ -40,6 +41,11 @@ pub fn finish() {
   if @is_over { return }
   @is_over = true
   @is_tinted = true
+  shown = @showing else return
+  workshop.record_score(Score {
+    docked: shown.race.docked_count(),
+    dabs_used: shown.race.dabs_used(),
+  })
 }
 
 pub fn seek(to: Int) {

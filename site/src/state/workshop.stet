@@ -1,8 +1,10 @@
 // The fleet that's being built.
+import storage
 import extra/undo
 import ../rules/crew { Crew }
 import ../rules/hull { Hull, bearing_of, full_turn, turn_between }
 import ../rules/levels { Level }
+import ../rules/logbook { Logbook, Score }
 import ../rules/plan { Plan }
 import ../rules/race { Entry }
 import ../rules/snapshot { Snapshot }
@@ -17,7 +19,10 @@ data Gesture { pointer: Int, before: Plan, grip: Grip }
 
 const widest_grip = full_turn / 30
 
-pub var fleet = Plan(:lanes)
+live saved = storage.slot("logbook", Logbook {}, on.outside_change: follow_other_tab())
+live last_level = storage.slot("level", Text(""))
+
+pub var fleet = @saved.value.plan_for(Level.from_name(@last_level.value) else :lanes)
 pub var selected = Crew.coral
 pub var tool = Tool.soap
 pub var is_folded = true
@@ -35,7 +40,8 @@ pub live lineup = race.line_up(@tray, @fleet.entries())
 
 pub fn open(chosen: Level) {
   finish_gesture()
-  @fleet = Plan(chosen)
+  @fleet = @saved.value.plan_for(chosen)
+  @last_level.set(chosen.name)
   @selected = :coral
   @tool = :soap
   @history.clear()
@@ -51,18 +57,40 @@ pub fn set_folded(is_on: Bool) { @is_folded = is_on }
 
 pub fn go_back() {
   finish_gesture()
-  @history.undo(edit @fleet)
+  if @history.undo(edit @fleet) { save() }
 }
 
 pub fn go_forward() {
   finish_gesture()
-  @history.redo(edit @fleet)
+  if @history.redo(edit @fleet) { save() }
 }
 
 // Every change to the fleet ends here, once it's complete.
 fn record_change(take before: Plan) {
   if before == @fleet { return }
   @history.record(before)
+  save()
+}
+
+fn save() {
+  latest = @fleet
+  @saved.change(it => it.keep(latest))
+}
+
+// The history goes too, or Undo would erase what the other tab did.
+fn follow_other_tab() {
+  theirs = @saved.value.plan_for(@level)
+  if theirs == (@gesture?.before else @fleet) { return }
+  @fleet = theirs
+  @gesture = none
+  @history.clear()
+}
+
+pub fn best_score(of_level: Level) -> Score? { @saved.value.best(of_level) }
+
+pub fn record_score(score: Score) {
+  raced = @level
+  @saved.change(it => it.record(raced, score))
 }
 
 // A key or a second finger can make a change in the middle of a gesture, which ends the gesture.

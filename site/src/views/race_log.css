@@ -2,7 +2,7 @@ header { padding-block: 6px 2px; font-size: 2.8rem; text-align: center; }
 h3 { margin: 4px 0 0; font-size: 1.3rem; font-weight: 800; }
 h4 { margin: 0 0 2px; font-size: 1rem; font-weight: 800; }
 
-.stars { display: block; color: #d9cfba; line-height: 1; }
+.stars { display: block; color: var(--unearned, #d9cfba); line-height: 1; }
 .earned { color: #f5a300; }
 
 .log {
@@ -46,4 +46,6 @@ h4 { margin: 0 0 2px; font-size: 1rem; font-weight: 800; }
 .docked { background: #0d7350; }
 .docked::before { content: "✓"; }
 
-.advice { margin: 0; padding: 10px 12px; border-radius: 12px; background: #dff3fa; font-weight: 700; }
+.advice, .score { margin: 0; padding: 10px 12px; border-radius: 12px; font-weight: 700; }
+.advice { background: #dff3fa; }
+.score { background: #c9f7e3; text-align: center; }

@@ -3,6 +3,7 @@ import ../rules/race { Race }
 import ../rules/voyage { Voyage }
 import ../state/playback
 import ../state/trials
+import ../state/workshop
 import ../words
 import ./scissors { Silhouette }
 
@@ -21,6 +22,8 @@ pub view RaceLog(shown: Race) {
     if playback.is_over {
       if shown.voyages.first_where(it => not it.boat.is_docked) is some(lost) {
         <p class="advice">{words.advice(lost, trials.of(lost.boat.crew)?.docked_at is not none)}</p>
+      } else if workshop.best_score(workshop.level) is some(best) {
+        <p class="score">"You used {shown.dabs_used()} dabs. Your best is {best.dabs_used}."</p>
       }
       <p class="hint">
         "Each wake is tinted with its boat's color. Press play, or pick a line above to see that moment."

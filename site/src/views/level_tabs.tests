@@ -1,0 +1,70 @@
+import json
+import test_tabs { BrowserTab, css }
+import ../helpers {
+  add_dabs, choose_level, dish, drag_on_mat, launch_first, open_level, race_to_the_end,
+}
+import ../rules/logbook { Logbook }
+import ../rules/plan { Plan }
+
+with test_tabs
+
+fn stars(tab: BrowserTab, level: Int) -> Int {
+  tab.count(css(".levels > :nth-child({level}) .earned"))
+}
+
+test "each level keeps its own fleet, even after a reload" {
+  set_time_limit(120s)
+  tab = open_level(2)
+  add_dabs(tab, "Coral", 2)
+  launch_first(tab, "sunny")
+  drag_on_mat(tab, [(-20.0, 20.0)])
+  tab.reload()
+  expect tab.is_visible("Fan Out") and dish(tab) == "Soap: 3 left, 5 placed"
+  expect tab.texts(css(".position")) == ["45° left"]
+  expect tab.texts(css(".entrant")) == ["Sunny", "Coral", "Iris"]
+
+  choose_level(tab, 1)
+  add_dabs(tab, "Coral", 1)
+  tab.click("Undo")
+  choose_level(tab, 2)
+  choose_level(tab, 1)
+  expect dish(tab) == "Soap: 5 left, 3 placed"
+}
+
+test "stars are won by finishing a race, and a worse race doesn't take them away" {
+  set_time_limit(120s)
+  tab = open_level(1)
+  add_dabs(tab, "Sunny", 2)
+  add_dabs(tab, "Iris", 1)
+  tab.click("Launch!")
+  expect stars(tab, 1) == 0
+  tab.click("Skip to the end")
+  expect tab.is_visible("You used 6 dabs. Your best is 6.")
+
+  tab.click("Change boats")
+  tab.click("Remove notch A")
+  race_to_the_end(tab)
+  tab.reload()
+  expect (stars(tab, 1), stars(tab, 2)) == (3, 0)
+}
+
+test "two tabs share one dish, and neither can undo the other's work" {
+  set_time_limit(120s)
+  (first, second) = (open_level(1), open_level(1))
+  add_dabs(first, "Coral", 1)
+  add_dabs(second, "Iris", 2)
+  expect dish(first) == "Soap: 2 left, 6 placed" and dish(second) == dish(first)
+  expect first.is_disabled("Undo")
+}
+
+test "a saved fleet with too much soap isn't used, and nor is a damaged one" {
+  set_time_limit(120s)
+  var book = Logbook {}
+  book.keep(Plan(:lanes))
+  tab = open_level(1)
+  for (dabs, expected) in [("2", "2 left, 6"), ("3", "5 left, 3"), ("oops", "5 left, 3")] {
+    tab.store(:local, "logbook", json.encode(book).replace(`"dabs":1`, `"dabs":` + dabs))
+    tab.reload()
+    expect dish(tab) == "Soap: {expected} placed"
+  }
+}
