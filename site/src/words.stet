@@ -19,7 +19,7 @@ pub fn forecast(trial: Voyage) -> Text {
   outcome = match trial.ending().0 {
     :docked => "would dock"
     :no_soap => "has no soap to sail on"
-    :stalled(_) => "would stall in soapy water"
+    :stalled(_) => "would stall in the suds"
     :blocked => "would bump to a stop"
     :out_of_soap => "wouldn't dock"
   }

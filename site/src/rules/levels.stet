@@ -2,6 +2,7 @@ import ./body { Pose }
 import ./course { Course, Disc, Leg }
 import ./harbor { Harbor }
 import ./vector { Vector }
+import ./water { saturation }
 
 // The allowance is how many dabs the whole fleet has to share.
 pub table Level | title: Str      | allowance: Int {
@@ -26,6 +27,13 @@ pub table briefing(level: Level) -> Str {
   :suds       => "Someone has dripped soap in the tray. Find the clean water."
   :regatta    => "Ducks, suds, a tiny harbor and crossing wakes. Good luck, skipper!"
   :sink       => "Play with all the soap you like. What happens if you stir some into the water first?"
+}
+
+// How much soap the players have stirred into the Kitchen Sink.
+pub table Stirring | title: Str | soap: i32 {
+  fresh | "Fresh water" | 0
+  cloudy | "Cloudy" | saturation / 2
+  dishwater | "Dishwater" | saturation
 }
 
 // Distances are in millimeters, and a heading is in degrees clockwise from east.

@@ -1,9 +1,10 @@
 // The fleet that's being built.
 import storage
 import extra/undo
+import ../rules/course { Course }
 import ../rules/crew { Crew }
 import ../rules/hull { Hull, bearing_of, full_turn, turn_between }
-import ../rules/levels { Level }
+import ../rules/levels { Level, Stirring }
 import ../rules/logbook { Logbook, Score }
 import ../rules/plan { Plan }
 import ../rules/race { Entry }
@@ -25,6 +26,7 @@ live last_level = storage.slot("level", Text(""))
 pub var fleet = @saved.value.plan_for(Level.from_name(@last_level.value) else :lanes)
 pub var selected = Crew.coral
 pub var tool = Tool.soap
+pub var stirring = Stirring.fresh
 pub var is_folded = true
 var gesture: Gesture? = none
 var history = undo.History<Plan>.new(max_steps: 200)
@@ -34,7 +36,7 @@ pub live on_mat = @fleet.design(@selected)
 pub live can_undo = @history.can_undo()
 pub live can_redo = @history.can_redo()
 pub live scissors: Vector? = if @gesture?.grip is some(:scissors(at)) { at } else { none }
-pub live tray = @level.course()
+pub live tray = Course { ..@level.course(), stirred_soap: @stirring.soap }
 pub live starting_soap = Snapshot.of(@tray.starting_water())
 pub live lineup = race.line_up(@tray, @fleet.entries())
 
@@ -44,6 +46,7 @@ pub fn open(chosen: Level) {
   @last_level.set(chosen.name)
   @selected = :coral
   @tool = :soap
+  @stirring = :fresh
   @history.clear()
 }
 
@@ -53,6 +56,7 @@ pub fn select(boat: Crew) {
 }
 
 pub fn pick_up(chosen: Tool) { @tool = chosen }
+pub fn stir(chosen: Stirring) { @stirring = chosen }
 pub fn set_folded(is_on: Bool) { @is_folded = is_on }
 
 pub fn go_back() {

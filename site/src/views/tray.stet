@@ -13,6 +13,7 @@ import ../rules/vector { Vector }
 import ../state/playback
 import ../state/trials
 import ../state/workshop
+import ./stirring { StirringChoice }
 
 pub view Tray() {
   <div class="tray">
@@ -25,6 +26,7 @@ pub view Tray() {
       on.pointerdown={select_boat_at(Vector(event.x, event.y) * (F64(tray_width) / event.width))}
       on.mount={await animate(element)}
     ></canvas>
+    if workshop.level == :sink and playback.showing is none { <StirringChoice/> }
   </div>
 }
 

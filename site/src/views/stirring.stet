@@ -1,0 +1,13 @@
+import ../rules/levels { Stirring }
+import ../state/workshop
+
+// The Kitchen Sink's experiment, which shows that evenly soapy water gives no push.
+pub view StirringChoice() {
+  <div class="segmented" role="group" aria-label="Soap stirred into the water">
+    for choice in Stirring.all {
+      <button aria-pressed={workshop.stirring == choice} on.click={workshop.stir(choice)}>
+        {choice.title}
+      </button>
+    }
+  </div>
+}
