@@ -42,7 +42,13 @@ body {
   margin-bottom: 10px;
 }
 
+.regatta > header > button { color: var(--ink); font-weight: 700; }
+h1 img { width: 1.45em; height: 1.45em; }
+
 h1 {
+  display: flex;
+  align-items: center;
+  gap: 0.4em;
   margin: 0 auto 0 0;
   font-size: 1.7rem;
   font-weight: 800;

@@ -1,5 +1,5 @@
 import test_tabs { css }
-import ./helpers { choose_level, hue, open_level, tray_color }
+import ./helpers { choose_level, dish, hue, open_level, tray_color }
 
 with test_tabs
 
@@ -15,4 +15,25 @@ test "each level shows its own boats, ducks and spills" {
   choose_level(tab, 6)
   expect tab.texts(css(".briefing h2")) == ["Spilled Suds"]
   expect hue(tray_color(tab, 220.0, 120.0)) == "white"
+}
+
+test "the keys undo and launch, but can't change a fleet that's racing" {
+  set_time_limit(120s)
+  tab = open_level(1)
+  tab.click("Add a notch")
+  for key in ["l", "ctrl+z"] { tab.press(key) }
+  expect tab.is_visible("And they're off!")
+  tab.press("escape")
+  expect dish(tab) == "Soap: 4 left, 4 placed"
+  tab.press("ctrl+z")
+  expect dish(tab) == "Soap: 5 left, 3 placed"
+}
+
+test "the help opens and closes, and keeps the keys to itself" {
+  tab = open_level(1)
+  tab.click("How it works")
+  tab.press("l")
+  expect tab.is_visible("Why does a soap boat go?")
+  tab.click("Let's sail")
+  expect not tab.is_visible("Why does a soap boat go?") and tab.is_visible("Launch!")
 }

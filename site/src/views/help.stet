@@ -1,0 +1,50 @@
+import widgets/dialog
+import ../rules/boat { seconds_per_dab }
+
+pub view Help(on.close, children: view()) {
+  <dialog.Dialog class="help" aria-label="How it works" on.close={on.close()}>
+    <h2 tabindex="-1" autofocus>"Why does a soap boat go?"</h2>
+    <div class="figures">
+      <TugOfWar bow={46.0} stern={46.0} soap_width={0.0}>
+        <strong>"Clean water "</strong>"pulls on every edge alike, so nothing moves."
+      </TugOfWar>
+      <TugOfWar bow={46.0} stern={18.0} soap_width={80.0}>
+        <strong>"Soap at the stern "</strong>"weakens the pull behind. The bow wins!"
+      </TugOfWar>
+      <TugOfWar bow={18.0} stern={18.0} soap_width={180.0}>
+        <strong>"Used water "</strong>"is weak all round. It's a tie again, and the boat stalls."
+      </TugOfWar>
+    </div>
+    <h2>"How to play"</h2>
+    <ol>
+      <li><strong>"Cut "</strong>"each hull. All of it has to fit inside the ring of its own color."</li>
+      <li>
+        <strong>"Dab "</strong>
+        "its notches, and slide them to steer. Each notch uses up a dab in {seconds_per_dab} seconds. "
+        "The dotted line shows where the boat would go alone."
+      </li>
+      <li><strong>"Launch "</strong>"in an order that leaves clean water for the boats behind."</li>
+    </ol>
+    <p>
+      <strong>"Try it for real. "</strong>
+      "Cut a boat from a milk carton, float it in a tray, and touch its notch with dish soap. "
+      "Change the water before you try again!"
+    </p>
+    children()
+    <button class="primary" on.click={on.close()}>"Let's sail"</button>
+  </dialog.Dialog>
+}
+
+// `bow` and `stern` are the lengths of the arrows that show the pull at each end.
+view TugOfWar(bow: F64, stern: F64, soap_width: F64, children: view()) {
+  <figure>
+    <svg viewBox="0 0 180 90" aria-hidden="true">
+      <rect width="180" height="90" fill="#127091"/>
+      <rect width={soap_width} height="90" fill="#6fb2c4"/>
+      <path class="hull" d="M66 26 Q100 26 118 45 Q100 64 66 64 V49 H75 V41 H66 Z"/>
+      <path class="arrow" d="M124 45 h{bow} m-8 -7 l8 7 l-8 7"/>
+      <path class="arrow" d="M59 45 h{-stern} m8 -7 l-8 7 l8 7"/>
+    </svg>
+    <figcaption>children()</figcaption>
+  </figure>
+}
