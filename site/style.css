@@ -27,7 +27,7 @@ body {
 
 /* The page is as wide as it can be with the tray and its controls in view. */
 .regatta {
-  max-width: clamp(1060px, (100dvh - 226px) * 1.5 + 420px, 1700px);
+  max-width: clamp(1130px, (100dvh - 226px) * 1.5 + 420px, 1700px);
   margin-inline: auto;
   padding: 12px 20px;
   color: var(--ink);
@@ -135,3 +135,17 @@ button.go {
 button.go:hover { background: #e04632; }
 button.go:active { translate: 0 3px; box-shadow: 0 1px 0 #932516; }
 button.go svg { width: 1.2em; height: 1.2em; }
+
+@media (width < 900px) {
+  .regatta { max-width: 680px; padding: 10px; }
+  h1 { font-size: 1.35rem; }
+  .table-top { display: flex; flex-direction: column; }
+  .controls, .side-card { align-self: stretch; }
+  .briefing { flex-direction: column; }
+}
+
+/* On a phone the tray stays in view, so that the dotted line can be seen while a boat is changed. */
+@media (width < 900px) and (orientation: portrait) {
+  .stage { position: sticky; top: 2px; z-index: 2; }
+  html { scroll-padding-top: min(70vw, 460px); }
+}

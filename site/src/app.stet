@@ -12,6 +12,7 @@ import ./views/level_tabs { LevelTabs }
 import ./views/race_log { RaceLog }
 import ./views/replay { ReplayControls }
 import ./views/slipway { Slipway }
+import ./views/stirring { StirringChoice }
 import ./views/tray { Tray }
 
 view Page() {
@@ -30,11 +31,12 @@ view Page() {
         <div class="briefing">
           <h2>{workshop.level.title}</h2>
           <p>{briefing(workshop.level)}</p>
+          if workshop.level == :sink { <StirringChoice/> }
         </div>
         <div class="stage"><Tray/></div>
         if playback.showing is some(shown) {
-          <RaceLog shown={shown.race}/>
           <div class="controls"><ReplayControls shown={shown.race}/></div>
+          <RaceLog shown={shown.race}/>
         } else {
           <Bench/>
           <div class="controls"><Slipway/></div>

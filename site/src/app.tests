@@ -1,5 +1,5 @@
 import test_tabs { css }
-import ./helpers { choose_level, dish, hue, open_level, tray_color }
+import ./helpers { choose_level, dish, hue, open_level, race_to_the_end, tray_color }
 
 with test_tabs
 
@@ -36,4 +36,20 @@ test "the help opens and closes, and keeps the keys to itself" {
   expect tab.is_visible("Why does a soap boat go?")
   tab.click("Let's sail")
   expect not tab.is_visible("Why does a soap boat go?") and tab.is_visible("Launch!")
+}
+
+test "the workbench and the replay both fit a phone" {
+  set_time_limit(120s)
+  tab = open_level(8)
+  tab.resize(360, 740)
+  tab.click("Add a notch")
+  expect not tab.overflows_horizontally(css("html"))
+  expect tab.bounding_box(css("#tray")).y >= 0.0
+  race_to_the_end(tab)
+  expect not tab.overflows_horizontally(css("html"))
+}
+
+test "nothing that a child might press breaks the page" {
+  set_time_limit(120s)
+  open_level(1).run_random_steps(40)
 }

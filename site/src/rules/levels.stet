@@ -19,14 +19,14 @@ pub table Level | title: Str      | allowance: Int {
 pub fn Level.next(self) -> Level? { Level.all.get(Int(self) + 1) }
 
 pub table briefing(level: Level) -> Str {
-  :lanes      => "Each dab of soap drives a boat for two seconds. Give every boat enough to reach its harbor."
+  :lanes      => "Pick each boat, and add dabs of soap until its dotted line reaches its harbor. Then launch!"
   :fan        => "Slide a notch along the stern to steer. Soap on the left turns a boat to the right."
   :crossroads => "A boat can coast over a fresh wake, but it stalls in an old, wide one. Who should go first?"
   :squeeze    => "A boat docks only when all of it is inside. Get the scissors out!"
   :ducks      => "The ducks won't budge, so curve round them."
   :suds       => "Someone has dripped soap in the tray. Find the clean water."
   :regatta    => "Ducks, suds, a tiny harbor and crossing wakes. Good luck, skipper!"
-  :sink       => "Play with all the soap you like. What happens if you stir some into the water first?"
+  :sink       => "Heaps of soap! What if you stir some in first?"
 }
 
 // How much soap the players have stirred into the Kitchen Sink.

@@ -1,6 +1,8 @@
 canvas {
   display: block;
   width: 100%;
+  max-width: 400px;
+  margin-inline: auto;
   height: auto;
   aspect-ratio: 100 / 88;
   border-radius: 12px;

@@ -23,3 +23,7 @@
 
 .level { font-size: 0.65rem; text-align: center; }
 strong { display: block; font-size: 1.05rem; line-height: 1.2; }
+
+@media (width < 900px) {
+  .levels { width: 100%; }
+}

@@ -12,3 +12,7 @@
 
 .hint { margin-inline-start: 4px; font-weight: 400; }
 .entrant { display: flex; align-items: center; gap: 6px; font-weight: 700; }
+
+@media (width < 600px) {
+  .order { width: 100%; }
+}

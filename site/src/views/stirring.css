@@ -1,2 +1,2 @@
-.segmented { position: absolute; inset: auto auto 2px 50%; translate: -50%; white-space: nowrap; }
+.segmented { flex: none; margin-inline-start: auto; white-space: nowrap; }
 button { font-weight: 700; }

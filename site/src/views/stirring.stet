@@ -1,11 +1,16 @@
 import ../rules/levels { Stirring }
+import ../state/playback
 import ../state/workshop
 
 // The Kitchen Sink's experiment, which shows that evenly soapy water gives no push.
 pub view StirringChoice() {
   <div class="segmented" role="group" aria-label="Soap stirred into the water">
     for choice in Stirring.all {
-      <button aria-pressed={workshop.stirring == choice} on.click={workshop.stir(choice)}>
+      <button
+        disabled={playback.showing is not none}
+        aria-pressed={workshop.stirring == choice}
+        on.click={workshop.stir(choice)}
+      >
         {choice.title}
       </button>
     }

@@ -1,6 +1,5 @@
 /* An enamel baking tray, with a white lip and a navy rim. */
 .tray {
-  position: relative;
   padding: clamp(4px, 0.9vw, 11px);
   border: 3px solid var(--ink);
   border-radius: clamp(14px, 2vw, 24px);

@@ -13,7 +13,6 @@ import ../rules/vector { Vector }
 import ../state/playback
 import ../state/trials
 import ../state/workshop
-import ./stirring { StirringChoice }
 
 pub view Tray() {
   <div class="tray">
@@ -26,7 +25,6 @@ pub view Tray() {
       on.pointerdown={select_boat_at(Vector(event.x, event.y) * (F64(tray_width) / event.width))}
       on.mount={await animate(element)}
     ></canvas>
-    if workshop.level == :sink and playback.showing is none { <StirringChoice/> }
   </div>
 }
 
