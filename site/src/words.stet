@@ -33,6 +33,7 @@ pub table headline_of(what: Happening) -> Str {
   :launched    => "Launched"
   :met(_)      => "Used water"
   :stalled(_)  => "Stalled"
+  :freed       => "Drifted free"
   :docked      => "Docked!"
   :no_soap     => "Had no soap"
   :blocked     => "Bumped to a stop"

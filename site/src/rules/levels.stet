@@ -30,10 +30,10 @@ pub table briefing(level: Level) -> Str {
 }
 
 // How much soap the players have stirred into the Kitchen Sink.
-pub table Stirring | title: Str | soap: i32 {
-  fresh | "Fresh water" | 0
-  cloudy | "Cloudy" | saturation / 2
-  dishwater | "Dishwater" | saturation
+pub table Stirring | title: Str    | soap: i32 {
+  fresh            | "Fresh water" | 0
+  cloudy           | "Cloudy"      | saturation / 2
+  dishwater        | "Dishwater"   | saturation
 }
 
 // Distances are in millimeters, and a heading is in degrees clockwise from east.

@@ -5,6 +5,7 @@ import ./design { Notch }
 import ./harbor { Harbor }
 import ./hull { astern }
 import ./patterns { Pattern }
+import ./story
 import ./vector { Vector }
 
 fn leg(x: F64, y: F64, degrees: F64, home: Harbor) -> Leg {
@@ -53,6 +54,13 @@ test "a boat that docks on its own stalls in an earlier boat's wake" {
   // ahead of its center.
   met = last.pose_at(F64(last.encounters[0].first_step)).position.y
   expect 80.0 < met < 120.0 < last.pose_at(F64(step)).position.y < 200.0
+}
+
+test "a stalled boat can drift free, and still dock" {
+  race = raced([entry(:coral, :skiff, 3), entry(:iris, :skiff, 0), entry(:sunny, :skiff, 3)])
+  wake = crew.Source.boat(:coral)
+  expect story.of(race.voyages[2]).map(it => it.what)
+    == [:launched, :met(wake), :stalled(wake), :freed, :docked]
 }
 
 test "a boat that's short of soap is said to be" {
@@ -117,5 +125,6 @@ test "any fleet finishes in time, inside the tray" {
   for sailed in race.voyages {
     expect sailed.track.all(pose => 0.0 < pose.position.x < 540.0 and 0.0 < pose.position.y < 360.0)
     expect sailed.launch_step <= sailed.ending().1 <= race.steps
+    expect story.of(sailed).any(it => it.what == :docked) == sailed.boat.is_docked
   }
 }

@@ -7,6 +7,7 @@ pub type Happening =
   | launched
   | met(Source)
   | stalled(Source)
+  | freed
   | docked
   | no_soap
   | blocked
@@ -26,11 +27,13 @@ pub fn of(sailed: Voyage) -> List<Incident> {
     if encounter.stalled_at is some(step) {
       incidents.push(Incident { step, what: :stalled(encounter.source) })
     }
+
+    if encounter.freed_at is some(step) { incidents.push(Incident { step, what: :freed }) }
   }
 
   (ending, last_step) = sailed.ending()
   what: Happening = match ending {
-    :stalled(_) => return incidents
+    :stalled(_) => return incidents.sorted_by(it => it.step)
     :docked => :docked
     :no_soap => :no_soap
     :blocked => :blocked

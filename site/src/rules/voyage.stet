@@ -13,8 +13,17 @@ const drifting_speed = 18.0
 const thick_soap = water.saturation * 3 / 10
 const thin_soap = water.saturation / 10
 
-// A stretch of used water, which the boat was in from `first_step` to `last_step`.
-pub data Encounter { source: Source, first_step: Int, last_step: Int, stalled_at: Int? = none }
+// A stretch of used water, which the boat was in from `first_step` to `last_step`. A boat that
+// stalls may be freed later, if it drifts to where cleaner water can pull it.
+pub data Encounter {
+  source: Source,
+  first_step: Int,
+  last_step: Int,
+  stalled_at: Int? = none,
+  freed_at: Int? = none,
+}
+
+fn Encounter.is_stalled(self) -> Bool { @stalled_at is not none and @freed_at is none }
 
 pub type Ending = docked | no_soap | stalled(Source) | blocked | out_of_soap
 
@@ -46,6 +55,9 @@ pub fn Voyage.log(edit self, step: Int, surface: Water, has_bumped: Bool) {
   if is_under_way {
     @last_under_way = step
     @is_blocked = false
+    for edit encounter in @encounters {
+      if encounter.is_stalled() { encounter.freed_at = step }
+    }
   }
 
   is_racing = @boat.has_soap() or @last_under_way >= step - 1
@@ -59,20 +71,22 @@ fn Voyage.log_used_water(edit self, step: Int, surface: Water, is_under_way: Boo
   source = used_water_around(@boat, surface) else return
 
   // A boat's own soap always catches up with it after the last dab, which isn't worth a mention.
-  if source == :boat(@boat.crew) and not @boat.has_soap() and not @is_in_used_water(step - 1) {
-    return
-  }
+  if source == :boat(@boat.crew) and not @boat.has_soap() { return }
 
-  if not @is_in_used_water(step - 1) {
+  has_had_time_to_start = step - @launch_step > boat.steps_per_second
+  stalls_now =
+    has_had_time_to_start and not is_under_way and not @encounters.any(it => it.is_stalled())
+  carries_on = @encounters.last() is some(last)
+    and last.last_step == step - 1
+    and last.source == source
+    and last.freed_at is none
+  if not carries_on {
     @encounters.push(Encounter { source, first_step: step, last_step: step })
   }
 
   edit encounter = @encounters[@encounters.size - 1]
   encounter.last_step = step
-  has_had_time_to_start = step - @launch_step > boat.steps_per_second
-  if has_had_time_to_start and not is_under_way {
-    encounter.stalled_at = encounter.stalled_at else step
-  }
+  if stalls_now { encounter.stalled_at = step }
 }
 
 // Returns whose used water the boat is in, if any. Another's counts as soon as it's thick at any
@@ -93,10 +107,6 @@ fn thickest_soap(source: Source, corners: [Spot], surface: Water) -> Int {
   corners.map(corner => surface.soap_from(source, corner)).max() else 0
 }
 
-pub fn Voyage.is_in_used_water(self, step: Int) -> Bool {
-  @encounters.any(it => it.first_step <= step <= it.last_step)
-}
-
 pub fn Voyage.is_over(self) -> Bool {
   @track.size > 1 and (@boat.is_docked or (not @boat.has_soap() and @boat.speed() < drifting_speed))
 }
@@ -111,7 +121,7 @@ pub fn Voyage.ending(self) -> (Ending, Int) {
 
   if @boat.design.dabs() == 0 { return (:no_soap, @launch_step) }
   for encounter in @encounters {
-    if encounter.stalled_at is some(step) and step > @last_under_way {
+    if encounter.stalled_at is some(step) and encounter.is_stalled() {
       return (:stalled(encounter.source), step)
     }
   }

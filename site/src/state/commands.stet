@@ -11,7 +11,9 @@ const at_the_bench: List<Command<Action>> = [
   Command { id: Action.redo, label: "Redo", keys: "mod+shift+z" },
 ]
 
-const in_a_race: List<Command<Action>> = [Command { id: Action.leave_race, label: "Leave a race", keys: "escape" }]
+const in_a_race: List<Command<Action>> = [
+  Command { id: Action.leave_race, label: "Leave a race", keys: "escape" },
+]
 
 pub const all = at_the_bench + in_a_race
 

@@ -17,7 +17,9 @@ pub view Help(on.close, children: view()) {
     </div>
     <h2>"How to play"</h2>
     <ol>
-      <li><strong>"Cut "</strong>"each hull. All of it has to fit inside the ring of its own color."</li>
+      <li>
+        <strong>"Cut "</strong>"each hull. All of it has to fit inside the ring of its own color."
+      </li>
       <li>
         <strong>"Dab "</strong>
         "its notches, and slide them to steer. Each notch uses up a dab in {seconds_per_dab} seconds. "
