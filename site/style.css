@@ -38,7 +38,7 @@ body {
   display: flex;
   flex-wrap: wrap;
   align-items: center;
-  gap: 8px 14px;
+  gap: 8px 4px;
   margin-bottom: 10px;
 }
 
@@ -138,7 +138,7 @@ button.go svg { width: 1.2em; height: 1.2em; }
 
 @media (width < 900px) {
   .regatta { max-width: 680px; padding: 10px; }
-  h1 { font-size: 1.35rem; }
+  h1 { font-size: 1.25rem; }
   .table-top { display: flex; flex-direction: column; }
   .controls, .side-card { align-self: stretch; }
   .briefing { flex-direction: column; }

@@ -53,3 +53,10 @@ test "nothing that a child might press breaks the page" {
   set_time_limit(120s)
   open_level(1).run_random_steps(40)
 }
+
+test "the sound stays off after a reload" {
+  tab = open_level(1)
+  tab.click("Mute")
+  tab.reload()
+  expect tab.is_visible("Unmute")
+}

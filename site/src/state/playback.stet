@@ -3,6 +3,8 @@ import ../rules/boat { steps_per_second }
 import ../rules/levels { Level }
 import ../rules/logbook { Score }
 import ../rules/recording { Recording }
+import ../rules/story
+import ./sound
 import ./workshop
 
 pub var showing: Frozen<Recording>? = none
@@ -19,6 +21,7 @@ pub live steps_revealed = if @is_over { @last_step } else { @whole_step }
 
 pub fn launch() {
   workshop.finish_gesture()
+  sound.warm_up()
   @showing = Frozen.of(Recording(workshop.tray, workshop.fleet.entries()))
   @step = 0.0
   @is_playing = true
@@ -70,8 +73,17 @@ task play {
     // A hidden tab gets no frames, and mustn't miss the race.
     seconds = min(now - last_frame, 250.0) / 1000.0
     last_frame = now
-    @step += seconds * F64(steps_per_second)
+    advance_to(@step + seconds * F64(steps_per_second))
   }
 
   finish()
+}
+
+fn advance_to(next: F64) {
+  shown = @showing else return
+  for incident in shown.race.voyages.flat_map(story.of) {
+    if @step <= F64(incident.step) < next { sound.announce(incident.what) }
+  }
+
+  @step = next
 }

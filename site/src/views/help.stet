@@ -1,7 +1,19 @@
+import icons { Icon }
 import widgets/dialog
+import widgets/shortcuts
 import ../rules/boat { seconds_per_dab }
+import ../state/commands
 
-pub view Help(on.close, children: view()) {
+pub view HelpButton() {
+  var is_open = false
+
+  <button class="ghost" aria-label="How it works" on.click={@is_open = true}>
+    <Icon name={icons.lightbulb}/><span class="wide-only">"How it works"</span>
+  </button>
+  if @is_open { <Help on.close={@is_open = false}/> }
+}
+
+view Help(on.close) {
   <dialog.Dialog class="help" aria-label="How it works" on.close={on.close()}>
     <h2 tabindex="-1" autofocus>"Why does a soap boat go?"</h2>
     <div class="figures">
@@ -32,7 +44,9 @@ pub view Help(on.close, children: view()) {
       "Cut a boat from a milk carton, float it in a tray, and touch its notch with dish soap. "
       "Change the water before you try again!"
     </p>
-    children()
+    <details class="wide-only">
+      <summary>"Keys"</summary><shortcuts.Sheet commands={commands.all}/>
+    </details>
     <button class="primary" on.click={on.close()}>"Let's sail"</button>
   </dialog.Dialog>
 }
