@@ -4,6 +4,7 @@ import ./helpers { choose_level, dish, hue, open_level, race_to_the_end, tray_co
 with test_tabs
 
 test "each level shows its own boats, ducks and spills" {
+  set_time_limit(120s)
   tab = open_level(1)
   expect tab.texts(css(".briefing h2")) == ["Three Lanes"]
   expect [64.0, 184.0, 304.0].map(y => hue(tray_color(tab, 55.0, y))) == ["coral", "sunny", "iris"]

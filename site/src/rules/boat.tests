@@ -55,6 +55,12 @@ test "the patterns have the habits that they're said to" {
     > sailed(notched(:skiff, astern + 60), 3).pose.heading
 }
 
+test "a lopsided hull curves, though its notch is in the middle" {
+  var built = notched(:skiff, astern)
+  built.hull.cut(Vector(20, 7), Vector(-16.5, 7), is_folded: false)
+  expect sailed(built, 3).pose.heading.abs() > 0.2
+}
+
 test "a dab lasts two seconds" {
   built = notched(:skiff, astern, dabs: 2)
   expect sailed(built, 3).has_soap() and not sailed(built, 4).has_soap()

@@ -31,7 +31,7 @@ table solution(level: Level) -> List<Rig> {
   :sink       => [(:coral, skiff, 0, 3), (:iris, skiff, 0, 3), (:sunny, skiff, 0, 3)]
 }
 
-fn docked_count(level: Level, rigs: [Rig]) -> Int {
+fn raced(level: Level, rigs: [Rig]) -> race.Race {
   var fleet = Plan(level)
   for place, (boat, paper, offset, dabs) in rigs {
     fleet.launch_at(boat, place)
@@ -40,12 +40,29 @@ fn docked_count(level: Level, rigs: [Rig]) -> Int {
     for _ in 1..dabs { expect fleet.add_dab(boat, 0) }
   }
 
-  race.run(level.course(), fleet.entries(), (_, _) => {}).docked_count()
+  race.run(level.course(), fleet.entries(), (_, _) => {})
 }
+
+fn docked_count(level: Level, rigs: [Rig]) -> Int { raced(level, rigs).docked_count() }
 
 test "every level can be won within its allowance" {
   level = each(Level.all)
   expect docked_count(level, solution(level)) == 3
+}
+
+// This places the outline as the drawing does, and not as the docking rule does.
+test "a boat is drawn wholly inside its harbor from the step at which it docks" {
+  level = each(Level.all)
+  finished = raced(level, solution(level))
+  for sailed in finished.voyages {
+    home = level.course().leg(sailed.boat.crew).harbor
+    for step in [sailed.ending().1, finished.steps] {
+      for corner in sailed.boat.design.hull.outline() {
+        place = sailed.pose_at(F64(step)).place(corner - sailed.boat.body.balance_point)
+        expect place.distance_to(home.center.vector()) < home.radius_mm() + 0.01
+      }
+    }
+  }
 }
 
 test "no level is won by the fleet that it starts with" {

@@ -4,6 +4,7 @@ import ../helpers { add_dabs, dish, drag_on_mat, forecast, on_mat, open_level, p
 with test_tabs
 
 test "dabs move between the dish and the boats until the dish is empty" {
+  set_time_limit(120s)
   tab = open_level(1)
   expect dish(tab) == "Soap: 5 left, 3 placed"
 

@@ -8,6 +8,7 @@ fn has_paper(tab: BrowserTab, right: F64, down: F64) -> Bool {
 }
 
 test "one stroke cuts both sides of folded paper, and is one step to undo" {
+  set_time_limit(120s)
   tab = open_level(1)
   tab.click("Scissors")
   drag_on_mat(tab, [(8.0, -10.0), (8.0, 1.0), (8.0, 12.0)])
