@@ -1,5 +1,7 @@
 import test_tabs { css, role }
-import ../helpers { add_dabs, dish, drag_on_mat, forecast, on_mat, open_level, point_on_mat }
+import ../helpers {
+  add_dabs, dish, drag_on_mat, forecast, mat_color, on_mat, open_level, point_on_mat,
+}
 
 with test_tabs
 
@@ -51,6 +53,9 @@ test "a press on a boat with no notch cuts one there" {
   tab.click("Remove notch A")
   drag_on_mat(tab, [(-20.0, 20.0)])
   expect tab.texts(css(".position")) == ["45° left"] and dish(tab) == "Soap: 5 left, 3 placed"
+
+  // Its bright green handle is on that side of the mat.
+  expect mat_color(tab, -23.8, 27.0).g > 200 and mat_color(tab, 23.8, 27.0).g < 150
 }
 
 test "a drag that's interrupted puts the notch back" {

@@ -2,6 +2,9 @@ import test_tabs { BrowserTab, css, wait }
 import ../helpers {
   dish, hue, launch_first, open_crossroads, open_level, race_to_the_end, tray_color,
 }
+import ../rules/crew { Crew }
+import ../rules/plan { Plan }
+import ../rules/race
 
 with test_tabs
 
@@ -55,6 +58,21 @@ test "the replay marks the stretch of used water, once the boat has reached it" 
   expect is_crossing_marked(tab)
   tab.click(css(".log.boat-iris button:first-of-type"))
   expect clock(tab) == "4.0 s" and not is_crossing_marked(tab)
+}
+
+test "the replay marks where a boat met used water and where it stalled, but not ahead of time" {
+  set_time_limit(120s)
+  var fleet = Plan(:crossroads)
+  for boat in [Crew.coral, :sunny, :iris, :iris] { fleet.add_dab(boat, 0) }
+  iris = race.run(fleet.level.course(), fleet.entries(), (_, _) => {}).voyages[2]
+  steps = [iris.encounters[0].first_step, iris.encounters[0].stalled_at else panic("no stall")]
+  places = steps.map(step => iris.track[step - 120].position)
+
+  tab = open_crossroads()
+  race_to_the_end(tab)
+  expect places.all(place => hue(tray_color(tab, place.x, place.y)) == "white")
+  tab.type("Replay time", "120")
+  expect places.all(place => hue(tray_color(tab, place.x, place.y)) != "white")
 }
 
 test "a race gives nothing away until it happens, and ends by itself" {

@@ -21,6 +21,12 @@ test "a boat is chosen by its berth or its harbor, and not by open water" {
   expect selected(tab) == "Sunny"
 }
 
+test "a boat is drawn pointing the way that it will sail" {
+  // Coral heads south from (190, 45). Its bow is 28 mm ahead of there, and its stern 15 behind.
+  tab = open_level(3)
+  expect [24.0, 66.0].map(y => hue(tray_color(tab, 188.0, y))) == ["water", "coral"]
+}
+
 test "a boat's ghost appears in its harbor once it would dock, and the race ends there too" {
   set_time_limit(120s)
   tab = open_level(1)
