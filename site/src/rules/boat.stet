@@ -19,7 +19,7 @@ const step_seconds = 1.0 / F64(steps_per_second)
 const plume_radius = 11.0
 const plume_peak = 15_000.0
 
-// The mound lies this far out from the notch, since soap can't spread under the paper.
+// The mound lies this far out from the notch, so that little of it reaches round the hull's sides.
 const plume_offset = 10.0
 
 // This turns tension times millimeters into the units of force that the drag is in.
