@@ -56,6 +56,7 @@ fn spread_along(edit amounts: [i32], first: Cell, stride: Cell, count: Cell) {
 
   var cell = first, here = amounts[first], inflow = i32(0)
   for _ in 1..count {
+    // The only soap that isn't in a cell is what's flowing into this one.
     invariant amounts.sum(amount => Int(amount)) + inflow
       == (old amounts).sum(amount => Int(amount))
     invariant here == amounts[cell]

@@ -44,6 +44,7 @@ pub proof fn covers_all_between(
   disc_is_convex(a.x - x, a.y - y, b.x - x, b.y - y, scale * harbor.radius, of_a, of_b)
 }
 
+// A blend of two points is never further from the center than both of them.
 proof fn disc_is_convex(x1: Int, y1: Int, x2: Int, y2: Int, radius: Int, p: Int, q: Int) {
   require p >= 0 and q >= 0
   require squared(x1) + squared(y1) <= squared(radius)
@@ -55,7 +56,6 @@ proof fn disc_is_convex(x1: Int, y1: Int, x2: Int, y2: Int, radius: Int, p: Int,
   prove squared(p * x1 + q * x2) + squared(p * y1 + q * y2) == (p + q) * weighted - apart
   prove apart >= 0
   prove weighted <= (p + q) * squared(radius)
-  prove (p + q) * weighted <= squared((p + q) * radius)
 }
 
 test "one corner that's a hair outside is too many" {
