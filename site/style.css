@@ -27,7 +27,7 @@ body {
 
 /* The page is as wide as it can be with the tray and its controls in view. */
 .regatta {
-  max-width: clamp(1130px, (100dvh - 226px) * 1.5 + 420px, 1700px);
+  max-width: clamp(1110px, (100dvh - 226px) * 1.5 + 420px, 1700px);
   margin-inline: auto;
   padding: 12px 20px;
   color: var(--ink);
@@ -82,7 +82,7 @@ h1 {
   display: flex;
   flex-wrap: wrap;
   align-items: end;
-  gap: 10px 16px;
+  gap: 10px;
 }
 
 .side-card {
@@ -122,7 +122,7 @@ button.go {
   flex: 1;
   height: 52px;
   margin-bottom: 4px;
-  padding-inline: 18px;
+  padding-inline: 12px;
   border: none;
   border-radius: 16px;
   color: white;

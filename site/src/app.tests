@@ -50,6 +50,13 @@ test "the workbench and the replay both fit a phone" {
   expect not tab.overflows_horizontally(css("html"))
 }
 
+test "Launch is in view on a small laptop" {
+  tab = open_level(7)
+  tab.resize(1366, 660)
+  button = tab.bounding_box("Launch!")
+  expect button.y + button.height <= 660.0
+}
+
 test "nothing that a child might press breaks the page" {
   set_time_limit(120s)
   open_level(1).run_random_steps(40)
