@@ -37,7 +37,7 @@ pub fn Course.starting_water(self) -> Water {
 pub data Contact { corner: Vector, outward: Vector, depth: F64 }
 
 // Finds the corner that's deepest in the tray's side or in one of the obstacles, if any is.
-pub fn deepest_contact(corners: [Spot], obstacles: [Disc]) -> Contact? {
+pub fn deepest_contact(corners: [Spot], center: Vector, obstacles: [Disc]) -> Contact? {
   var contacts = List<Contact>()
   for corner in corners.map(it => it.vector()) {
     in_tray = Vector(corner.x.clamp(0.0, F64(tray_width)), corner.y.clamp(0.0, F64(tray_height)))
@@ -49,9 +49,13 @@ pub fn deepest_contact(corners: [Spot], obstacles: [Disc]) -> Contact? {
     for obstacle in obstacles {
       offset = corner - obstacle.center
       depth = obstacle.radius - offset.length()
-      if depth > 0.0 {
-        contacts.push(Contact { corner, outward: offset.direction(), depth })
-      }
+      if depth <= 0.0 { continue }
+
+      // A corner that's beyond the obstacle's middle has to come back. Sending it out on the far
+      // side would drag the rest of the hull further in.
+      away = center - obstacle.center
+      way_out = if offset.dot(away) < 0.0 { away } else { offset }
+      contacts.push(Contact { corner, outward: way_out.direction(), depth })
     }
   }
 

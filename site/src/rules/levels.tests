@@ -86,6 +86,7 @@ test "no pattern fits the tightest harbor, so it needs the scissors" {
 
 test "even an uncut sheet starts clear of the ducks and the tray's sides" {
   tray = each(Level.all).course()
-  corners = body.Body(Hull.uncut()).corners_at(tray.leg(each(Crew.all)).berth)
-  expect course.deepest_contact(corners, tray.ducks) is none
+  berth = tray.leg(each(Crew.all)).berth
+  corners = body.Body(Hull.uncut()).corners_at(berth)
+  expect course.deepest_contact(corners, berth.position, tray.ducks) is none
 }

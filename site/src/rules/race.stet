@@ -71,7 +71,7 @@ fn Race.advance(edit self, tray: Course, edit surface: Water) {
 
     edit current = @voyages[place]
     current.boat.sail(surface)
-    contact = course.deepest_contact(current.boat.corners(), obstacles)
+    contact = course.deepest_contact(current.boat.corners(), current.boat.pose.position, obstacles)
     if contact is some(touch) { current.boat.bump(touch) }
     current.log(@steps, surface, has_bumped: contact is not none)
   }

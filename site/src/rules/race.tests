@@ -108,6 +108,21 @@ test "a boat never sails through another" {
   }
 }
 
+test "a boat that's launched on top of another slides off it, and no further" {
+  (home, berth) = (Harbor(500, 40, 30), Vector(270, 180))
+  other = berth + each(Vector(0, 0), Vector(-5, 11), Vector(7, 1))
+  legs = [leg(berth.x, berth.y, 0, home), leg(other.x, other.y, 100, home), leg(50, 50, 0, home)]
+  entries = [entry(:sunny, each(Pattern.fish, :barge, :pip), 0), entry(:coral, :dart, 0)]
+
+  // Neither has any soap, so all that they do is get out of each other's way.
+  boats = raced(entries, tray: Course { legs }).voyages.map(it => it.boat)
+  for i, vessel in boats {
+    fender = boats[1 - i].fender()
+    expect vessel.corners().all(it => it.vector().distance_to(fender.center) > fender.radius - 0.1)
+    expect vessel.pose.position.distance_to(berth) < 40.0
+  }
+}
+
 test "any fleet finishes in time, inside the tray" {
   var chance = random.new(u64(each(0..40)))
   entries = Crew.all.map(name => {
