@@ -1,7 +1,7 @@
 // One boat on the water.
 import math
 import ./body { Body, Motion, Pose }
-import ./course { Contact, Disc }
+import ./course { Contact, Course, Disc, Obstacle }
 import ./crew { Crew }
 import ./design { Design }
 import ./harbor { Harbor }
@@ -66,8 +66,24 @@ pub fn Boat.shed_soap(edit self, edit surface: Water) {
   @steps_afloat += 1
 }
 
+// Sails for one step among the obstacles, and returns whether the boat touched any.
+pub fn Boat.take_step(edit self, surface: Water, tray: Course, other_boats: [Disc]) -> Bool {
+  start = @pose
+  @sail(surface)
+  if @is_docked { return false }
+  has_bumped = @fend_off(tray.obstacles(other_boats))
+  if tray.has_room_for(@corners()) or not tray.has_room_for(@body.corners_at(start)) {
+    return has_bumped
+  }
+
+  // It's wedged in a gap that's too narrow for it.
+  @pose = start
+  @velocity = Motion {}
+  true
+}
+
 // Moves the boat for one step, by the surface's pull and the water's drag.
-pub fn Boat.sail(edit self, surface: Water) {
+fn Boat.sail(edit self, surface: Water) {
   // It docks as soon as it's wholly inside, and no sooner.
   claim @is_docked == @harbor.holds(@body.corners_at(@pose))
   claim if old @is_docked { identical(self, old self) }
@@ -92,9 +108,22 @@ pub fn Boat.fender(self) -> Disc {
   Disc { center: @pose.position, radius: (@body.area / math.pi).sqrt() }
 }
 
+// Backs out of each obstacle in turn, and returns whether the boat was in any.
+fn Boat.fend_off(edit self, obstacles: [Obstacle]) -> Bool {
+  var corners = @corners(), has_bumped = false
+  for obstacle in obstacles {
+    contact = obstacle.contact(corners, @pose.position) else continue
+    @bump(contact)
+    corners = @corners()
+    has_bumped = true
+  }
+
+  has_bumped
+}
+
 // Stops a corner from going further into what it has hit. Wet paper doesn't bounce, so this only
 // ever takes energy away.
-pub fn Boat.bump(edit self, contact: Contact) {
+fn Boat.bump(edit self, contact: Contact) {
   claim if old @is_docked { identical(self, old self) }
 
   if @is_docked { return }

@@ -3,7 +3,7 @@ import ./body { Pose }
 import ./crew { Crew }
 import ./film { tray_height, tray_width }
 import ./harbor { Harbor }
-import ./spot { Spot }
+import ./spot { Spot, ticks_per_mm }
 import ./vector { Vector }
 import ./water { Water, saturation }
 
@@ -36,28 +36,54 @@ pub fn Course.starting_water(self) -> Water {
 // A corner of a hull has gone `depth` into something, and `outward` is the way back out.
 pub data Contact { corner: Vector, outward: Vector, depth: F64 }
 
-// Finds the corner that's deepest in the tray's side or in one of the obstacles, if any is.
-pub fn deepest_contact(corners: [Spot], center: Vector, obstacles: [Disc]) -> Contact? {
-  var contacts = List<Contact>()
-  for corner in corners.map(it => it.vector()) {
-    in_tray = Vector(corner.x.clamp(0.0, F64(tray_width)), corner.y.clamp(0.0, F64(tray_height)))
-    if in_tray != corner {
-      way_back = in_tray - corner
-      contacts.push(Contact { corner, outward: way_back.direction(), depth: way_back.length() })
-    }
+// A disc is a duck or another boat. A side of the tray runs through `point`, and faces `inward`.
+pub type Obstacle = disc(Disc) | side(point: Vector, inward: Vector)
 
-    for obstacle in obstacles {
-      offset = corner - obstacle.center
-      depth = obstacle.radius - offset.length()
-      if depth <= 0.0 { continue }
+const sides: List<Obstacle> = [
+  :side(Vector(0, 0), Vector(1, 0)),
+  :side(Vector(0, 0), Vector(0, 1)),
+  :side(Vector(F64(tray_width), 0), Vector(-1, 0)),
+  :side(Vector(0, F64(tray_height)), Vector(0, -1)),
+]
 
-      // A corner that's beyond the obstacle's middle has to come back. Sending it out on the far
-      // side would drag the rest of the hull further in.
-      away = center - obstacle.center
-      way_out = if offset.dot(away) < 0.0 { away } else { offset }
-      contacts.push(Contact { corner, outward: way_out.direction(), depth })
+// Backing out of one obstacle can push a hull into another, so the ones that never give come last.
+pub fn Course.obstacles(self, other_boats: [Disc]) -> List<Obstacle> {
+  other_boats.map(it => Obstacle.disc(it)) + @ducks.map(it => Obstacle.disc(it)) + sides
+}
+
+// Finds the corner that's deepest in this obstacle, if any is. `center` is the hull's.
+pub fn Obstacle.contact(self, corners: [Spot], center: Vector) -> Contact? {
+  corners.filter_map(corner => @contact_at(corner.vector(), center)).max_by(it => it.depth)
+}
+
+fn Obstacle.contact_at(self, corner: Vector, center: Vector) -> Contact? {
+  (depth, way_out) = match self {
+    :side(point, inward) => ((point - corner).dot(inward), inward)
+    :disc(disc) => {
+      (offset, away) = (corner - disc.center, center - disc.center)
+
+      // A corner that's beyond the disc's middle has to come back. Sending it out on the far side
+      // would drag the rest of the hull further in.
+      (disc.radius - offset.length(), if offset.dot(away) < 0.0 { away } else { offset })
     }
   }
 
-  contacts.max_by(contact => contact.depth)
+  if depth > 0.0 { Contact { corner, outward: way_out.direction(), depth } } else { none }
+}
+
+// Wet paper gives a little, so a corner may press this many ticks into a duck or a side.
+const give = ticks_per_mm / 2
+
+// Whether these corners are all in the tray and out of the ducks, to within the paper's give.
+pub fn Course.has_room_for(self, corners: [Spot]) -> Bool {
+  corners.all(corner => is_in_tray(corner) and @ducks.all(duck => is_clear_of(corner, duck)))
+}
+
+fn is_in_tray(corner: Spot) -> Bool {
+  -give <= corner.x <= tray_width * ticks_per_mm + give
+    and -give <= corner.y <= tray_height * ticks_per_mm + give
+}
+
+fn is_clear_of(corner: Spot, duck: Disc) -> Bool {
+  corner.vector().distance_to(duck.center) >= duck.radius - F64(give) / F64(ticks_per_mm)
 }

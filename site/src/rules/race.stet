@@ -64,15 +64,13 @@ fn Race.advance(edit self, tray: Course, edit surface: Water) {
   surface.spread()
 
   for place in 0..afloat {
-    var obstacles = copy tray.ducks
+    var others = List<Disc>()
     for other in 0..afloat {
-      if other != place { obstacles.push(@voyages[other].boat.fender()) }
+      if other != place { others.push(@voyages[other].boat.fender()) }
     }
 
     edit current = @voyages[place]
-    current.boat.sail(surface)
-    contact = course.deepest_contact(current.boat.corners(), current.boat.pose.position, obstacles)
-    if contact is some(touch) { current.boat.bump(touch) }
-    current.log(@steps, surface, has_bumped: contact is not none)
+    has_bumped = current.boat.take_step(surface, tray, others)
+    current.log(@steps, surface, has_bumped)
   }
 }

@@ -3,7 +3,8 @@ import ./body { Pose }
 import ./course { Leg }
 import ./design { Notch }
 import ./harbor { Harbor }
-import ./hull { astern }
+import ./hull { Hull, Reach, astern }
+import ./levels { Level }
 import ./patterns { Pattern }
 import ./story
 import ./vector { Vector }
@@ -123,20 +124,100 @@ test "a boat that's launched on top of another slides off it, and no further" {
   }
 }
 
-test "any fleet finishes in time, inside the tray" {
-  var chance = random.new(u64(each(0..40)))
-  entries = Crew.all.map(name => {
-    reaches = List.filled_by(60, _ => hull.Reach(70 + chance.below(251)))
+// How many millimeters any corner ever went into a side or a duck. This places the outline as the
+// drawing does, and not as the rules do.
+fn deepest_intrusion(race: Race, tray: Course) -> F64 {
+  var deepest = 0.0
+  for sailed in race.voyages {
+    outline = sailed.boat.design.hull.outline()
+    for pose in sailed.track {
+      for corner in outline {
+        place = pose.place(corner - sailed.boat.body.balance_point)
+        for depth in [-place.x, -place.y, place.x - 540.0, place.y - 360.0] {
+          deepest = max(deepest, depth)
+        }
+
+        for duck in tray.ducks {
+          deepest = max(deepest, duck.radius - place.distance_to(duck.center))
+        }
+      }
+    }
+  }
+
+  deepest
+}
+
+// The notches are given as (bearing, dabs).
+fn rigged(name: Crew, pattern: Pattern, notches: [(Int, Int)]) -> Entry {
+  cut = notches.map(((bearing, dabs)) => Notch { bearing, dabs })
+  Entry { crew: name, design: Design { hull: pattern.hull(), notches: cut } }
+}
+
+test "two boats that meet at a berth don't carry each other off through the side" {
+  tray = Level.suds.course()
+  entries = [
+    rigged(:iris, :fish, [(365, 5)]),
+    rigged(:sunny, :fish, [(34, 2), (327, 2), (342, 0)]),
+    rigged(:coral, :dart, []),
+  ]
+
+  race = raced(entries, tray: tray)
+  expect deepest_intrusion(race, tray) < 0.01
+  expect race.voyages[2].boat.pose.position.distance_to(tray.leg(:coral).berth.position) < 40.0
+}
+
+test "a boat that's launched on another doesn't shove it through the side" {
+  home = Harbor(500, 40, 30)
+  tray = Course { legs: [leg(20, 20, 45, home), leg(34, 34, 0, home), leg(270, 180, 0, home)] }
+  race = raced([entry(:coral, :pip, 0), entry(:sunny, :barge, 0)], tray: tray)
+  expect deepest_intrusion(race, tray) < 0.01
+}
+
+test "a boat sticks in a gap that's too narrow for it, and a smaller one gets through" {
+  tray = Course {
+    legs: List.filled(3, leg(60, 180, 0, Harbor(330, 180, 60))),
+    ducks: [Disc(200, 138, 25), Disc(200, 222, 25)],
+  }
+
+  wide = raced([entry(:coral, :barge, 3)], tray: tray)
+  expect wide.voyages[0].ending().0 == :blocked and deepest_intrusion(wide, tray) < 0.51
+  expect trial(tray, entry(:coral, :pip, 3)).boat.is_docked
+}
+
+test "a boat that meets the side at a slant slides along it" {
+  tray = Course { legs: List.filled(3, leg(60, 50, -20, Harbor(60, 300, 40))) }
+  sailed = trial(tray, entry(:coral, :skiff, 3))
+  touched = sailed.track.first_where(pose => sailed.boat.body.corners_at(pose).any(it => it.y <= 1))
+    else panic("it missed the side")
+  expect sailed.boat.pose.position.x > touched.position.x + 150.0
+}
+
+// Half of the hulls are patterns, and half of the notches are near the stern, so that boats get far
+// enough to meet.
+fn drawn_fleet(seed: Int) -> List<Entry> {
+  var chance = random.new(u64(seed))
+  var entries = Crew.all.map(name => {
+    jagged = Hull { reaches: List.filled_by(60, _ => Reach(70 + chance.below(251))) }
+    paper = Pattern.all.get(chance.below(2 * Pattern.all.size))?.hull() else jagged
     notches = List.filled_by(chance.below(4), _ => Notch {
-      bearing: chance.below(720),
+      bearing: if chance.below(2) == 0 { chance.below(720) } else { 300 + chance.below(120) },
       dabs: chance.below(6),
     })
 
-    Entry { crew: name, design: Design { hull: hull.Hull { reaches }, notches } }
+    Entry { crew: name, design: Design { hull: paper, notches } }
   })
 
-  race = raced(entries)
+  chance.shuffle(edit entries)
+  entries
+}
+
+test "any fleet finishes in time, with every hull inside the tray and out of the ducks" {
+  set_time_limit(120s)
+  seed = each(0..90)
+  tray = Level.all.get(seed % (Level.all.size + 1))?.course() else crossing
+  race = raced(drawn_fleet(seed), tray: tray)
   expect race.steps < step_limit
+  expect deepest_intrusion(race, tray) < 0.51
   for sailed in race.voyages {
     expect sailed.track.all(pose => 0.0 < pose.position.x < 540.0 and 0.0 < pose.position.y < 360.0)
     expect sailed.launch_step <= sailed.ending().1 <= race.steps
