@@ -20,6 +20,14 @@ pub fn Logbook.plan_for(self, level: Level) -> Plan {
 }
 
 pub fn Logbook.keep(edit self, fleet: Plan) {
+  // The fleet comes back just as it was kept, and nothing else is touched.
+  claim @plan_for(fleet.level) == fleet
+  claim every other: Level {
+    other == fleet.level or @plan_for(other) == (old self).plan_for(other)
+  }
+
+  claim identical(@best_scores, old @best_scores)
+
   @fleets[fleet.level.name] = Fleet { designs: fleet.designs, launch_order: fleet.launch_order }
 }
 

@@ -18,14 +18,36 @@ pub type Plan {
   claim @designs.sum(it => it.dabs()) + @dabs_remaining == @level.allowance
   // Nobody gets more soap by borrowing from an empty dish.
   claim @dabs_remaining >= 0
-  claim launches_each_once(@launch_order)
+  claim @launch_order.size == 3 and (every boat: Crew { @launch_order.has(boat) })
+  // No edit gets a larger allowance by changing the level.
+  claim every method { @level == old @level }
 
 fn launches_each_once(order: [Crew]) -> Bool {
   order.size == 3 and order.has(:coral) and order.has(:sunny) and order.has(:iris)
 }
 
+// The launch order and the other two boats are as they were.
+spec fn Plan.differs_only_in(self, boat: Crew, before: Plan) -> Bool {
+  @launch_order == before.launch_order
+    and (every other: Crew { other == boat or @design(other) == before.design(other) })
+}
+
+// All that has changed is this boat's notches, and with them the dish.
+spec fn Plan.differs_only_in_notches(self, boat: Crew, before: Plan) -> Bool {
+  @differs_only_in(boat, before) and @design(boat).hull == before.design(boat).hull
+}
+
+spec fn Plan.differs_only_in_notch(self, boat: Crew, notch: Int, before: Plan) -> Bool {
+  (now, was) = (@design(boat).notches, before.design(boat).notches)
+  @differs_only_in_notches(boat, before)
+    and now.size == was.size
+    and (every other in 0..now.size { other == notch or now[other] == was[other] })
+}
+
 // Every boat starts as a skiff, with one dab at its stern.
 pub fn Plan.new(level: Level) -> Plan {
+  claim result.level == level
+
   skiff = Design { hull: Pattern.skiff.hull(), notches: [Notch { bearing: astern, dabs: 1 }] }
   Plan {
     level,
@@ -41,9 +63,22 @@ pub fn Plan.restore(
   take designs: List<Design>,
   take launch_order: List<Crew>,
 ) -> Plan? {
+  spec has_three_boats = old designs.size == 3 and old launch_order.size == 3
+  spec launches_all = every boat: Crew { (old launch_order).has(boat) }
+  spec is_affordable = (old designs).sum(it => it.dabs()) <= level.allowance
+  claim (result is not none) == (has_three_boats and launches_all and is_affordable)
+  claim if result is some(plan) {
+    plan.level == level and plan.designs == old designs and plan.launch_order == old launch_order
+  }
+
   dabs_remaining = level.allowance - designs.sum(it => it.dabs())
   if designs.size != 3 or dabs_remaining < 0 or not launches_each_once(launch_order) { return none }
   Plan { level, designs, launch_order, dabs_remaining }
+}
+
+// Whatever plan the players make, it's restored just as it was.
+pub proof fn every_plan_is_restored(plan: Plan) {
+  claim Plan.restore(plan.level, plan.designs, plan.launch_order) == plan
 }
 
 pub fn Plan.design(self, boat: Crew) -> read Design { @designs[Int(boat)] }
@@ -72,6 +107,9 @@ pub fn Plan.add_dab(edit self, boat: Crew, notch: Int) -> ignorable Bool {
     identical(self, old self)
   }
 
+  claim @design(boat).notches[notch].bearing == old @design(boat).notches[notch].bearing
+  claim @differs_only_in_notch(boat, notch, old self)
+
   edit target = @designs[Int(boat)].notches[notch]
   if @dabs_remaining == 0 or target.dabs == notch_capacity { return false }
   target.dabs += 1
@@ -81,6 +119,11 @@ pub fn Plan.add_dab(edit self, boat: Crew, notch: Int) -> ignorable Bool {
 
 // Puts one of a notch's dabs back in the dish, if it has any.
 pub fn Plan.remove_dab(edit self, boat: Crew, notch: Int) {
+  require 0 <= notch < @design(boat).notches.size
+  spec was = old @design(boat).notches[notch]
+  claim @design(boat).notches[notch] == Notch { ..was, dabs: max(was.dabs - 1, 0) }
+  claim @differs_only_in_notch(boat, notch, old self)
+
   edit target = @designs[Int(boat)].notches[notch]
   if target.dabs == 0 { return }
   target.dabs -= 1
@@ -89,6 +132,11 @@ pub fn Plan.remove_dab(edit self, boat: Crew, notch: Int) {
 
 // Cuts a notch, unless the hull has all that it can take. It gets a dab if there's one to spare.
 pub fn Plan.add_notch(edit self, boat: Crew, bearing: Bearing) {
+  spec was = old @design(boat).notches
+  spec added = Notch { bearing, dabs: if old @dabs_remaining > 0 { 1 } else { 0 } }
+  claim @design(boat).notches == if was.size < max_notches { was + [added] } else { was }
+  claim @differs_only_in_notches(boat, old self)
+
   if @design(boat).notches.size == max_notches { return }
   dabs = min(@dabs_remaining, 1)
   @designs[Int(boat)].notches.push(Notch { bearing, dabs })
@@ -96,21 +144,37 @@ pub fn Plan.add_notch(edit self, boat: Crew, bearing: Bearing) {
 }
 
 pub fn Plan.remove_notch(edit self, boat: Crew, notch: Int) {
+  require 0 <= notch < @design(boat).notches.size
+  spec was = old @design(boat).notches
+  claim @design(boat).notches == was[..notch] + was[notch + 1..]
+  claim @differs_only_in_notches(boat, old self)
+
   removed = @designs[Int(boat)].notches.remove(notch)
   @dabs_remaining += removed.dabs
 }
 
 pub fn Plan.move_notch(edit self, boat: Crew, notch: Int, bearing: Bearing) {
+  require 0 <= notch < @design(boat).notches.size
+  claim @design(boat).notches[notch] == Notch { ..old @design(boat).notches[notch], bearing }
+  claim @differs_only_in_notch(boat, notch, old self)
+
   @designs[Int(boat)].notches[notch].bearing = bearing
 }
 
 // The notches keep their bearings and their soap.
-pub fn Plan.set_hull(edit self, boat: Crew, take paper: Hull) { @designs[Int(boat)].hull = paper }
+pub fn Plan.set_hull(edit self, boat: Crew, take paper: Hull) {
+  claim @design(boat).hull == old paper and @design(boat).notches == old @design(boat).notches
+  claim @differs_only_in(boat, old self)
+
+  @designs[Int(boat)].hull = paper
+}
 
 // Moves a boat to this place in the launch order, where 0 is the first.
 pub fn Plan.launch_at(edit self, boat: Crew, place: Int) {
   require 0 <= place < 3
   claim @launch_order[place] == boat
+  claim @launch_order.filter(it => it != boat) == (old @launch_order).filter(it => it != boat)
+  claim @designs == old @designs
 
   from = @launch_order.find(boat) else return
   _ = @launch_order.remove(from)
