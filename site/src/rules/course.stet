@@ -25,6 +25,9 @@ pub data Course {
 pub fn Course.leg(self, boat: Crew) -> Leg { @legs[Int(boat)] }
 
 pub fn Course.starting_water(self) -> Water {
+  claim if @spills.is_empty() { result.is_even() }
+  claim if @stirred_soap >= saturation { result.is_dishwater() }
+
   var surface = Water.even(@stirred_soap)
   for spill in @spills {
     surface.pour(:spill, spill.center, spill.radius, 3.0 * F64(saturation))

@@ -18,12 +18,7 @@ pub fn on_hull(surface: Water, corners: [Spot], center: Spot) -> Pull {
   claim if surface.is_even() { result == Pull {} }
 
   tensions = List.filled_by(corners.size, edge => tension_on_edge(surface, corners, edge))
-  proof pull_law.even_tension_cancels(
-    corners,
-    center,
-    tensions,
-    water.tension_of(surface.soap_in(0)),
-  )
+  proof pull_law.even_tension_cancels(corners, center, tensions, surface.tension_in(0))
   total(corners, center, tensions)
 }
 

@@ -15,21 +15,46 @@ pub const saturation = 10_000
 pub data Water { films: List<Film> } where films.size == sources.size
 
 pub fn Water.even(soap: i32) -> Water {
+  claim result.is_even()
+  claim if soap >= saturation { result.is_dishwater() }
+
   Water { films: sources.map(source => Film.even(if source == :spill { soap } else { 0 })) }
 }
 
 pub fn Water.pour(edit self, source: Source, center: Vector, radius: F64, peak: F64) {
+  claim if (old self).is_dishwater() { @is_dishwater() }
+
   @films[source.index()].pour(center, radius, peak)
 }
 
 pub fn Water.spread(edit self) {
+  claim if (old self).is_dishwater() { @is_dishwater() }
+
   for edit layer in @films { layer.spread() }
 }
 
-pub fn Water.soap_in(self, cell: Int) -> Int { @films.sum(layer => Int(layer.amounts[cell])) }
+pub fn Water.soap_in(self, cell: Int) -> Int {
+  require 0 <= cell < cell_count
+  claim never panics
 
+  @films.sum(layer => Int(layer.amounts[cell]))
+}
+
+pub fn Water.tension_in(self, cell: Int) -> Int { tension_of(@soap_in(cell)) }
+
+// The surface is equally strong everywhere, though full cells may hold different amounts of soap.
 pub spec fn Water.is_even(self) -> Bool {
-  every cell in 0..cell_count { @soap_in(cell) == @soap_in(0) }
+  every cell in 0..cell_count { @tension_in(cell) == @tension_in(0) }
+}
+
+// The soap that was there before the race fills every cell, whatever the boats have added.
+pub spec fn Water.is_dishwater(self) -> Bool {
+  @films[Source.spill.index()].is_at_least(saturation)
+    and (every layer in @films { layer.is_at_least(0) })
+}
+
+pub proof fn dishwater_is_even(surface: Water) {
+  claim if surface.is_dishwater() { surface.is_even() }
 }
 
 // The first traces of soap weaken the surface most, as they do in a real tray.
@@ -47,14 +72,14 @@ pub proof fn soap_only_weakens(less: Int, more: Int) {
 
 // Blends the tensions of the four nearest cells.
 pub fn Water.tension_at(self, place: Spot) -> Int {
-  claim if @is_even() { result == tension_of(@soap_in(0)) }
+  claim if @is_even() { result == @tension_in(0) }
 
   (column, across) = locate(place.x, columns)
   (row, down) = locate(place.y, rows)
   (above, below) = (row * columns + column, (row + 1) * columns + column)
   blend(
-    blend(tension_of(@soap_in(above)), tension_of(@soap_in(above + 1)), across),
-    blend(tension_of(@soap_in(below)), tension_of(@soap_in(below + 1)), across),
+    blend(@tension_in(above), @tension_in(above + 1), across),
+    blend(@tension_in(below), @tension_in(below + 1), across),
     down,
   )
 }

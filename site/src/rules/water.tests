@@ -37,3 +37,11 @@ test "soap can be poured and felt at the tray's corners, and beyond them" {
   water.pour(:spill, Vector(x, y), 20.0, 90_000.0)
   expect water.tension_at(at(x, y)) == soapy_tension
 }
+
+test "a notch makes dishwater's soap uneven, but not its tension" {
+  var water = Water.even(saturation)
+  water.pour(:boat(:coral), Vector(102.5, 52.5), 11.0, 15_000.0)
+  water.spread()
+  expect water.soap_in(10 * columns + 20) > water.soap_in(0)
+  for cell in 0..cell_count { expect water.tension_in(cell) == soapy_tension }
+}
