@@ -17,9 +17,28 @@ pub fn on_hull(surface: Water, corners: [Spot], center: Spot) -> Pull {
   // Evenly soapy water gives no push and no turn, whatever the hull's shape.
   claim if surface.is_even() { result == Pull {} }
 
-  tensions = List.filled_by(corners.size, edge => tension_on_edge(surface, corners, edge))
-  proof pull_law.even_tension_cancels(corners, center, tensions, surface.tension_in(0))
+  // Nor does water that's only even round the hull, as it is in the middle of a wake.
+  claim if is_even_round(surface, corners) { result == Pull {} }
+
+  // On any water, it's the sum of the pulls on the edges and nothing more.
+  claim (result.x, result.y, result.twist)
+    == first_edges(corners, center, tensions_round(surface, corners), corners.size)
+
+  tensions = tensions_round(surface, corners)
+  proof pull_law.even_tension_cancels(corners, center, tensions, tensions.first() else 0)
   total(corners, center, tensions)
+}
+
+pub spec fn is_even_round(surface: Water, corners: [Spot]) -> Bool {
+  tensions = tensions_round(surface, corners)
+  every tension in tensions { tension == tensions[0] }
+}
+
+fn tensions_round(surface: Water, corners: [Spot]) -> List<Int> {
+  claim result.size == corners.size
+  claim every edge, tension in result { tension == tension_on_edge(surface, corners, edge) }
+
+  List.filled_by(corners.size, edge => tension_on_edge(surface, corners, edge))
 }
 
 // Returns the tension just off the middle of the edge that starts at this corner.

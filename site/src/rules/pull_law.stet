@@ -15,6 +15,17 @@ spec fn on_edge(from: Spot, to: Spot, center: Spot, tension: Int) -> (Int, Int, 
   )
 }
 
+// An edge is pulled straight out from a clockwise hull, by its tension times its length, and the
+// torque is that of this force at the edge's middle.
+pub proof fn edge_is_pulled_outward(from: Spot, to: Spot, center: Spot, tension: Int) {
+  spec pull = on_edge(from, to, center, tension)
+  spec along = (to.x - from.x, to.y - from.y)
+  spec twice_arm = (from.x + to.x - 2 * center.x, from.y + to.y - 2 * center.y)
+  claim pull.0 * along.0 + pull.1 * along.1 == 0
+  claim pull.0 * along.1 - pull.1 * along.0 == tension * squared_distance(from, to)
+  claim pull.2 == twice_arm.0 * pull.1 - twice_arm.1 * pull.0
+}
+
 spec fn added(a: (Int, Int, Int), b: (Int, Int, Int)) -> (Int, Int, Int) {
   (a.0 + b.0, a.1 + b.1, a.2 + b.2)
 }

@@ -74,15 +74,43 @@ pub proof fn soap_only_weakens(less: Int, more: Int) {
 pub fn Water.tension_at(self, place: Spot) -> Int {
   claim if @is_even() { result == @tension_in(0) }
 
+  // It's between the tensions of the cells around it, so soap that's further off isn't felt.
+  claim every low: Int {
+    every high: Int {
+      if @is_between_near(place, low, high) { low <= result <= high }
+    }
+  }
+
   (column, across) = locate(place.x, columns)
   (row, down) = locate(place.y, rows)
   (above, below) = (row * columns + column, (row + 1) * columns + column)
+  prove is_near(place.x, column, columns) and is_near(place.x, column + 1, columns)
+  prove is_near(place.y, row, rows) and is_near(place.y, row + 1, rows)
   blend(
     blend(@tension_in(above), @tension_in(above + 1), across),
     blend(@tension_in(below), @tension_in(below + 1), across),
     down,
   )
 }
+
+spec fn Water.is_between_near(self, place: Spot, low: Int, high: Int) -> Bool {
+  every row in 0..rows {
+    every column in 0..columns {
+      if is_near(place.y, row, rows) and is_near(place.x, column, columns) {
+        low <= @tension_in(row * columns + column) <= high
+      }
+    }
+  }
+}
+
+// Whether a position is within a cell's width of this cell's center, along one axis. A position
+// that's beyond the outermost centers counts as being at them.
+spec fn is_near(position: Int, cell: Int, count: Int) -> Bool {
+  within = max(center_of(0), min(position, center_of(count - 1)))
+  -cell_ticks <= within - center_of(cell) <= cell_ticks
+}
+
+spec fn center_of(cell: Int) -> Int { cell * cell_ticks + cell_ticks / 2 }
 
 // How much of one source's soap is at this place.
 pub fn Water.soap_from(self, source: Source, place: Spot) -> Int {
@@ -99,4 +127,8 @@ fn locate(position: Int, count: Int) -> (Int, Int) {
   (from_first / cell_ticks, from_first % cell_ticks)
 }
 
-fn blend(from: Int, to: Int, ticks: Int) -> Int { from + (to - from) * ticks / cell_ticks }
+fn blend(from: Int, to: Int, ticks: Int) -> Int {
+  claim if 0 <= ticks <= cell_ticks { min(from, to) <= result <= max(from, to) }
+
+  from + (to - from) * ticks / cell_ticks
+}
