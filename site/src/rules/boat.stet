@@ -56,6 +56,16 @@ pub fn Boat.steps_of_soap(self) -> Int {
 
 // All the notches dissolve at once, each a dab at a time. That goes on in the harbor too.
 pub fn Boat.shed_soap(edit self, edit surface: Water) {
+  // Soap has no recoil: it changes the water, and not the boat's motion.
+  claim identical(self, Boat { ..old self, steps_afloat: @steps_afloat })
+  claim if (old surface).is_dishwater() { surface.is_dishwater() }
+
+  // It pours only what its dabs have paid for, and under its own name.
+  claim @steps_afloat == old @steps_afloat + 1
+  claim Water.pour.calls.size
+    == @design.notches.count(notch => notch.dabs * steps_per_dab > old @steps_afloat)
+  claim before Water.pour(_, source, _, _, _) { source == :boat(old @crew) }
+
   for notch in @design.notches {
     if @steps_afloat >= notch.dabs * steps_per_dab { continue }
     outlet =
@@ -68,6 +78,16 @@ pub fn Boat.shed_soap(edit self, edit surface: Water) {
 
 // Sails for one step among the obstacles, and returns whether the boat touched any.
 pub fn Boat.take_step(edit self, surface: Water, tray: Course, other_boats: [Disc]) -> Bool {
+  // A boat that touches nothing does just what `sail` says.
+  claim if not result { identical(self, after_sailing(old self, surface)) }
+
+  // In even water, not even a bump gets a boat under way.
+  claim if surface.is_even() and (old @velocity).is_nil() { @velocity.is_nil() }
+  claim if old @is_docked { identical(self, old self) }
+
+  // A hull that's inside the tray and out of the ducks stays so, unless its harbor takes it in.
+  claim if tray.has_room_for(old @corners()) { @is_docked or tray.has_room_for(@corners()) }
+
   start = @pose
   @sail(surface)
   if @is_docked { return false }
@@ -82,11 +102,33 @@ pub fn Boat.take_step(edit self, surface: Water, tray: Course, other_boats: [Dis
   true
 }
 
+// A claim can't call `sail` itself, since that edits the boat.
+fn after_sailing(take boat: Boat, surface: Water) -> Boat {
+  boat.sail(surface)
+  boat
+}
+
 // Moves the boat for one step, by the surface's pull and the water's drag.
 fn Boat.sail(edit self, surface: Water) {
   // It docks as soon as it's wholly inside, and no sooner.
   claim @is_docked == @harbor.holds(@body.corners_at(@pose))
   claim if old @is_docked { identical(self, old self) }
+
+  // Only the surface's pull and the drag change its velocity, and only its velocity moves it.
+  spec sum = pull.on_hull(surface, old @corners(), Spot.nearest(old @pose.position))
+  claim if not old @is_docked {
+    identical(@velocity, velocity_after(old self, sum))
+      and identical(@pose, pose_after(old @pose, @velocity))
+  }
+
+  // So in even water it only coasts, and if it's at rest, it stays where it is.
+  claim if surface.is_even() and not old @is_docked {
+    identical(@velocity, velocity_after(old self, Pull {}))
+  }
+
+  claim if surface.is_even() and (old @velocity).is_nil() {
+    @velocity.is_nil() and @pose.is_still_at(old @pose)
+  }
 
   if @is_docked { return }
   drag = @body.drag(@velocity.turned(-@pose.heading)).turned(@pose.heading)
@@ -97,7 +139,27 @@ fn Boat.sail(edit self, surface: Water) {
   @is_docked = @harbor.holds(@body.corners_at(@pose))
 }
 
+// Newton's law, for one step.
+spec fn velocity_after(boat: Boat, sum: Pull) -> Motion {
+  thrust = force_of(sum)
+  drag = boat.body.drag(boat.velocity.turned(-boat.pose.heading)).turned(boat.pose.heading)
+  Motion {
+    linear: boat.velocity.linear + (thrust.linear + drag.linear) * (step_seconds / boat.body.mass),
+    angular: boat.velocity.angular
+      + (thrust.angular + drag.angular) * (step_seconds / boat.body.inertia),
+  }
+}
+
+spec fn pose_after(start: Pose, velocity: Motion) -> Pose {
+  Pose {
+    position: start.position + velocity.linear * step_seconds,
+    heading: start.heading + velocity.angular * step_seconds,
+  }
+}
+
 fn force_of(sum: Pull) -> Motion {
+  claim if sum == Pull {} { result == Motion {} }
+
   ticks = F64(ticks_per_mm)
   linear = Vector(F64(sum.x), F64(sum.y)) / ticks
   Motion { linear, angular: F64(sum.twist) / (2.0 * ticks * ticks) } * pull_strength
@@ -110,6 +172,9 @@ pub fn Boat.fender(self) -> Disc {
 
 // Backs out of each obstacle in turn, and returns whether the boat was in any.
 fn Boat.fend_off(edit self, obstacles: [Obstacle]) -> Bool {
+  claim if (old @velocity).is_nil() { @velocity.is_nil() }
+  claim if not result { identical(self, old self) }
+
   var corners = @corners(), has_bumped = false
   for obstacle in obstacles {
     contact = obstacle.contact(corners, @pose.position) else continue
@@ -124,6 +189,7 @@ fn Boat.fend_off(edit self, obstacles: [Obstacle]) -> Bool {
 // Stops a corner from going further into what it has hit. Wet paper doesn't bounce, so this only
 // ever takes energy away.
 fn Boat.bump(edit self, contact: Contact) {
+  claim if (old @velocity).is_nil() { @velocity.is_nil() }
   claim if old @is_docked { identical(self, old self) }
 
   if @is_docked { return }

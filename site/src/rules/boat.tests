@@ -81,3 +81,53 @@ test "the smallest and the spikiest hulls sail steadily with all the soap that t
   boat = sailed(Design { hull: spiky, notches }, 3)
   expect boat.speed() < 200.0 and boat.velocity.angular.abs() < 5.0
 }
+
+// A pull of 1,000 on a millimeter of edge, half a millimeter to port of the center.
+test "a pull keeps its direction and its lever arm when it becomes a force" {
+  force = force_of(Pull { x: 100_000, twist: 10_000_000 })
+  expect force.linear.distance_to(Vector(82, 0)) < 1e-9 and force.angular.is_near(41.0, 1e-9)
+  expect force_of(Pull { y: -100_000 }).linear.distance_to(Vector(0, -82)) < 1e-9
+}
+
+fn moving(paper: Hull, heading: u8, x: i8, y: i8, spin: i8) -> Boat {
+  start = Pose { ..berth, heading: F64(heading) }
+  var boat = Boat(:coral, Design { hull: paper, notches: [] }, start, out_of_the_way)
+  boat.velocity = Motion { linear: Vector(F64(x), F64(y)), angular: F64(spin) / 20.0 }
+  boat
+}
+
+fn energy_of(boat: Boat) -> F64 {
+  (speed, spin) = (boat.speed(), boat.velocity.angular)
+  (boat.body.mass * speed * speed + boat.body.inertia * spin * spin) / 2.0
+}
+
+test "in even water, a boat that's moving only slows down" (
+  paper: Hull,
+  heading: u8,
+  x: i8,
+  y: i8,
+  spin: i8,
+  soap: u16,
+) {
+  var boat = moving(paper, heading, x, y, spin)
+  surface = Water.even(soap)
+  for _ in 0..10 {
+    before = energy_of(boat)
+    boat.sail(surface)
+    expect energy_of(boat) <= 0.999 * before
+  }
+}
+
+test "a bump never gives a boat energy" (
+  paper: Hull,
+  x: i8,
+  y: i8,
+  spin: i8,
+  spoke: u8,
+  angle: u8,
+) {
+  var boat = moving(paper, 0, x, y, spin)
+  (before, corner) = (energy_of(boat), boat.corners()[spoke % 60].vector())
+  boat.bump(Contact { corner, outward: Vector.toward(F64(angle)), depth: 1.0 })
+  expect energy_of(boat) <= before * (1.0 + 1e-12)
+}

@@ -18,9 +18,20 @@ const clinging_water = 1.0
 pub data Pose { position: Vector, heading: F64 }
 pub Pose is vector
 
+// Like `is_nil`, this lets in a NaN.
+pub spec fn Pose.is_still_at(self, start: Pose) -> Bool {
+  is_still(@position.x, start.position.x)
+    and is_still(@position.y, start.position.y)
+    and is_still(@heading, start.heading)
+}
+
+spec fn is_still(now: F64, was: F64) -> Bool { now == was or now.is_nan() }
+
 // A velocity with its spin, or a force with its torque.
 pub data Motion { linear: Vector = Vector {}, angular: F64 = 0.0 }
 pub Motion is vector
+
+pub spec fn Motion.is_nil(self) -> Bool { @linear.is_nil() and vector.is_nil(@angular) }
 
 // `balance_point` is the center of mass on the sheet, and `outline` is measured from there.
 pub data Body { outline: List<Vector>, balance_point: Vector, area: F64, mass: F64, inertia: F64 }
@@ -67,8 +78,13 @@ pub fn Body.corners_at(self, pose: Pose) -> List<Spot> {
 
 // The velocity and the drag are both as seen from the boat.
 pub fn Body.drag(self, velocity: Motion) -> Motion {
+  // Drag can't start a boat moving.
+  claim if velocity.is_nil() { result.is_nil() }
+
   var total = Motion { angular: -spin_drag * @inertia * velocity.angular }
   for (a, b) in edges_of(@outline) {
+    invariant if velocity.is_nil() { total.is_nil() }
+
     (middle, along) = ((a + b) / 2.0, (b - a).direction())
     moving = velocity.linear + middle.quarter_turned() * velocity.angular
     sliding = along * moving.dot(along)

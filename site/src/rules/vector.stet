@@ -15,7 +15,15 @@ pub fn Vector.distance_to(self, other: Vector) -> F64 { (other - self).length() 
 pub fn Vector.mirrored(self) -> Vector { Vector(@x, -@y) }
 pub fn Vector.quarter_turned(self) -> Vector { Vector(-@y, @x) }
 
+// Neither more than zero nor less. That lets in a NaN, since the proofs don't follow sines and
+// cosines far enough to rule one out. The tests do.
+pub spec fn is_nil(amount: F64) -> Bool { amount == 0.0 or amount.is_nan() }
+
+pub spec fn Vector.is_nil(self) -> Bool { is_nil(@x) and is_nil(@y) }
+
 pub fn Vector.turned(self, angle: F64) -> Vector {
+  claim if @is_nil() { result.is_nil() }
+
   self * angle.cos() + @quarter_turned() * angle.sin()
 }
 
