@@ -9,6 +9,7 @@ import ./pull { Pull }
 import ./spot { Spot, ticks_per_mm }
 import ./vector { Vector }
 import ./water { Water }
+import ./hull
 
 pub const steps_per_second = 30
 pub const seconds_per_dab = 2
@@ -40,6 +41,15 @@ pub type Boat {
 }
   // A boat is only ever docked with its whole hull inside its harbor.
   claim if @is_docked { @harbor.holds(@body.corners_at(@pose)) }
+  // That's the hull that was cut, with no corner left out.
+  claim identical(@body, Body(@design.hull))
+  claim @body.outline.size == hull.spoke_count
+  claim every method { @is_same_boat_as(old self) }
+
+pub spec fn Boat.is_same_boat_as(self, other: Boat) -> Bool {
+  (@crew, @design, @harbor) == (other.crew, other.design, other.harbor)
+    and identical(@body, other.body)
+}
 
 pub fn Boat.new(name: Crew, take built: Design, berth: Pose, home: Harbor) -> Boat {
   Boat { crew: name, body: Body(built.hull), design: built, harbor: home, pose: berth }
@@ -84,6 +94,8 @@ pub fn Boat.take_step(edit self, surface: Water, tray: Course, other_boats: [Dis
   // In even water, not even a bump gets a boat under way.
   claim if surface.is_even() and (old @velocity).is_nil() { @velocity.is_nil() }
   claim if old @is_docked { identical(self, old self) }
+
+  claim @is_docked == after_sailing(old self, surface).is_docked
 
   // A hull that's inside the tray and out of the ducks stays so, unless its harbor takes it in.
   claim if tray.has_room_for(old @corners()) { @is_docked or tray.has_room_for(@corners()) }
@@ -174,6 +186,7 @@ pub fn Boat.fender(self) -> Disc {
 fn Boat.fend_off(edit self, obstacles: [Obstacle]) -> Bool {
   claim if (old @velocity).is_nil() { @velocity.is_nil() }
   claim if not result { identical(self, old self) }
+  claim @is_docked == old @is_docked
 
   var corners = @corners(), has_bumped = false
   for obstacle in obstacles {

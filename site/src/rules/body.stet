@@ -39,6 +39,8 @@ pub data Body { outline: List<Vector>, balance_point: Vector, area: F64, mass: F
 pub fn Pose.place(self, point: Vector) -> Vector { @position + point.turned(@heading) }
 
 pub fn Body.new(paper: Hull) -> Body {
+  claim result.outline.size == hull.spoke_count
+
   on_sheet = edges_of(paper.outline())
   area = on_sheet.sum(((a, b)) => a.cross(b) / 2.0)
   var balance_point = Vector {}

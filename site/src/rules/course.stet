@@ -90,3 +90,16 @@ fn is_in_tray(corner: Spot) -> Bool {
 fn is_clear_of(corner: Spot, duck: Disc) -> Bool {
   corner.vector().distance_to(duck.center) >= duck.radius - F64(give) / F64(ticks_per_mm)
 }
+
+test "a corner has room until it's more than half a millimeter into a side or a duck" {
+  home = Leg { berth: Pose { position: Vector {}, heading: 0.0 }, harbor: Harbor(0, 0, 1) }
+  tray = Course { legs: List.filled(3, home), ducks: [Disc(300, 50, 9), Disc(100, 100, 20)] }
+  middle = Spot { x: 27_000, y: 18_000 }
+  for (x, y) in [(-50, -50), (54_050, 36_050), (11_950, 10_000)] {
+    expect tray.has_room_for([middle, Spot { x, y }])
+  }
+
+  for (x, y) in [(-51, 0), (0, -51), (54_051, 0), (0, 36_051), (11_949, 10_000)] {
+    expect not tray.has_room_for([middle, Spot { x, y }])
+  }
+}

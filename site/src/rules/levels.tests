@@ -1,4 +1,5 @@
 import ./crew { Crew }
+import ./design { Design }
 import ./hull { Hull, astern }
 import ./patterns { Pattern }
 import ./plan { Plan }
@@ -82,6 +83,38 @@ test "no pattern fits the tightest harbor, so it needs the scissors" {
   for tenths in -100..100 {
     expect outline.any(corner => corner.distance_to(Vector(F64(tenths) / 10.0, 0.0)) > radius)
   }
+}
+
+// The proof that a hull keeps to the tray leaves out a boat that's in its harbor.
+test "every harbor is inside the tray, and clear of the ducks" {
+  tray = each(Level.all).course()
+  home = tray.leg(each(Crew.all)).harbor
+  (center, radius) = (home.center.vector(), home.radius_mm())
+  expect radius <= center.x <= 540.0 - radius and radius <= center.y <= 360.0 - radius
+  expect tray.ducks.all(duck => duck.center.distance_to(center) >= duck.radius + radius)
+}
+
+// It also leaves out a boat that starts in a side. A fan with a long tail reaches furthest from its
+// center of mass.
+test "a hull that overhangs the side at its berth is inside the tray a moment after its launch" {
+  var overhangs = 0
+  for tail in [0, 15, 30, 45] {
+    fan = Hull {
+      reaches: List.filled_by(60, i => if (i + tail) % 60 is 0 | 22..=38 { 320 } else { 70 }),
+    }
+
+    for tray in Level.all.map(level => level.course()) {
+      for name in Crew.all {
+        sailed =
+          race.trial(tray, race.Entry { crew: name, design: Design { hull: fan, notches: [] } })
+        fits = sailed.track.map(pose => tray.has_room_for(sailed.boat.body.corners_at(pose)))
+        expect not fits[2..].has(false)
+        if not fits[0] { overhangs += 1 }
+      }
+    }
+  }
+
+  expect overhangs > 0
 }
 
 test "even an uncut sheet starts clear of the ducks and the tray's sides" {

@@ -4,7 +4,7 @@ import ./course { Course, Disc }
 import ./crew { Crew }
 import ./design { Design }
 import ./voyage { Voyage }
-import ./water { Water }
+import ./water { Water, saturation }
 
 pub const seconds_between_launches = 2
 
@@ -17,14 +17,44 @@ const step_limit = 30 * steps_per_second
 pub data Entry { crew: Crew, design: Design }
 
 // The voyages are in launch order.
-pub data Race { voyages: List<Voyage>, steps: Int = 0 }
+pub type Race { pub readonly voyages: List<Voyage>, pub readonly steps: Int = 0 }
+
+// Each entry sails once, in its turn and as it was built, from its own berth for its own harbor.
+pub spec fn Race.is_between(self, entries: [Entry], tray: Course) -> Bool {
+  @voyages.size == entries.size
+    and (every place, sailed in @voyages { is_voyage_of(sailed, entries[place], tray) })
+}
+
+spec fn is_voyage_of(sailed: Voyage, entry: Entry, tray: Course) -> Bool {
+  leg = tray.legs[Int(entry.crew)]
+  (sailed.boat.crew, sailed.boat.design) == (entry.crew, entry.design)
+    and sailed.boat.harbor == leg.harbor
+    and identical(sailed.track[0], leg.berth)
+}
+
+spec fn Race.keeps_to(self, tray: Course) -> Bool {
+  every sailed in @voyages { sailed.keeps_to(tray) }
+}
+
+pub spec fn Race.is_becalmed(self) -> Bool {
+  every sailed in @voyages { sailed.boat.velocity.is_nil() }
+}
 
 // Launches the entries in turn. `watch` is shown the water at the start, and after each step.
 pub fn run(tray: Course, entries: [Entry], watch: fn(Int, Water)) -> Race {
+  claim result.is_between(entries, tray)
+  claim result.keeps_to(tray)
+
+  // In dishwater no boat gets under way, however much soap the fleet pours.
+  claim if tray.stirred_soap >= saturation { result.is_becalmed() }
+
   var race = Race { voyages: line_up(tray, entries) }
   var surface = tray.starting_water(), quiet_steps = 0
   watch(0, surface)
   while quiet_steps < settling_steps and race.steps < step_limit {
+    invariant race.is_between(entries, tray) and race.keeps_to(tray)
+    invariant if tray.stirred_soap >= saturation { surface.is_dishwater() and race.is_becalmed() }
+
     race.advance(tray, edit surface)
     watch(race.steps, surface)
     quiet_steps = if race.voyages.all(it => it.is_over()) { quiet_steps + 1 } else { 0 }
@@ -58,19 +88,42 @@ pub fn line_up(tray: Course, entries: [Entry]) -> List<Voyage> {
 }
 
 fn Race.advance(edit self, tray: Course, edit surface: Water) {
+  spec is_stuck = (old surface).is_dishwater() and (old self).is_becalmed()
+  claim @carries_on(old self, tray)
+  claim if is_stuck { surface.is_dishwater() and @is_becalmed() }
+
   afloat = @voyages.count(it => it.launch_step <= @steps)
   @steps += 1
-  for place in 0..afloat { @voyages[place].boat.shed_soap(edit surface) }
+  for place in 0..afloat {
+    invariant @carries_on(old self, tray)
+    invariant if is_stuck { surface.is_dishwater() and @is_becalmed() }
+
+    @voyages[place].shed_soap(edit surface)
+  }
+
   surface.spread()
+  proof water.dishwater_is_even(surface)
 
   for place in 0..afloat {
+    invariant @carries_on(old self, tray)
+    invariant if is_stuck { @is_becalmed() }
+
     var others = List<Disc>()
     for other in 0..afloat {
       if other != place { others.push(@voyages[other].boat.fender()) }
     }
 
-    edit current = @voyages[place]
-    has_bumped = current.boat.take_step(surface, tray, others)
-    current.log(@steps, surface, has_bumped)
+    @voyages[place].take_step(surface, tray, others)
   }
+}
+
+// These are the earlier race's voyages, and none that kept to the tray has left it.
+spec fn Race.carries_on(self, earlier: Race, tray: Course) -> Bool {
+  @voyages.size == earlier.voyages.size
+    and (every place, sailed in @voyages {
+      was = earlier.voyages[place]
+      sailed.boat.is_same_boat_as(was.boat)
+        and identical(sailed.track[0], was.track[0])
+        and (sailed.keeps_to(tray) or not was.keeps_to(tray))
+    })
 }

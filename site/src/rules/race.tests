@@ -224,3 +224,10 @@ test "any fleet finishes in time, with every hull inside the tray and out of the
     expect story.of(sailed).any(it => it.what == :docked) == sailed.boat.is_docked
   }
 }
+
+test "in dishwater, no boat of any fleet leaves its berth" {
+  tray = Course { ..Level.sink.course(), stirred_soap: levels.Stirring.dishwater.soap }
+  for sailed in raced(drawn_fleet(each(0..10)), tray: tray).voyages {
+    expect sailed.track.all(pose => pose == tray.leg(sailed.boat.crew).berth)
+  }
+}

@@ -1,6 +1,7 @@
 // The log of one boat's race. Times are in steps from the first launch.
 import ./boat { Boat }
 import ./body { Pose }
+import ./course { Course, Disc }
 import ./crew { Source, sources }
 import ./pull
 import ./spot { Spot }
@@ -27,29 +28,63 @@ fn Encounter.is_stalled(self) -> Bool { @stalled_at is not none and @freed_at is
 
 pub type Ending = docked | no_soap | stalled(Source) | blocked | out_of_soap
 
-pub data Voyage {
-  boat: Boat,
-  launch_step: Int,
+pub type Voyage {
+  pub readonly boat: Boat,
+  pub readonly launch_step: Int,
   // The first of these is the pose at the launch, and there's one more for each step since.
-  track: List<Pose>,
-  encounters: List<Encounter> = [],
-  docked_at: Int? = none,
+  pub readonly track: List<Pose>,
+  pub readonly encounters: List<Encounter> = [],
+  pub readonly docked_at: Int? = none,
   // The last step at which the boat was doing more than drifting.
   last_under_way: Int,
   is_blocked: Bool = false,
 }
+  claim @track.size > 0 and identical(@track[@track.size - 1], @boat.pose)
+  // The log has a docking just if the boat has docked, and from then on the track is in the harbor.
+  claim (@docked_at is not none) == @boat.is_docked
+  claim if @docked_at is some(arrival) {
+    arrival < @launch_step + @track.size
+      and (every i, pose in @track { @launch_step + i < arrival or identical(pose, @boat.pose) })
+  }
+  claim every method {
+    @boat.is_same_boat_as(old @boat) and identical(@track[0], old @track[0])
+  }
+
+// If the hull started inside the tray and out of the ducks, it stayed so until it docked.
+pub spec fn Voyage.keeps_to(self, tray: Course) -> Bool {
+  if tray.has_room_for(@boat.body.corners_at(@track[0])) {
+    every pose in @track {
+      tray.has_room_for(@boat.body.corners_at(pose))
+        or (@boat.is_docked and identical(pose, @boat.pose))
+    }
+  }
+}
 
 pub fn Voyage.new(take vessel: Boat, launch_step: Int) -> Voyage {
+  proved require not vessel.is_docked
+
   Voyage { track: [vessel.pose], boat: vessel, launch_step, last_under_way: launch_step }
 }
 
-// Logs the step that the boat has just taken.
-pub fn Voyage.log(edit self, step: Int, surface: Water, has_bumped: Bool) {
+pub fn Voyage.shed_soap(edit self, edit surface: Water) { @boat.shed_soap(edit surface) }
+
+// Sails the boat for one step, and logs it.
+pub fn Voyage.take_step(edit self, surface: Water, tray: Course, other_boats: [Disc]) {
+  claim if (old self).keeps_to(tray) { @keeps_to(tray) }
+  claim if surface.is_even() and (old @boat.velocity).is_nil() { @boat.velocity.is_nil() }
+
+  step = @launch_step + @track.size
+  has_bumped = @boat.take_step(surface, tray, other_boats)
   @track.push(@boat.pose)
   if @boat.is_docked {
     @docked_at = @docked_at else step
-    return
+  } else {
+    @log_progress(step, surface, has_bumped)
   }
+}
+
+fn Voyage.log_progress(edit self, step: Int, surface: Water, has_bumped: Bool) {
+  claim identical(@boat, old @boat) and identical(@track, old @track)
 
   is_under_way = @boat.speed() >= drifting_speed
   if is_under_way {
