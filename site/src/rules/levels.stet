@@ -36,6 +36,10 @@ pub table Stirring | title: Str    | soap: i32 {
   dishwater        | "Dishwater"   | saturation
 }
 
+pub fn Level.tray(self, stirring: Stirring) -> Course {
+  Course { ..@course(), stirred_soap: stirring.soap }
+}
+
 // Distances are in millimeters, and a heading is in degrees clockwise from east.
 fn leg(x: F64, y: F64, heading: F64, home: Harbor) -> Leg {
   Leg { berth: Pose { position: Vector(x, y), heading: heading.to_radians() }, harbor: home }

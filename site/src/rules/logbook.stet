@@ -4,12 +4,16 @@ import ./crew { Crew }
 import ./design { Design }
 import ./levels { Level }
 import ./plan { Plan }
+import ./recording { Recording }
 
 pub data Score is Json { docked: Int, dabs_used: Int }
 data Fleet is Json { designs: List<Design>, launch_order: List<Crew> }
 
 // The keys are the levels' names, so a level that's gone can't make the rest unreadable.
-pub data Logbook is Json { fleets: Map<Text, Fleet> = Map(), best_scores: Map<Text, Score> = Map() }
+pub type Logbook { fleets: Map<Text, Fleet> = Map(), best_scores: Map<Text, Score> = Map() }
+pub Logbook is Json
+
+pub fn Logbook.new() -> Logbook { Logbook {} }
 
 // A saved fleet that breaks the level's rules is ignored.
 pub fn Logbook.plan_for(self, level: Level) -> Plan {
@@ -33,8 +37,33 @@ pub fn Logbook.keep(edit self, fleet: Plan) {
 
 pub fn Logbook.best(self, level: Level) -> Score? { @best_scores.get(level.name) }
 
+// This is the only way to earn stars: one for each boat that docked, on the level that was raced.
+pub fn Logbook.record(edit self, finished: Recording) {
+  spec level = finished.fleet.level
+  spec score = Score {
+    docked: finished.race.voyages.count(it => it.docked_at is not none),
+    dabs_used: level.allowance - finished.fleet.dabs_remaining,
+  }
+
+  claim @best(level) == better_of((old self).best(level), score)
+  claim every other: Level { other == level or @best(other) == (old self).best(other) }
+  claim identical(@fleets, old @fleets)
+
+  (docked, dabs_used) = (finished.race.docked_count(), finished.dabs_used())
+  @keep_if_better(finished.fleet.level, Score { docked, dabs_used })
+}
+
 // More boats home is better, and after that, less soap.
-pub fn Logbook.record(edit self, level: Level, score: Score) {
+spec fn better_of(earlier: Score?, latest: Score) -> Score {
+  best = earlier else return latest
+  if latest.docked != best.docked {
+    return if latest.docked > best.docked { latest } else { best }
+  }
+
+  if latest.dabs_used < best.dabs_used { latest } else { best }
+}
+
+fn Logbook.keep_if_better(edit self, level: Level, score: Score) {
   if @best(level) is some(best)
       and (best.docked, -best.dabs_used) >= (score.docked, -score.dabs_used) {
     return
@@ -46,7 +75,7 @@ pub fn Logbook.record(edit self, level: Level, score: Score) {
 test "a score is only replaced by a better one" {
   var book = Logbook {}
   for (docked, dabs_used) in [(1, 3), (3, 8), (3, 6), (2, 4), (3, 7)] {
-    book.record(:fan, Score { docked, dabs_used })
+    book.keep_if_better(:fan, Score { docked, dabs_used })
   }
 
   expect book.best(:fan) == Score { docked: 3, dabs_used: 6 } and book.best(:lanes) is none

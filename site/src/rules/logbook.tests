@@ -17,3 +17,17 @@ test "any fleet is the same after it has been written out and read back" (
   book.keep(fleet)
   expect json.decode<Logbook>(json.encode(book)).plan_for(level) == fleet
 }
+
+test "a race's stars and dabs go to the level that it was sailed on" {
+  var fleet = Plan(:lanes), book = Logbook {}
+  fleet.add_dab(:iris, 0)
+  fleet.launch_at(:iris, 0)
+  book.record(Recording(fleet, :fresh))
+  expect Level.all.filter_map(level => book.best(level)) == [Score { docked: 2, dabs_used: 4 }]
+  expect book.best(:lanes) is not none
+}
+
+test "stars that the first version saved are still read" {
+  saved = `{"fleets":{},"best_scores":{"fan":{"docked":2,"dabs_used":5}}}`
+  expect json.decode<Logbook>(saved).best(:fan) == Score { docked: 2, dabs_used: 5 }
+}

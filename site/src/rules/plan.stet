@@ -96,6 +96,12 @@ pub fn Plan.entries(self) -> List<Entry> {
   @launch_order.map(boat => Entry { crew: boat, design: @design(boat) })
 }
 
+pub proof fn launches_every_dab(plan: Plan) {
+  spec order = plan.launch_order
+  claim plan.design(order[0]).dabs() + plan.design(order[1]).dabs() + plan.design(order[2]).dabs()
+    == plan.level.allowance - plan.dabs_remaining
+}
+
 // Moves a dab from the dish to a notch, and returns whether it could.
 pub fn Plan.add_dab(edit self, boat: Crew, notch: Int) -> ignorable Bool {
   require 0 <= notch < @design(boat).notches.size

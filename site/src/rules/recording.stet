@@ -1,7 +1,9 @@
 // A whole race, worked out ahead so that it can be shown from any moment.
-import ./course { Course }
+import ./body { Body }
 import ./glitter
-import ./race { Entry, Race }
+import ./levels { Stirring }
+import ./plan { Plan }
+import ./race { Race }
 import ./snapshot { Snapshot }
 import ./vector { Vector }
 
@@ -9,17 +11,48 @@ const steps_per_frame = 2
 
 data Frame { soap: Snapshot, specks: List<Vector> }
 
-pub type Recording { pub readonly race: Race, frames: List<Frame> }
+pub type Recording { pub readonly fleet: Plan, pub readonly race: Race, frames: List<Frame> }
+  // Each of the three boats sails once, as it was planned.
+  claim @race.voyages.map(it => it.boat.crew) == @fleet.launch_order
+  claim every sailed in @race.voyages { sailed.boat.design == @fleet.design(sailed.boat.crew) }
+  // From the step at which a boat docks, all of the hull that was cut for it is inside the harbor
+  // that the level gives it.
+  claim every sailed in @race.voyages {
+    (name, arrival) = (sailed.boat.crew, sailed.docked_at)
+    every i, pose in sailed.track {
+      if arrival is some(step) and sailed.launch_step + i >= step {
+        @fleet.level.course()
+          .leg(name).harbor
+          .holds(Body(@fleet.design(name).hull).corners_at(pose))
+      }
+    }
+  }
 
-pub fn Recording.new(tray: Course, entries: [Entry]) -> Recording {
+pub fn Recording.new(fleet: Plan, stirring: Stirring) -> Recording {
+  claim result.fleet == fleet
+  claim if stirring == :dishwater { result.race.is_becalmed() }
+
   var frames = List<Frame>(), specks = copy glitter.sprinkled
-  finished = race.run(tray, entries, (step, surface) => {
+  finished = race.run(fleet.level.tray(stirring), fleet.entries(), (step, surface) => {
     if step % steps_per_frame != 0 { return }
     frames.push(Frame { soap: Snapshot.of(surface), specks })
     for edit speck in specks { speck = glitter.drifted(speck, surface) }
   })
 
-  Recording { race: finished, frames }
+  Recording { fleet, race: finished, frames }
+}
+
+pub fn Recording.dabs_used(self) -> Int {
+  // The boats carried just the soap that was taken from the dish.
+  claim result + @fleet.dabs_remaining == @fleet.level.allowance
+
+  spec carried = @race.voyages.map(it => it.boat.design)
+  prove @race.voyages.size == 3
+  prove every i in 0..3 { @race.voyages[i].boat.crew == @fleet.launch_order[i] }
+  prove every i in 0..3 { carried[i] == @fleet.design(@fleet.launch_order[i]) }
+  prove @race.dabs_used() == carried[0].dabs() + carried[1].dabs() + carried[2].dabs()
+  proof plan.launches_every_dab(@fleet)
+  @race.dabs_used()
 }
 
 fn Recording.frame_before(self, step: F64) -> Int {

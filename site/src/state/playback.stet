@@ -1,7 +1,6 @@
 // The race that's being watched, if there is one.
 import ../rules/boat { steps_per_second }
 import ../rules/levels { Level }
-import ../rules/logbook { Score }
 import ../rules/recording { Recording }
 import ../rules/story
 import ./sound
@@ -22,7 +21,7 @@ pub live steps_revealed = if @is_over { @last_step } else { @whole_step }
 pub fn launch() {
   workshop.finish_gesture()
   sound.warm_up()
-  @showing = Frozen.of(Recording(workshop.tray, workshop.fleet.entries()))
+  @showing = Frozen.of(Recording(workshop.fleet, workshop.stirring))
   @step = 0.0
   @is_playing = true
   @is_tinted = false
@@ -45,10 +44,7 @@ pub fn finish() {
   @is_over = true
   @is_tinted = true
   shown = @showing else return
-  workshop.record_score(Score {
-    docked: shown.race.docked_count(),
-    dabs_used: shown.race.dabs_used(),
-  })
+  workshop.record_score(shown)
 }
 
 pub fn seek(to: Int) {

@@ -1,13 +1,13 @@
 // The fleet that's being built.
 import storage
 import extra/undo
-import ../rules/course { Course }
 import ../rules/crew { Crew }
 import ../rules/hull { Hull, bearing_of, full_turn, turn_between }
 import ../rules/levels { Level, Stirring }
 import ../rules/logbook { Logbook, Score }
 import ../rules/plan { Plan }
 import ../rules/race { Entry }
+import ../rules/recording { Recording }
 import ../rules/snapshot { Snapshot }
 import ../rules/vector { Vector }
 import ../rules/voyage { Voyage }
@@ -20,7 +20,7 @@ data Gesture { pointer: Int, before: Plan, grip: Grip }
 
 const widest_grip = full_turn / 30
 
-live saved = storage.slot("logbook", Logbook {}, on.outside_change: follow_other_tab())
+live saved = storage.slot("logbook", Logbook(), on.outside_change: follow_other_tab())
 live last_level = storage.slot("level", Text(""))
 
 pub var fleet = @saved.value.plan_for(Level.from_name(@last_level.value) else :lanes)
@@ -36,7 +36,7 @@ pub live on_mat = @fleet.design(@selected)
 pub live can_undo = @history.can_undo()
 pub live can_redo = @history.can_redo()
 pub live scissors: Vector? = if @gesture?.grip is some(:scissors(at)) { at } else { none }
-pub live tray = Course { ..@level.course(), stirred_soap: @stirring.soap }
+pub live tray = @level.tray(@stirring)
 pub live starting_soap = Snapshot.of(@tray.starting_water())
 pub live lineup = race.line_up(@tray, @fleet.entries())
 
@@ -92,10 +92,7 @@ fn follow_other_tab() {
 
 pub fn best_score(of_level: Level) -> Score? { @saved.value.best(of_level) }
 
-pub fn record_score(score: Score) {
-  raced = @level
-  @saved.change(it => it.record(raced, score))
-}
+pub fn record_score(finished: Recording) { @saved.change(it => it.record(finished)) }
 
 // A key or a second finger can make a change in the middle of a gesture, which ends the gesture.
 fn change(make_change: fn(edit Plan, Crew)) {

@@ -59,7 +59,7 @@ test "two tabs share one dish, and neither can undo the other's work" {
 
 test "a saved fleet with too much soap isn't used, and nor is a damaged one" {
   set_time_limit(120s)
-  var book = Logbook {}
+  var book = Logbook()
   book.keep(Plan(:lanes))
   tab = open_level(1)
   for (dabs, expected) in [("2", "2 left, 6"), ("3", "5 left, 3"), ("oops", "5 left, 3")] {
