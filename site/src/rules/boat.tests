@@ -131,3 +131,14 @@ test "a bump never gives a boat energy" (
   boat.bump(Contact { corner, outward: Vector.toward(F64(angle)), depth: 1.0 })
   expect energy_of(boat) <= before * (1.0 + 1e-12)
 }
+
+test "a boat that's wedged stays where it was, and loses its speed" {
+  ducks = [-1.0, 1.0].map(side => Disc(70, 181.0 + 51.0 * side, 20))
+  tray = Course { legs: List.filled(3, course.Leg { berth, harbor: out_of_the_way }), ducks }
+  var boat = moving(Hull.uncut(), 0, 0, 0, 0)
+  boat.velocity.linear.x = 300.0
+  expect boat.take_step(Water.even(0), tray, [])
+  expect boat.pose == berth and boat.velocity == Motion {}
+}
+
+expect moving(Hull.uncut(), 0, 0, 0, 0).fender().radius.is_near(32.0, 0.1)

@@ -39,6 +39,32 @@ test "the boats leave in the order given, two seconds apart" {
     == [(:iris, 0), (:coral, 60), (:sunny, 120)]
   expect race.voyages[1].pose_at(60.0) == crossing.leg(:coral).berth
   expect race.voyages[1].pose_at(90.0).position.x > 70.0
+  expect race.voyages.all(it => it.launch_step + it.track.size == race.steps + 1)
+}
+
+test "a star appears at the first step at which the hull is wholly inside" {
+  race = raced([entry(:coral, :skiff, 0), entry(:iris, :skiff, 2)])
+  iris = race.voyages[1]
+  afloat = iris.track.find_where(
+    pose => iris.boat.body.outline.all(
+      corner => pose.place(corner).distance_to(Vector(470, 45)) <= 40.0
+    )
+  ) else panic("it was never inside")
+  expect (race.docked_by(59 + afloat), race.docked_by(60 + afloat)) == (0, 1)
+}
+
+test "each notch pours for as long as its own dabs last, even in the harbor" {
+  var poured = List<Int>()
+  entries = [rigged(:iris, :skiff, [(astern, 1), (astern, 3)]), entry(:coral, :skiff, 3)]
+  race = run(crossing, entries, (_, surface) => {
+    poured.push(surface.films[Int(Crew.iris)].amounts.sum(amount => Int(amount)))
+  })
+
+  expect race.docked_by(120) == 1
+  one_dab = F64(poured[120] - poured[60])
+  expect (F64(poured[60]) / one_dab).is_near(2.0, 0.02)
+  expect (F64(poured[180]) / one_dab).is_near(4.0, 0.04)
+  expect poured.last() == poured[180]
 }
 
 test "a boat that docks on its own stalls in an earlier boat's wake" {
@@ -181,6 +207,7 @@ test "a boat sticks in a gap that's too narrow for it, and a smaller one gets th
 
   wide = raced([entry(:coral, :barge, 3)], tray: tray)
   expect wide.voyages[0].ending().0 == :blocked and deepest_intrusion(wide, tray) < 0.51
+  expect wide.voyages[0].ending().1 < 120  // That's long before its soap runs out.
   expect trial(tray, entry(:coral, :pip, 3)).boat.is_docked
 }
 

@@ -1,0 +1,70 @@
+import ./course { Leg }
+import ./crew { Crew }
+import ./design { Design, Notch }
+import ./harbor { Harbor }
+import ./hull { astern }
+import ./patterns { Pattern }
+import ./race { Entry }
+import ./vector { Vector }
+
+// Coral sails east, and Sunny sails south across its path. Iris stays out of their way.
+const crossing = Course {
+  legs: [(50.0, 180.0, 0.0), (150.0, 40.0, 90.0), (480.0, 45.0, 0.0)].map(((x, y, degrees)) => Leg {
+    berth: Pose { position: Vector(x, y), heading: degrees.to_radians() },
+    harbor: Harbor(0, 0, 1),
+  }),
+}
+
+fn entry(name: Crew, bearings: [Int], pattern: Pattern = :skiff) -> Entry {
+  notches = bearings.map(bearing => Notch { bearing, dabs: 2 })
+  Entry { crew: name, design: Design { hull: pattern.hull(), notches } }
+}
+
+// Whose used water a hull is in, worked out plainly from the water.
+fn plain_source(name: Crew, corners: [Spot], surface: Water) -> Source? {
+  var thickest = 0, whose = Source.boat(name)
+  for source in sources.filter(it => it != :boat(name)) {
+    for corner in corners {
+      soap = surface.soap_from(source, corner)
+      if soap >= 1_000 and soap > thickest { (thickest, whose) = (soap, source) }
+    }
+  }
+
+  // Thick soap, which is 3,000 to a cell, leaves a tension of 50,580.
+  tensions = List.filled_by(60, edge => pull.tension_on_edge(surface, corners, edge))
+  if thickest >= 3_000 or tensions.all(it => it <= 50_580) { whose } else { none }
+}
+
+// Returns whose water the last boat's log says that it was in, stretch by stretch. It first runs
+// the race again, to compare that log with the water at each step while the boat had soap.
+fn checked_log(tray: Course, entries: [Entry]) -> List<Source> {
+  sailed = race.run(tray, entries, (_, _) => {}).voyages[entries.size - 1]
+  _ = race.run(tray, entries, (step, surface) => {
+    afloat = step - sailed.launch_step
+    if not 0 < afloat < 120 { return }
+    actual =
+      plain_source(sailed.boat.crew, sailed.boat.body.corners_at(sailed.track[afloat]), surface)
+    logged = sailed.encounters.first_where(it => it.first_step <= step <= it.last_step)
+    expect logged?.source == actual
+    if logged?.stalled_at == step {
+      expect sailed.track[afloat].position.distance_to(sailed.track[afloat - 1].position) < 0.6
+    }
+  })
+
+  sailed.encounters.map(it => it.source)
+}
+
+test "two spills with clean water between them are two stretches" {
+  tray = Course { ..crossing, spills: [Disc(110, 180, 14), Disc(215, 180, 30)] }
+  expect checked_log(tray, [entry(:coral, [astern])]) == [:spill, :spill]
+}
+
+test "a boat that sails straight from a spill into a wake has a stretch in each" {
+  tray = Course { ..crossing, spills: [Disc(150, 115, 28)] }
+  entries = [entry(:coral, [astern]), entry(:sunny, [astern])]
+  expect checked_log(tray, entries) == [:spill, :boat(:coral)]
+}
+
+test "a boat with soap on every side is in its own wake" {
+  expect checked_log(crossing, [entry(:iris, [0, 240, 480], pattern: :pip)]) == [:boat(:iris)]
+}
