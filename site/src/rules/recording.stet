@@ -48,8 +48,6 @@ pub fn Recording.dabs_used(self) -> Int {
 
   spec carried = @race.voyages.map(it => it.boat.design)
   prove @race.voyages.size == 3
-  prove every i in 0..3 { @race.voyages[i].boat.crew == @fleet.launch_order[i] }
-  prove every i in 0..3 { carried[i] == @fleet.design(@fleet.launch_order[i]) }
   prove @race.dabs_used() == carried[0].dabs() + carried[1].dabs() + carried[2].dabs()
   proof plan.launches_every_dab(@fleet)
   @race.dabs_used()

@@ -84,6 +84,8 @@ pub fn Water.tension_at(self, place: Spot) -> Int {
   (column, across) = locate(place.x, columns)
   (row, down) = locate(place.y, rows)
   (above, below) = (row * columns + column, (row + 1) * columns + column)
+
+  // These four cells are among the ones that the claim speaks of.
   prove is_near(place.x, column, columns) and is_near(place.x, column + 1, columns)
   prove is_near(place.y, row, rows) and is_near(place.y, row + 1, rows)
   blend(
