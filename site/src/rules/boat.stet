@@ -93,9 +93,10 @@ pub fn Boat.take_step(edit self, surface: Water, tray: Course, other_boats: [Dis
 
   // In even water, not even a bump gets a boat under way.
   claim if surface.is_even() and (old @velocity).is_nil() { @velocity.is_nil() }
-  claim if old @is_docked { identical(self, old self) }
 
+  // No obstacle stops it from docking once it has sailed inside, or moves it after that.
   claim @is_docked == after_sailing(old self, surface).is_docked
+  claim if old @is_docked { identical(self, old self) }
 
   // A hull that's inside the tray and out of the ducks stays so, unless its harbor takes it in.
   claim if tray.has_room_for(old @corners()) { @is_docked or tray.has_room_for(@corners()) }

@@ -70,6 +70,7 @@ pub fn Voyage.shed_soap(edit self, edit surface: Water) { @boat.shed_soap(edit s
 
 // Sails the boat for one step, and logs it.
 pub fn Voyage.take_step(edit self, surface: Water, tray: Course, other_boats: [Disc]) {
+  claim identical(@track, old @track + [@boat.pose])
   claim if (old self).keeps_to(tray) { @keeps_to(tray) }
   claim if surface.is_even() and (old @boat.velocity).is_nil() { @boat.velocity.is_nil() }
 
