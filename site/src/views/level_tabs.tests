@@ -1,5 +1,5 @@
 import json
-import test_tabs { BrowserTab, css }
+import test_tabs { BrowserTab, css, wait }
 import ../helpers {
   add_dabs, choose_level, dish, drag_on_mat, launch_first, open_level, race_to_the_end,
 }
@@ -11,6 +11,8 @@ with test_tabs
 fn stars(tab: BrowserTab, level: Int) -> Int {
   tab.count(css(".levels > :nth-child({level}) .earned"))
 }
+
+fn stars_in_log(tab: BrowserTab) -> Int { tab.count(css(".side-card .earned")) }
 
 test "each level keeps its own fleet, even after a reload" {
   set_time_limit(120s)
@@ -46,6 +48,18 @@ test "stars are won by finishing a race, and a worse race doesn't take them away
   race_to_the_end(tab)
   tab.reload()
   expect (stars(tab, 1), stars(tab, 2)) == (3, 0)
+}
+
+test "a player who leaves as soon as the third star shows keeps all three" {
+  set_time_limit(120s)
+  tab = open_level(1)
+  add_dabs(tab, "Sunny", 2)
+  add_dabs(tab, "Iris", 1)
+  tab.click("Launch!")
+  wait(9.25s)
+  expect stars_in_log(tab) == 3 and tab.is_visible("And they're off!")
+  tab.click("Change boats")
+  expect stars(tab, 1) == 3
 }
 
 test "two tabs share one dish, and neither can undo the other's work" {
