@@ -62,6 +62,21 @@ test "a player who leaves as soon as the third star shows keeps all three" {
   expect stars(tab, 1) == 3
 }
 
+// So it doesn't matter when or how the player leaves.
+test "at every frame of a race, the browser has saved just the stars that the log shows" {
+  set_time_limit(120s)
+  tab = open_level(1)
+  add_dabs(tab, "Iris", 1)
+  tab.click("Launch!")
+  while tab.is_visible("And they're off!") {
+    wait(250ms)
+    saved = json.decode<Logbook>(tab.stored(:local, "logbook") else panic("nothing was saved"))
+    expect (saved.best(:lanes)?.docked else 0) == stars_in_log(tab)
+  }
+
+  expect stars_in_log(tab) == 2
+}
+
 test "two tabs share one dish, and neither can undo the other's work" {
   set_time_limit(120s)
   (first, second) = (open_level(1), open_level(1))
