@@ -19,7 +19,7 @@ pub data Entry { crew: Crew, design: Design }
 // The voyages are in launch order.
 pub type Race { pub readonly voyages: List<Voyage>, pub readonly steps: Int = 0 }
 
-// Each entry sails once, in its turn and as it was built, from its own berth for its own harbor.
+// Each entry sails once, as it was built, from its own berth for its own harbor.
 pub spec fn Race.is_between(self, entries: [Entry], tray: Course) -> Bool {
   @voyages.size == entries.size
     and (every place, sailed in @voyages { is_voyage_of(sailed, entries[place], tray) })
@@ -30,6 +30,17 @@ spec fn is_voyage_of(sailed: Voyage, entry: Entry, tray: Course) -> Bool {
   (sailed.boat.crew, sailed.boat.design) == (entry.crew, entry.design)
     and sailed.boat.harbor == leg.harbor
     and identical(sailed.track[0], leg.berth)
+}
+
+// The boats leave in turn, two seconds apart, and from then on each takes every step of the race.
+pub spec fn Race.keeps_time(self) -> Bool {
+  every place, sailed in @voyages { has_sailed_until(sailed, place, @steps) }
+}
+
+spec fn has_sailed_until(sailed: Voyage, place: Int, step: Int) -> Bool {
+  sailed.launch_step == place * 2 * steps_per_second
+    and sailed.track.size == 1 + max(step - sailed.launch_step, 0)
+    and (sailed.docked_at else step) <= step
 }
 
 spec fn Race.keeps_to(self, tray: Course) -> Bool {
@@ -43,6 +54,7 @@ pub spec fn Race.is_becalmed(self) -> Bool {
 // Launches the entries in turn. `watch` is shown the water at the start, and after each step.
 pub fn run(tray: Course, entries: [Entry], watch: fn(Int, Water)) -> Race {
   claim result.is_between(entries, tray)
+  claim result.keeps_time()
   claim result.keeps_to(tray)
 
   // In dishwater no boat gets under way, however much soap the fleet pours.
@@ -52,7 +64,7 @@ pub fn run(tray: Course, entries: [Entry], watch: fn(Int, Water)) -> Race {
   var surface = tray.starting_water(), quiet_steps = 0
   watch(0, surface)
   while quiet_steps < settling_steps and race.steps < step_limit {
-    invariant race.is_between(entries, tray) and race.keeps_to(tray)
+    invariant race.is_between(entries, tray) and race.keeps_time() and race.keeps_to(tray)
     invariant if tray.stirred_soap >= saturation { surface.is_dishwater() and race.is_becalmed() }
 
     race.advance(tray, edit surface)
@@ -91,14 +103,16 @@ pub fn line_up(tray: Course, entries: [Entry]) -> List<Voyage> {
 }
 
 fn Race.advance(edit self, tray: Course, edit surface: Water) {
+  proved require @keeps_time()
   spec is_stuck = (old surface).is_dishwater() and (old self).is_becalmed()
-  claim @carries_on(old self, tray)
+  claim @carries_on(old self, tray) and @keeps_time()
   claim if is_stuck { surface.is_dishwater() and @is_becalmed() }
 
-  afloat = @voyages.count(it => it.launch_step <= @steps)
+  afloat = @voyages.find_where(it => it.launch_step > @steps) else @voyages.size
   @steps += 1
   for place in 0..afloat {
     invariant @carries_on(old self, tray)
+    invariant every i, sailed in @voyages { has_sailed_until(sailed, i, old @steps) }
     invariant if is_stuck { surface.is_dishwater() and @is_becalmed() }
 
     @voyages[place].shed_soap(edit surface)
@@ -109,6 +123,10 @@ fn Race.advance(edit self, tray: Course, edit surface: Water) {
 
   for place in 0..afloat {
     invariant @carries_on(old self, tray)
+    invariant every i, sailed in @voyages {
+      has_sailed_until(sailed, i, if i < place { @steps } else { old @steps })
+    }
+
     invariant if is_stuck { @is_becalmed() }
 
     var others = List<Disc>()

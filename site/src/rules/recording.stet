@@ -12,9 +12,10 @@ const steps_per_frame = 2
 data Frame { soap: Snapshot, specks: List<Vector> }
 
 pub type Recording { pub readonly fleet: Plan, pub readonly race: Race, frames: List<Frame> }
-  // Each of the three boats sails once, as it was planned.
+  // Each of the three boats sails once, as it was planned and in its turn.
   claim @race.voyages.map(it => it.boat.crew) == @fleet.launch_order
   claim every sailed in @race.voyages { sailed.boat.design == @fleet.design(sailed.boat.crew) }
+  claim @race.keeps_time()
   // From the step at which a boat docks, all of the hull that was cut for it is inside the harbor
   // that the level gives it.
   claim every sailed in @race.voyages {
