@@ -37,20 +37,21 @@ pub fn Logbook.keep(edit self, fleet: Plan) {
 
 pub fn Logbook.best(self, level: Level) -> Score? { @best_scores.get(level.name) }
 
-// This is the only way to earn stars: one for each boat that docked, on the level that was raced.
-pub fn Logbook.record(edit self, finished: Recording) {
-  spec level = finished.fleet.level
+// This is the only way to earn stars: one for each boat that has docked by this step, on the level
+// that was raced.
+pub fn Logbook.record(edit self, shown: Recording, step: Int) {
+  spec level = shown.fleet.level
   spec score = Score {
-    docked: finished.race.voyages.count(it => it.docked_at is not none),
-    dabs_used: level.allowance - finished.fleet.dabs_remaining,
+    docked: shown.race.voyages.count(it => it.docked_at is some(arrival) and arrival <= step),
+    dabs_used: level.allowance - shown.fleet.dabs_remaining,
   }
 
   claim @best(level) == better_of((old self).best(level), score)
   claim every other: Level { other == level or @best(other) == (old self).best(other) }
   claim identical(@fleets, old @fleets)
 
-  (docked, dabs_used) = (finished.race.docked_count(), finished.dabs_used())
-  @keep_if_better(finished.fleet.level, Score { docked, dabs_used })
+  (docked, dabs_used) = (shown.race.docked_by(step), shown.dabs_used())
+  @keep_if_better(shown.fleet.level, Score { docked, dabs_used })
 }
 
 // More boats home is better, and after that, less soap.

@@ -22,7 +22,8 @@ test "a race's stars and dabs go to the level that it was sailed on" {
   var fleet = Plan(:lanes), book = Logbook {}
   fleet.add_dab(:iris, 0)
   fleet.launch_at(:iris, 0)
-  book.record(Recording(fleet, :fresh))
+  shown = Recording(fleet, :fresh)
+  book.record(shown, shown.race.steps)
   expect Level.all.filter_map(level => book.best(level)) == [Score { docked: 2, dabs_used: 4 }]
   expect book.best(:lanes) is not none
 }

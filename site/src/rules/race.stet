@@ -86,8 +86,9 @@ pub fn Race.dabs_used(self) -> Int { @voyages.sum(it => it.boat.design.dabs()) }
 pub fn Race.is_won(self) -> Bool { @docked_count() == Crew.all.size }
 
 pub fn Race.docked_by(self, step: Int) -> Int {
-  // No star is shown during a race that isn't there at its end.
+  // No star is shown during a race that isn't there at its end, and by then they all are.
   claim result <= @docked_count()
+  claim if @keeps_time() and step >= @steps { result == @docked_count() }
 
   @voyages.count(it => it.docked_at is some(arrival) and arrival <= step)
 }

@@ -44,7 +44,7 @@ pub fn finish() {
   @is_over = true
   @is_tinted = true
   shown = @showing else return
-  workshop.record_score(shown)
+  workshop.record_score(shown, @last_step)
 }
 
 pub fn seek(to: Int) {
@@ -81,5 +81,10 @@ fn advance_to(next: F64) {
     if @step <= F64(incident.step) < next { sound.announce(incident.what) }
   }
 
+  // A star is saved as soon as it's shown, since the player may leave at any moment.
+  stars_before = shown.race.docked_by(@steps_revealed)
   @step = next
+  if shown.race.docked_by(@steps_revealed) > stars_before {
+    workshop.record_score(shown, @steps_revealed)
+  }
 }

@@ -92,7 +92,7 @@ fn follow_other_tab() {
 
 pub fn best_score(of_level: Level) -> Score? { @saved.value.best(of_level) }
 
-pub fn record_score(finished: Recording) { @saved.change(it => it.record(finished)) }
+pub fn record_score(shown: Recording, step: Int) { @saved.change(it => it.record(shown, step)) }
 
 // A key or a second finger can make a change in the middle of a gesture, which ends the gesture.
 fn change(make_change: fn(edit Plan, Crew)) {
