@@ -96,6 +96,14 @@ test "a boat that's short of soap is said to be" {
   expect short.ending().0 == :out_of_soap and short.encounters.is_empty()
 }
 
+test "a barge that coasts into its harbor docks, whether it sails first, last or alone" {
+  (tray, barge) = (Level.lanes.course(), entry(:coral, :barge, 1))
+  (sunny, iris) = (entry(:sunny, :skiff, 3), entry(:iris, :skiff, 2))
+  expect raced([barge, iris, sunny], tray: tray).is_won()
+  expect raced([iris, sunny, barge], tray: tray).is_won()
+  expect trial(tray, barge).boat.is_docked
+}
+
 test "a spill stalls a boat as a wake does" {
   tray = Course { ..crossing, spills: [Disc(220.0, 180.0, 110.0)] }
   expect trial(tray, entry(:coral, :skiff, 3)).ending().0 == :stalled(:spill)
