@@ -104,6 +104,23 @@ test "a barge that coasts into its harbor docks, whether it sails first, last or
   expect trial(tray, barge).boat.is_docked
 }
 
+// The first boat away has four seconds longer than the last, which mustn't be what gets it home.
+test "no race ends on a boat that would have docked in another four seconds" {
+  set_time_limit(120s)
+  sailing = entry(:coral, each(Pattern.all), 1)
+  var dockings = 0
+  for x in 230..300 by 3 {
+    tray = Course { legs: List.filled(3, leg(50, 180, 0, Harbor(x, 180, 45))) }
+    sailed = trial(tray, sailing)
+    var longer = Race { voyages: line_up(tray, [sailing]) }, surface = tray.starting_water()
+    for _ in 1..sailed.track.size + 120 { longer.advance(tray, edit surface) }
+    expect sailed.docked_at == longer.voyages[0].docked_at
+    if sailed.boat.is_docked { dockings += 1 }
+  }
+
+  expect 0 < dockings < 24  // Some harbors were within its reach, and some beyond it.
+}
+
 test "a spill stalls a boat as a wake does" {
   tray = Course { ..crossing, spills: [Disc(220.0, 180.0, 110.0)] }
   expect trial(tray, entry(:coral, :skiff, 3)).ending().0 == :stalled(:spill)
