@@ -62,11 +62,15 @@ fn edges_of(corners: [Vector]) -> List<(Vector, Vector)> {
 }
 
 // How far the furthest corner is from the center of mass.
-pub fn Body.reach(self) -> F64 { @outline.map(corner => corner.length()).max() else 0.0 }
+pub fn Body.reach(self) -> F64 { @reach_from(Vector {}) }
+
+pub fn Body.reach_from(self, point: Vector) -> F64 {
+  @outline.map(corner => point.distance_to(corner)).max() else panic("a hull has corners")
+}
 
 // The longest distance across the hull.
 pub fn Body.span(self) -> F64 {
-  @outline.flat_map(a => @outline.map(b => a.distance_to(b))).max() else 0.0
+  @outline.map(corner => @reach_from(corner)).max() else panic("a hull has corners")
 }
 
 // Where the hull's corners are in the tray.

@@ -109,7 +109,7 @@ test "no race ends on a boat that would have docked in another four seconds" {
   set_time_limit(120s)
   sailing = entry(:coral, each(Pattern.all), 1)
   var dockings = 0
-  for x in 230..300 by 3 {
+  for x in 230..335 by 3 {
     tray = Course { legs: List.filled(3, leg(50, 180, 0, Harbor(x, 180, 45))) }
     sailed = trial(tray, sailing)
     var longer = Race { voyages: line_up(tray, [sailing]) }, surface = tray.starting_water()
@@ -118,7 +118,7 @@ test "no race ends on a boat that would have docked in another four seconds" {
     if sailed.boat.is_docked { dockings += 1 }
   }
 
-  expect 0 < dockings < 24  // Some harbors were within its reach, and some beyond it.
+  expect 0 < dockings < 35  // Some harbors were within its reach, and some beyond it.
 }
 
 test "a spill stalls a boat as a wake does" {

@@ -10,6 +10,9 @@ import ./water { Water }
 // A boat that's slower than this, in millimeters a second, is only drifting.
 const drifting_speed = 18.0
 
+// The race waits for a drifting boat that would be in its harbor within this many steps.
+const patience = 6 * boat.steps_per_second
+
 // Thick soap has taken about half of the tension that soap can take, and thin soap about a fifth.
 const thick_soap = water.saturation * 3 / 10
 const thin_soap = water.saturation / 10
@@ -144,7 +147,20 @@ fn thickest_soap(source: Source, corners: [Spot], surface: Water) -> Int {
 }
 
 pub fn Voyage.is_over(self) -> Bool {
-  @track.size > 1 and (@boat.is_docked or (not @boat.has_soap() and @boat.speed() < drifting_speed))
+  if @track.size == 1 { return false }
+  @boat.is_docked or not (@boat.has_soap() or @boat.speed() >= drifting_speed or @is_nearly_home())
+}
+
+// This goes by how much nearer the latest step brought the boat.
+fn Voyage.is_nearly_home(self) -> Bool {
+  (before, now) = (@distance_to_go(@track[@track.size - 2]), @distance_to_go(@boat.pose))
+  now < (before - now) * F64(patience)
+}
+
+// How far the hull's furthest corner is outside the harbor.
+fn Voyage.distance_to_go(self, pose: Pose) -> F64 {
+  center = (@boat.harbor.center.vector() - pose.position).turned(-pose.heading)
+  @boat.body.reach_from(center) - @boat.harbor.radius_mm()
 }
 
 // Returns how a finished voyage ended, and at which step.
