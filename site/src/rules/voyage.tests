@@ -68,3 +68,9 @@ test "a boat that sails straight from a spill into a wake has a stretch in each"
 test "a boat with soap on every side is in its own wake" {
   expect checked_log(crossing, [entry(:iris, [0, 240, 480], pattern: :pip)]) == [:boat(:iris)]
 }
+
+test "a boat that slides along the side of the tray meets a spill there" {
+  slanted = Leg { ..crossing.leg(:coral), berth: Pose { position: Vector(60, 30), heading: -0.5 } }
+  tray = Course { legs: List.filled(3, slanted), spills: [Disc(125, 5, 16)] }
+  expect checked_log(tray, [entry(:coral, [astern - 30])]) == [:spill]
+}
