@@ -1,9 +1,9 @@
-import random
 import ./body { Pose }
 import ./course { Leg }
 import ./design { Notch }
 import ./harbor { Harbor }
-import ./hull { Hull, Reach, astern }
+import ./helpers { drawn_fleet }
+import ./hull { astern }
 import ./levels { Level }
 import ./patterns { Pattern }
 import ./story
@@ -242,25 +242,6 @@ test "a boat that meets the side at a slant slides along it" {
   touched = sailed.track.first_where(pose => sailed.boat.body.corners_at(pose).any(it => it.y <= 1))
     else panic("it missed the side")
   expect sailed.boat.pose.position.x > touched.position.x + 150.0
-}
-
-// Half of the hulls are patterns, and half of the notches are near the stern, so that boats get far
-// enough to meet.
-fn drawn_fleet(seed: Int) -> List<Entry> {
-  var chance = random.new(u64(seed))
-  var entries = Crew.all.map(name => {
-    jagged = Hull { reaches: List.filled_by(60, _ => Reach(70 + chance.below(251))) }
-    paper = Pattern.all.get(chance.below(2 * Pattern.all.size))?.hull() else jagged
-    notches = List.filled_by(chance.below(4), _ => Notch {
-      bearing: if chance.below(2) == 0 { chance.below(720) } else { 300 + chance.below(120) },
-      dabs: chance.below(6),
-    })
-
-    Entry { crew: name, design: Design { hull: paper, notches } }
-  })
-
-  chance.shuffle(edit entries)
-  entries
 }
 
 test "any fleet finishes in time, with every hull inside the tray and out of the ducks" {

@@ -2,7 +2,9 @@ import ./course { Leg }
 import ./crew { Crew }
 import ./design { Design, Notch }
 import ./harbor { Harbor }
+import ./helpers { drawn_fleet }
 import ./hull { astern }
+import ./levels { Level }
 import ./patterns { Pattern }
 import ./race { Entry }
 import ./vector { Vector }
@@ -73,4 +75,21 @@ test "a boat that slides along the side of the tray meets a spill there" {
   slanted = Leg { ..crossing.leg(:coral), berth: Pose { position: Vector(60, 30), heading: -0.5 } }
   tray = Course { legs: List.filled(3, slanted), spills: [Disc(125, 5, 16)] }
   expect checked_log(tray, [entry(:coral, [astern - 30])]) == [:spill]
+}
+
+test "while any boat has soap, its log has it in another's water just when it is" {
+  set_time_limit(120s)
+  seed = each(0..40)
+  (tray, entries) = (Level.all[seed % Level.all.size].course(), drawn_fleet(seed))
+  finished = race.run(tray, entries, (_, _) => {})
+  _ = race.run(tray, entries, (step, surface) => {
+    for sailed in finished.voyages {
+      (vessel, afloat) = (sailed.boat, step - sailed.launch_step)
+      has_docked = sailed.docked_at is some(arrival) and arrival <= step
+      if has_docked or not 0 < afloat < vessel.steps_of_soap() { continue }
+      actual = plain_source(vessel.crew, vessel.body.corners_at(sailed.track[afloat]), surface)
+      logged = sailed.encounters.first_where(it => it.first_step <= step <= it.last_step)
+      if actual != Source.boat(vessel.crew) { expect logged?.source == actual }
+    }
+  })
 }
