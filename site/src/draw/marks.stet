@@ -25,15 +25,14 @@ fn trace_between(pen: Pen, sailed: Voyage, first: Int, last: Int) {
 }
 
 pub fn draw_incidents(pen: Pen, sailed: Voyage, step: Int) {
-  so_far = story.of(sailed).filter(it => it.step <= step)
-  for incident in so_far {
+  for incident in story.of(sailed).filter(it => it.step <= step) {
     place = sailed.pose_at(F64(incident.step)).position
     if incident.what is :met(_) { draw_meeting(pen, place) }
     if incident.what is :stalled(_) { draw_stall(pen, place) }
   }
 
   // Only the latest has a label, since they're often close together.
-  latest = so_far.last() else return
+  latest = story.latest(sailed, step) else return
   if latest.what == :launched { return }
   draw_label(pen, words.headline_of(latest.what), sailed, sailed.pose_at(F64(latest.step)).position)
 }

@@ -139,6 +139,14 @@ test "the side of the tray stops a boat" {
   expect stopped.boat.corners().all(corner => corner.x <= 54_010)
 }
 
+test "a boat that has bumped to a stop isn't stalled by the suds that reach it later" {
+  legs = List.filled(3, leg(480, 60, -45, Harbor(60, 60, 40)))
+  stopped = trial(Course { legs, spills: [Disc(520, 140, 70)] }, entry(:coral, :barge, 5))
+  incidents = story.of(stopped)
+  expect incidents.map(it => it.what) == [:launched, :blocked, :met(:spill)]
+  expect [0, 999].map(step => story.latest(stopped, step)) == [incidents[0], incidents[1]]
+}
+
 test "a boat never sails through a duck" {
   duck = Disc(200.0, each(180.0, 200.0), 25.0)
   sailed = trial(Course { ..crossing, ducks: [duck] }, entry(:coral, :skiff, 3))

@@ -31,15 +31,27 @@ pub fn of(sailed: Voyage) -> List<Incident> {
     if encounter.freed_at is some(step) { incidents.push(Incident { step, what: :freed }) }
   }
 
-  (ending, last_step) = sailed.ending()
+  ending = ending_of(sailed)
+  if not incidents.has(ending) { incidents.push(ending) }
+  incidents.sorted_by(it => it.step)
+}
+
+// What a boat's label says at this step. A wake that reaches it after its ending doesn't change
+// that.
+pub fn latest(sailed: Voyage, step: Int) -> Incident? {
+  ending = ending_of(sailed)
+  if ending.step <= step { ending } else { of(sailed).last_where(it => it.step <= step) }
+}
+
+fn ending_of(sailed: Voyage) -> Incident {
+  (ending, step) = sailed.ending()
   what: Happening = match ending {
-    :stalled(_) => return incidents.sorted_by(it => it.step)
+    :stalled(source) => :stalled(source)
     :docked => :docked
     :no_soap => :no_soap
     :blocked => :blocked
     :out_of_soap => :out_of_soap
   }
 
-  incidents.push(Incident { step: last_step, what })
-  incidents.sorted_by(it => it.step)
+  Incident { step, what }
 }

@@ -101,20 +101,20 @@ fn Voyage.log_progress(edit self, step: Int, surface: Water, has_bumped: Bool) {
 
   is_racing = @boat.has_soap() or @last_under_way >= step - 1
   if has_bumped and is_racing { @is_blocked = true }
-  if is_racing and not @is_blocked and @boat.design.dabs() > 0 {
-    @log_used_water(step, surface, is_under_way)
-  }
+  if is_racing and @boat.design.dabs() > 0 { @log_used_water(step, surface, is_under_way) }
 }
 
 fn Voyage.log_used_water(edit self, step: Int, surface: Water, is_under_way: Bool) {
   source = used_water_around(@boat, surface) else return
 
-  // A boat's own soap always catches up with it after the last dab, which isn't worth a mention.
-  if source == :boat(@boat.crew) and not @boat.has_soap() { return }
+  // A boat's own soap always catches up with it after the last dab, or when something's in its way,
+  // which isn't worth a mention.
+  if source == :boat(@boat.crew) and (@is_blocked or not @boat.has_soap()) { return }
 
   has_had_time_to_start = step - @launch_step > boat.steps_per_second
-  stalls_now =
-    has_had_time_to_start and not is_under_way and not @encounters.any(it => it.is_stalled())
+  stalls_now = has_had_time_to_start
+    and not (is_under_way or @is_blocked)
+    and not @encounters.any(it => it.is_stalled())
   carries_on = @encounters.last() is some(last)
     and last.last_step == step - 1
     and last.source == source
