@@ -126,6 +126,11 @@ test "a spill stalls a boat as a wake does" {
   expect trial(tray, entry(:coral, :skiff, 3)).ending().0 == :stalled(:spill)
 }
 
+test "a boat that crosses both of the Spilled Suds is said to meet each" {
+  sailed = trial(Level.suds.course(), rigged(:iris, :skiff, [(390, 4)]))
+  expect story.of(sailed).map(it => it.what) == [:launched, :met(:spill), :met(:spill), :blocked]
+}
+
 test "in water that's full of soap, a boat stalls at its berth" {
   stuck = trial(Course { ..crossing, stirred_soap: 10_000 }, entry(:coral, :dart, 3))
   expect stuck.ending().0 == :stalled(:spill)
