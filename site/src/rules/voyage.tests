@@ -7,6 +7,7 @@ import ./hull { astern }
 import ./levels { Level }
 import ./patterns { Pattern }
 import ./race { Entry }
+import ./story
 import ./vector { Vector }
 
 // Coral sails east, and Sunny sails south across its path. Iris stays out of their way.
@@ -92,4 +93,22 @@ test "while any boat has soap, its log has it in another's water just when it is
       if actual != Source.boat(vessel.crew) { expect logged?.source == actual }
     }
   })
+}
+
+test "a stretch of used water starts with a ring, unless the boat has barely left that water" {
+  var returns = 0
+  for x in 150..300 by 5 {
+    tray = Course { ..crossing, spills: [Disc(110, 180, 14), Disc(F64(x), 180, 30)] }
+    sailed = race.trial(tray, entry(:coral, [astern], pattern: Pattern.all[x / 5 % 5]))
+    rings = story.of(sailed).filter(it => it.what == :met(:spill)).map(it => it.step)
+    expect rings[0] == sailed.encounters[0].first_step
+    for i in 1..sailed.encounters.size {
+      (left, entered) = (sailed.encounters[i - 1].last_step, sailed.encounters[i].first_step)
+      gap = sailed.track[left].position.distance_to(sailed.track[entered].position)
+      expect rings.has(entered) == (gap >= 30.0)
+      returns += 1
+    }
+  }
+
+  expect returns > 10
 }
