@@ -131,6 +131,12 @@ test "a boat that crosses both of the Spilled Suds is said to meet each" {
   expect story.of(sailed).map(it => it.what) == [:launched, :met(:spill), :met(:spill), :blocked]
 }
 
+test "a boat that dips in and out of a spill's edge is said to meet it once" {
+  // It crosses the first spill, and then skirts the second.
+  sailed = trial(Level.suds.course(), rigged(:coral, :skiff, [(410, 5)]))
+  expect sailed.encounters.size > 2 and story.of(sailed).count(it => it.what is :met(_)) == 2
+}
+
 test "in water that's full of soap, a boat stalls at its berth" {
   stuck = trial(Course { ..crossing, stirred_soap: 10_000 }, entry(:coral, :dart, 3))
   expect stuck.ending().0 == :stalled(:spill)
