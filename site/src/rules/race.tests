@@ -143,6 +143,12 @@ test "in water that's full of soap, a boat stalls at its berth" {
   expect stuck.track.all(pose => pose == crossing.leg(:coral).berth)
 }
 
+test "a skiff in cloudy water stalls once, when its soap has gone" {
+  sailed = trial(Level.sink.tray(:cloudy), entry(:coral, :skiff, 2))
+  expect story.of(sailed).map(it => it.what) == [:launched, :met(:spill), :stalled(:spill)]
+  expect sailed.ending().1 > 120
+}
+
 test "the side of the tray stops a boat" {
   tray = Course { legs: List.filled(3, leg(400.0, 180.0, 0.0, Harbor(60, 60, 40))) }
   stopped = trial(tray, entry(:coral, :barge, 2))
