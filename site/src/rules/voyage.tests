@@ -112,3 +112,15 @@ test "a stretch of used water starts with a ring, unless the boat has barely lef
 
   expect returns > 10
 }
+
+test "however soapy the water, a boat stalls under soap just if it can't get under way" {
+  set_time_limit(120s)
+  tray = Course { ..crossing, stirred_soap: i32(500 * each(6..=20)) }
+  sailed = race.trial(tray, entry(:coral, [astern], pattern: each(Pattern.all)))
+  speeds = List.filled_by(
+    119,
+    i => 30.0 * sailed.track[i].position.distance_to(sailed.track[i + 1].position),
+  )
+  has_stalled = sailed.encounters.any(it => it.stalled_at is some(step) and step < 120)
+  expect has_stalled == speeds.all(speed => speed < 18.0)
+}
