@@ -10,6 +10,9 @@ import ./water { Water }
 // A boat that's slower than this, in millimeters a second, is only drifting.
 const drifting_speed = 18.0
 
+// A slow boat hasn't stalled if it's gaining enough speed to be under way within this many steps.
+const gathering_steps = 2 * boat.steps_per_second
+
 // The race waits for a drifting boat that would be in its harbor within this many steps.
 const patience = 6 * boat.steps_per_second
 
@@ -77,17 +80,17 @@ pub fn Voyage.take_step(edit self, surface: Water, tray: Course, other_boats: [D
   claim if (old self).keeps_to(tray) { @keeps_to(tray) }
   claim if surface.is_even() and (old @boat.velocity).is_nil() { @boat.velocity.is_nil() }
 
-  step = @launch_step + @track.size
+  (step, speed_before) = (@launch_step + @track.size, @boat.speed())
   has_bumped = @boat.take_step(surface, tray, other_boats)
   @track.push(@boat.pose)
   if @boat.is_docked {
     @docked_at = @docked_at else step
   } else {
-    @log_progress(step, surface, has_bumped)
+    @log_progress(step, surface, has_bumped, @boat.speed() - speed_before)
   }
 }
 
-fn Voyage.log_progress(edit self, step: Int, surface: Water, has_bumped: Bool) {
+fn Voyage.log_progress(edit self, step: Int, surface: Water, has_bumped: Bool, speed_gained: F64) {
   claim identical(@boat, old @boat) and identical(@track, old @track)
 
   is_under_way = @boat.speed() >= drifting_speed
@@ -101,10 +104,13 @@ fn Voyage.log_progress(edit self, step: Int, surface: Water, has_bumped: Bool) {
 
   is_racing = @boat.has_soap() or @last_under_way >= step - 1
   if has_bumped and is_racing { @is_blocked = true }
-  if is_racing and @boat.design.dabs() > 0 { @log_used_water(step, surface, is_under_way) }
+  is_gathering_way = @boat.speed() + speed_gained * F64(gathering_steps) >= drifting_speed
+  if is_racing and @boat.design.dabs() > 0 {
+    @log_used_water(step, surface, is_under_way or is_gathering_way)
+  }
 }
 
-fn Voyage.log_used_water(edit self, step: Int, surface: Water, is_under_way: Bool) {
+fn Voyage.log_used_water(edit self, step: Int, surface: Water, is_making_way: Bool) {
   source = used_water_around(@boat, surface) else return
 
   // A boat's own soap always catches up with it after the last dab, or when something's in its way,
@@ -113,7 +119,7 @@ fn Voyage.log_used_water(edit self, step: Int, surface: Water, is_under_way: Boo
 
   has_had_time_to_start = step - @launch_step > boat.steps_per_second
   stalls_now = has_had_time_to_start
-    and not (is_under_way or @is_blocked)
+    and not (is_making_way or @is_blocked)
     and not @encounters.any(it => it.is_stalled())
   carries_on = @encounters.last() is some(last)
     and last.last_step == step - 1
