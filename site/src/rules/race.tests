@@ -3,7 +3,7 @@ import ./course { Leg }
 import ./design { Notch }
 import ./harbor { Harbor }
 import ./helpers { drawn_fleet }
-import ./hull { astern }
+import ./hull { Hull, astern }
 import ./levels { Level }
 import ./patterns { Pattern }
 import ./story
@@ -170,6 +170,16 @@ test "a boat never sails through a duck" {
   for pose in sailed.track {
     expect sailed.boat.body.corners_at(pose).all(it => it.vector().distance_to(duck.center) > 24.0)
   }
+}
+
+test "a duck stops a hull's long edge, as it does a corner" {
+  half_moon = Hull { reaches: List.filled_by(60, i => if 15 <= i <= 45 { 320 } else { 70 }) }
+  design = Design { hull: half_moon, notches: [Notch { bearing: astern, dabs: 3 }] }
+  duck = Disc(140, 200, 20)
+  sailed = trial(Course { ..crossing, ducks: [duck] }, Entry { crew: :coral, design })
+  middle = (sailed.boat.body.outline[14] + sailed.boat.body.outline[15]) / 2.0
+  gaps = sailed.track.map(pose => pose.place(middle).distance_to(duck.center) - duck.radius)
+  expect (gaps.min() else 9.0).is_near(0.0, 0.5)
 }
 
 test "a boat never sails through another" {
