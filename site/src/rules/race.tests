@@ -1,9 +1,10 @@
+import random
 import ./body { Pose }
 import ./course { Leg }
 import ./design { Notch }
 import ./harbor { Harbor }
 import ./helpers { drawn_fleet }
-import ./hull { Hull, astern }
+import ./hull { Hull, Reach, astern }
 import ./levels { Level }
 import ./patterns { Pattern }
 import ./story
@@ -210,15 +211,15 @@ test "a boat that's launched on top of another slides off it, and no further" {
   }
 }
 
-// How many millimeters any corner ever went into a side or a duck. This places the outline as the
-// drawing does, and not as the rules do.
+// How many millimeters any part of an outline ever went into a side or a duck. This places the
+// outline as the drawing does, and not as the rules do.
 fn deepest_intrusion(race: Race, tray: Course) -> F64 {
   var deepest = 0.0
   for sailed in race.voyages {
-    outline = sailed.boat.design.hull.outline()
+    outline = points_along(sailed.boat.design.hull.outline())
     for pose in sailed.track {
-      for corner in outline {
-        place = pose.place(corner - sailed.boat.body.balance_point)
+      for point in outline {
+        place = pose.place(point - sailed.boat.body.balance_point)
         for depth in [-place.x, -place.y, place.x - 540.0, place.y - 360.0] {
           deepest = max(deepest, depth)
         }
@@ -231,6 +232,18 @@ fn deepest_intrusion(race: Race, tray: Course) -> F64 {
   }
 
   deepest
+}
+
+// These are the corners, and points no more than 4 mm apart between them.
+fn points_along(corners: [Vector]) -> List<Vector> {
+  var points = List<Vector>()
+  for i, from in corners {
+    edge = corners[(i + 1) % corners.size] - from
+    parts = (edge.length() / 4.0).ceil().to_int_clamped()
+    for part in 0..parts { points.push(from + edge * (F64(part) / F64(parts))) }
+  }
+
+  points
 }
 
 // The notches are given as (bearing, dabs).
@@ -291,6 +304,18 @@ test "any fleet finishes in time, with every hull inside the tray and out of the
     expect sailed.launch_step <= sailed.ending().1 <= race.steps
     expect story.of(sailed).any(it => it.what == :docked) == sailed.boat.is_docked
   }
+}
+
+test "any hull that's driven at a duck goes no further in than paper gives" {
+  set_time_limit(120s)
+  var chance = random.new(u64(each(0..30)))
+  tray = Course { ..crossing, ducks: [Disc(120, 160.0 + 40.0 * chance.float(), 20)] }
+
+  // A hull of six wide lobes has long edges that a duck can reach, unlike a jagged one.
+  lobes = List.filled_by(6, _ => Reach(70 + chance.below(251)))
+  paper = Hull { reaches: List.filled_by(60, spoke => lobes[spoke / 10]) }
+  design = Design { hull: paper, notches: [Notch { bearing: astern, dabs: 4 }] }
+  expect deepest_intrusion(raced([Entry { crew: :coral, design }], tray: tray), tray) < 0.51
 }
 
 test "in dishwater, no boat of any fleet leaves its berth" {
