@@ -200,14 +200,14 @@ fn Boat.fend_off(edit self, obstacles: [Obstacle]) -> Bool {
   has_bumped
 }
 
-// Stops a corner from going further into what it has hit. Wet paper doesn't bounce, so this only
+// Stops the hull from going further into what it has hit. Wet paper doesn't bounce, so this only
 // ever takes energy away.
 fn Boat.bump(edit self, contact: Contact) {
   claim if (old @velocity).is_nil() { @velocity.is_nil() }
   claim if old @is_docked { identical(self, old self) }
 
   if @is_docked { return }
-  arm = contact.corner - @pose.position
+  arm = contact.point - @pose.position
   @pose.position += contact.outward * min(contact.depth, longest_shove)
   closing_speed =
     -(@velocity.linear + arm.quarter_turned() * @velocity.angular).dot(contact.outward)

@@ -128,7 +128,7 @@ test "a bump never gives a boat energy" (
 ) {
   var boat = moving(paper, 0, x, y, spin)
   (before, corner) = (energy_of(boat), boat.corners()[spoke % 60].vector())
-  boat.bump(Contact { corner, outward: Vector.toward(F64(angle)), depth: 1.0 })
+  boat.bump(Contact { point: corner, outward: Vector.toward(F64(angle)), depth: 1.0 })
   expect energy_of(boat) <= before * (1.0 + 1e-12)
 }
 

@@ -57,7 +57,7 @@ pub fn Body.new(paper: Hull) -> Body {
   Body { outline, balance_point, area, mass, inertia }
 }
 
-fn edges_of(corners: [Vector]) -> List<(Vector, Vector)> {
+pub fn edges_of(corners: [Vector]) -> List<(Vector, Vector)> {
   List.filled_by(corners.size, i => (corners[i], corners[(i + 1) % corners.size]))
 }
 

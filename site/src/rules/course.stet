@@ -1,5 +1,5 @@
 // What's in the tray before a race.
-import ./body { Pose }
+import ./body { Pose, edges_of }
 import ./crew { Crew }
 import ./film { tray_height, tray_width }
 import ./harbor { Harbor }
@@ -36,8 +36,8 @@ pub fn Course.starting_water(self) -> Water {
   surface
 }
 
-// A corner of a hull has gone `depth` into something, and `outward` is the way back out.
-pub data Contact { corner: Vector, outward: Vector, depth: F64 }
+// A point of a hull has gone `depth` into something, and `outward` is the way back out.
+pub data Contact { point: Vector, outward: Vector, depth: F64 }
 
 // A disc is a duck or another boat. A side of the tray runs through `point`, and faces `inward`.
 pub type Obstacle = disc(Disc) | side(point: Vector, inward: Vector)
@@ -54,32 +54,41 @@ pub fn Course.obstacles(self, other_boats: [Disc]) -> List<Obstacle> {
   other_boats.map(it => Obstacle.disc(it)) + @ducks.map(it => Obstacle.disc(it)) + sides
 }
 
-// Finds the corner that's deepest in this obstacle, if any is. `center` is the hull's.
+// Finds the point of an outline that's deepest in this obstacle, if any is. `center` is the hull's.
 pub fn Obstacle.contact(self, corners: [Spot], center: Vector) -> Contact? {
-  corners.filter_map(corner => @contact_at(corner.vector(), center)).max_by(it => it.depth)
-}
-
-fn Obstacle.contact_at(self, corner: Vector, center: Vector) -> Contact? {
-  (depth, way_out) = match self {
-    :side(point, inward) => ((point - corner).dot(inward), inward)
+  (point, depth, way_out) = match self {
+    :side(on_side, inward) => {
+      corner = try corners.map(it => it.vector()).min_by(it => it.dot(inward))
+      (corner, (on_side - corner).dot(inward), inward)
+    }
     :disc(disc) => {
-      (offset, away) = (corner - disc.center, center - disc.center)
+      nearest = nearest_on_outline(corners, disc.center)
+      (offset, away) = (nearest - disc.center, center - disc.center)
 
-      // A corner that's beyond the disc's middle has to come back. Sending it out on the far side
+      // A point that's beyond the disc's middle has to come back. Sending it out on the far side
       // would drag the rest of the hull further in.
-      (disc.radius - offset.length(), if offset.dot(away) < 0.0 { away } else { offset })
+      (nearest, disc.radius - offset.length(), if offset.dot(away) < 0.0 { away } else { offset })
     }
   }
 
-  if depth > 0.0 { Contact { corner, outward: way_out.direction(), depth } } else { none }
+  if depth > 0.0 { Contact { point, outward: way_out.direction(), depth } } else { none }
 }
 
-// Wet paper gives a little, so a corner may press this many ticks into a duck or a side.
+fn nearest_on_outline(corners: [Spot], target: Vector) -> Vector {
+  on_edges = edges_of(corners.map(it => it.vector())).map(((from, to)) => {
+    edge = to - from
+    from + edge * ((target - from).dot(edge) / edge.dot(edge)).clamp(0.0, 1.0)
+  })
+
+  on_edges.min_by(it => it.distance_to(target)) else panic("a hull has edges")
+}
+
+// Wet paper gives a little, so it may press this many ticks into a duck or a side.
 const give = ticks_per_mm / 2
 
-// Whether these corners are all in the tray and out of the ducks, to within the paper's give.
+// Whether this outline is all in the tray and out of the ducks, to within the paper's give.
 pub fn Course.has_room_for(self, corners: [Spot]) -> Bool {
-  corners.all(corner => is_in_tray(corner) and @ducks.all(duck => is_clear_of(corner, duck)))
+  corners.all(is_in_tray) and @ducks.all(duck => is_clear_of(corners, duck))
 }
 
 fn is_in_tray(corner: Spot) -> Bool {
@@ -87,11 +96,12 @@ fn is_in_tray(corner: Spot) -> Bool {
     and -give <= corner.y <= tray_height * ticks_per_mm + give
 }
 
-fn is_clear_of(corner: Spot, duck: Disc) -> Bool {
-  corner.vector().distance_to(duck.center) >= duck.radius - F64(give) / F64(ticks_per_mm)
+fn is_clear_of(corners: [Spot], duck: Disc) -> Bool {
+  distance = nearest_on_outline(corners, duck.center).distance_to(duck.center)
+  distance >= duck.radius - F64(give) / F64(ticks_per_mm)
 }
 
-test "a corner has room until it's more than half a millimeter into a side or a duck" {
+test "an outline has room until it's more than half a millimeter into a side or a duck" {
   home = Leg { berth: Pose { position: Vector {}, heading: 0.0 }, harbor: Harbor(0, 0, 1) }
   tray = Course { legs: List.filled(3, home), ducks: [Disc(300, 50, 9), Disc(100, 100, 20)] }
   middle = Spot { x: 27_000, y: 18_000 }
@@ -102,4 +112,8 @@ test "a corner has room until it's more than half a millimeter into a side or a 
   for (x, y) in [(-51, 0), (0, -51), (54_051, 0), (0, 36_051), (11_949, 10_000)] {
     expect not tray.has_room_for([middle, Spot { x, y }])
   }
+
+  // These edges pass a duck, though both of their corners are far from it.
+  edges = [11_950, 11_949].map(x => [Spot { x, y: 5_000 }, Spot { x, y: 20_000 }])
+  expect edges.map(edge => tray.has_room_for(edge)) == [true, false]
 }
