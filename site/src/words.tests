@@ -15,3 +15,10 @@ expect advice_for(:squeeze, :coral, :skiff, 0, 3).starts_with("So close!")
 
 // Soap at the bow backs this boat into the side of the tray.
 expect advice_for(:lanes, :sunny, :skiff, -astern, 2).starts_with("Move Sunny's notch")
+
+test "a boat that's smothered by its own soap doesn't blame the suds" {
+  notches = [0, 240, 480].map(bearing => Notch { bearing, dabs: 2 })
+  smothered = Entry { crew: :sunny, design: Design { hull: Pattern.pip.hull(), notches } }
+  expect forecast(race.trial(Level.lanes.course(), smothered))
+    == "Alone in the tray, Sunny would stall in its own wake."
+}

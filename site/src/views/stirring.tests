@@ -13,6 +13,7 @@ test "a boat that docks in fresh water goes nowhere in dishwater" {
   race_to_the_end(tab)
   expect tab.texts(css(".log.boat-coral .what"))
     == ["Launched", "Met the suds", "Stalled in the suds"]
+  expect tab.has_text(css(".advice"), "Water that's soapy all over gives no push.")
 
   choose_level(tab, 1)
   expect not tab.is_visible("Dishwater") and forecast(tab) == "Alone in the tray, Coral would dock."
