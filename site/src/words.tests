@@ -1,5 +1,6 @@
 import ./rules/design { Design, Notch }
-import ./rules/levels { Level }
+import ./rules/helpers { drawn_fleet }
+import ./rules/levels { Level, Stirring }
 import ./rules/patterns { Pattern }
 import ./rules/race { Entry }
 
@@ -21,4 +22,17 @@ test "a boat that's smothered by its own soap doesn't blame the suds" {
   smothered = Entry { crew: :sunny, design: Design { hull: Pattern.pip.hull(), notches } }
   expect forecast(race.trial(Level.lanes.course(), smothered))
     == "Alone in the tray, Sunny would stall in its own wake."
+}
+
+test "the words about any boat speak only of water that's there, and of soap that could help" {
+  set_time_limit(120s)
+  stirring = each(Stirring.all)
+  for entry in drawn_fleet(each(0..15)) {
+    sailed = race.trial(Level.sink.tray(stirring), entry)
+    said = forecast(sailed) + advice(sailed, docks_alone: false)
+    expect not said.contains(if stirring == :fresh { "suds" } else { "clear water" })
+    if stirring == :dishwater {
+      expect not ["dab", "more soap", "notch"].any(it => said.contains(it))
+    }
+  }
 }
