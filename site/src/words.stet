@@ -2,6 +2,7 @@
 import ./rules/boat { steps_per_second }
 import ./rules/crew { Crew, Source }
 import ./rules/hull { Bearing, astern }
+import ./rules/levels { Stirring }
 import ./rules/story { Happening }
 import ./rules/voyage { Voyage }
 
@@ -16,10 +17,10 @@ pub fn notch_position(bearing: Bearing) -> Text {
 expect [360, 371, 340].map(it => notch_position(it)) == ["center", "5.5° left", "10° right"]
 
 pub fn forecast(trial: Voyage) -> Text {
-  outcome = match trial.ending().0 {
+  outcome: Text = match trial.ending().0 {
     :docked => "would dock"
     :no_soap => "has no soap to sail on"
-    :stalled(_) => "would stall in the suds"
+    :stalled(source) => "would stall in {used_water(source, trial.boat.crew)}"
     :blocked => "would bump to a stop"
     :out_of_soap => "wouldn't dock"
   }
@@ -64,10 +65,14 @@ pub table verdict(docked: Int) -> Str {
 }
 
 // Suggests what to try next, for a boat that didn't dock.
-pub fn advice(sailed: Voyage, docks_alone: Bool) -> Text {
+pub fn advice(sailed: Voyage, stirring: Stirring, docks_alone: Bool) -> Text {
   (vessel, ending) = (sailed.boat, sailed.ending().0)
   name = vessel.crew.title
   (center, radius) = (vessel.harbor.center.vector(), vessel.harbor.radius_mm())
+  if stirring == :dishwater {
+    return "Water that's soapy all over gives no push. Try fresh water."
+  }
+
   if ending == :no_soap { return "{name} can't sail without a dab of soap." }
   if docks_alone {
     return "{name} docks when it's alone. Try another launch order, or a faster hull."
@@ -83,6 +88,10 @@ pub fn advice(sailed: Voyage, docks_alone: Bool) -> Text {
 
   if ending == :out_of_soap {
     return "Give {name} more soap, or move its notch to steer it home."
+  }
+
+  if stirring == :cloudy {
+    return "Cloudy water gives only a weak push. Try fresh water."
   }
 
   "Move {name}'s notch to steer it into clear water."

@@ -1,12 +1,16 @@
 import ./rules/design { Design, Notch }
 import ./rules/helpers { drawn_fleet }
-import ./rules/levels { Level, Stirring }
+import ./rules/levels { Level }
 import ./rules/patterns { Pattern }
 import ./rules/race { Entry }
 
 fn advice_for(level: Level, name: Crew, pattern: Pattern, offset: Int, dabs: Int) -> Text {
   built = Design { hull: pattern.hull(), notches: [Notch { bearing: astern + offset, dabs }] }
-  advice(race.trial(level.course(), Entry { crew: name, design: built }), docks_alone: false)
+  advice(
+    race.trial(level.course(), Entry { crew: name, design: built }),
+    :fresh,
+    docks_alone: false,
+  )
 }
 
 expect advice_for(:lanes, :iris, :skiff, 0, 0) == "Iris can't sail without a dab of soap."
@@ -29,7 +33,7 @@ test "the words about any boat speak only of water that's there, and of soap tha
   stirring = each(Stirring.all)
   for entry in drawn_fleet(each(0..15)) {
     sailed = race.trial(Level.sink.tray(stirring), entry)
-    said = forecast(sailed) + advice(sailed, docks_alone: false)
+    said = forecast(sailed) + advice(sailed, stirring, docks_alone: false)
     expect not said.contains(if stirring == :fresh { "suds" } else { "clear water" })
     if stirring == :dishwater {
       expect not ["dab", "more soap", "notch"].any(it => said.contains(it))

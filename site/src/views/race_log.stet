@@ -21,7 +21,8 @@ pub view RaceLog(shown: Race) {
     for sailed in shown.voyages key sailed.boat.crew { <BoatLog sailed={sailed}/> }
     if playback.is_over {
       if shown.voyages.first_where(it => not it.boat.is_docked) is some(lost) {
-        <p class="advice">{words.advice(lost, trials.of(lost.boat.crew)?.docked_at is not none)}</p>
+        docks_alone = trials.of(lost.boat.crew)?.docked_at is not none
+        <p class="advice">{words.advice(lost, workshop.stirring, docks_alone)}</p>
       } else if workshop.best_score(workshop.level) is some(best) {
         <p class="score">"You used {shown.dabs_used()} dabs. Your best is {best.dabs_used}."</p>
       }
