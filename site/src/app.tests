@@ -1,5 +1,5 @@
 import test_tabs { css }
-import ./helpers { choose_level, dish, hue, open_level, race_to_the_end, tray_color }
+import ./helpers { choose_level, dish, hue, mat_color, open_level, race_to_the_end, tray_color }
 
 with test_tabs
 
@@ -48,6 +48,14 @@ test "the workbench and the replay both fit a phone" {
   expect tab.bounding_box(css("#tray")).y >= 0.0
   race_to_the_end(tab)
   expect not tab.overflows_horizontally(css("html"))
+}
+
+test "a mat that's 300 pixels wide shows the hull where the scissors will find it" {
+  tab = open_level(1)
+  tab.resize(350, 740)
+  tab.reload()
+  expect tab.bounding_box(css("#mat")).width == 300.0
+  expect [-18.0, 25.0].map(down => hue(mat_color(tab, 4.0, down)) == "coral") == [true, false]
 }
 
 test "Launch is in view on a small laptop" {
