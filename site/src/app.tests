@@ -1,4 +1,4 @@
-import test_tabs { css }
+import test_tabs { css, wait }
 import ./helpers { choose_level, dish, hue, mat_color, open_level, race_to_the_end, tray_color }
 
 with test_tabs
@@ -56,6 +56,22 @@ test "a mat that's 300 pixels wide shows the hull where the scissors will find i
   tab.reload()
   expect tab.bounding_box(css("#mat")).width == 300.0
   expect [-18.0, 25.0].map(down => hue(mat_color(tab, 4.0, down)) == "coral") == [true, false]
+}
+
+test "whatever width the page opens at, each canvas has a pixel for each of the screen's" {
+  set_time_limit(120s)
+  tab = open_level(1)
+  for width in [320, 330, 340, 350, 360, 375, 390, 412, 576, 768, 1024, 1920] {
+    tab.resize(width, 740)
+    tab.reload()
+    wait(300ms)
+    for canvas in [css("#mat"), css("#tray")] {
+      box = tab.bounding_box(canvas)
+      across = tab.attribute(canvas, "width")?.to_float() else 300.0
+      down = tab.attribute(canvas, "height")?.to_float() else 150.0
+      expect across.is_near(box.width, 1.0) and down.is_near(box.height, 1.0)
+    }
+  }
 }
 
 test "Launch is in view on a small laptop" {
