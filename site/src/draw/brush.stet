@@ -33,9 +33,10 @@ pub fn tint_of(source: Source) -> Color {
 // Matches the canvas to the screen's pixels, and returns a pen to which it's `width` across.
 pub fn fitted_to(canvas: HTMLCanvasElement, width: F64, height: F64) -> Pen? {
   across = (F64(canvas.client_width) * window.device_pixel_ratio).round().to_int_clamped(1, 2400)
-  if canvas.width != across {
+  down = (F64(across) * height / width).round().to_int_clamped(1, 2400)
+  if (canvas.width, canvas.height) != (across, down) {
     canvas.width = across
-    canvas.height = (F64(across) * height / width).round().to_int_clamped(1, 2400)
+    canvas.height = down
   }
 
   pen = try canvas.get_context("2d")
