@@ -42,7 +42,7 @@ test "the help opens and closes, and keeps the keys to itself" {
 test "the workbench and the replay both fit a phone" {
   set_time_limit(120s)
   tab = open_level(8)
-  tab.resize(360, 740)
+  tab.resize(each(320, 360), 740)
   tab.click("Add a notch")
   expect not tab.overflows_horizontally(css("html"))
   expect tab.bounding_box(css("#tray")).y >= 0.0
