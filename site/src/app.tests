@@ -1,4 +1,4 @@
-import test_tabs { css, wait }
+import test_tabs { BrowserTab, css, wait }
 import ./helpers { choose_level, dish, hue, mat_color, open_level, race_to_the_end, tray_color }
 
 with test_tabs
@@ -39,15 +39,25 @@ test "the help opens and closes, and keeps the keys to itself" {
   expect not tab.is_visible("Why does a soap boat go?") and tab.is_visible("Launch!")
 }
 
-test "the workbench and the replay both fit a phone" {
+// These are common phones, and the widths on each side of a change of layout.
+fn widths_that_overflow(tab: BrowserTab) -> List<Int> {
+  [900, 899, 600, 599, 412, 390, 375, 360, 340, 320].filter(width => {
+    tab.resize(width, 740)
+    tab.overflows_horizontally(css("html"))
+  })
+}
+
+test "the workbench and the replay both fit any phone" {
   set_time_limit(120s)
   tab = open_level(8)
-  tab.resize(each(320, 360), 740)
+  tab.resize(360, 740)
   tab.click("Add a notch")
-  expect not tab.overflows_horizontally(css("html"))
   expect tab.bounding_box(css("#tray")).y >= 0.0
+  expect widths_that_overflow(tab) == []
+  tab.click("Scissors")
+  expect widths_that_overflow(tab) == []
   race_to_the_end(tab)
-  expect not tab.overflows_horizontally(css("html"))
+  expect widths_that_overflow(tab) == []
 }
 
 test "a mat that's 300 pixels wide shows the hull where the scissors will find it" {
