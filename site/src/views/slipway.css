@@ -16,3 +16,8 @@
 @media (width < 600px) {
   .order { width: 100%; }
 }
+
+@media (width < 360px) {
+  .order :global(li) { padding-inline-end: 3px; }
+  .entrant { gap: 3px; }
+}
