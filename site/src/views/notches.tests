@@ -77,3 +77,11 @@ test "a notch that's removed in the middle of a drag stays removed" {
   tab.pointer_up()
   expect tab.is_visible("A boat needs a notch to hold its soap.")
 }
+
+test "the keys reach the half degrees that a drag can" {
+  tab = open_level(1)
+  for _ in 0..3 { tab.press_in("Move notch A left", "shift+enter") }
+  expect tab.texts(css(".position")) == ["1.5° left"]
+  for _ in 0..4 { tab.press_in("Move notch A right", "shift+enter") }
+  expect tab.texts(css(".position")) == ["0.5° right"]
+}

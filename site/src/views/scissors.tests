@@ -51,3 +51,27 @@ test "undo skips what changed nothing, and doesn't reach into another level" {
   choose_level(tab, 2)
   expect tab.is_disabled("Undo")
 }
+
+fn press_times(tab: BrowserTab, key: Str, count: Int) {
+  for _ in 0..count { tab.press(key) }
+}
+
+test "the keys alone cut a stroke, which is one step to undo" {
+  set_time_limit(120s)
+  tab = open_level(1)
+  tab.press_in("Scissors", "enter")
+  press_times(tab, "shift+tab", 2)
+  expect tab.is_focused(css("#mat"))
+
+  // The scissors start at the front of the sheet, 32 mm from its middle.
+  press_times(tab, "right", 8)
+  press_times(tab, "down", 27)
+  expect tab.is_disabled("Undo")
+  tab.key_down("shift")
+  press_times(tab, "down", 10)
+  tab.key_up("shift")
+  expect [-11.0, -5.0, 5.0, 11.0].map(x => has_paper(tab, x, 0.0)) == [false, true, true, false]
+
+  tab.press("ctrl+z")
+  expect has_paper(tab, -11.0, 0.0) and tab.is_disabled("Undo")
+}
