@@ -1,5 +1,7 @@
 // Steps that the page tests share. Places in the tray are in its own millimeters.
+import json
 import test_tabs { BrowserTab, TestColor, css, open_tab, role, wait }
+import ./rules/logbook { Logbook }
 
 pub fn open_level(number: Int) -> BrowserTab {
   tab = open_tab("/")
@@ -82,4 +84,8 @@ pub fn open_crossroads() -> BrowserTab {
   add_dabs(tab, "Sunny", 1)
   add_dabs(tab, "Iris", 2)
   tab
+}
+
+pub fn saved_logbook(tab: BrowserTab) -> Logbook {
+  json.decode<Logbook>(tab.stored(:local, "logbook") else panic("nothing was saved"))
 }

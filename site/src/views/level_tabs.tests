@@ -1,7 +1,7 @@
 import json
 import test_tabs { BrowserTab, css, wait }
 import ../helpers {
-  add_dabs, choose_level, dish, drag_on_mat, launch_first, open_level, race_to_the_end,
+  add_dabs, choose_level, dish, drag_on_mat, launch_first, open_level, race_to_the_end, saved_logbook,
 }
 import ../rules/logbook { Logbook }
 import ../rules/plan { Plan }
@@ -70,8 +70,7 @@ test "at every frame of a race, the browser has saved just the stars that the lo
   tab.click("Launch!")
   while tab.is_visible("And they're off!") {
     wait(250ms)
-    saved = json.decode<Logbook>(tab.stored(:local, "logbook") else panic("nothing was saved"))
-    expect (saved.best(:lanes)?.docked else 0) == stars_in_log(tab)
+    expect (saved_logbook(tab).best(:lanes)?.docked else 0) == stars_in_log(tab)
   }
 
   expect stars_in_log(tab) == 2

@@ -1,5 +1,7 @@
+import random
 import test_tabs { BrowserTab, css, role }
-import ../helpers { choose_level, dish, drag_on_mat, hue, mat_color, open_level }
+import ../helpers { choose_level, dish, drag_on_mat, hue, mat_color, open_level, saved_logbook }
+import ../rules/vector { Vector }
 
 with test_tabs
 
@@ -74,4 +76,33 @@ test "the keys alone cut a stroke, which is one step to undo" {
 
   tab.press("ctrl+z")
   expect has_paper(tab, -11.0, 0.0) and tab.is_disabled("Undo")
+}
+
+test "any path of the keys saves the hull that the scissors would cut along it" {
+  set_time_limit(120s)
+  is_folded = each(true, false)
+  tab = open_level(1)
+  for button in ["Scissors", "Barge"] { tab.click(button) }
+  if not is_folded { tab.click("Fold") }
+  tab.focus(css("#mat"))
+  press_times(tab, "down", 15)
+
+  ways = [("up", 1, 0), ("down", -1, 0), ("left", 0, -1), ("right", 0, 1)]
+  var chance = random.new(5), paper = Pattern.barge.hull(), place = Vector(17, 0)
+  for _ in 0..12 {
+    (key, x, y) = ways[chance.below(4)]
+    is_cutting = chance.below(3) > 0
+    if is_cutting { tab.key_down("shift") }
+    for _ in 0..=chance.below(5) {
+      tab.press(key)
+      next = place + Vector(F64(x), F64(y))
+      if is_cutting { paper.cut(place, next, is_folded) }
+      place = next
+    }
+
+    if is_cutting { tab.key_up("shift") }
+    expect saved_logbook(tab).plan_for(:lanes).design(:coral).hull == paper
+  }
+
+  expect paper != Pattern.barge.hull()
 }
