@@ -20,6 +20,9 @@ data Gesture { pointer: Int, before: Plan, grip: Grip }
 
 const widest_grip = full_turn / 30
 
+// The keys work the scissors as a pointer with this id, which no real one has.
+pub const keyboard = -1
+
 live saved = storage.slot("logbook", Logbook(), on.outside_change: follow_other_tab())
 live last_level = storage.slot("level", Text(""))
 
@@ -113,11 +116,12 @@ pub fn add_notch() {
 
 pub fn remove_notch(notch: Int) { change((it, boat) => it.remove_notch(boat, notch)) }
 
-// Moves a notch to the next whole degree, clockwise if `direction` is 1, or the other way if
-// it's -1.
-pub fn nudge_notch(notch: Int, direction: Int) {
+// Moves a notch to the next whole degree, or half degree if `is_fine`. It goes clockwise if
+// `direction` is 1, or the other way if it's -1.
+pub fn nudge_notch(notch: Int, direction: Int, is_fine: Bool) {
   bearing = @on_mat.notches[notch].bearing
-  nudged = (bearing + direction * (2 - bearing % 2)).floor_mod(full_turn)
+  distance = if is_fine { 1 } else { 2 - bearing % 2 }
+  nudged = (bearing + direction * distance).floor_mod(full_turn)
   change((it, boat) => it.move_notch(boat, notch, nudged))
 }
 
@@ -157,6 +161,12 @@ pub fn drag(pointer: Int, point: Vector) {
       @gesture = Gesture { ..held, grip: :scissors(point) }
     }
   }
+}
+
+// The stroke goes on until `keyboard` is released.
+pub fn drag_by_key(from: Vector, to: Vector) {
+  if gesture_of(keyboard) is none { press(keyboard, from) }
+  drag(keyboard, to)
 }
 
 pub fn release(pointer: Int) {

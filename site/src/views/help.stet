@@ -46,6 +46,10 @@ view Help(on.close) {
     </p>
     <details class="wide-only">
       <summary>"Keys"</summary><shortcuts.Sheet commands={commands.all}/>
+      <p>
+        "On the mat, the arrows move the scissors, which cut while Shift is held. "
+        "With Shift, a notch's buttons move it by half a degree."
+      </p>
     </details>
     <button class="primary" on.click={on.close()}>"Let's sail"</button>
   </dialog.Dialog>

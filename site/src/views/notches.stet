@@ -32,7 +32,7 @@ view NotchRow(index: Int, notch: Notch) {
       <button
         class="ghost icon"
         aria-label="Move {@name} left"
-        on.click={workshop.nudge_notch(index, 1)}
+        on.click={workshop.nudge_notch(index, 1, is_fine: event.shift)}
       >
         <Icon name={icons.chevron_left}/>
       </button>
@@ -40,7 +40,7 @@ view NotchRow(index: Int, notch: Notch) {
       <button
         class="ghost icon"
         aria-label="Move {@name} right"
-        on.click={workshop.nudge_notch(index, -1)}
+        on.click={workshop.nudge_notch(index, -1, is_fine: event.shift)}
       >
         <Icon name={icons.chevron_right}/>
       </button>

@@ -1,6 +1,7 @@
 import icons { Icon }
 import ../rules/hull { Hull }
 import ../rules/patterns { Pattern }
+import ../state/key_scissors
 import ../state/workshop
 
 const resize_step = 1.12
@@ -23,7 +24,11 @@ pub view Scissors() {
     <button on.click={resize(resize_step)}><Icon name={icons.expand}/>"Bigger"</button>
   </div>
   <p class="hint">
-    "Pick a pattern, or draw your own outline round the middle of the mat. "
+    if key_scissors.shown is none {
+      "Pick a pattern, or draw your own outline round the middle of the mat. "
+    } else {
+      "Move the scissors with the arrow keys, and hold Shift to cut. "
+    }
     if workshop.is_folded {
       "The fold cuts both sides at once."
     } else {

@@ -63,7 +63,7 @@ test "the keys alone cut a stroke, which is one step to undo" {
   tab = open_level(1)
   tab.press_in("Scissors", "enter")
   press_times(tab, "shift+tab", 2)
-  expect tab.is_focused(css("#mat"))
+  expect tab.is_focused(css("#mat")) and tab.has_text(css(".hint"), "hold Shift to cut")
 
   // The scissors start at the front of the sheet, 32 mm from its middle.
   press_times(tab, "right", 8)
@@ -105,4 +105,18 @@ test "any path of the keys saves the hull that the scissors would cut along it" 
   }
 
   expect paper != Pattern.barge.hull()
+}
+
+test "a stroke of the keys is saved when the focus leaves, and the soap ignores the arrows" {
+  set_time_limit(120s)
+  tab = open_level(1)
+  tab.press_in(css("#mat"), "shift+right")
+  expect tab.texts(css(".position")) == ["center"] and tab.is_disabled("Undo")
+
+  tab.click("Scissors")
+  tab.press_in(css("#mat"), "up")  // They're at the sheet's edge, and go no further.
+  tab.press("down")
+  tab.key_down("shift")
+  for key in ["right", "tab"] { tab.press(key) }
+  expect saved_logbook(tab).plan_for(:lanes).design(:coral).hull.reaches[0] == 310
 }
