@@ -18,6 +18,7 @@ pub data Film { amounts: List<i32>, is_disturbed: Bool = false } where amounts.s
 
 pub fn Film.even(amount: i32) -> Film { Film { amounts: List.filled(cell_count, amount) } }
 
+pub spec fn Film.total(self) -> Int { @amounts.sum(amount => Int(amount)) }
 pub spec fn Film.is_at_least(self, floor: Int) -> Bool { are_at_least(@amounts, floor) }
 
 spec fn are_at_least(amounts: [i32], floor: Int) -> Bool {
@@ -49,7 +50,7 @@ pub fn Film.pour(edit self, center: Vector, radius: F64, peak: F64) {
 // Lets the soap spread for one step.
 pub fn Film.spread(edit self) {
   // Spreading never makes soap or loses any.
-  claim @amounts.sum(amount => Int(amount)) == (old @amounts).sum(amount => Int(amount))
+  claim @total() == (old self).total()
 
   // No cell ends up with less than the thinnest one had.
   claim every floor: Int {

@@ -32,9 +32,16 @@ spec fn is_voyage_of(sailed: Voyage, entry: Entry, tray: Course) -> Bool {
     and identical(sailed.track[0], leg.berth)
 }
 
-// The boats leave in turn, two seconds apart, and from then on each takes every step of the race.
+// The boats leave in turn, two seconds apart, and from then on each takes every step of the race,
+// and sheds its soap once in each.
 pub spec fn Race.keeps_time(self) -> Bool {
-  every place, sailed in @voyages { has_sailed_until(sailed, place, @steps) }
+  every place, sailed in @voyages {
+    has_sailed_until(sailed, place, @steps) and has_shed_until(sailed, @steps)
+  }
+}
+
+spec fn has_shed_until(sailed: Voyage, step: Int) -> Bool {
+  sailed.boat.steps_afloat == max(step - sailed.launch_step, 0)
 }
 
 spec fn has_sailed_until(sailed: Voyage, place: Int, step: Int) -> Bool {
@@ -113,7 +120,11 @@ fn Race.advance(edit self, tray: Course, edit surface: Water) {
   @steps += 1
   for place in 0..afloat {
     invariant @carries_on(old self, tray)
-    invariant every i, sailed in @voyages { has_sailed_until(sailed, i, old @steps) }
+    invariant every i, sailed in @voyages {
+      has_sailed_until(sailed, i, old @steps)
+        and has_shed_until(sailed, if i < place { @steps } else { old @steps })
+    }
+
     invariant if is_stuck { surface.is_dishwater() and @is_becalmed() }
 
     @voyages[place].shed_soap(edit surface)
@@ -126,6 +137,7 @@ fn Race.advance(edit self, tray: Course, edit surface: Water) {
     invariant @carries_on(old self, tray)
     invariant every i, sailed in @voyages {
       has_sailed_until(sailed, i, if i < place { @steps } else { old @steps })
+        and has_shed_until(sailed, @steps)
     }
 
     invariant if is_stuck { @is_becalmed() }

@@ -16,6 +16,8 @@ pub type Recording { pub readonly fleet: Plan, pub readonly race: Race, frames: 
   claim @race.voyages.map(it => it.boat.crew) == @fleet.launch_order
   claim every sailed in @race.voyages { sailed.boat.design == @fleet.design(sailed.boat.crew) }
   claim @race.keeps_time()
+  // The ducks that it keeps out of are the level's own.
+  claim every sailed in @race.voyages { sailed.keeps_to(@fleet.level.course()) }
   // From the step at which a boat docks, all of the hull that was cut for it is inside the harbor
   // that the level gives it.
   claim every sailed in @race.voyages {

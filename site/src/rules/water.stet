@@ -28,6 +28,8 @@ pub fn Water.pour(edit self, source: Source, center: Vector, radius: F64, peak: 
 }
 
 pub fn Water.spread(edit self) {
+  // No wake fades or grows as it spreads.
+  claim every i, layer in @films { layer.total() == (old @films)[i].total() }
   claim if (old self).is_dishwater() { @is_dishwater() }
 
   for edit layer in @films { layer.spread() }
@@ -40,7 +42,14 @@ pub fn Water.soap_in(self, cell: Int) -> Int {
   @films.sum(layer => Int(layer.amounts[cell]))
 }
 
-pub fn Water.tension_in(self, cell: Int) -> Int { tension_of(@soap_in(cell)) }
+pub fn Water.tension_in(self, cell: Int) -> Int {
+  require 0 <= cell < cell_count
+
+  // Every wake spoils the water for every boat: all soap counts alike, whoever left it.
+  claim result == tension_of(@films.sum(layer => Int(layer.amounts[cell])))
+
+  tension_of(@soap_in(cell))
+}
 
 // The surface is equally strong everywhere, though full cells may hold different amounts of soap.
 pub spec fn Water.is_even(self) -> Bool {

@@ -1,7 +1,8 @@
 import json
 import test_tabs { BrowserTab, css, wait }
 import ../helpers {
-  add_dabs, choose_level, dish, drag_on_mat, launch_first, open_level, race_to_the_end, saved_logbook,
+  add_dabs, choose_level, dish, drag_on_mat, launch_first, open_level, race_to_the_end,
+  saved_logbook,
 }
 import ../rules/logbook { Logbook }
 import ../rules/plan { Plan }
