@@ -119,6 +119,7 @@ fn Race.advance(edit self, tray: Course, edit surface: Water) {
   afloat = @voyages.find_where(it => it.launch_step > @steps) else @voyages.size
   @steps += 1
   for place in 0..afloat {
+    // The boats before this one have shed this step's soap, and none has moved.
     invariant @carries_on(old self, tray)
     invariant every i, sailed in @voyages {
       has_sailed_until(sailed, i, old @steps)
@@ -134,12 +135,14 @@ fn Race.advance(edit self, tray: Course, edit surface: Water) {
   proof water.dishwater_is_even(surface)
 
   for place in 0..afloat {
+    // Every boat has shed its soap, and the ones before this have moved.
     invariant @carries_on(old self, tray)
     invariant every i, sailed in @voyages {
       has_sailed_until(sailed, i, if i < place { @steps } else { old @steps })
         and has_shed_until(sailed, @steps)
     }
 
+    // In dishwater, moving has got none of them under way.
     invariant if is_stuck { @is_becalmed() }
 
     var others = List<Disc>()
