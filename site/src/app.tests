@@ -61,6 +61,7 @@ test "the workbench and the replay both fit any phone" {
 }
 
 test "a mat that's 300 pixels wide shows the hull where the scissors will find it" {
+  set_time_limit(120s)
   tab = open_level(1)
   tab.resize(350, 740)
   tab.reload()

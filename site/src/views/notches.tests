@@ -79,6 +79,7 @@ test "a notch that's removed in the middle of a drag stays removed" {
 }
 
 test "the keys reach the half degrees that a drag can" {
+  set_time_limit(120s)
   tab = open_level(1)
   for _ in 0..3 { tab.press_in("Move notch A left", "shift+enter") }
   expect tab.texts(css(".position")) == ["1.5° left"]

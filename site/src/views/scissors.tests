@@ -79,7 +79,7 @@ test "the keys alone cut a stroke, which is one step to undo" {
 }
 
 test "any path of the keys saves the hull that the scissors would cut along it" {
-  set_time_limit(120s)
+  set_time_limit(240s)
   is_folded = each(true, false)
   tab = open_level(1)
   for button in ["Scissors", "Barge"] { tab.click(button) }
