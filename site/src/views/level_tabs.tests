@@ -6,6 +6,8 @@ import ../helpers {
 }
 import ../rules/logbook { Logbook }
 import ../rules/plan { Plan }
+import ../rules/race
+import ../rules/vector { Vector }
 
 with test_tabs
 
@@ -96,4 +98,33 @@ test "a saved fleet with too much soap isn't used, and nor is a damaged one" {
     tab.reload()
     expect dish(tab) == "Soap: {expected} placed"
   }
+}
+
+// The page wrote this before it kept a hull's size apart from its shape.
+fn save_without_sizes() -> Text {
+  reaches = "260,237,219,206,192,179,169,162,157,154,148,143,141,140,140,142,146,152,158,164,"
+    + "173,185,201,222,204,191,181,173,169,166,165,166,169,173,181,191,204,222,201,185,"
+    + "173,164,158,152,146,142,140,140,141,143,148,154,157,162,169,179,192,206,219,237"
+  skiff = `{"hull":{"reaches":[` + reaches + `]},"notches":[{"bearing":360,"dabs":`
+  `{"fleets":{"crossroads":{"designs":[`
+    + ["2", "2", "3"].map(dabs => skiff + dabs + `}]}`).join(",")
+    + `],"launch_order":["coral","sunny","iris"]}},`
+    + `"best_scores":{"crossroads":{"docked":2,"dabs_used":7}}}`
+}
+
+test "a save without sizes keeps its stars, and its fleet races as it did" {
+  set_time_limit(120s)
+  tab = open_level(3)
+  tab.store(:local, "logbook", save_without_sizes())
+  tab.reload()
+  expect stars(tab, 3) == 2 and dish(tab) == "Soap: 0 left, 7 placed"
+
+  race_to_the_end(tab)
+  expect tab.texts(css(".log button:has(.docked) .when")) == ["3.8 s", "5.8 s"]
+  expect tab.texts(css(".log:has(.docked) h4")) == ["Coral", "Sunny"]
+
+  fleet = saved_logbook(tab).plan_for(:crossroads)
+  finished = race.run(fleet.level.course(), fleet.entries(), (_, _) => {})
+  expect finished.steps == 380
+  expect finished.voyages[2].boat.pose.position.distance_to(Vector(286.375684, 188.113925)) < 1e-6
 }
