@@ -120,3 +120,79 @@ test "a stroke of the keys is saved when the focus leaves, and the soap ignores 
   for key in ["right", "tab"] { tab.press(key) }
   expect saved_logbook(tab).plan_for(:lanes).design(:coral).hull.reaches[0] == 310
 }
+
+fn click_times(tab: BrowserTab, button: Str, count: Int) {
+  for _ in 0..count { tab.click(button) }
+}
+
+fn picked(tab: BrowserTab) -> List<Text> { tab.texts(css(".patterns [aria-pressed=true]")) }
+
+fn corals_hull(tab: BrowserTab) -> Hull { saved_logbook(tab).plan_for(:lanes).design(:coral).hull }
+
+fn open_with(pattern: Str) -> BrowserTab {
+  tab = open_level(1)
+  for button in ["Scissors", pattern] { tab.click(button) }
+  tab
+}
+
+test "a Dart that has grown against the sheet's edge shrinks back to a Dart" {
+  set_time_limit(120s)
+  tab = open_with("Dart")
+  expect not has_paper(tab, 12.5, 0.0)
+  click_times(tab, "Bigger", 3)
+  expect corals_hull(tab).reaches[0] == 320 and has_paper(tab, 12.5, 0.0) and picked(tab) == []
+  click_times(tab, "Smaller", 3)
+  expect corals_hull(tab) == Pattern.dart.hull() and picked(tab) == ["Dart"]
+}
+
+test "a Skiff that fills the sheet is still a Skiff after another level and a reload" {
+  set_time_limit(120s)
+  tab = open_with("Skiff")
+  click_times(tab, "Bigger", 7)
+  expect tab.is_enabled("Bigger")
+  tab.click("Bigger")
+  expect corals_hull(tab) == Hull.uncut() and tab.is_disabled("Bigger")
+
+  for level in [2, 1] { choose_level(tab, level) }
+  tab.reload()
+  tab.click("Scissors")
+  click_times(tab, "Smaller", 8)
+  expect corals_hull(tab) == Pattern.skiff.hull()
+}
+
+test "a Fish shrinks thirteen times and grows back, and the soap and the other boats stay" {
+  set_time_limit(120s)
+  tab = open_with("Fish")
+  start = saved_logbook(tab).plan_for(:lanes)
+  for button in ["Smaller", "Bigger"] {
+    for _ in 0..13 {
+      expect tab.is_enabled(button)
+      tab.click(button)
+      expect dish(tab) == "Soap: 5 left, 3 placed"
+    }
+
+    expect tab.is_disabled("Smaller") == (button == "Smaller")
+  }
+
+  expect saved_logbook(tab).plan_for(:lanes) == start
+  expect start.designs.map(it => it.hull) == [Pattern.fish, :skiff, :skiff].map(it => it.hull())
+}
+
+test "a dent in a resized hull becomes part of its shape, and Undo brings back the old shape" {
+  set_time_limit(120s)
+  tab = open_with("Pip")
+  tab.click("Bigger")
+  plain = corals_hull(tab)
+  expect plain.reaches[0] == 168
+
+  drag_on_mat(tab, [(8.0, -3.0), (8.0, 3.0)])
+  dented = corals_hull(tab)
+  expect dented != plain
+  for button in ["Smaller", "Bigger"] { click_times(tab, button, 5) }
+  expect corals_hull(tab) == dented
+
+  click_times(tab, "Undo", 11)
+  expect corals_hull(tab) == plain
+  tab.click("Smaller")
+  expect corals_hull(tab) == Pattern.pip.hull()
+}
