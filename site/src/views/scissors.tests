@@ -1,6 +1,7 @@
 import random
 import test_tabs { BrowserTab, css, role }
 import ../helpers { choose_level, dish, drag_on_mat, hue, mat_color, open_level, saved_logbook }
+import ../rules/crew { Crew }
 import ../rules/vector { Vector }
 
 with test_tabs
@@ -127,7 +128,9 @@ fn click_times(tab: BrowserTab, button: Str, count: Int) {
 
 fn picked(tab: BrowserTab) -> List<Text> { tab.texts(css(".patterns [aria-pressed=true]")) }
 
-fn corals_hull(tab: BrowserTab) -> Hull { saved_logbook(tab).plan_for(:lanes).design(:coral).hull }
+fn saved_hull(tab: BrowserTab, boat: Crew = :coral) -> Hull {
+  saved_logbook(tab).plan_for(:lanes).design(boat).hull
+}
 
 fn open_with(pattern: Str) -> BrowserTab {
   tab = open_level(1)
@@ -140,9 +143,9 @@ test "a Dart that has grown against the sheet's edge shrinks back to a Dart" {
   tab = open_with("Dart")
   expect not has_paper(tab, 12.5, 0.0)
   click_times(tab, "Bigger", 3)
-  expect corals_hull(tab).reaches[0] == 320 and has_paper(tab, 12.5, 0.0) and picked(tab) == []
+  expect saved_hull(tab).reaches[0] == 320 and has_paper(tab, 12.5, 0.0) and picked(tab) == []
   click_times(tab, "Smaller", 3)
-  expect corals_hull(tab) == Pattern.dart.hull() and picked(tab) == ["Dart"]
+  expect saved_hull(tab) == Pattern.dart.hull() and picked(tab) == ["Dart"]
 }
 
 test "a Skiff that fills the sheet is still a Skiff after another level and a reload" {
@@ -151,13 +154,13 @@ test "a Skiff that fills the sheet is still a Skiff after another level and a re
   click_times(tab, "Bigger", 7)
   expect tab.is_enabled("Bigger")
   tab.click("Bigger")
-  expect corals_hull(tab) == Hull.uncut() and tab.is_disabled("Bigger")
+  expect saved_hull(tab) == Hull.uncut() and tab.is_disabled("Bigger")
 
   for level in [2, 1] { choose_level(tab, level) }
   tab.reload()
   tab.click("Scissors")
   click_times(tab, "Smaller", 8)
-  expect corals_hull(tab) == Pattern.skiff.hull()
+  expect saved_hull(tab) == Pattern.skiff.hull()
 }
 
 test "a Fish shrinks thirteen times and grows back, and the soap and the other boats stay" {
@@ -182,17 +185,79 @@ test "a dent in a resized hull becomes part of its shape, and Undo brings back t
   set_time_limit(120s)
   tab = open_with("Pip")
   tab.click("Bigger")
-  plain = corals_hull(tab)
+  plain = saved_hull(tab)
   expect plain.reaches[0] == 168
 
   drag_on_mat(tab, [(8.0, -3.0), (8.0, 3.0)])
-  dented = corals_hull(tab)
+  dented = saved_hull(tab)
   expect dented != plain
   for button in ["Smaller", "Bigger"] { click_times(tab, button, 5) }
-  expect corals_hull(tab) == dented
+  expect saved_hull(tab) == dented
 
   click_times(tab, "Undo", 11)
-  expect corals_hull(tab) == plain
+  expect saved_hull(tab) == plain
   tab.click("Smaller")
-  expect corals_hull(tab) == Pattern.pip.hull()
+  expect saved_hull(tab) == Pattern.pip.hull()
+}
+
+// What the player expects of one boat. `seen` has the hull that each size has given so far.
+data Expected { shape: Hull, size: Int = 0, seen: Map<Int, Hull> = Map() }
+
+// The sheet is marked in tenths of a millimeter, so each reach may be out by half of one.
+fn Expected.check(edit self, shown: Hull) {
+  for spoke, reach in @shape.reaches {
+    exact = (F64(reach) * 1.12.pow(F64(@size))).clamp(70.0, 320.0)
+    expect F64(shown.reaches[spoke]).is_near(exact, 0.500001)
+  }
+
+  expect shown == @seen.get_or_insert(@size, shown)
+}
+
+test "in any session, each hull is its own shape at the size that the presses add up to" {
+  set_time_limit(240s)
+  var chance = random.new(each(1, 2)), boat = Crew.coral
+  var fleet = List.filled(3, Expected { shape: Pattern.skiff.hull() })
+  tab = open_with("Pip")
+  fleet[0] = Expected { shape: Pattern.pip.hull() }
+  for _ in 0..24 {
+    before = saved_logbook(tab).plan_for(:lanes)
+    edit expected = fleet[Int(boat)]
+    match chance.below(8) {
+      0 => {
+        pattern = Pattern.all[chance.below(5)]
+        tab.click(pattern.title)
+        expected = Expected { shape: pattern.hull() }
+      }
+      1 | 2 => {
+        // A stroke beyond the sheet changes nothing where the hull already fills it.
+        right = [9.0, 40.0][chance.below(2)]
+        drag_on_mat(tab, [(right, -4.0), (right, 4.0)])
+        if saved_hull(tab, boat: boat) != before.design(boat).hull {
+          expected = Expected { shape: saved_hull(tab, boat: boat) }
+        }
+      }
+      3 => {
+        boat = Crew.all[chance.below(3)]
+        tab.reload()
+        tab.click("Scissors")
+        tab.click(role(:tab, boat.title))
+      }
+      else => {
+        (button, step, limit) = [("Bigger", 1, 320), ("Smaller", -1, 70)][chance.below(2)]
+        for _ in 0..=chance.below(10) {
+          is_at_limit = saved_hull(tab, boat: boat).reaches.all(reach => reach == limit)
+          expect tab.is_disabled(button) == is_at_limit
+          if is_at_limit { break }
+          tab.click(button)
+          expected.size += step
+          expected.check(saved_hull(tab, boat: boat))
+        }
+      }
+    }
+
+    for i, built in saved_logbook(tab).plan_for(:lanes).designs {
+      fleet[i].check(built.hull)
+      expect built.notches == before.designs[i].notches
+    }
+  }
 }
