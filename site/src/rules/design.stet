@@ -1,14 +1,56 @@
 // A boat as it leaves the workshop.
 import json { Json }
-import ./hull { Bearing, Hull, astern, turn_between }
+import ./hull { Bearing, Hull, HullSize, Resize, astern, turn_between }
 
 pub const max_notches = 3
 pub const notch_capacity = 5
 
 pub type Dabs = Int where 0 <= it <= notch_capacity
 pub data Notch { bearing: Bearing, dabs: Dabs }
-pub data Design { hull: Hull, notches: List<Notch> } where notches.size <= max_notches
+pub data Resized { own_shape: Hull, size: HullSize } where size != 0
+
+fn Resized.hull(self) -> Hull { @own_shape.scaled(@size) }
+
+// `hull` is the one that's shown and sails. It's its own shape too, unless it has been resized.
+pub data Design { hull: Hull, notches: List<Notch>, resized: Resized? = none }
+  where notches.size <= max_notches and (resized is none or resized?.hull() == hull)
+
 Design is Json
+
+// The outline as it was last cut, or picked from the patterns.
+pub fn Design.own_shape(self) -> Hull { @resized?.own_shape else @hull }
+
+pub fn Design.size(self) -> HullSize { @resized?.size else 0 }
+
+// Makes the hull one size bigger or smaller, unless all of it is at that limit already.
+pub fn Design.resize(edit self, way: Resize) {
+  claim @own_shape() == old @own_shape() and @notches == old @notches
+  claim @size() == old @size() + if (old @hull).is_at_limit(way) { 0 } else { way.steps }
+  claim @hull == @own_shape().scaled(@size())
+
+  if @hull.is_at_limit(way) { return }
+  (own_shape, size) = (@own_shape(), HullSize(@size() + way.steps))
+  self = Design {
+    ..self,
+    hull: own_shape.scaled(size),
+    resized: if size == 0 { none } else { Resized { own_shape, size } },
+  }
+}
+
+// Any presses of Bigger and Smaller that come back to the same size give back the same boat.
+pub proof fn resizing_loses_nothing(start: Design, presses: [Resize]) {
+  spec end = after_pressing(start, presses)
+  claim if end.size() == start.size() { end == start }
+}
+
+// A claim can't call `resize` itself, since that edits the boat.
+fn after_pressing(start: Design, presses: [Resize]) -> Design {
+  claim result.own_shape() == start.own_shape() and result.notches == start.notches
+
+  var built = start
+  for way in presses { built.resize(way) }
+  built
+}
 
 pub fn Design.dabs(self) -> Int { @notches.sum(notch => notch.dabs) }
 

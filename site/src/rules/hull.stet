@@ -16,6 +16,16 @@ pub type Reach = Int where shortest_reach <= it <= longest_reach
 pub data Hull { reaches: List<Reach> } where reaches.size == spoke_count
 Hull is Json
 
+// How many steps a hull has been made bigger, or smaller if it's negative. This many take any hull
+// to the sheet's limit.
+const most_steps = 14
+pub type HullSize = Int where -most_steps <= it <= most_steps
+
+pub table Resize | steps: Int {
+  smaller        | -1
+  bigger         | 1
+}
+
 // A direction from the middle of the sheet, in half degrees clockwise from the bow.
 pub type Bearing = Int where 0 <= it < full_turn
 pub const full_turn = 720
@@ -73,13 +83,36 @@ fn Hull.set_reach(edit self, spoke: Int, distance: F64, is_folded: Bool) {
   if is_folded { @reaches[(spoke_count - spoke) % spoke_count] = reach }
 }
 
-pub fn Hull.scaled(self, factor: F64) -> Hull {
-  var paper = self
-  for spoke, corner in @outline() {
-    paper.set_reach(spoke, corner.length() * factor, is_folded: false)
-  }
+// Scales the hull by this many steps, and then holds it to the sheet's limits.
+pub fn Hull.scaled(self, size: HullSize) -> Hull {
+  claim if size == 0 { result == self }
+  claim if size == most_steps { result.is_at_limit(:bigger) }
+  claim if size == -most_steps { result.is_at_limit(:smaller) }
 
-  paper
+  Hull { reaches: @reaches.map(reach => scaled_reach(reach, size)) }
+}
+
+// A step is a factor of 1.12, or 28 / 25. A saved hull is checked against this, so it uses whole
+// numbers, which come out the same in every browser.
+fn scaled_reach(reach: Reach, size: HullSize) -> Reach {
+  (larger, smaller) = (powers_of_28[size.abs()], powers_of_25[size.abs()])
+  (times, over) = if size >= 0 { (larger, smaller) } else { (smaller, larger) }
+  nearest = (2 * times * reach + over) / (2 * over)
+  Reach(nearest.clamp(shortest_reach, longest_reach))
+}
+
+const powers_of_28: List<i128> = powers_of(28)
+const powers_of_25: List<i128> = powers_of(25)
+
+fn powers_of(base: i128) -> List<i128> {
+  var powers: List<i128> = [1]
+  for i in 0..most_steps { powers.push(powers[i] * base) }
+  powers
+}
+
+// Whether the whole outline is as far this way as the sheet allows.
+pub fn Hull.is_at_limit(self, way: Resize) -> Bool {
+  @reaches.all(reach => reach == if way == :bigger { longest_reach } else { shortest_reach })
 }
 
 // Makes the outline follow one straight stroke of the scissors. A stroke outside the hull gives

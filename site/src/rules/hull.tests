@@ -48,5 +48,14 @@ test "every pattern is cut all the way round" {
 }
 
 expect turn_between(710, 10) == 20 and turn_between(10, 710) == -20
-expect Hull.uncut().scaled(0.5).reaches.all(reach => reach == 160)
-expect Hull.uncut().scaled(1.5) == Hull.uncut()
+expect Hull.uncut().scaled(-6).reaches.all(reach => reach == 162)
+expect Hull.uncut().scaled(4) == Hull.uncut()
+
+test "every reach at every size is the nearest to a factor of 1.12 a step that the sheet allows" {
+  for reach in 70..=320 {
+    for size in -14..=14 {
+      exact = (F64(reach) * 1.12.pow(F64(size))).clamp(70.0, 320.0)
+      expect F64(scaled_reach(reach, size)).is_near(exact, 0.500001)
+    }
+  }
+}

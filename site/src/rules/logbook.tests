@@ -1,13 +1,16 @@
 import ./design { Notch }
-import ./hull { Hull }
+import ./helpers { drawn_fleet }
+import ./hull { Resize }
 
 test "any fleet is the same after it has been written out and read back" (
   level: Level,
-  hulls: List<(Crew, Hull)>,
+  seed: u16,
+  presses: List<(Crew, Resize)>,
   notches: List<(Crew, Notch)>,
 ) {
   var fleet = Plan(level), book = Logbook {}
-  for (boat, paper) in hulls { fleet.set_hull(boat, paper) }
+  for entry in drawn_fleet(seed) { fleet.set_hull(entry.crew, entry.design.hull) }
+  for (boat, way) in presses { fleet.resize(boat, way) }
   for (boat, notch) in notches {
     fleet.launch_at(boat, 0)
     fleet.add_notch(boat, notch.bearing)

@@ -1,7 +1,7 @@
 // Everything that the players have decided for one level.
 import ./crew { Crew }
 import ./design { Design, Notch, max_notches, notch_capacity }
-import ./hull { Bearing, Hull, astern }
+import ./hull { Bearing, Hull, Resize, astern }
 import ./levels { Level }
 import ./patterns { Pattern }
 import ./race { Entry }
@@ -34,7 +34,8 @@ spec fn Plan.differs_only_in(self, boat: Crew, before: Plan) -> Bool {
 
 // All that has changed is this boat's notches, and with them the dish.
 spec fn Plan.differs_only_in_notches(self, boat: Crew, before: Plan) -> Bool {
-  @differs_only_in(boat, before) and @design(boat).hull == before.design(boat).hull
+  (now, was) = (@design(boat), before.design(boat))
+  @differs_only_in(boat, before) and now.hull == was.hull and now.resized == was.resized
 }
 
 spec fn Plan.differs_only_in_notch(self, boat: Crew, notch: Int, before: Plan) -> Bool {
@@ -167,12 +168,36 @@ pub fn Plan.move_notch(edit self, boat: Crew, notch: Int, bearing: Bearing) {
   @designs[Int(boat)].notches[notch].bearing = bearing
 }
 
-// The notches keep their bearings and their soap.
+// Gives a boat a new shape of its own. The notches keep their bearings and their soap.
 pub fn Plan.set_hull(edit self, boat: Crew, take paper: Hull) {
   claim @design(boat).hull == old paper and @design(boat).notches == old @design(boat).notches
+  claim @design(boat).own_shape() == old paper and @design(boat).size() == 0
   claim @differs_only_in(boat, old self)
 
-  @designs[Int(boat)].hull = paper
+  @designs[Int(boat)] = Design { ..@design(boat), hull: paper, resized: none }
+}
+
+// `paper` is what the scissors have left of the hull. If they changed nothing, it keeps its shape
+// and size.
+pub fn Plan.cut_hull(edit self, boat: Crew, take paper: Hull) {
+  claim if old paper == old @design(boat).hull {
+    identical(self, old self)
+  } else {
+    @design(boat) == Design { hull: old paper, notches: old @design(boat).notches }
+  }
+
+  claim @differs_only_in(boat, old self)
+
+  if paper != @design(boat).hull { @set_hull(boat, paper) }
+}
+
+pub fn Plan.resize(edit self, boat: Crew, way: Resize) {
+  spec was = old @design(boat)
+  claim @design(boat).own_shape() == was.own_shape() and @design(boat).notches == was.notches
+  claim @design(boat).size() == was.size() + if was.hull.is_at_limit(way) { 0 } else { way.steps }
+  claim @differs_only_in(boat, old self)
+
+  @designs[Int(boat)].resize(way)
 }
 
 // Moves a boat to this place in the launch order, where 0 is the first.

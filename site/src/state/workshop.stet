@@ -2,7 +2,7 @@
 import storage
 import extra/undo
 import ../rules/crew { Crew }
-import ../rules/hull { Hull, bearing_of, full_turn, turn_between }
+import ../rules/hull { Hull, Resize, bearing_of, full_turn, turn_between }
 import ../rules/levels { Level, Stirring }
 import ../rules/logbook { Logbook, Score }
 import ../rules/plan { Plan }
@@ -107,6 +107,7 @@ fn change(make_change: fn(edit Plan, Crew)) {
 
 pub fn launch_at(boat: Crew, place: Int) { change((it, _) => it.launch_at(boat, place)) }
 pub fn set_hull(paper: Hull) { change((it, boat) => it.set_hull(boat, paper)) }
+pub fn resize(way: Resize) { change((it, boat) => it.resize(boat, way)) }
 pub fn add_dab(notch: Int) { change((it, boat) => it.add_dab(boat, notch)) }
 pub fn remove_dab(notch: Int) { change((it, boat) => it.remove_dab(boat, notch)) }
 
@@ -157,7 +158,10 @@ pub fn drag(pointer: Int, point: Vector) {
     :scissors(from) => {
       var paper = @on_mat.hull
       paper.cut(from, point, @is_folded)
-      @fleet.set_hull(@selected, paper)
+
+      // The stroke is judged as a whole, since it may give back all that it has cut.
+      @fleet = held.before
+      @fleet.cut_hull(@selected, paper)
       @gesture = Gesture { ..held, grip: :scissors(point) }
     }
   }

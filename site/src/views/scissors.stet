@@ -1,10 +1,8 @@
 import icons { Icon }
-import ../rules/hull { Hull }
+import ../rules/hull { Hull, Resize }
 import ../rules/patterns { Pattern }
 import ../state/key_scissors
 import ../state/workshop
-
-const resize_step = 1.12
 
 pub view Scissors() {
   <div class="patterns boat-{workshop.selected.name}" role="group" aria-label="Patterns">
@@ -20,8 +18,8 @@ pub view Scissors() {
       />
       "Fold"
     </label>
-    <button on.click={resize(1.0 / resize_step)}><Icon name={icons.shrink}/>"Smaller"</button>
-    <button on.click={resize(resize_step)}><Icon name={icons.expand}/>"Bigger"</button>
+    <ResizeButton way={:smaller}><Icon name={icons.shrink}/>"Smaller"</ResizeButton>
+    <ResizeButton way={:bigger}><Icon name={icons.expand}/>"Bigger"</ResizeButton>
   </div>
   <p class="hint">
     if key_scissors.shown is none {
@@ -37,7 +35,12 @@ pub view Scissors() {
   </p>
 }
 
-fn resize(factor: F64) { workshop.set_hull(workshop.on_mat.hull.scaled(factor)) }
+// With `disabled`, it would drop the keyboard's focus on reaching the limit.
+view ResizeButton(way: Resize, children: view()) {
+  <button aria-disabled={workshop.on_mat.hull.is_at_limit(way)} on.click={workshop.resize(way)}>
+    children()
+  </button>
+}
 
 view PatternButton(pattern: Pattern) {
   live paper = pattern.hull()

@@ -1,6 +1,8 @@
 import random
 import test_tabs { BrowserTab, css, role }
-import ../helpers { choose_level, dish, drag_on_mat, hue, mat_color, open_level, saved_logbook }
+import ../helpers {
+  choose_level, dish, drag_on_mat, hue, mat_color, open_level, race_to_the_end, saved_logbook,
+}
 import ../rules/crew { Crew }
 import ../rules/vector { Vector }
 
@@ -198,6 +200,53 @@ test "a dent in a resized hull becomes part of its shape, and Undo brings back t
   expect saved_hull(tab) == plain
   tab.click("Smaller")
   expect saved_hull(tab) == Pattern.pip.hull()
+}
+
+test "at a limit, the keyboard keeps its place, and no presses pile up" {
+  set_time_limit(120s)
+  (button, count, to_other) = each(("Bigger", 8, "shift+tab"), ("Smaller", 12, "tab"))
+  tab = open_with("Skiff")
+  tab.focus(button)
+  press_times(tab, "enter", count + 3)
+  expect tab.is_disabled(button) and tab.is_focused(button)
+
+  tab.press(to_other)
+  press_times(tab, "enter", count)
+  expect picked(tab) == ["Skiff"]
+  press_times(tab, "ctrl+z", 2 * count - 1)
+  expect tab.is_enabled("Undo") and picked(tab) == []
+  tab.press("ctrl+z")
+  expect tab.is_disabled("Undo") and picked(tab) == ["Skiff"]
+
+  press_times(tab, "ctrl+shift+z", count)
+  press_times(tab, "enter", count)
+  expect picked(tab) == ["Skiff"]
+}
+
+test "a stroke that leaves a resized hull as it was leaves its shape too" {
+  set_time_limit(120s)
+  tab = open_with("Skiff")
+  click_times(tab, "Bigger", 8)
+  drag_on_mat(tab, [(10.0, 10.0)])
+
+  // This one cuts into the sheet, and then gives it all back.
+  drag_on_mat(tab, [(25.0, 0.5), (25.0, -4.0), (40.0, -6.4), (40.0, 0.8)])
+  click_times(tab, "Smaller", 8)
+  expect picked(tab) == ["Skiff"]
+}
+
+test "a resized hull sails as it's shown, and keeps its shape through the race and in another tab" {
+  set_time_limit(120s)
+  (first, second) = (open_with("Dart"), open_with("Dart"))
+  click_times(first, "Bigger", 9)
+  race_to_the_end(first)
+  points = first.attribute(css(".log.boat-coral polygon"), "points") else panic("no outline")
+  expect points.starts_with("0.0,-32.0 3.3,-31.8 ")
+
+  click_times(second, "Smaller", 4)
+  first.click("Change boats")
+  click_times(first, "Smaller", 5)
+  expect picked(first) == ["Dart"] and picked(second) == ["Dart"]
 }
 
 // What the player expects of one boat. `seen` has the hull that each size has given so far.
