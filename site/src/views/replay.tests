@@ -1,10 +1,13 @@
-import test_tabs { BrowserTab, css, wait }
+import test_tabs { BrowserTab, TestColor, css, wait }
 import ../helpers {
-  dish, hue, launch_first, open_crossroads, open_level, race_to_the_end, tray_color,
+  add_dabs, dish, hue, launch_first, open_crossroads, open_level, race_to_the_end, saved_logbook,
+  tray_color,
 }
 import ../rules/crew { Crew }
 import ../rules/plan { Plan }
 import ../rules/race
+import ../rules/vector { Vector }
+import ../rules/voyage { Voyage }
 
 with test_tabs
 
@@ -104,4 +107,44 @@ test "a double click launches once, and a double click goes back once" {
   expect tab.is_visible("And they're off!")
   tab.double_click("Change boats")
   expect tab.is_visible("Launch!")
+}
+
+fn colors_at(tab: BrowserTab, step: Int, places: [Vector]) -> List<TestColor> {
+  tab.type("Replay time", "{step}")
+  wait(300ms)
+  scale = tab.bounding_box(css("#tray")).width / 540.0
+  places.map(place => tab.color_at(css("#tray"), place.x * scale, place.y * scale))
+}
+
+// A ring of places on the hull, which are clear of its white edge and its fold.
+fn places_on(sailed: Voyage, step: Int) -> List<Vector> {
+  vessel = sailed.boat
+  [5, 11, 17, 23, 37, 43, 49, 55].map(spoke => {
+    on_sheet = vessel.design.hull.corner(spoke) * 0.6
+    sailed.pose_at(F64(step)).place(on_sheet - vessel.body.balance_point)
+  })
+}
+
+test "Sunny shows beneath Iris while Iris waits, and Iris is solid once it's launched" {
+  set_time_limit(120s)
+  tab = open_level(4)
+  add_dabs(tab, "Sunny", 1)
+  for _ in 0..14 { tab.click("Move notch A right") }
+  expect tab.texts(css(".position")) == ["14° right"]
+  for button in ["Scissors", "Pip"] { tab.click(button) }
+  launch_first(tab, "sunny")
+  race_to_the_end(tab)
+  expect tab.texts(css(".log.boat-iris button:first-of-type .when")) == ["4.0 s"]
+  expect log_of(tab, "iris").last() == "Bumped to a stop"
+  expect tab.texts(css(".log.boat-iris button:last-of-type .when")) == ["7.8 s"]
+
+  fleet = saved_logbook(tab).plan_for(:squeeze)
+  [sunny, _, iris] = race.run(fleet.level.course(), fleet.entries(), (_, _) => {}).voyages
+    else panic("a fleet has three boats")
+  tab.click("Tint")
+  for _ in 0..2 {
+    expect colors_at(tab, 117, places_on(sunny, 117)).all(color => hue(color) == "sunny")
+    expect clock(tab) == "3.9 s"
+    expect colors_at(tab, 135, places_on(iris, 135)).all(color => color.b > 250 and color.r > 180)
+  }
 }
