@@ -1,9 +1,14 @@
+import json
 import test_tabs { BrowserTab, TestColor, css, wait }
+import ../draw/brush { color_of, white }
 import ../helpers {
   add_dabs, dish, hue, launch_first, open_crossroads, open_level, race_to_the_end, saved_logbook,
   tray_color,
 }
 import ../rules/crew { Crew }
+import ../rules/helpers as drawn
+import ../rules/levels { Level }
+import ../rules/logbook { Logbook }
 import ../rules/plan { Plan }
 import ../rules/race
 import ../rules/vector { Vector }
@@ -125,6 +130,18 @@ fn places_on(sailed: Voyage, step: Int) -> List<Vector> {
   })
 }
 
+fn difference(a: TestColor, b: TestColor) -> Int {
+  max((Int(a.r) - b.r).abs(), max((Int(a.g) - b.g).abs(), (Int(a.b) - b.b).abs()))
+}
+
+// Whether a boat makes a plain difference to the picture all over its hull, compared with the start
+// of the race, when it was somewhere else.
+fn can_be_made_out(tab: BrowserTab, sailed: Voyage, step: Int) -> Bool {
+  places = places_on(sailed, step)
+  (without, crossing) = (colors_at(tab, 1, places), colors_at(tab, step, places))
+  List.filled_by(places.size, i => difference(crossing[i], without[i])).all(it => it > 30)
+}
+
 test "Sunny shows beneath Iris while Iris waits, and Iris is solid once it's launched" {
   set_time_limit(120s)
   tab = open_level(4)
@@ -143,8 +160,57 @@ test "Sunny shows beneath Iris while Iris waits, and Iris is solid once it's lau
     else panic("a fleet has three boats")
   tab.click("Tint")
   for _ in 0..2 {
-    expect colors_at(tab, 117, places_on(sunny, 117)).all(color => hue(color) == "sunny")
+    // Two of the places are under Iris's rim and its string, which change their hue.
+    expect colors_at(tab, 117, places_on(sunny, 117)).count(color => hue(color) == "sunny") >= 6
+    expect can_be_made_out(tab, sunny, 117)
     expect clock(tab) == "3.9 s"
     expect colors_at(tab, 135, places_on(iris, 135)).all(color => color.b > 250 and color.r > 180)
+  }
+}
+
+// Whether this is just the color of either half of a boat's paper.
+fn is_solid(color: TestColor, name: Crew) -> Bool {
+  [color_of(name), color_of(name).mixed(white, 0.25)].any(paper => {
+    [(color.r, paper.red), (color.g, paper.green), (color.b, paper.blue)].all(
+      ((seen, painted)) => F64(seen).is_near(painted, 2.0)
+    )
+  })
+}
+
+// About one drawn race in fifty has a boat that crosses another's berth, and these are some.
+const crossings: List<(Level, Int)> = [
+  (:fan, 30), (:fan, 978), (:crossroads, 1163), (:suds, 562), (:suds, 1255),
+]
+
+test "whatever the hulls, a boat is solid only from its launch, and hides none before that" {
+  set_time_limit(120s)
+  (level, seed) = each(crossings)
+  entries = drawn.drawn_fleet(seed)
+  designs = entries.sorted_by(it => Int(it.crew)).map(it => it.design)
+  var book = Logbook()
+  book.keep(Plan.restore(level, designs, entries.map(it => it.crew)) else panic("too much soap"))
+  tab = open_level(Int(level) + 1)
+  tab.store(:local, "logbook", json.encode(book))
+  tab.reload()
+  race_to_the_end(tab)
+  tab.click("Tint")
+
+  [first, _, last] =
+    race.run(level.course(), entries, (_, _) => {}).voyages else panic("a fleet has three boats")
+  berth = last.track[0].position
+  nearest = List
+      .filled_by(last.launch_step, step => step)
+      .min_by(step => first.pose_at(F64(step)).position.distance_to(berth))
+    else panic("no steps")
+  expect first.pose_at(F64(nearest)).position.distance_to(berth) < 10.0
+  expect can_be_made_out(tab, first, nearest)
+
+  // Any hull has paper this near the middle of its sheet, and its rim is further out.
+  middle = [(3, 3), (3, -3), (-3, 3), (-3, -3)].map(
+    ((x, y)) => last.track[0].place(Vector(F64(x), F64(y)) - last.boat.body.balance_point)
+  )
+  for step in [0, last.launch_step - 1, last.launch_step] {
+    solid = colors_at(tab, step, middle).count(it => is_solid(it, last.boat.crew))
+    expect (solid > 0) == (step >= last.launch_step)
   }
 }
