@@ -35,6 +35,7 @@ test "the help opens and closes, and keeps the keys to itself" {
   tab.click("How it works")
   tab.press("l")
   expect tab.is_visible("Why does a soap boat go?")
+  expect tab.has_text(css(".help"), "Until its turn, a boat hangs above the water")
   tab.click("Let's sail")
   expect not tab.is_visible("Why does a soap boat go?") and tab.is_visible("Launch!")
 }

@@ -31,7 +31,7 @@ fn draw_tick(pen: Pen, center: Vector) {
 }
 
 // `place` is the boat's position in the launch order, from 0.
-pub fn draw_waiting(pen: Pen, planned: Voyage, place: Int, is_selected: Bool = false) {
+pub fn draw_planned(pen: Pen, planned: Voyage, place: Int, is_selected: Bool) {
   berth = planned.track[0]
   reach = planned.boat.body.reach()
   trace_circle(pen, berth.position, reach + 6.0)

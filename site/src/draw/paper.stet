@@ -9,15 +9,41 @@ import ../rules/vector { Vector }
 import ./brush { Pen, color_of, disc, fill, ink, stroke, trace_line, white }
 
 pub fn draw_afloat(pen: Pen, vessel: Boat, pose: Pose, steps_afloat: F64) {
-  trace_line(pen, vessel.body.outline.map(corner => pose.place(corner) + Vector(1.4, 2.4)))
+  trace_hull(pen, vessel, pose, offset: Vector(1.4, 2.4))
   fill(pen, ink.css(opacity: 0.35))
 
   pen.save()
+  move_to_sheet(pen, vessel, pose)
+  draw(pen, vessel.crew, vessel.design, dabs_dissolved: steps_afloat / F64(steps_per_dab))
+  pen.restore()
+}
+
+// The rim keeps the boat's color and shape readable over whatever is beneath it. An arrowhead marks
+// the bow, which a round hull wouldn't show.
+pub fn draw_see_through(pen: Pen, vessel: Boat, pose: Pose) {
+  color = color_of(vessel.crew)
+  trace_hull(pen, vessel, pose)
+  fill(pen, color.css(opacity: 0.2))
+  stroke(pen, color.css(opacity: 0.9), 2.0)
+
+  pen.save()
+  move_to_sheet(pen, vessel, pose)
+  tip = vessel.design.hull.edge_at(0) * 0.75
+  trace_line(pen, [tip + Vector(-3.5, -3.0), tip, tip + Vector(-3.5, 3.0)])
+  stroke(pen, white.css(), 1.4)
+  draw_dabs(pen, vessel.design, 0.0)
+  pen.restore()
+}
+
+pub fn trace_hull(pen: Pen, vessel: Boat, pose: Pose, offset: Vector = Vector {}) {
+  trace_line(pen, vessel.body.outline.map(corner => pose.place(corner) + offset))
+  pen.close_path()
+}
+
+fn move_to_sheet(pen: Pen, vessel: Boat, pose: Pose) {
   pen.translate(pose.position.x, pose.position.y)
   pen.rotate(pose.heading)
   pen.translate(-vessel.body.balance_point.x, -vessel.body.balance_point.y)
-  draw(pen, vessel.crew, vessel.design, dabs_dissolved: steps_afloat / F64(steps_per_dab))
-  pen.restore()
 }
 
 // Draws a boat with the middle of its sheet at the origin, and its bow along x.
@@ -45,7 +71,10 @@ pub fn draw(pen: Pen, name: Crew, built: Design, dabs_dissolved: F64 = 0.0) {
   }
 
   pen.restore()
+  draw_dabs(pen, built, dabs_dissolved)
+}
 
+fn draw_dabs(pen: Pen, built: Design, dabs_dissolved: F64) {
   for notch in built.notches {
     dabs_left = F64(notch.dabs) - dabs_dissolved
     if dabs_left <= 0.0 { continue }

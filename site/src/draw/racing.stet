@@ -1,4 +1,4 @@
-// The boats at one moment of a race.
+// The boats that are in the water at one moment of a race.
 import browser
 import math { tau }
 import ../rules/boat { steps_per_second }
@@ -6,16 +6,12 @@ import ../rules/race { Race }
 import ../rules/vector { Vector }
 import ../rules/voyage { Voyage }
 import ./brush { Pen, color_of, disc, stroke, trace_circle, white }
-import ./chart
 import ./paper
 
 pub fn draw_boats(pen: Pen, shown: Race, step: F64) {
-  for place, sailed in shown.voyages {
+  for sailed in shown.voyages {
     steps_afloat = step - F64(sailed.launch_step)
-    if steps_afloat <= 0.0 {
-      chart.draw_waiting(pen, sailed, place)
-      continue
-    }
+    if steps_afloat < 0.0 { continue }
 
     draw_splash(pen, sailed.track[0].position, steps_afloat / F64(steps_per_second))
     if sailed.docked_at is some(arrival) and step >= F64(arrival) {

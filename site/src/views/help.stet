@@ -37,7 +37,11 @@ view Help(on.close) {
         "its notches, and slide them to steer. Each notch uses up a dab in {seconds_per_dab} seconds. "
         "The dotted line shows where the boat would go alone."
       </li>
-      <li><strong>"Launch "</strong>"in an order that leaves clean water for the boats behind."</li>
+      <li>
+        <strong>"Launch "</strong>
+        "in an order that leaves clean water for the boats behind. "
+        "Until its turn, a boat hangs above the water from a balloon, and others can sail beneath it."
+      </li>
     </ol>
     <p>
       <strong>"Try it for real. "</strong>

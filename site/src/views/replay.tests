@@ -5,6 +5,8 @@ import ../helpers {
   add_dabs, dish, hue, launch_first, open_crossroads, open_level, race_to_the_end, saved_logbook,
   tray_color,
 }
+import ../rules/boat { Boat }
+import ../rules/body { Pose, edges_of }
 import ../rules/crew { Crew }
 import ../rules/helpers as drawn
 import ../rules/levels { Level }
@@ -44,7 +46,7 @@ test "the replay tints each wake with its boat's color, as it was at that moment
   set_time_limit(120s)
   tab = open_crossroads()
   race_to_the_end(tab)
-  places = [(200.0, 90.0), (345.0, 270.0), (15.0, 200.0)]
+  places = [(200.0, 90.0), (355.0, 285.0), (15.0, 200.0)]
   expect places.map(((x, y)) => hue(tray_color(tab, x, y))) == ["coral", "sunny", "iris"]
 
   tab.type("Replay time", "57")
@@ -121,11 +123,11 @@ fn colors_at(tab: BrowserTab, step: Int, places: [Vector]) -> List<TestColor> {
   places.map(place => tab.color_at(css("#tray"), place.x * scale, place.y * scale))
 }
 
-// A ring of places on the hull, which are clear of its white edge and its fold.
-fn places_on(sailed: Voyage, step: Int) -> List<Vector> {
+// A ring of places on the hull, `share` of the way out to its edge, and clear of its fold.
+fn places_on(sailed: Voyage, step: Int, share: F64 = 0.6) -> List<Vector> {
   vessel = sailed.boat
   [5, 11, 17, 23, 37, 43, 49, 55].map(spoke => {
-    on_sheet = vessel.design.hull.corner(spoke) * 0.6
+    on_sheet = vessel.design.hull.corner(spoke) * share
     sailed.pose_at(F64(step)).place(on_sheet - vessel.body.balance_point)
   })
 }
@@ -134,12 +136,25 @@ fn difference(a: TestColor, b: TestColor) -> Int {
   max((Int(a.r) - b.r).abs(), max((Int(a.g) - b.g).abs(), (Int(a.b) - b.b).abs()))
 }
 
-// Whether a boat makes a plain difference to the picture all over its hull, compared with the start
-// of the race, when it was somewhere else.
-fn can_be_made_out(tab: BrowserTab, sailed: Voyage, step: Int) -> Bool {
-  places = places_on(sailed, step)
+// The thin parts of a waiting boat that hide what's beneath them are its rim and its soap.
+fn is_under_rim_or_soap(place: Vector, held: Boat, berth: Pose) -> Bool {
+  on_sheet = (place - berth.position).turned(-berth.heading) + held.body.balance_point
+  held.design.notches.any(it => held.design.hull.edge_at(it.bearing).distance_to(on_sheet) < 5.0)
+    or edges_of(held.design.hull.outline()).any(((from, to)) => {
+      along = (on_sheet - from).dot((to - from).direction()).clamp(0.0, from.distance_to(to))
+      on_sheet.distance_to(from + (to - from).direction() * along) < 1.5
+    })
+}
+
+// Whether a boat makes a plain difference to the picture everywhere else on its hull, compared with
+// the start of the race, when it was far away.
+fn can_be_made_out(tab: BrowserTab, sailed: Voyage, step: Int, above: Voyage) -> Bool {
+  places = (places_on(sailed, step) + places_on(sailed, step, share: 0.35)).filter(
+    it => not is_under_rim_or_soap(it, above.boat, above.track[0])
+  )
   (without, crossing) = (colors_at(tab, 1, places), colors_at(tab, step, places))
-  List.filled_by(places.size, i => difference(crossing[i], without[i])).all(it => it > 30)
+  places.size >= 6
+    and List.filled_by(places.size, i => difference(crossing[i], without[i])).all(it => it > 30)
 }
 
 test "Sunny shows beneath Iris while Iris waits, and Iris is solid once it's launched" {
@@ -162,7 +177,7 @@ test "Sunny shows beneath Iris while Iris waits, and Iris is solid once it's lau
   for _ in 0..2 {
     // Two of the places are under Iris's rim and its string, which change their hue.
     expect colors_at(tab, 117, places_on(sunny, 117)).count(color => hue(color) == "sunny") >= 6
-    expect can_be_made_out(tab, sunny, 117)
+    expect can_be_made_out(tab, sunny, 117, iris)
     expect clock(tab) == "3.9 s"
     expect colors_at(tab, 135, places_on(iris, 135)).all(color => color.b > 250 and color.r > 180)
   }
@@ -183,7 +198,7 @@ const crossings: List<(Level, Int)> = [
 ]
 
 test "whatever the hulls, a boat is solid only from its launch, and hides none before that" {
-  set_time_limit(120s)
+  set_time_limit(240s)
   (level, seed) = each(crossings)
   entries = drawn.drawn_fleet(seed)
   designs = entries.sorted_by(it => Int(it.crew)).map(it => it.design)
@@ -203,7 +218,13 @@ test "whatever the hulls, a boat is solid only from its launch, and hides none b
       .min_by(step => first.pose_at(F64(step)).position.distance_to(berth))
     else panic("no steps")
   expect first.pose_at(F64(nearest)).position.distance_to(berth) < 10.0
-  expect can_be_made_out(tab, first, nearest)
+  expect can_be_made_out(tab, first, nearest, last)
+
+  // The waiting boat's outline still shows in its own color, though its string crosses it once.
+  rim = [2, 10, 18, 26, 34, 42, 50, 58].map(
+    spoke => last.track[0].place(last.boat.body.outline[spoke])
+  )
+  expect colors_at(tab, nearest, rim).count(it => hue(it) == last.boat.crew.name) >= 7
 
   // Any hull has paper this near the middle of its sheet, and its rim is further out.
   middle = [(3, 3), (3, -3), (-3, 3), (-3, -3)].map(
@@ -213,4 +234,21 @@ test "whatever the hulls, a boat is solid only from its launch, and hides none b
     solid = colors_at(tab, step, middle).count(it => is_solid(it, last.boat.crew))
     expect (solid > 0) == (step >= last.launch_step)
   }
+}
+
+// The number's ink is darker than anything else at a berth.
+fn has_number_near(tab: BrowserTab, step: Int, center: Vector) -> Bool {
+  places = List.filled_by(11, i => center + Vector(0, F64(i) * 1.5 - 7.5))
+  colors_at(tab, step, places).count(color => color.b < 100 and color.r < 60) >= 2
+}
+
+test "on a phone, a waiting boat's number shows on a balloon, which leaves after the launch" {
+  set_time_limit(120s)
+  tab = open_level(1)
+  race_to_the_end(tab)
+  tab.resize(320, 640)
+
+  // Iris is at (55, 300), and its balloon is 50 mm above that.
+  expect [0, 117, 135, 117].map(step => has_number_near(tab, step, Vector(55, 250)))
+    == [true, true, false, true]
 }

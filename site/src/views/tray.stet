@@ -5,6 +5,7 @@ import ../draw/marks
 import ../draw/racing
 import ../draw/scenery
 import ../draw/suds
+import ../draw/waiting
 import ../rules/crew { Crew }
 import ../rules/film { tray_height, tray_width }
 import ../rules/glitter
@@ -68,7 +69,7 @@ fn draw_plan(pen: Pen, layer: OffscreenCanvas, seconds: F64) {
   }
 
   for place, planned in workshop.lineup {
-    chart.draw_waiting(pen, planned, place, is_selected: planned.boat.crew == workshop.selected)
+    chart.draw_planned(pen, planned, place, is_selected: planned.boat.crew == workshop.selected)
   }
 }
 
@@ -80,8 +81,11 @@ fn draw_race(pen: Pen, layer: OffscreenCanvas, shown: Recording, seconds: F64) {
     for sailed in shown.race.voyages { marks.draw_track(pen, sailed, playback.whole_step) }
   }
 
+  for sailed in shown.race.voyages { waiting.draw_below(pen, sailed, playback.step) }
   racing.draw_boats(pen, shown.race, playback.step)
   if playback.is_tinted {
     for sailed in shown.race.voyages { marks.draw_incidents(pen, sailed, playback.whole_step) }
   }
+
+  for place, sailed in shown.race.voyages { waiting.draw_above(pen, sailed, place, playback.step) }
 }
