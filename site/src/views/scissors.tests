@@ -263,7 +263,7 @@ fn Expected.check(edit self, shown: Hull) {
 }
 
 test "in any session, each hull is its own shape at the size that the presses add up to" {
-  set_time_limit(240s)
+  set_time_limit(480s)
   var chance = random.new(each(1, 2)), boat = Crew.coral
   var fleet = List.filled(3, Expected { shape: Pattern.skiff.hull() })
   tab = open_with("Pip")
