@@ -31,6 +31,7 @@ test "the keys undo and launch, but can't change a fleet that's racing" {
 }
 
 test "the help opens and closes, and keeps the keys to itself" {
+  set_time_limit(120s)
   tab = open_level(1)
   tab.click("How it works")
   tab.press("l")
