@@ -1,7 +1,5 @@
-import ./body { Pose }
-import ./course { Course, Disc, Leg }
-import ./harbor { Harbor }
-import ./vector { Vector }
+import ./course { Course }
+import ./layout { Berth, Circle, Layout }
 import ./water { saturation }
 
 // The allowance is how many dabs the whole fleet has to share.
@@ -40,72 +38,45 @@ pub fn Level.tray(self, stirring: Stirring) -> Course {
   Course { ..@course(), stirred_soap: stirring.soap }
 }
 
-// Distances are in millimeters, and a heading is in degrees clockwise from east.
-fn leg(x: F64, y: F64, heading: F64, home: Harbor) -> Leg {
-  Leg { berth: Pose { position: Vector(x, y), heading: heading.to_radians() }, harbor: home }
-}
+pub fn Level.course(self) -> Course { @layout().course() }
 
-pub fn Level.course(self) -> Course {
+pub fn Level.layout(self) -> Layout {
   match self {
-    :lanes => Course {
-      legs: [
-        leg(55, 60, 0, Harbor(250, 60, 48)),
-        leg(55, 180, 0, Harbor(470, 180, 56)),
-        leg(55, 300, 0, Harbor(370, 300, 52)),
-      ],
+    :lanes => Layout {
+      berths: [Berth(55, 60, 0), Berth(55, 180, 0), Berth(55, 300, 0)],
+      harbors: [Circle(250, 60, 48), Circle(470, 180, 56), Circle(370, 300, 52)],
     }
-    :fan => Course {
-      legs: [
-        leg(190, 55, 150, Harbor(72, 245, 52)),
-        leg(300, 55, 10, Harbor(478, 160, 50)),
-        leg(205, 225, 45, Harbor(440, 295, 50)),
-      ],
+    :fan => Layout {
+      berths: [Berth(190, 55, 150), Berth(300, 55, 10), Berth(205, 225, 45)],
+      harbors: [Circle(72, 245, 52), Circle(478, 160, 50), Circle(440, 295, 50)],
     }
-    :crossroads => Course {
-      legs: [
-        leg(190, 45, 90, Harbor(195, 298, 52)),
-        leg(335, 315, -90, Harbor(340, 62, 52)),
-        leg(50, 180, 0, Harbor(475, 180, 55)),
-      ],
+    :crossroads => Layout {
+      berths: [Berth(190, 45, 90), Berth(335, 315, 270), Berth(50, 180, 0)],
+      harbors: [Circle(195, 298, 52), Circle(340, 62, 52), Circle(475, 180, 55)],
     }
-    :squeeze => Course {
-      legs: [
-        leg(55, 55, 0, Harbor(400, 70, 34)),
-        leg(485, 180, 180, Harbor(220, 185, 24)),
-        leg(260, 310, 0, Harbor(450, 300, 14)),
-      ],
+    :squeeze => Layout {
+      berths: [Berth(55, 55, 0), Berth(485, 180, 180), Berth(260, 310, 0)],
+      harbors: [Circle(400, 70, 34), Circle(220, 185, 24), Circle(450, 300, 14)],
     }
-    :ducks => Course {
-      legs: [
-        leg(50, 115, -35, Harbor(370, 95, 45)),
-        leg(490, 240, 145, Harbor(170, 270, 45)),
-        leg(495, 130, 160, Harbor(70, 200, 45)),
-      ],
-      ducks: [Disc(205, 110, 26), Disc(335, 255, 26), Disc(480, 50, 20)],
+    :ducks => Layout {
+      berths: [Berth(50, 115, 325), Berth(490, 240, 145), Berth(495, 130, 160)],
+      harbors: [Circle(370, 95, 45), Circle(170, 270, 45), Circle(70, 200, 45)],
+      ducks: [Circle(205, 110, 26), Circle(335, 255, 26), Circle(480, 50, 20)],
     }
-    :suds => Course {
-      legs: [
-        leg(50, 110, -25, Harbor(400, 80, 45)),
-        leg(50, 215, 0, Harbor(470, 190, 48)),
-        leg(490, 305, 180, Harbor(110, 305, 45)),
-      ],
-      spills: [Disc(220, 120, 40), Disc(330, 250, 35)],
+    :suds => Layout {
+      berths: [Berth(50, 110, 335), Berth(50, 215, 0), Berth(490, 305, 180)],
+      harbors: [Circle(400, 80, 45), Circle(470, 190, 48), Circle(110, 305, 45)],
+      spills: [Circle(220, 120, 40), Circle(330, 250, 35)],
     }
-    :regatta => Course {
-      legs: [
-        leg(365, 45, 110, Harbor(345, 302, 48)),
-        leg(495, 185, 180, Harbor(65, 215, 48)),
-        leg(50, 85, -30, Harbor(255, 72, 23)),
-      ],
-      ducks: [Disc(155, 92, 22), Disc(470, 305, 26)],
-      spills: [Disc(190, 315, 40)],
+    :regatta => Layout {
+      berths: [Berth(365, 45, 110), Berth(495, 185, 180), Berth(50, 85, 330)],
+      harbors: [Circle(345, 302, 48), Circle(65, 215, 48), Circle(255, 72, 23)],
+      ducks: [Circle(155, 92, 22), Circle(470, 305, 26)],
+      spills: [Circle(190, 315, 40)],
     }
-    :sink => Course {
-      legs: [
-        leg(55, 60, 0, Harbor(470, 60, 52)),
-        leg(55, 180, 0, Harbor(470, 180, 52)),
-        leg(55, 300, 0, Harbor(470, 300, 52)),
-      ],
+    :sink => Layout {
+      berths: [Berth(55, 60, 0), Berth(55, 180, 0), Berth(55, 300, 0)],
+      harbors: [Circle(470, 60, 52), Circle(470, 180, 52), Circle(470, 300, 52)],
     }
   }
 }

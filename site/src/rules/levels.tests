@@ -1,9 +1,11 @@
+import ./body
 import ./crew { Crew }
 import ./design { Design }
 import ./hull { Hull, astern }
 import ./patterns { Pattern }
 import ./plan { Plan }
 import ./race
+import ./vector { Vector }
 
 // One boat of a solution: its hull, how far its notch is to port of the stern, and its dabs.
 type Rig = (Crew, Hull, Int, Int)

@@ -1,0 +1,61 @@
+// Where everything in a tray stands, in whole millimeters from the top left.
+import json { Json }
+import ./body { Pose }
+import ./course { Course, Disc, Leg }
+import ./crew { Crew }
+import ./harbor { Harbor }
+import ./vector { Vector }
+
+// In degrees clockwise from east.
+pub type Heading = Int where 0 <= it < 360
+
+pub data Berth { x: Int, y: Int, heading: Heading }
+pub data Circle { x: Int, y: Int, radius: Int }
+
+pub fn Berth.new(x: Int, y: Int, degrees: Int) -> Berth {
+  Berth { x, y, heading: degrees.floor_mod(360) }
+}
+
+pub fn Circle.new(x: Int, y: Int, radius: Int) -> Circle { Circle { x, y, radius } }
+
+// The berths and the harbors are in the order of `Crew.all`. A layout needn't be legal, since a
+// piece can be dragged anywhere. The one in a Puzzle always is.
+pub data Layout {
+  berths: List<Berth>,
+  harbors: List<Circle>,
+  ducks: List<Circle> = [],
+  spills: List<Circle> = [],
+} where berths.size == 3 and harbors.size == 3
+
+Layout is Json
+
+pub type Piece = berth(Crew) | harbor(Crew) | duck(Int) | spill(Int)
+
+pub fn Layout.course(self) -> Course {
+  claim every boat: Crew {
+    home = @harbors[Int(boat)]
+    result.leg(boat).harbor == Harbor(home.x, home.y, home.radius)
+  }
+
+  claim result.ducks.size == @ducks.size and result.stirred_soap == 0
+
+  Course {
+    legs: List.filled_by(3, i => leg_between(@berths[i], @harbors[i])),
+    ducks: @ducks.map(disc_of),
+    spills: @spills.map(disc_of),
+  }
+}
+
+fn leg_between(start: Berth, home: Circle) -> Leg {
+  // The levels were tuned with -90° for 270°, whose sine and cosine round differently.
+  degrees = if start.heading > 180 { start.heading - 360 } else { start.heading }
+  Leg {
+    berth: Pose {
+      position: Vector(F64(start.x), F64(start.y)),
+      heading: F64(degrees).to_radians(),
+    },
+    harbor: Harbor(home.x, home.y, home.radius),
+  }
+}
+
+fn disc_of(circle: Circle) -> Disc { Disc(F64(circle.x), F64(circle.y), F64(circle.radius)) }
