@@ -3,6 +3,7 @@ import ./rules/helpers { drawn_fleet }
 import ./rules/levels { Level }
 import ./rules/patterns { Pattern }
 import ./rules/race { Entry }
+import ./rules/venue { Venue }
 
 fn advice_for(level: Level, name: Crew, pattern: Pattern, offset: Int, dabs: Int) -> Text {
   built = Design { hull: pattern.hull(), notches: [Notch { bearing: astern + offset, dabs }] }
@@ -32,7 +33,7 @@ test "the words about any boat speak only of water that's there, and of soap tha
   set_time_limit(120s)
   stirring = each(Stirring.all)
   for entry in drawn_fleet(each(0..15)) {
-    sailed = race.trial(Level.sink.tray(stirring), entry)
+    sailed = race.trial(Venue.level(:sink).tray(stirring), entry)
     said = forecast(sailed) + advice(sailed, stirring, docks_alone: false)
     expect not said.contains(if stirring == :fresh { "suds" } else { "clear water" })
     if stirring == :dishwater {

@@ -54,6 +54,31 @@ fn after_pressing(start: Design, presses: [Resize]) -> Design {
 
 pub fn Design.dabs(self) -> Int { @notches.sum(notch => notch.dabs) }
 
+// Takes up to this many dabs off, last notch first, and returns how many it took.
+pub fn Design.give_back(edit self, wanted: Int) -> Int {
+  require wanted >= 0
+  claim result == min(wanted, old @dabs()) and @dabs() == old @dabs() - result
+  claim @is_rationed(old self, old @dabs() - wanted)
+
+  var taken = 0
+  for i in reverse 0..@notches.size {
+    share = min(@notches[i].dabs, wanted - taken)
+    @notches[i].dabs -= share
+    taken += share
+  }
+
+  taken
+}
+
+// This is the earlier boat, and each notch has kept as much as those before it left of the ration.
+pub spec fn Design.is_rationed(self, was: Design, ration: Int) -> Bool {
+  (@hull, @resized, @notches.size) == (was.hull, was.resized, was.notches.size)
+    and (every i, notch in was.notches {
+      left = ration - was.notches[..i].sum(it => it.dabs)
+      @notches[i].bearing == notch.bearing and @notches[i].dabs == max(min(notch.dabs, left), 0)
+    })
+}
+
 pub fn Design.nearest_notch(self, bearing: Bearing) -> Int? {
   gaps = @notches.map(notch => turn_between(notch.bearing, bearing).abs())
   gaps.find(try gaps.min())

@@ -34,10 +34,6 @@ pub table Stirring | title: Str    | soap: i32 {
   dishwater        | "Dishwater"   | saturation
 }
 
-pub fn Level.tray(self, stirring: Stirring) -> Course {
-  Course { ..@course(), stirred_soap: stirring.soap }
-}
-
 pub fn Level.course(self) -> Course { @layout().course() }
 
 pub fn Level.layout(self) -> Layout {

@@ -35,7 +35,7 @@ table solution(level: Level) -> List<Rig> {
 }
 
 fn raced(level: Level, rigs: [Rig]) -> race.Race {
-  var fleet = Plan(level)
+  var fleet = Plan(:level(level))
   for place, (boat, paper, offset, dabs) in rigs {
     fleet.launch_at(boat, place)
     fleet.set_hull(boat, paper)

@@ -17,41 +17,47 @@ pub fn Logbook.new() -> Logbook { Logbook {} }
 
 // A saved fleet that breaks the level's rules is ignored.
 pub fn Logbook.plan_for(self, level: Level) -> Plan {
-  claim result.level == level
+  claim result.venue == :level(level)
 
-  saved = @fleets.get(level.name) else return Plan(level)
-  Plan.restore(level, saved.designs, saved.launch_order) else Plan(level)
+  saved = @fleets.get(level.name) else return Plan(:level(level))
+  Plan.restore(:level(level), saved.designs, saved.launch_order) else Plan(:level(level))
 }
 
 pub fn Logbook.keep(edit self, fleet: Plan) {
-  // The fleet comes back just as it was kept, and nothing else is touched.
-  claim @plan_for(fleet.level) == fleet
-  claim every other: Level {
-    other == fleet.level or @plan_for(other) == (old self).plan_for(other)
+  // A level's fleet comes back just as it was kept, and nothing else is touched.
+  claim every it: Level {
+    @plan_for(it) == if fleet.venue == :level(it) { fleet } else { (old self).plan_for(it) }
   }
 
   claim identical(@best_scores, old @best_scores)
 
-  @fleets[fleet.level.name] = Fleet { designs: fleet.designs, launch_order: fleet.launch_order }
+  :level(level) = fleet.venue else return
+  @fleets[level.name] = Fleet { designs: fleet.designs, launch_order: fleet.launch_order }
 }
 
 pub fn Logbook.best(self, level: Level) -> Score? { @best_scores.get(level.name) }
 
-// This is the only way to earn stars: one for each boat that has docked by this step, on the level
-// that was raced.
+// This is the only way to earn a level's stars: by a race on that level.
 pub fn Logbook.record(edit self, shown: Recording, step: Int) {
-  spec level = shown.fleet.level
-  spec score = Score {
-    docked: shown.race.voyages.count(it => it.docked_at is some(arrival) and arrival <= step),
-    dabs_used: level.allowance - shown.fleet.dabs_remaining,
+  claim every it: Level {
+    was = (old self).best(it)
+    @best(it)
+      == if shown.fleet.venue == :level(it) { better_of(was, Score.of(shown, step)) } else { was }
   }
 
-  claim @best(level) == better_of((old self).best(level), score)
-  claim every other: Level { other == level or @best(other) == (old self).best(other) }
   claim identical(@fleets, old @fleets)
 
-  (docked, dabs_used) = (shown.race.docked_by(step), shown.dabs_used())
-  @keep_if_better(shown.fleet.level, Score { docked, dabs_used })
+  :level(level) = shown.fleet.venue else return
+  @keep_if_better(level, Score.of(shown, step))
+}
+
+// A race scores a star for each boat that has docked by this step.
+pub fn Score.of(shown: Recording, step: Int) -> Score {
+  claim result.docked
+    == shown.race.voyages.count(it => it.docked_at is some(arrival) and arrival <= step)
+  claim result.dabs_used == shown.fleet.venue.allowance() - shown.fleet.dabs_remaining
+
+  Score { docked: shown.race.docked_by(step), dabs_used: shown.dabs_used() }
 }
 
 // More boats home is better, and after that, less soap.

@@ -8,7 +8,7 @@ test "any fleet is the same after it has been written out and read back" (
   presses: List<(Crew, Resize)>,
   notches: List<(Crew, Notch)>,
 ) {
-  var fleet = Plan(level), book = Logbook {}
+  var fleet = Plan(:level(level)), book = Logbook {}
   for entry in drawn_fleet(seed) { fleet.set_hull(entry.crew, entry.design.hull) }
   for (boat, way) in presses { fleet.resize(boat, way) }
   for (boat, notch) in notches {
@@ -22,7 +22,7 @@ test "any fleet is the same after it has been written out and read back" (
 }
 
 test "a race's stars and dabs go to the level that it was sailed on" {
-  var fleet = Plan(:lanes), book = Logbook {}
+  var fleet = Plan(:level(:lanes)), book = Logbook {}
   fleet.add_dab(:iris, 0)
   fleet.launch_at(:iris, 0)
   shown = Recording(fleet, :fresh)

@@ -1,26 +1,27 @@
-// Everything that the players have decided for one level.
+// Everything that the players have decided for one level or tray.
 import ./crew { Crew }
 import ./design { Design, Notch, max_notches, notch_capacity }
 import ./hull { Bearing, Hull, Resize, astern }
-import ./levels { Level }
 import ./patterns { Pattern }
+import ./puzzle { Puzzle }
 import ./race { Entry }
+import ./venue { Venue }
 
 pub type Plan {
-  pub readonly level: Level,
+  pub readonly venue: Venue,
   // These are in the order of `Crew.all`.
   pub readonly designs: List<Design>,
   pub readonly launch_order: List<Crew>,
   pub readonly dabs_remaining: Int,
 }
   claim @designs.size == 3
-  // Dabs placed plus dabs remaining always equal the level's allowance.
-  claim @designs.sum(it => it.dabs()) + @dabs_remaining == @level.allowance
+  // Dabs placed plus dabs remaining always equal the allowance.
+  claim @designs.sum(it => it.dabs()) + @dabs_remaining == @venue.allowance()
   // Nobody gets more soap by borrowing from an empty dish.
   claim @dabs_remaining >= 0
   claim @launch_order.size == 3 and (every boat: Crew { @launch_order.has(boat) })
-  // No edit gets a larger allowance by changing the level.
-  claim every method { @level == old @level }
+  // No edit of the fleet gets a larger allowance by changing the venue.
+  claim every method except [set_puzzle] { @venue == old @venue }
 
 fn launches_each_once(order: [Crew]) -> Bool {
   order.size == 3 and order.has(:coral) and order.has(:sunny) and order.has(:iris)
@@ -46,46 +47,46 @@ spec fn Plan.differs_only_in_notch(self, boat: Crew, notch: Int, before: Plan) -
 }
 
 // Every boat starts as a skiff, with one dab at its stern.
-pub fn Plan.new(level: Level) -> Plan {
-  claim result.level == level
+pub fn Plan.new(place: Venue) -> Plan {
+  claim result.venue == place
 
   skiff = Design { hull: Pattern.skiff.hull(), notches: [Notch { bearing: astern, dabs: 1 }] }
   Plan {
-    level,
+    venue: place,
     designs: [skiff, skiff, skiff],
     launch_order: [:coral, :sunny, :iris],
-    dabs_remaining: level.allowance - 3,
+    dabs_remaining: place.allowance() - 3,
   }
 }
 
 // Puts a saved plan back together, unless it would break the rules.
 pub fn Plan.restore(
-  level: Level,
+  place: Venue,
   take designs: List<Design>,
   take launch_order: List<Crew>,
 ) -> Plan? {
   spec has_three_boats = old designs.size == 3 and old launch_order.size == 3
   spec launches_all = every boat: Crew { (old launch_order).has(boat) }
-  spec is_affordable = (old designs).sum(it => it.dabs()) <= level.allowance
+  spec is_affordable = (old designs).sum(it => it.dabs()) <= place.allowance()
   claim (result is not none) == (has_three_boats and launches_all and is_affordable)
   claim if result is some(plan) {
-    plan.level == level and plan.designs == old designs and plan.launch_order == old launch_order
+    plan.venue == place and plan.designs == old designs and plan.launch_order == old launch_order
   }
 
-  dabs_remaining = level.allowance - designs.sum(it => it.dabs())
+  dabs_remaining = place.allowance() - designs.sum(it => it.dabs())
   if designs.size != 3 or dabs_remaining < 0 or not launches_each_once(launch_order) { return none }
-  Plan { level, designs, launch_order, dabs_remaining }
+  Plan { venue: place, designs, launch_order, dabs_remaining }
 }
 
 // Whatever plan the players make, it's restored just as it was.
 pub proof fn every_plan_is_restored(plan: Plan) {
-  claim Plan.restore(plan.level, plan.designs, plan.launch_order) == plan
+  claim Plan.restore(plan.venue, plan.designs, plan.launch_order) == plan
 }
 
 pub fn Plan.design(self, boat: Crew) -> read Design { @designs[Int(boat)] }
 
 pub fn Plan.dabs_placed(self) -> Int {
-  claim result + @dabs_remaining == @level.allowance
+  claim result + @dabs_remaining == @venue.allowance()
 
   @designs.sum(it => it.dabs())
 }
@@ -100,7 +101,7 @@ pub fn Plan.entries(self) -> List<Entry> {
 pub proof fn launches_every_dab(plan: Plan) {
   spec order = plan.launch_order
   claim plan.design(order[0]).dabs() + plan.design(order[1]).dabs() + plan.design(order[2]).dabs()
-    == plan.level.allowance - plan.dabs_remaining
+    == plan.venue.allowance() - plan.dabs_remaining
 }
 
 // Moves a dab from the dish to a notch, and returns whether it could.
@@ -210,4 +211,31 @@ pub fn Plan.launch_at(edit self, boat: Crew, place: Int) {
   from = @launch_order.find(boat) else return
   _ = @launch_order.remove(from)
   @launch_order.insert(place, boat)
+}
+
+// Gives one of the players' own trays a new layout or allowance. If the dish can't make up for a
+// lower allowance, the boats give dabs back, beginning with the last to launch.
+pub fn Plan.set_puzzle(edit self, set: Puzzle) {
+  // A level can't be edited.
+  claim match old @venue {
+    :level(_) => identical(self, old self)
+    :own(id, _) => @venue == :own(id, set)
+  }
+
+  claim @launch_order == old @launch_order
+  claim @dabs_remaining == max(@venue.allowance() - (old self).dabs_placed(), 0)
+
+  // Each boat keeps as much as the boats that launch before it have left of the allowance.
+  claim every place, boat in @launch_order {
+    ahead = @launch_order[..place].sum(it => (old self).design(it).dabs())
+    @design(boat).is_rationed((old self).design(boat), @venue.allowance() - ahead)
+  }
+
+  :own(id, _) = @venue else return
+  var designs = @designs, dish = set.allowance - @dabs_placed()
+  for boat in reverse @launch_order {
+    if dish < 0 { dish += designs[Int(boat)].give_back(-dish) }
+  }
+
+  self = Plan { ..self, venue: :own(id, set), designs, dabs_remaining: dish }
 }

@@ -1,9 +1,11 @@
+import ./levels
+
 fn dabs_of(plan: Plan) -> List<List<Int>> {
   plan.designs.map(built => built.notches.map(notch => Int(notch.dabs)))
 }
 
 test "the fleet shares one dish, and gets no more when it's empty" {
-  var plan = Plan(:lanes)
+  var plan = Plan(:level(:lanes))
   for _ in 0..9 { plan.add_dab(:sunny, 0) }
   expect dabs_of(plan) == [[1], [5], [1]] and plan.dabs_remaining == 1
 
@@ -15,7 +17,7 @@ test "the fleet shares one dish, and gets no more when it's empty" {
 }
 
 test "soap goes back to the dish when it's wiped off, or its notch is removed" {
-  var plan = Plan(:lanes)
+  var plan = Plan(:level(:lanes))
   plan.add_dab(:sunny, 0)
   plan.remove_notch(:sunny, 0)
   plan.remove_dab(:coral, 0)
@@ -24,7 +26,7 @@ test "soap goes back to the dish when it's wiped off, or its notch is removed" {
 }
 
 test "moving a boat in the launch order keeps the others in theirs" {
-  var plan = Plan(:lanes)
+  var plan = Plan(:level(:lanes))
   plan.launch_at(:iris, 0)
   expect plan.launch_order == [:iris, :coral, :sunny]
   plan.launch_at(:iris, 1)
@@ -32,13 +34,37 @@ test "moving a boat in the launch order keeps the others in theirs" {
 }
 
 test "a saved plan comes back as it was, unless it has been tampered with" {
-  var plan = Plan(:sink)
+  var plan = Plan(:level(:sink))
   for boat in Crew.all {
     for _ in 0..3 { plan.add_dab(boat, 0) }
   }
 
-  expect Plan.restore(:sink, plan.designs, plan.launch_order) == plan
-  expect Plan.restore(:lanes, plan.designs, plan.launch_order) is none
-  expect Plan.restore(:sink, plan.designs[..2], plan.launch_order) is none
-  expect Plan.restore(:sink, plan.designs, [:iris, :iris, :coral]) is none
+  expect Plan.restore(:level(:sink), plan.designs, plan.launch_order) == plan
+  expect Plan.restore(:level(:lanes), plan.designs, plan.launch_order) is none
+  expect Plan.restore(:level(:sink), plan.designs[..2], plan.launch_order) is none
+  expect Plan.restore(:level(:sink), plan.designs, [:iris, :iris, :coral]) is none
+}
+
+fn lanes_with(allowance: Int) -> Puzzle { Puzzle(levels.Level.lanes.layout(), allowance) }
+
+test "a lower allowance takes from the dish, and then from the last notch of the last boat" {
+  var plan = Plan(:own(1, lanes_with(9)))
+  plan.add_notch(:coral, 300)
+  for boat in [Crew.coral, :sunny, :sunny, :iris] { plan.add_dab(boat, 0) }
+  plan.launch_at(:iris, 0)
+  plan.launch_at(:coral, 2)
+  plan.set_puzzle(lanes_with(8))
+  expect dabs_of(plan) == [[2, 1], [3], [2]] and plan.dabs_remaining == 0
+  plan.set_puzzle(lanes_with(6))
+  expect dabs_of(plan) == [[1, 0], [3], [2]]
+  plan.set_puzzle(lanes_with(4))
+  expect dabs_of(plan) == [[0, 0], [2], [2]]
+  plan.set_puzzle(lanes_with(30))
+  expect dabs_of(plan) == [[0, 0], [2], [2]] and plan.dabs_remaining == 26
+}
+
+test "a level's allowance can't be changed" {
+  var plan = Plan(:level(:lanes))
+  plan.set_puzzle(lanes_with(30))
+  expect plan == Plan(:level(:lanes))
 }

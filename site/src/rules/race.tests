@@ -9,6 +9,7 @@ import ./levels { Level }
 import ./patterns { Pattern }
 import ./story
 import ./vector { Vector }
+import ./venue { Venue }
 
 fn leg(x: F64, y: F64, degrees: F64, home: Harbor) -> Leg {
   Leg { berth: Pose { position: Vector(x, y), heading: degrees.to_radians() }, harbor: home }
@@ -145,7 +146,7 @@ test "in water that's full of soap, a boat stalls at its berth" {
 }
 
 test "a skiff in cloudy water stalls once, when its soap has gone" {
-  sailed = trial(Level.sink.tray(:cloudy), entry(:coral, :skiff, 2))
+  sailed = trial(Venue.level(:sink).tray(:cloudy), entry(:coral, :skiff, 2))
   expect story.of(sailed).map(it => it.what) == [:launched, :met(:spill), :stalled(:spill)]
   expect sailed.ending().1 > 120
 }

@@ -16,15 +16,15 @@ pub type Recording { pub readonly fleet: Plan, pub readonly race: Race, frames: 
   claim @race.voyages.map(it => it.boat.crew) == @fleet.launch_order
   claim every sailed in @race.voyages { sailed.boat.design == @fleet.design(sailed.boat.crew) }
   claim @race.keeps_time()
-  // The ducks that it keeps out of are the level's own.
-  claim every sailed in @race.voyages { sailed.keeps_to(@fleet.level.course()) }
+  // The ducks that it keeps out of are the venue's own.
+  claim every sailed in @race.voyages { sailed.keeps_to(@fleet.venue.course()) }
   // From the step at which a boat docks, all of the hull that was cut for it is inside the harbor
-  // that the level gives it.
+  // that the venue gives it.
   claim every sailed in @race.voyages {
     (name, arrival) = (sailed.boat.crew, sailed.docked_at)
     every i, pose in sailed.track {
       if arrival is some(step) and sailed.launch_step + i >= step {
-        @fleet.level.course()
+        @fleet.venue.course()
           .leg(name).harbor
           .holds(Body(@fleet.design(name).hull).corners_at(pose))
       }
@@ -36,7 +36,7 @@ pub fn Recording.new(fleet: Plan, stirring: Stirring) -> Recording {
   claim if stirring == :dishwater { result.race.is_becalmed() }
 
   var frames = List<Frame>(), specks = copy glitter.sprinkled
-  finished = race.run(fleet.level.tray(stirring), fleet.entries(), (step, surface) => {
+  finished = race.run(fleet.venue.tray(stirring), fleet.entries(), (step, surface) => {
     if step % steps_per_frame != 0 { return }
     frames.push(Frame { soap: Snapshot.of(surface), specks })
     for edit speck in specks { speck = glitter.drifted(speck, surface) }
@@ -47,7 +47,7 @@ pub fn Recording.new(fleet: Plan, stirring: Stirring) -> Recording {
 
 pub fn Recording.dabs_used(self) -> Int {
   // The boats carried just the soap that was taken from the dish.
-  claim result + @fleet.dabs_remaining == @fleet.level.allowance
+  claim result + @fleet.dabs_remaining == @fleet.venue.allowance()
 
   spec carried = @race.voyages.map(it => it.boat.design)
   prove @race.voyages.size == 3

@@ -34,12 +34,12 @@ pub var is_folded = true
 var gesture: Gesture? = none
 var history = undo.History<Plan>.new(max_steps: 200)
 
-pub live level = @fleet.level
+pub live level = if @fleet.venue is :level(it) { it } else { Level.lanes }
 pub live on_mat = @fleet.design(@selected)
 pub live can_undo = @history.can_undo()
 pub live can_redo = @history.can_redo()
 pub live scissors: Vector? = if @gesture?.grip is some(:scissors(at)) { at } else { none }
-pub live tray = @level.tray(@stirring)
+pub live tray = @fleet.venue.tray(@stirring)
 pub live starting_soap = Snapshot.of(@tray.starting_water())
 pub live lineup = race.line_up(@tray, @fleet.entries())
 

@@ -91,7 +91,7 @@ test "two tabs share one dish, and neither can undo the other's work" {
 test "a saved fleet with too much soap isn't used, and nor is a damaged one" {
   set_time_limit(120s)
   var book = Logbook()
-  book.keep(Plan(:lanes))
+  book.keep(Plan(:level(:lanes)))
   tab = open_level(1)
   for (dabs, expected) in [("2", "2 left, 6"), ("3", "5 left, 3"), ("oops", "5 left, 3")] {
     tab.store(:local, "logbook", json.encode(book).replace(`"dabs":1`, `"dabs":` + dabs))
@@ -124,7 +124,7 @@ test "a save without sizes keeps its stars, and its fleet races as it did" {
   expect tab.texts(css(".log:has(.docked) h4")) == ["Coral", "Sunny"]
 
   fleet = saved_logbook(tab).plan_for(:crossroads)
-  finished = race.run(fleet.level.course(), fleet.entries(), (_, _) => {})
+  finished = race.run(fleet.venue.course(), fleet.entries(), (_, _) => {})
   expect finished.steps == 380
   expect finished.voyages[2].boat.pose.position.distance_to(Vector(286.375684, 188.113925)) < 1e-6
 }

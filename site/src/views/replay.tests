@@ -72,9 +72,9 @@ test "the replay marks the stretch of used water, once the boat has reached it" 
 
 test "the replay marks where a boat met used water and where it stalled, but not ahead of time" {
   set_time_limit(120s)
-  var fleet = Plan(:crossroads)
+  var fleet = Plan(:level(:crossroads))
   for boat in [Crew.coral, :sunny, :iris, :iris] { fleet.add_dab(boat, 0) }
-  iris = race.run(fleet.level.course(), fleet.entries(), (_, _) => {}).voyages[2]
+  iris = race.run(fleet.venue.course(), fleet.entries(), (_, _) => {}).voyages[2]
   steps = [iris.encounters[0].first_step, iris.encounters[0].stalled_at else panic("no stall")]
   places = steps.map(step => iris.track[step - 120].position)
 
@@ -171,7 +171,7 @@ test "Sunny shows beneath Iris while Iris waits, and Iris is solid once it's lau
   expect tab.texts(css(".log.boat-iris button:last-of-type .when")) == ["7.8 s"]
 
   fleet = saved_logbook(tab).plan_for(:squeeze)
-  [sunny, _, iris] = race.run(fleet.level.course(), fleet.entries(), (_, _) => {}).voyages
+  [sunny, _, iris] = race.run(fleet.venue.course(), fleet.entries(), (_, _) => {}).voyages
     else panic("a fleet has three boats")
   tab.click("Tint")
   for _ in 0..2 {
@@ -203,7 +203,9 @@ test "whatever the hulls, a boat is solid only from its launch, and hides none b
   entries = drawn.drawn_fleet(seed)
   designs = entries.sorted_by(it => Int(it.crew)).map(it => it.design)
   var book = Logbook()
-  book.keep(Plan.restore(level, designs, entries.map(it => it.crew)) else panic("too much soap"))
+  book.keep(
+    Plan.restore(:level(level), designs, entries.map(it => it.crew)) else panic("too much soap")
+  )
   tab = open_level(Int(level) + 1)
   tab.store(:local, "logbook", json.encode(book))
   tab.reload()

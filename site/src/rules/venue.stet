@@ -1,0 +1,31 @@
+// Where a fleet sails.
+import ./course { Course }
+import ./layout { Layout }
+import ./levels { Level, Stirring }
+import ./puzzle { Puzzle }
+
+// One of the players' own trays is named along with its puzzle, since that can change. So a fleet
+// or a race always knows which puzzle it was for.
+pub type Venue = level(Level) | own(id: Int, puzzle: Puzzle)
+
+pub fn Venue.allowance(self) -> Int {
+  claim 3 <= result <= 30
+
+  match self {
+    :level(level) => level.allowance
+    :own(_, set) => set.allowance
+  }
+}
+
+pub fn Venue.layout(self) -> Layout {
+  match self {
+    :level(level) => level.layout()
+    :own(_, set) => set.layout
+  }
+}
+
+pub fn Venue.course(self) -> Course { @layout().course() }
+
+pub fn Venue.tray(self, stirring: Stirring) -> Course {
+  Course { ..@course(), stirred_soap: stirring.soap }
+}
