@@ -5,9 +5,19 @@ import ./design { Design }
 import ./levels { Level }
 import ./plan { Plan }
 import ./recording { Recording }
+import ./venue { Venue }
 
 pub data Score is Json { docked: Int, dabs_used: Int }
-data Fleet is Json { designs: List<Design>, launch_order: List<Crew> }
+pub data Fleet is Json { designs: List<Design>, launch_order: List<Crew> }
+
+pub fn Fleet.of(fleet: Plan) -> Fleet {
+  Fleet { designs: fleet.designs, launch_order: fleet.launch_order }
+}
+
+// A saved fleet that breaks the rules is ignored.
+pub fn Fleet.plan_at(self, place: Venue) -> Plan {
+  Plan.restore(place, @designs, @launch_order) else Plan(place)
+}
 
 // The keys are the levels' names, so a level that's gone can't make the rest unreadable.
 pub type Logbook { fleets: Map<Text, Fleet> = Map(), best_scores: Map<Text, Score> = Map() }
@@ -15,12 +25,10 @@ pub Logbook is Json
 
 pub fn Logbook.new() -> Logbook { Logbook {} }
 
-// A saved fleet that breaks the level's rules is ignored.
 pub fn Logbook.plan_for(self, level: Level) -> Plan {
   claim result.venue == :level(level)
 
-  saved = @fleets.get(level.name) else return Plan(:level(level))
-  Plan.restore(:level(level), saved.designs, saved.launch_order) else Plan(:level(level))
+  @fleets.get(level.name)?.plan_at(:level(level)) else Plan(:level(level))
 }
 
 pub fn Logbook.keep(edit self, fleet: Plan) {
@@ -32,7 +40,7 @@ pub fn Logbook.keep(edit self, fleet: Plan) {
   claim identical(@best_scores, old @best_scores)
 
   :level(level) = fleet.venue else return
-  @fleets[level.name] = Fleet { designs: fleet.designs, launch_order: fleet.launch_order }
+  @fleets[level.name] = Fleet.of(fleet)
 }
 
 pub fn Logbook.best(self, level: Level) -> Score? { @best_scores.get(level.name) }
@@ -61,7 +69,7 @@ pub fn Score.of(shown: Recording, step: Int) -> Score {
 }
 
 // More boats home is better, and after that, less soap.
-spec fn better_of(earlier: Score?, latest: Score) -> Score {
+pub spec fn better_of(earlier: Score?, latest: Score) -> Score {
   best = earlier else return latest
   if latest.docked != best.docked {
     return if latest.docked > best.docked { latest } else { best }
@@ -70,13 +78,13 @@ spec fn better_of(earlier: Score?, latest: Score) -> Score {
   if latest.dabs_used < best.dabs_used { latest } else { best }
 }
 
-fn Logbook.keep_if_better(edit self, level: Level, score: Score) {
-  if @best(level) is some(best)
-      and (best.docked, -best.dabs_used) >= (score.docked, -score.dabs_used) {
-    return
-  }
+pub fn Score.beats(self, earlier: Score?) -> Bool {
+  best = earlier else return true
+  (@docked, -@dabs_used) > (best.docked, -best.dabs_used)
+}
 
-  @best_scores[level.name] = score
+fn Logbook.keep_if_better(edit self, level: Level, score: Score) {
+  if score.beats(@best(level)) { @best_scores[level.name] = score }
 }
 
 test "a score is only replaced by a better one" {

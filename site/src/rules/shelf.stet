@@ -1,0 +1,148 @@
+// My trays: the ones that the players have laid out, or been sent. They're kept in the browser.
+import json { Json }
+import unicode
+import ./logbook { Fleet, Score, better_of }
+import ./plan { Plan }
+import ./puzzle { Puzzle }
+import ./recording { Recording }
+import ./venue { Venue }
+
+pub const most_trays = 12
+pub const longest_name = 24
+
+// A character is what a reader would count as one, even if it's a flag or has an accent.
+pub type Name = Text where 1 <= unicode.grapheme_count(it) <= longest_name
+
+pub fn name_from(typed: Str) -> Name? { Name.of(Text(unicode.trim(typed))) }
+
+pub data OwnTray { name: Name, puzzle: Puzzle, fleet: Fleet, best: Score? = none }
+
+pub type Shelf { pub readonly trays: Map<Int, OwnTray> = Map(), next_id: Int = 1 }
+  claim @trays.size <= 12
+  // An id is never used again, so a race in a tray that has been deleted can't count for another.
+  claim every id, _ in @trays { id < @next_id }
+  claim every method { @next_id >= old @next_id }
+  // Only a race or an Undo gives a tray a score, and no score outlasts its puzzle.
+  claim every method except [record, restore] {
+    every id, tray in @trays {
+      tray.best is none or tray.best == (old self).best(:own(id, tray.puzzle))
+    }
+  }
+
+pub Shelf is Json
+
+// A step of Undo: a fleet, and the best score that its tray had for that very puzzle. Only the
+// shelf can make one.
+pub type Version { pub readonly fleet: Plan, best: Score? = none }
+
+pub fn Shelf.new() -> Shelf { Shelf {} }
+
+// This is none for a level, and for a puzzle that its tray no longer has.
+pub fn Shelf.best(self, place: Venue) -> Score? {
+  :own(id, set) = place else return none
+  tray = try @trays.get(id)
+  if tray.puzzle == set { tray.best } else { none }
+}
+
+pub fn Shelf.plan_for(self, id: Int) -> Plan? {
+  claim result?.venue == @trays.get(id).map(tray => Venue.own(id, tray.puzzle))
+
+  tray = try @trays.get(id)
+  tray.fleet.plan_at(:own(id, tray.puzzle))
+}
+
+spec fn Shelf.differs_only_in(self, id: Int, before: Shelf) -> Bool {
+  every other: Int { other == id or @trays.get(other) == before.trays.get(other) }
+}
+
+// Adds a tray with the starting fleet and no stars, and returns its id, unless the shelf is full.
+pub fn Shelf.add(edit self, name: Name, set: Puzzle) -> Int? {
+  claim (result is none) == (old @trays.size == 12)
+  claim if result is some(id) {
+    id >= old @next_id
+      and @trays.get(id) == OwnTray { name, puzzle: set, fleet: Fleet.of(Plan(:own(id, set))) }
+      and @differs_only_in(id, old self)
+  } else {
+    identical(self, old self)
+  }
+
+  if @trays.size == most_trays { return none }
+  id = @next_id
+  @next_id += 1
+  @trays[id] = OwnTray { name, puzzle: set, fleet: Fleet.of(Plan(:own(id, set))) }
+  id
+}
+
+pub fn Shelf.unused_name(self) -> Name {
+  var number = 1
+  while @trays.any((_, tray) => tray.name == "My tray {number}") { number += 1 }
+  Name("My tray {number}")
+}
+
+pub fn Shelf.rename(edit self, id: Int, name: Name) {
+  claim @trays.get(id) == (old @trays).get(id).map(tray => OwnTray { ..tray, name })
+  claim @differs_only_in(id, old self)
+
+  if edit @trays.get(id) is some(tray) { tray.name = name }
+}
+
+pub fn Shelf.delete(edit self, id: Int) {
+  claim not @trays.has(id) and @differs_only_in(id, old self)
+
+  @trays.retain((other, _) => other != id)
+}
+
+// Saves a fleet, along with the puzzle that it's for.
+pub fn Shelf.keep(edit self, fleet: Plan) {
+  claim @has_restored(Version { fleet }, old self)
+
+  @restore(Version { fleet })
+}
+
+pub fn Shelf.version_of(self, fleet: Plan) -> Version {
+  claim result.fleet == fleet and result.best == @best(fleet.venue)
+
+  Version { fleet, best: @best(fleet.venue) }
+}
+
+pub fn Shelf.restore(edit self, earlier: Version) {
+  claim @has_restored(earlier, old self)
+
+  :own(id, set) = earlier.fleet.venue else return
+  if edit @trays.get(id) is some(tray) {
+    if tray.puzzle != set { tray.best = earlier.best }
+    tray.puzzle = set
+    tray.fleet = Fleet.of(earlier.fleet)
+  }
+}
+
+// The fleet comes back just as it was. The tray keeps its score if the puzzle is the same, and
+// otherwise has the version's. A tray that has been deleted doesn't come back.
+spec fn Shelf.has_restored(self, earlier: Version, before: Shelf) -> Bool {
+  :own(id, set) = earlier.fleet.venue else return identical(self, before)
+  was = before.trays.get(id) else return identical(self, before)
+  @plan_for(id) == earlier.fleet
+    and @best(:own(id, set)) == (if was.puzzle == set { was.best } else { earlier.best })
+    and @trays.get(id)?.name == was.name
+    and @differs_only_in(id, before)
+}
+
+// This is the only way to earn a tray's stars: by a race in that tray, on the puzzle that it has
+// now.
+pub fn Shelf.record(edit self, shown: Recording, step: Int) {
+  claim every id: Int {
+    @trays.get(id) == (old @trays).get(id).map(was => {
+      if shown.fleet.venue == :own(id, was.puzzle) {
+        OwnTray { ..was, best: better_of(was.best, Score.of(shown, step)) }
+      } else {
+        was
+      }
+    })
+  }
+
+  :own(id, set) = shown.fleet.venue else return
+  score = Score.of(shown, step)
+  if edit @trays.get(id) is some(tray) and tray.puzzle == set and score.beats(tray.best) {
+    tray.best = score
+  }
+}

@@ -1,0 +1,62 @@
+import ./levels { Level }
+
+fn lanes_with(allowance: Int) -> Puzzle { Puzzle(Level.lanes.layout(), allowance) }
+
+fn add_lanes(edit trays: Shelf) -> Plan {
+  id = trays.add(trays.unused_name(), lanes_with(8)) else panic("the shelf is full")
+  trays.plan_for(id) else panic("it wasn't added")
+}
+
+fn stars(trays: Shelf) -> List<Int> { trays.trays.values().map(tray => tray.best?.docked else 0) }
+
+test "a name has 1 to 24 characters, once it's trimmed" {
+  expect name_from(" \u{a0}Take Turns\u{3000}") == "Take Turns"
+  expect name_from(each("", " \u{a0} ")) is none
+  letter = each("x", "e\u{308}", "🦆", "🇳🇴")
+  expect name_from(" {letter.repeat(24)} ") is not none and name_from(letter.repeat(25)) is none
+}
+
+test "the shelf holds twelve trays, in the order that they came" {
+  var trays = Shelf()
+  for _ in 0..12 { _ = add_lanes(edit trays) }
+  expect trays.add("One more", lanes_with(8)) is none
+  trays.delete(2)
+  _ = add_lanes(edit trays)
+  expect trays.trays.keys() == [1, 3, 4, 5, 6, 7, 8, 9, 10, 11, 12, 13]
+  expect trays.trays.get(13)?.name == "My tray 2"
+  expect json.decode<Shelf>(json.encode(trays)) == trays
+}
+
+test "a new puzzle clears the stars, and going back to the old one's version restores them" {
+  var trays = Shelf()
+  var fleet = add_lanes(edit trays)
+  unraced = trays.version_of(fleet)
+  shown = Recording(fleet, :fresh)
+  trays.record(shown, shown.race.steps)
+  trays.rename(1, "Easy")
+  trays.restore(unraced)
+  expect stars(trays) == [1]
+
+  raced = trays.version_of(fleet)
+  fleet.set_puzzle(lanes_with(9))
+  trays.keep(fleet)
+  expect stars(trays) == [0]
+  trays.restore(raced)
+  expect stars(trays) == [1] and trays.plan_for(1) == shown.fleet
+}
+
+test "a race counts for nothing once its tray has been changed or deleted" {
+  var trays = Shelf()
+  var fleet = add_lanes(edit trays)
+  shown = Recording(fleet, :fresh)
+  fleet.set_puzzle(lanes_with(9))
+  trays.keep(fleet)
+  trays.record(shown, shown.race.steps)
+  expect stars(trays) == [0]
+
+  trays.delete(1)
+  _ = add_lanes(edit trays)
+  trays.keep(shown.fleet)
+  trays.record(shown, shown.race.steps)
+  expect stars(trays) == [0]
+}
