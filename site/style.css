@@ -6,6 +6,7 @@
   --ink: #102a43;
   --paper: #fffdf8;
   --line: #e3d5ba;
+  --refusal: #b02a18;
   --radius: 12px;
   --font-sans: ui-rounded, "Trebuchet MS", "Liberation Sans", sans-serif;
   --font-heading: var(--font-sans);

@@ -1,4 +1,5 @@
 import icons { Icon }
+import widgets/dialog
 import widgets/tabs
 import widgets/tooltips
 import ./rules/levels { briefing }
@@ -9,7 +10,10 @@ import ./state/workshop
 import ./views/bench { Bench }
 import ./views/help { HelpButton }
 import ./views/level_tabs { LevelTabs }
+import ./views/my_trays { MyTraysButton }
+import ./views/notice { Notice }
 import ./views/race_log { RaceLog }
+import ./views/own_tray { OwnBriefing }
 import ./views/replay { ReplayControls }
 import ./views/slipway { Slipway }
 import ./views/stirring { StirringChoice }
@@ -28,19 +32,25 @@ view Page() {
         <Icon name={if sound.is_on { icons.volume_2 } else { icons.volume_x }}/>
       </button>
       <LevelTabs/>
+      <MyTraysButton/>
     </header>
-    <main><TableTop/></main>
+    <main><Notice/><TableTop/></main>
+    <dialog.ConfirmDialog/>
     <tooltips.Tooltips/>
   </div>
 }
 
 view TableTop() {
   <tabs.Panel id="levels" class="table-top">
-    <div class="briefing">
-      <h2>{workshop.level.title}</h2>
-      <p>{briefing(workshop.level)}</p>
-      if workshop.level == :sink { <StirringChoice/> }
-    </div>
+    if workshop.level is some(level) {
+      <div class="briefing">
+        <h2>{level.title}</h2>
+        <p>{briefing(level)}</p>
+        if level == :sink { <StirringChoice/> }
+      </div>
+    } else {
+      <OwnBriefing/>
+    }
     <div class="stage"><Tray/></div>
     if playback.showing is some(shown) {
       <div class="controls"><ReplayControls shown={shown.race}/></div>

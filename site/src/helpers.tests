@@ -89,3 +89,54 @@ pub fn open_crossroads() -> BrowserTab {
 pub fn saved_logbook(tab: BrowserTab) -> Logbook {
   json.decode<Logbook>(tab.stored(:local, "logbook") else panic("nothing was saved"))
 }
+
+pub fn make_tray(tab: BrowserTab) {
+  tab.click("My trays")
+  tab.click("New tray")
+}
+
+// Each row of My trays, as its name and how many stars it has.
+pub fn my_trays(tab: BrowserTab) -> List<(Text, Int)> {
+  tab.click("My trays")
+  names = tab.texts(css(".shelf .name"))
+  rows = List.filled_by(
+    names.size,
+    i => (names[i], tab.count(css(".shelf li:nth-child({i + 1}) .earned"))),
+  )
+  tab.press("escape")
+  rows
+}
+
+pub fn rename_tray(tab: BrowserTab, from: Str, to: Str) {
+  tab.click("My trays")
+  tab.click("Rename {from}")
+  tab.type("Name", to)
+  for key in ["enter", "escape"] { tab.press(key) }
+}
+
+pub fn delete_tray(tab: BrowserTab, name: Str) {
+  tab.click("My trays")
+  tab.click("Delete {name}")
+  wait(600ms)
+  tab.click("Delete")
+  tab.press("escape")
+}
+
+pub fn title(tab: BrowserTab) -> Text { tab.texts(css(".briefing h2"))[0] }
+pub fn stars_shown(tab: BrowserTab) -> Int { tab.count(css(".briefing .earned")) }
+
+// Who docked and when, in launch order.
+pub fn arrivals(tab: BrowserTab) -> List<Text> {
+  times = tab.texts(css(".log button:has(.docked) .when"))
+  names = tab.texts(css(".log:has(.docked) h4"))
+  List.filled_by(names.size, i => "{names[i]} {times[i]}")
+}
+
+// Makes a tray from Three Lanes, with a fleet that wins it.
+pub fn open_own_lanes() -> BrowserTab {
+  tab = open_level(1)
+  make_tray(tab)
+  add_dabs(tab, "Sunny", 2)
+  add_dabs(tab, "Iris", 1)
+  tab
+}

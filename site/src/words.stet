@@ -3,6 +3,7 @@ import ./rules/boat { steps_per_second }
 import ./rules/crew { Crew, Source }
 import ./rules/hull { Bearing, astern }
 import ./rules/levels { Stirring }
+import ./rules/shelf
 import ./rules/story { Happening }
 import ./rules/voyage { Voyage }
 
@@ -96,3 +97,6 @@ pub fn advice(sailed: Voyage, stirring: Stirring, docks_alone: Bool) -> Text {
 
   "Move {name}'s notch to steer it into clear water."
 }
+
+pub const shelf_is_full =
+  "You have {shelf.most_trays} trays already. Delete one to make room for another."

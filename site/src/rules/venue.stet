@@ -8,6 +8,14 @@ import ./puzzle { Puzzle }
 // or a race always knows which puzzle it was for.
 pub type Venue = level(Level) | own(id: Int, puzzle: Puzzle)
 
+// What the browser remembers it by.
+pub fn Venue.key(self) -> Text {
+  match self {
+    :level(level) => level.name
+    :own(id, _) => "{id}"
+  }
+}
+
 pub fn Venue.allowance(self) -> Int {
   claim 3 <= result <= 30
 
@@ -22,6 +30,10 @@ pub fn Venue.layout(self) -> Layout {
     :level(level) => level.layout()
     :own(_, set) => set.layout
   }
+}
+
+pub fn Venue.puzzle(self) -> Puzzle {
+  Puzzle(@layout(), @allowance()) catch _ { panic("every level is legal") }
 }
 
 pub fn Venue.course(self) -> Course { @layout().course() }

@@ -35,7 +35,24 @@ pub fn close() {
 
 pub fn leave_for(level: Level) {
   close()
-  workshop.open(level)
+  workshop.open(level.name)
+}
+
+pub fn leave_for_own(id: Int) {
+  close()
+  workshop.open("{id}")
+}
+
+// A race is called off if its tray is deleted, or if another tab changes it.
+task call_off {
+  restart on workshop.fleet.venue
+
+  raced = @showing?.fleet.venue else return
+  if raced == workshop.fleet.venue { return }
+  close()
+  if raced.key() == workshop.fleet.venue.key() {
+    workshop.set_notice("This tray was changed in another tab, so that race is over.")
+  }
 }
 
 pub fn finish() {

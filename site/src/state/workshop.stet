@@ -1,4 +1,4 @@
-// The fleet that's being built.
+// The fleet that's being built, and the level or tray that it's for.
 import storage
 import extra/undo
 import ../rules/crew { Crew }
@@ -8,6 +8,7 @@ import ../rules/logbook { Logbook, Score }
 import ../rules/plan { Plan }
 import ../rules/race { Entry }
 import ../rules/recording { Recording }
+import ../rules/shelf { Name, Shelf }
 import ../rules/snapshot { Snapshot }
 import ../rules/vector { Vector }
 import ../rules/voyage { Voyage }
@@ -24,17 +25,35 @@ const widest_grip = full_turn / 30
 pub const keyboard = -1
 
 live saved = storage.slot("logbook", Logbook(), on.outside_change: follow_other_tab())
+
+// The trays are kept apart, so that a page from before there were any can't save over them.
+live saved_trays = storage.slot("trays", Shelf(), on.outside_change: follow_other_tab())
 live last_level = storage.slot("level", Text(""))
 
-pub var fleet = @saved.value.plan_for(Level.from_name(@last_level.value) else :lanes)
+pub var fleet = saved_plan(@last_level.value) else @saved.value.plan_for(:lanes)
 pub var selected = Crew.coral
 pub var tool = Tool.soap
 pub var stirring = Stirring.fresh
 pub var is_folded = true
+pub var notice: Text? = none
 var gesture: Gesture? = none
 var history = undo.History<Plan>.new(max_steps: 200)
 
-pub live level = if @fleet.venue is :level(it) { it } else { Level.lanes }
+pub live my_trays = @saved_trays.value
+pub live level: Level? = if @fleet.venue is :level(it) { it } else { none }
+pub live own_id: Int? = if @fleet.venue is :own(id, _) { id } else { none }
+
+pub live title: Text = match @fleet.venue {
+  :level(it) => it.title
+  :own(id, _) => @my_trays.trays.get(id)?.name else ""
+}
+
+pub live best: Score? = if @level is some(it) {
+  best_score(it)
+} else {
+  @my_trays.best(@fleet.venue)
+}
+
 pub live on_mat = @fleet.design(@selected)
 pub live can_undo = @history.can_undo()
 pub live can_redo = @history.can_redo()
@@ -43,15 +62,42 @@ pub live tray = @fleet.venue.tray(@stirring)
 pub live starting_soap = Snapshot.of(@tray.starting_water())
 pub live lineup = race.line_up(@tray, @fleet.entries())
 
-pub fn open(chosen: Level) {
+// `key` is a venue's. This is none if there's no such level or tray.
+fn saved_plan(key: Str) -> Plan? {
+  if Level.from_name(key) is some(named) { return @saved.value.plan_for(named) }
+  @saved_trays.value.plan_for(try key.to_int())
+}
+
+pub fn open(key: Str) {
   finish_gesture()
-  @fleet = @saved.value.plan_for(chosen)
-  @last_level.set(chosen.name)
+  start_on(saved_plan(key) else return)
+  @last_level.set(key)
+}
+
+fn start_on(take opened: Plan) {
+  @fleet = opened
+  @gesture = none
+  @notice = none
   @selected = :coral
   @tool = :soap
   @stirring = :fresh
   @history.clear()
 }
+
+// Returns the new tray's id, unless there's no room for it.
+pub fn copy_to_new_tray() -> Int? {
+  set = @fleet.venue.puzzle()
+  @saved_trays.change(it => it.add(it.unused_name(), set))
+}
+
+pub fn rename_tray(id: Int, name: Name) { @saved_trays.change(it => it.rename(id, name)) }
+
+pub fn delete_tray(id: Int) {
+  @saved_trays.change(it => it.delete(id))
+  if @own_id == id { start_on(@saved.value.plan_for(:lanes)) }
+}
+
+pub fn set_notice(take news: Text?) { @notice = news }
 
 pub fn select(boat: Crew) {
   finish_gesture()
@@ -81,12 +127,20 @@ fn record_change(take before: Plan) {
 
 fn save() {
   latest = @fleet
-  @saved.change(it => it.keep(latest))
+  match latest.venue {
+    :level(_) => @saved.change(it => it.keep(latest))
+    :own(_, _) => @saved_trays.change(it => it.keep(latest))
+  }
 }
 
 // The history goes too, or Undo would erase what the other tab did.
 fn follow_other_tab() {
-  theirs = @saved.value.plan_for(@level)
+  theirs = saved_plan(@fleet.venue.key()) else {
+    start_on(@saved.value.plan_for(:lanes))
+    @notice = "That tray was deleted in another tab."
+    return
+  }
+
   if theirs == (@gesture?.before else @fleet) { return }
   @fleet = theirs
   @gesture = none
@@ -95,7 +149,12 @@ fn follow_other_tab() {
 
 pub fn best_score(of_level: Level) -> Score? { @saved.value.best(of_level) }
 
-pub fn record_score(shown: Recording, step: Int) { @saved.change(it => it.record(shown, step)) }
+pub fn record_score(shown: Recording, step: Int) {
+  match shown.fleet.venue {
+    :level(_) => @saved.change(it => it.record(shown, step))
+    :own(_, _) => @saved_trays.change(it => it.record(shown, step))
+  }
+}
 
 // A key or a second finger can make a change in the middle of a gesture, which ends the gesture.
 fn change(make_change: fn(edit Plan, Crew)) {

@@ -4,16 +4,18 @@ import ../state/playback
 import ../state/workshop
 import ./race_log { Stars }
 
+// No level is selected while one of the players' own trays is open.
 pub view LevelTabs() {
   <tabs.Tabs
     id="levels"
     class="levels"
     aria-label="Levels"
-    items={Level.all}
+    items={Level.all.map(level => some(level))}
     selected={workshop.level}
-    on.select={playback.leave_for(value)}
+    on.select={if value is some(level) { playback.leave_for(level) }}
   >
-    view label(level) {
+    view label(item) {
+      level = item else return
       <span class="level" data-tip={level.title}>
         <strong>"{Int(level) + 1}"</strong>
         <span class="sr-only">{level.title}</span>

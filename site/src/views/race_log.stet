@@ -23,7 +23,7 @@ pub view RaceLog(shown: Race) {
       if shown.voyages.first_where(it => not it.boat.is_docked) is some(lost) {
         docks_alone = trials.of(lost.boat.crew)?.docked_at is not none
         <p class="advice">{words.advice(lost, workshop.stirring, docks_alone)}</p>
-      } else if workshop.best_score(workshop.level) is some(best) {
+      } else if workshop.best is some(best) {
         <p class="score">"You used {shown.dabs_used()} dabs. Your best is {best.dabs_used}."</p>
       }
       <p class="hint">

@@ -6,7 +6,7 @@ import ../state/workshop
 import ../words
 
 pub view ReplayControls(shown: Race) {
-  live next = if playback.is_over and shown.is_won() { workshop.level.next() } else { none }
+  live next = if playback.is_over and shown.is_won() { workshop.level?.next() } else { none }
 
   <div class="player">
     if playback.is_over {

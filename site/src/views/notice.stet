@@ -1,0 +1,16 @@
+import icons { Icon }
+import ../state/workshop
+
+// News that didn't come from a press on this page.
+pub view Notice() {
+  <div role="alert">
+    if workshop.notice is some(news) {
+      <p class="notice">
+        <span>{news}</span>
+        <button class="ghost icon" aria-label="Dismiss" on.click={workshop.set_notice(none)}>
+          <Icon name={icons.x}/>
+        </button>
+      </p>
+    }
+  </div>
+}

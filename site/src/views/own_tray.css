@@ -1,0 +1,4 @@
+.own { flex-flow: row wrap; align-items: center; gap: 6px; }
+.title { flex: 100 1 200px; display: flex; align-items: center; gap: 10px; min-width: 0; font-size: 1.2rem; }
+.title h2 { overflow: hidden; white-space: normal; overflow-wrap: anywhere; }
+.title > :global(.stars) { flex: none; }
