@@ -4,10 +4,12 @@ import widgets/tabs
 import widgets/tooltips
 import ./rules/levels { briefing }
 import ./state/commands
+import ./state/drafting
 import ./state/playback
 import ./state/sound
 import ./state/workshop
 import ./views/bench { Bench }
+import ./views/drafting_card { DraftingCard, DraftingRemark }
 import ./views/help { HelpButton }
 import ./views/level_tabs { LevelTabs }
 import ./views/my_trays { MyTraysButton }
@@ -51,12 +53,15 @@ view TableTop() {
     } else {
       <OwnBriefing/>
     }
-    <div class="stage"><Tray/></div>
+    <div class="stage">
+      <Tray/>
+      if drafting.is_on { <DraftingRemark/> }
+    </div>
     if playback.showing is some(shown) {
       <div class="controls"><ReplayControls shown={shown.race}/></div>
       <RaceLog shown={shown.race}/>
     } else {
-      <Bench/>
+      if drafting.is_on { <DraftingCard/> } else { <Bench/> }
       <div class="controls"><Slipway/></div>
     }
   </tabs.Panel>

@@ -136,7 +136,27 @@ pub fn arrivals(tab: BrowserTab) -> List<Text> {
 pub fn open_own_lanes() -> BrowserTab {
   tab = open_level(1)
   make_tray(tab)
+  tab.click("Play")
   add_dabs(tab, "Sunny", 2)
   add_dabs(tab, "Iris", 1)
   tab
+}
+
+pub fn enter(tab: BrowserTab, field: Str, number: Int) {
+  tab.type(field, "{number}")
+  tab.press("enter")
+}
+
+// The picked piece's x and y, and then its heading or its radius.
+pub fn numbers(tab: BrowserTab) -> List<Text> {
+  third = if tab.count(css(`input[aria-label="Radius"]`)) > 0 { "Radius" } else { "Heading" }
+  [tab.value("Across (x)"), tab.value("Down (y)"), tab.value(third)]
+}
+
+pub fn remark(tab: BrowserTab) -> Text { tab.texts(css(".remark"))[0] }
+
+pub fn open_beside(tab: BrowserTab) -> BrowserTab {
+  other = open_tab(tab.address())
+  other.set_frame_rate(4)
+  other
 }

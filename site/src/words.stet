@@ -2,7 +2,11 @@
 import ./rules/boat { steps_per_second }
 import ./rules/crew { Crew, Source }
 import ./rules/hull { Bearing, astern }
+import ./rules/layout { Piece }
 import ./rules/levels { Stirring }
+import ./rules/placing { Extra }
+import ./rules/plan { Plan }
+import ./rules/puzzle { Flaw }
 import ./rules/shelf
 import ./rules/story { Happening }
 import ./rules/voyage { Voyage }
@@ -100,3 +104,48 @@ pub fn advice(sailed: Voyage, stirring: Stirring, docks_alone: Bool) -> Text {
 
 pub const shelf_is_full =
   "You have {shelf.most_trays} trays already. Delete one to make room for another."
+
+pub fn piece_name(piece: Piece) -> Text {
+  match piece {
+    :berth(boat) => "{boat.title}'s berth"
+    :harbor(boat) => "{boat.title}'s harbor"
+    :duck(i) => "Duck {i + 1}"
+    :spill(i) => "Spill {i + 1}"
+  }
+}
+
+pub fn refusal(flaw: Flaw) -> Text {
+  match flaw {
+    :bad_allowance =>
+      "The allowance has to be {puzzle.least_allowance} to {puzzle.most_allowance} dabs."
+    :too_many_ducks => "A tray takes up to {puzzle.most_ducks} ducks."
+    :too_many_spills => "A tray takes up to {puzzle.most_spills} spills."
+    :bad_radius(piece) =>
+      "{piece_name(piece)} needs a radius of {puzzle.least_radius} to {puzzle.most_radius} mm."
+    :over_the_side(piece) => "{piece_name(piece)} has to be all inside the tray."
+    :duck_in_harbor(i, boat) => "{piece_name(:duck(i))} can't overlap {boat.title}'s harbor."
+    :near_the_side(boat) =>
+      "{boat.title}'s berth has to be at least {puzzle.berth_to_side} mm from each side."
+    :too_close(boat, :berth(other)) =>
+      "{boat.title}'s berth has to be at least {puzzle.berth_to_berth} mm from {other.title}'s."
+    :too_close(boat, piece) => "{boat.title}'s berth has to be at least {puzzle.berth_to_rim} mm outside {piece_name(piece)}."
+  }
+}
+
+pub fn no_room_for(kind: Extra) -> Text { "There's no room for another {kind.name}." }
+
+// Says which notches a lower allowance took dabs from, in the order that it took them.
+pub fn dabs_taken(before: Plan, after: Plan) -> Text? {
+  var losses = List<Text>()
+  for boat in reverse before.launch_order {
+    for i, notch in reverse before.design(boat).notches {
+      lost = notch.dabs - after.design(boat).notches[i].dabs
+      if lost > 0 {
+        losses.push("{lost.with_noun("dab", "dabs")} from {boat.title}'s notch {notch_letter(i)}")
+      }
+    }
+  }
+
+  last = try losses.pop()
+  if losses.is_empty() { "Took {last}." } else { "Took {losses.join(", ")} and {last}." }
+}

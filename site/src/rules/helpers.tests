@@ -3,7 +3,10 @@ import random
 import ./crew { Crew }
 import ./design { Design, Notch }
 import ./hull { Hull, Reach }
+import ./layout { Circle, Layout }
+import ./levels { Level }
 import ./patterns { Pattern }
+import ./puzzle { flaw_in }
 import ./race { Entry }
 
 // Half of the hulls are patterns, and half of the notches are near the stern, so that boats get far
@@ -23,4 +26,27 @@ pub fn drawn_fleet(seed: Int) -> List<Entry> {
 
   chance.shuffle(edit entries)
   entries
+}
+
+// A legal layout, in which many of the pieces have been pushed as far as they'll go.
+pub fn drawn_layout(seed: Int) -> Layout {
+  var chance = random.new(u64(seed))
+  var pieces = Level.all[seed % Level.all.size].layout()
+  for _ in 0..60 {
+    var changed = copy pieces
+    extra = Circle(chance.below(540), chance.below(360), 14 + chance.below(47))
+    if chance.below(5) == 0 { changed.spills.push(extra) } else { changed.ducks.push(extra) }
+    if chance.below(4) == 0 and flaw_in(changed) is none { pieces = changed }
+
+    piece = pieces.all()[chance.below(pieces.all().size)]
+    (measure, step) = (piece.measures()[chance.below(3)], 2 * chance.below(2) - 1)
+    for _ in 0..chance.below(300) {
+      var nudged = copy pieces
+      nudged.set(piece, measure, nudged.get(piece, measure) + step)
+      if flaw_in(nudged) is not none { break }
+      pieces = nudged
+    }
+  }
+
+  pieces
 }

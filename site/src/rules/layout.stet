@@ -17,6 +17,7 @@ pub fn Berth.new(x: Int, y: Int, degrees: Int) -> Berth {
 }
 
 pub fn Circle.new(x: Int, y: Int, radius: Int) -> Circle { Circle { x, y, radius } }
+pub fn Circle.center(self) -> Vector { Vector(F64(@x), F64(@y)) }
 
 // The berths and the harbors are in the order of `Crew.all`. A layout needn't be legal, since a
 // piece can be dragged anywhere. The one in a Puzzle always is.
@@ -30,6 +31,59 @@ pub data Layout {
 Layout is Json
 
 pub type Piece = berth(Crew) | harbor(Crew) | duck(Int) | spill(Int)
+
+pub type Measure = x | y | heading | radius
+
+pub fn Piece.measures(self) -> List<Measure> {
+  [:x, :y, if self is :berth(_) { :heading } else { :radius }]
+}
+
+pub fn Layout.all(self) -> List<Piece> {
+  Crew.all.flat_map(boat => [Piece.berth(boat), Piece.harbor(boat)])
+    + List.filled_by(@ducks.size, i => Piece.duck(i))
+    + List.filled_by(@spills.size, i => Piece.spill(i))
+}
+
+// A berth has no size of its own, so it's taken to be as large as a sheet of paper.
+pub fn Layout.outline(self, piece: Piece) -> Circle {
+  match piece {
+    :berth(boat) => Circle(@berths[Int(boat)].x, @berths[Int(boat)].y, 32)
+    :harbor(boat) => @harbors[Int(boat)]
+    :duck(i) => @ducks[i]
+    :spill(i) => @spills[i]
+  }
+}
+
+pub fn Layout.get(self, piece: Piece, measure: Measure) -> Int {
+  match measure {
+    :x => @outline(piece).x
+    :y => @outline(piece).y
+    :radius => @outline(piece).radius
+    :heading => if piece is :berth(boat) { @berths[Int(boat)].heading } else { 0 }
+  }
+}
+
+// A heading may be given as any number of degrees, so -90 is 270.
+pub fn Layout.set(edit self, piece: Piece, measure: Measure, value: Int) {
+  (x, y) = (
+    if measure == :x { value } else { @get(piece, :x) },
+    if measure == :y { value } else { @get(piece, :y) },
+  )
+  heading = if measure == :heading { value } else { @get(piece, :heading) }
+  radius = if measure == :radius { value } else { @get(piece, :radius) }
+  match piece {
+    :berth(boat) => @berths[Int(boat)] = Berth(x, y, heading)
+    :harbor(boat) => @harbors[Int(boat)] = Circle(x, y, radius)
+    :duck(i) => @ducks[i] = Circle(x, y, radius)
+    :spill(i) => @spills[i] = Circle(x, y, radius)
+  }
+}
+
+// Berths and harbors can't be removed.
+pub fn Layout.remove(edit self, piece: Piece) {
+  if piece is :duck(i) { _ = @ducks.remove(i) }
+  if piece is :spill(i) { _ = @spills.remove(i) }
+}
 
 pub fn Layout.course(self) -> Course {
   claim every boat: Crew {

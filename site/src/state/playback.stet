@@ -3,6 +3,7 @@ import ../rules/boat { steps_per_second }
 import ../rules/levels { Level }
 import ../rules/recording { Recording }
 import ../rules/story
+import ./drafting
 import ./sound
 import ./workshop
 
@@ -20,6 +21,7 @@ pub live steps_revealed = if @is_over { @last_step } else { @whole_step }
 
 pub fn launch() {
   workshop.finish_gesture()
+  drafting.stop()
   sound.warm_up()
   @showing = Frozen.of(Recording(workshop.fleet, workshop.stirring))
   @step = 0.0
@@ -40,7 +42,13 @@ pub fn leave_for(level: Level) {
 
 pub fn leave_for_own(id: Int) {
   close()
+  drafting.stop()
   workshop.open("{id}")
+}
+
+pub fn leave_to_lay_out() {
+  close()
+  drafting.start()
 }
 
 // A race is called off if its tray is deleted, or if another tab changes it.

@@ -6,9 +6,10 @@ import ../rules/hull { Hull, Resize, bearing_of, full_turn, turn_between }
 import ../rules/levels { Level, Stirring }
 import ../rules/logbook { Logbook, Score }
 import ../rules/plan { Plan }
+import ../rules/puzzle { Puzzle }
 import ../rules/race { Entry }
 import ../rules/recording { Recording }
-import ../rules/shelf { Name, Shelf }
+import ../rules/shelf { Name, Shelf, Version }
 import ../rules/snapshot { Snapshot }
 import ../rules/vector { Vector }
 import ../rules/voyage { Voyage }
@@ -37,7 +38,7 @@ pub var stirring = Stirring.fresh
 pub var is_folded = true
 pub var notice: Text? = none
 var gesture: Gesture? = none
-var history = undo.History<Plan>.new(max_steps: 200)
+var history = undo.History<Version>.new(max_steps: 200)
 
 pub live my_trays = @saved_trays.value
 pub live level: Level? = if @fleet.venue is :level(it) { it } else { none }
@@ -110,18 +111,25 @@ pub fn set_folded(is_on: Bool) { @is_folded = is_on }
 
 pub fn go_back() {
   finish_gesture()
-  if @history.undo(edit @fleet) { save() }
+  var version = @my_trays.version_of(@fleet)
+  if @history.undo(edit version) { return_to(version) }
 }
 
 pub fn go_forward() {
   finish_gesture()
-  if @history.redo(edit @fleet) { save() }
+  var version = @my_trays.version_of(@fleet)
+  if @history.redo(edit version) { return_to(version) }
 }
 
-// Every change to the fleet ends here, once it's complete.
+fn return_to(version: Version) {
+  @fleet = version.fleet
+  if @own_id is none { save() } else { @saved_trays.change(it => it.restore(version)) }
+}
+
+// Every change to the fleet or its tray ends here, once it's complete.
 fn record_change(take before: Plan) {
   if before == @fleet { return }
-  @history.record(before)
+  @history.record(@my_trays.version_of(before))
   save()
 }
 
@@ -164,6 +172,7 @@ fn change(make_change: fn(edit Plan, Crew)) {
   record_change(replace(edit @fleet, changed))
 }
 
+pub fn set_puzzle(set: Puzzle) { change((it, _) => it.set_puzzle(set)) }
 pub fn launch_at(boat: Crew, place: Int) { change((it, _) => it.launch_at(boat, place)) }
 pub fn set_hull(paper: Hull) { change((it, boat) => it.set_hull(boat, paper)) }
 pub fn resize(way: Resize) { change((it, boat) => it.resize(boat, way)) }

@@ -26,7 +26,7 @@ pub view Bench() {
     </tabs.Tabs>
     <tabs.Panel id="boats" class="work">
       <CuttingMat/>
-      <Forecast/>
+      <Forecast boat={workshop.selected}/>
       <Tools/>
       match workshop.tool {
         :soap => <Notches/>
@@ -36,8 +36,8 @@ pub view Bench() {
   </section>
 }
 
-view Forecast() {
-  live trial = trials.of(workshop.selected)
+pub view Forecast(boat: Crew) {
+  live trial = trials.of(boat)
   live would_dock = @trial?.docked_at is not none
 
   <p class="forecast" class.good={@would_dock} role="status">
@@ -56,23 +56,27 @@ view Tools() {
         <Icon name={icons.scissors}/>"Scissors"
       </button>
     </div>
-    <button
-      class="ghost icon"
-      aria-label="Undo"
-      data-tip="Undo"
-      disabled={not workshop.can_undo}
-      on.click={workshop.go_back()}
-    >
-      <Icon name={icons.undo_2}/>
-    </button>
-    <button
-      class="ghost icon"
-      aria-label="Redo"
-      data-tip="Redo"
-      disabled={not workshop.can_redo}
-      on.click={workshop.go_forward()}
-    >
-      <Icon name={icons.redo_2}/>
-    </button>
+    <UndoButtons/>
   </div>
+}
+
+pub view UndoButtons() {
+  <button
+    class="ghost icon"
+    aria-label="Undo"
+    data-tip="Undo"
+    disabled={not workshop.can_undo}
+    on.click={workshop.go_back()}
+  >
+    <Icon name={icons.undo_2}/>
+  </button>
+  <button
+    class="ghost icon"
+    aria-label="Redo"
+    data-tip="Redo"
+    disabled={not workshop.can_redo}
+    on.click={workshop.go_forward()}
+  >
+    <Icon name={icons.redo_2}/>
+  </button>
 }

@@ -27,6 +27,7 @@ view MyTrays(on.close) {
     }
 
     playback.leave_for_own(id)
+    playback.leave_to_lay_out()
     on.close()
   }
 

@@ -1,7 +1,7 @@
-import test_tabs { css, open_tab, wait }
+import test_tabs { css, wait }
 import ../helpers {
-  add_dabs, arrivals, choose_level, delete_tray, dish, forecast, make_tray, my_trays, open_level,
-  open_own_lanes, race_to_the_end, rename_tray, stars_shown, title,
+  add_dabs, arrivals, choose_level, delete_tray, dish, forecast, make_tray, my_trays, open_beside,
+  open_level, open_own_lanes, race_to_the_end, rename_tray, stars_shown, title,
 }
 
 with test_tabs
@@ -13,6 +13,7 @@ test "a new tray plays as its level does, with a fleet and stars of its own" {
   make_tray(tab)
   expect title(tab) == "My tray 1" and stars_shown(tab) == 0
   expect dish(tab) == "Soap: 5 left, 3 placed" and tab.is_disabled("Undo")
+  tab.click("Play")
   add_dabs(tab, "Sunny", 2)
   add_dabs(tab, "Iris", 1)
   race_to_the_end(tab)
@@ -87,8 +88,7 @@ test "the keyboard can get back to the levels from a tray" {
 test "a tray that's deleted in another tab stays deleted, and its race counts for nothing" {
   set_time_limit(120s)
   first = open_own_lanes()
-  second = open_tab("/")
-  second.set_frame_rate(4)
+  second = open_beside(first)
   expect title(second) == "My tray 1" and dish(second) == "Soap: 2 left, 6 placed"
   rename_tray(second, "My tray 1", "Doomed")
   expect title(first) == "Doomed"

@@ -2,3 +2,9 @@
 .title { flex: 100 1 200px; display: flex; align-items: center; gap: 10px; min-width: 0; font-size: 1.2rem; }
 .title h2 { overflow: hidden; white-space: normal; overflow-wrap: anywhere; }
 .title > :global(.stars) { flex: none; }
+.segmented { flex: 1 0 auto; white-space: nowrap; }
+.segmented button { flex: 1; font-weight: 700; }
+
+@media (width < 900px) {
+  .segmented button { height: 40px; }
+}

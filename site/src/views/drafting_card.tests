@@ -1,0 +1,191 @@
+import test_tabs { BrowserTab, css, role, wait }
+import ../helpers {
+  add_dabs, dish, enter, forecast, launch_first, make_tray, my_trays, numbers, open_beside,
+  open_level, open_own_lanes, race_to_the_end, remark, stars_shown,
+}
+
+with test_tabs
+
+fn open_won_lanes() -> BrowserTab {
+  tab = open_own_lanes()
+  race_to_the_end(tab)
+  tab.reload()
+  tab.click("Lay out")
+  tab
+}
+
+test "a change clears the stars, and Undo and Redo bring back the ones that went with each layout" {
+  set_time_limit(120s)
+  tab = open_won_lanes()
+  expect stars_shown(tab) == 3
+  tab.click("Add a spill")
+  for (field, number) in [("Radius", 60), ("Across (x)", 250), ("Down (y)", 180)] {
+    enter(tab, field, number)
+  }
+
+  expect numbers(tab) == ["250", "180", "60"] and stars_shown(tab) == 0
+  while tab.is_enabled("Undo") {
+    expect stars_shown(tab) == 0
+    tab.click("Undo")
+  }
+
+  expect stars_shown(tab) == 3 and not tab.has_text("Piece", "Spill 1")
+  while tab.is_enabled("Redo") { tab.click("Redo") }
+  race_to_the_end(tab)
+  expect tab.texts(css(".log.boat-sunny button"))[1..3]
+    == ["Met the suds 4.2 s", "Stalled in the suds 6.1 s"]
+  expect stars_shown(tab) == 2
+
+  tab.click("Lay out")
+  tab.click("Undo")
+  expect stars_shown(tab) == 0
+  tab.click("Redo")
+  tab.reload()
+  expect stars_shown(tab) == 2
+}
+
+test "undoing a dab keeps the stars that were won since" {
+  set_time_limit(120s)
+  tab = open_own_lanes()
+  race_to_the_end(tab)
+  for key in ["escape", "ctrl+z"] { tab.press(key) }
+  expect dish(tab) == "Soap: 3 left, 5 placed" and stars_shown(tab) == 3
+}
+
+test "an illegal number is refused with a reason, keeps the stars, and adds no step to Undo" {
+  set_time_limit(120s)
+  tab = open_won_lanes()
+  for (piece, field, legal, illegal, why) in [
+    ("Sunny's harbor", "Across (x)", 484, 485, "Sunny's harbor has to be all inside the tray."),
+    (
+      "Sunny's berth",
+      "Across (x)",
+      45,
+      44,
+      "Sunny's berth has to be at least 45 mm from each side.",
+    ),
+    ("Sunny's berth", "Down (y)", 150, 149, "Coral's berth has to be at least 90 mm from Sunny's."),
+    (
+      "Coral's harbor",
+      "Across (x)",
+      153,
+      152,
+      "Coral's berth has to be at least 50 mm outside Coral's harbor.",
+    ),
+    ("Iris's harbor", "Radius", 14, 13, "Iris's harbor needs a radius of 14 to 60 mm."),
+    ("Iris's harbor", "Allowance", 30, 31, "The allowance has to be 3 to 30 dabs."),
+  ] {
+    tab.type("Piece", piece)
+    was = tab.value(field)
+    enter(tab, field, illegal)
+    expect remark(tab) == why and tab.value(field) == was
+    expect stars_shown(tab) == 3 and tab.is_disabled("Undo")
+    enter(tab, field, legal)
+    expect tab.value(field) == "{legal}" and stars_shown(tab) == 0 and remark(tab) != why
+    tab.click("Undo")
+  }
+
+  for typed in ["", "12.5", "duck"] {
+    tab.type("Radius", typed)
+    tab.press("enter")
+    expect remark(tab) == "Radius has to be a whole number." and tab.value("Radius") == "52"
+  }
+
+  enter(tab, "Down (y)", Int.max_value())
+  expect remark(tab) == "Iris's harbor has to be all inside the tray."
+}
+
+test "ducks and spills come and go, and the forecasts follow" {
+  set_time_limit(120s)
+  tab = open_own_lanes()
+  tab.click("Lay out")
+  tab.click("Add a duck")
+  enter(tab, "Down (y)", 180)
+  for x in [125, 124] { enter(tab, "Across (x)", x) }
+  expect remark(tab) == "Sunny's berth has to be at least 50 mm outside Duck 1."
+  expect numbers(tab) == ["125", "180", "20"]
+  for x in [394, 395] { enter(tab, "Across (x)", x) }
+  expect remark(tab) == "Duck 1 can't overlap Sunny's harbor." and numbers(tab)[0] == "394"
+  wait(100ms)
+  expect tab.count(css(".forecast.good")) == 2
+  tab.click("Remove Duck 1")
+  wait(100ms)
+  expect tab.count(css(".forecast.good")) == 3
+
+  for _ in 0..7 { tab.click("Add a duck") }
+  expect remark(tab) == "There's no room for another duck."
+  for _ in 0..5 { tab.click("Add a spill") }
+  expect remark(tab) == "There's no room for another spill."
+  expect tab.count(css("#piece option")) == 16
+}
+
+test "a berth turns by its buttons, or to any number of degrees" {
+  set_time_limit(120s)
+  tab = open_level(1)
+  make_tray(tab)
+  tab.click("Heading: less")
+  tab.click("Across (x): more")
+  expect numbers(tab) == ["60", "60", "345"]
+  enter(tab, "Heading", 450)
+  expect numbers(tab) == ["60", "60", "90"]
+  expect forecast(tab) == "Alone in the tray, Coral wouldn't dock."
+}
+
+fn dabs_on(tab: BrowserTab) -> List<List<Text>> {
+  tab.click("Play")
+  dabs = ["Coral", "Sunny", "Iris"].map(boat => {
+    tab.click(role(:tab, boat))
+    tab.texts(css(".dabs"))
+  })
+
+  tab.click("Lay out")
+  dabs
+}
+
+test "a lower allowance takes dabs from the last boat, and Undo gives them back" {
+  set_time_limit(120s)
+  tab = open_own_lanes()
+  add_dabs(tab, "Coral", 1)
+  tab.click("Add a notch")
+  for boat in ["sunny", "iris"] { launch_first(tab, boat) }
+  tab.click("Lay out")
+  enter(tab, "Allowance", 6)
+  expect remark(tab) == "Took 1 dab from Coral's notch B and 1 dab from Coral's notch A."
+  expect dabs_on(tab) == [["1 dab", "0 dabs"], ["3 dabs"], ["2 dabs"]]
+  enter(tab, "Allowance", 4)
+  expect remark(tab) == "Took 1 dab from Coral's notch A and 1 dab from Sunny's notch A."
+  expect dabs_on(tab) == [["0 dabs", "0 dabs"], ["2 dabs"], ["2 dabs"]]
+  enter(tab, "Allowance", 30)
+  expect dish(tab) == "Soap: 26 left, 4 placed"
+
+  for _ in 0..3 { tab.click("Undo") }
+  expect tab.value("Allowance") == "8"
+  expect dabs_on(tab) == [["2 dabs", "1 dab"], ["3 dabs"], ["2 dabs"]]
+}
+
+test "a tray that's changed in another tab gets no star from a race that had begun" {
+  set_time_limit(120s)
+  first = open_own_lanes()
+  second = open_beside(first)
+  second.click("Lay out")
+  second.type("Piece", "Iris's harbor")
+  first.click("Launch!")
+  enter(second, "Across (x)", 371)
+  wait(10s)
+  expect first.is_visible("This tray was changed in another tab, so that race is over.")
+  expect first.is_visible("Launch!") and first.is_disabled("Undo")
+  expect my_trays(first) == [("My tray 1", 0)] and stars_shown(second) == 0
+}
+
+test "nor does it if the racing tab never hears of the change" {
+  set_time_limit(120s)
+  tab = open_own_lanes()
+  tab.click("Launch!")
+  saved = tab.stored(:local, "trays") else panic("nothing was saved")
+  tab.store(:local, "trays", saved.replace(`"x":370`, `"x":371`), is_heard: false)
+  tab.click("Skip to the end")
+  tab.reload()
+  tab.click("Lay out")
+  tab.type("Piece", "Iris's harbor")
+  expect numbers(tab) == ["371", "300", "52"] and stars_shown(tab) == 0
+}
