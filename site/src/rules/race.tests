@@ -3,10 +3,12 @@ import ./body { Pose }
 import ./course { Leg }
 import ./design { Notch }
 import ./harbor { Harbor }
-import ./helpers { drawn_fleet }
+import ./helpers { drawn_fleet, drawn_layout }
 import ./hull { Hull, Reach, astern }
+import ./layout { Berth, Circle, Layout }
 import ./levels { Level }
 import ./patterns { Pattern }
+import ./puzzle { flaw_in }
 import ./story
 import ./vector { Vector }
 import ./venue { Venue }
@@ -324,4 +326,44 @@ test "in dishwater, no boat of any fleet leaves its berth" {
   for sailed in raced(drawn_fleet(each(0..10)), tray: tray).voyages {
     expect sailed.track.all(pose => pose == tray.leg(sailed.boat.crew).berth)
   }
+}
+
+test "in any legal tray, any fleet finishes in time, inside the tray and out of the ducks" {
+  set_time_limit(120s)
+  seed = each(0..60)
+  tray = drawn_layout(seed).course()
+  race = raced(drawn_fleet(seed), tray: tray)
+  expect race.steps < step_limit and deepest_intrusion(race, tray) < 0.51
+  for sailed in race.voyages {
+    expect sailed.track.all(pose => 0.0 < pose.position.x < 540.0 and 0.0 < pose.position.y < 360.0)
+    expect sailed.launch_step <= sailed.ending().1 <= race.steps
+  }
+}
+
+// No level has a berth like this. A fan with a long tail reaches furthest from its center of mass.
+test "a hull that's hemmed into a corner starts clear of the ducks, and is soon inside the tray" {
+  set_time_limit(120s)
+  pieces = Layout {
+    ..Level.sink.layout(),
+    berths: [Berth(45, 45, 15 * each(0..24)), Berth(300, 130, 0), Berth(300, 230, 0)],
+    ducks: [
+      Circle(154, 60, 60),
+      Circle(109, 45, 14),
+      Circle(45, 109, 14),
+      Circle(123, 123, 60),
+    ],
+  }
+
+  expect flaw_in(pieces) is none
+  width = each(6, 8)
+  fan = Hull {
+    reaches: List.filled_by(60, i => if i == 0 or (i - 30).abs() <= width { 320 } else { 70 }),
+  }
+
+  design = Design { hull: fan, notches: [Notch { bearing: each(astern, 0), dabs: 2 }] }
+  sailed = trial(pieces.course(), Entry { crew: :coral, design })
+  expect sailed.boat.body.reach() < 50.0
+  expect sailed.track[2..].all(
+    pose => pieces.course().has_room_for(sailed.boat.body.corners_at(pose))
+  )
 }
