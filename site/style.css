@@ -28,12 +28,14 @@ body {
 
 /* The page is as wide as it can be with the tray and its controls in view. */
 .regatta {
-  max-width: clamp(1110px, (100dvh - 226px) * 1.5 + 420px, 1700px);
+  max-width: clamp(1110px, (100dvh - var(--round-the-tray, 226px)) * 1.5 + 420px, 1700px);
   margin-inline: auto;
   padding: 12px 20px;
   color: var(--ink);
   background: none;
 }
+
+.regatta:has(.briefing.own) { --round-the-tray: 270px; }
 
 .regatta > header {
   display: flex;

@@ -5,6 +5,7 @@ import ../rules/course { Course, Disc }
 import ../rules/crew { Crew }
 import ../rules/film { tray_height, tray_width }
 import ../rules/harbor { Harbor }
+import ../rules/layout { Layout }
 import ../rules/vector { Vector }
 import ./brush { Pen, color_of, disc, fill, ink, stroke, trace_circle, trace_line, white }
 
@@ -37,10 +38,11 @@ pub fn draw_glitter(pen: Pen, specks: [Vector], seconds: F64) {
   }
 }
 
-pub fn draw_fixtures(pen: Pen, tray: Course, seconds: F64) {
+// Where a duck stands in `settled` decides which way it faces, so it doesn't spin as it's dragged.
+pub fn draw_fixtures(pen: Pen, tray: Course, settled: Layout, seconds: F64) {
   for spill in tray.spills { draw_foam(pen, spill, seconds) }
   for boat in Crew.all { draw_harbor(pen, tray.leg(boat).harbor, boat) }
-  for duck in tray.ducks { draw_duck(pen, duck, seconds) }
+  for i, duck in tray.ducks { draw_duck(pen, duck, settled.ducks[i].center(), seconds) }
 }
 
 fn draw_foam(pen: Pen, spill: Disc, seconds: F64) {
@@ -71,11 +73,11 @@ fn draw_harbor(pen: Pen, home: Harbor, boat: Crew) {
 }
 
 // A duck sits in a swimming ring, which is the disc that boats bump into.
-fn draw_duck(pen: Pen, duck: Disc, seconds: F64) {
+fn draw_duck(pen: Pen, duck: Disc, home: Vector, seconds: F64) {
   disc(pen, duck.center + Vector(1.5, 2.5), duck.radius, ink.css(opacity: 0.3))
   pen.save()
   pen.translate(duck.center.x, duck.center.y)
-  pen.rotate(duck.center.x + 0.15 * (seconds + duck.center.y).sin())
+  pen.rotate(home.x + 0.15 * (seconds + home.y).sin())
   pen.scale(duck.radius / 20.0, duck.radius / 20.0)
 
   for stripe in 0..8 {

@@ -1,13 +1,25 @@
 // Laying out one of the players' own trays.
+import ../rules/course { Course }
+import ../rules/grip { Grip }
 import ../rules/layout { Layout, Measure, Piece }
 import ../rules/placing { Extra }
 import ../rules/plan { Plan }
-import ../rules/puzzle { Puzzle }
+import ../rules/puzzle { Puzzle, flaw_in }
+import ../rules/race
+import ../rules/snapshot { Snapshot }
+import ../rules/vector { Vector }
+import ../rules/venue { Venue }
 import ../words
-import ./workshop
+import ./workshop { keyboard }
 
+pub type Field = allowance | measure(Piece, Measure)
 pub data Remark { text: Text, is_refusal: Bool }
 
+// A drag changes nothing until it's dropped. `moved` is none while it may still be only a tap.
+data Drag { pointer: Int, begun_on: Venue, grip: Grip, from: Vector, moved: Vector? = none }
+
+var drag: Drag? = none
+var typing: (Field, Text)? = none
 var tray_in_hand: Int? = none
 var chosen = Piece.berth(:coral)
 
@@ -15,13 +27,31 @@ var chosen = Piece.berth(:coral)
 var latest_remark: (Plan, Remark)? = none
 
 pub live is_on = workshop.own_id is not none and @tray_in_hand == workshop.own_id
-pub live pieces = workshop.fleet.venue.layout()
+
+// A drag is void once Undo, a field or another tab has changed the tray under it.
+live held: Drag? = if @drag?.begun_on == workshop.fleet.venue { @drag } else { none }
+pub live settled = workshop.fleet.venue.layout()
+
+// These are as they're shown, with a piece wherever it has been dragged to.
+pub live pieces = if @held is some(it) and it.moved is some(moved) {
+  it.grip.dragged(@settled, moved)
+} else {
+  @settled
+}
+
+pub live flaw = flaw_in(@pieces)
+pub live tray = Course { ..@pieces.course(), stirred_soap: workshop.stirring.soap }
+pub live starting_soap = Snapshot.of(@tray.starting_water())
+pub live lineup = race.line_up(@tray, workshop.fleet.entries())
+
 pub live allowance = workshop.fleet.venue.allowance()
 
 // Undo or another tab may have removed the piece that was chosen.
 pub live picked = if @pieces.all().has(@chosen) { @chosen } else { Piece.berth(workshop.selected) }
 
-pub live remark: Remark? = if @latest_remark is some((about, said)) and about == workshop.fleet {
+pub live remark: Remark? = if @flaw is some(it) {
+  Remark { text: words.refusal(it), is_refusal: true }
+} else if @latest_remark is some((about, said)) and about == workshop.fleet {
   said
 } else {
   none
@@ -29,40 +59,101 @@ pub live remark: Remark? = if @latest_remark is some((about, said)) and about ==
 
 pub fn start() {
   @tray_in_hand = workshop.own_id
+  @latest_remark = none
   pick(:berth(workshop.selected))
 }
 
-pub fn stop() { @tray_in_hand = none }
+pub fn stop() {
+  finish_typing()
+  @tray_in_hand = none
+  @drag = none
+}
 
 pub fn pick(piece: Piece) {
   @chosen = piece
-  @latest_remark = none
   if piece is :berth(boat) | :harbor(boat) { workshop.select(boat) }
 }
 
-pub fn set_measure(measure: Measure, value: Int) {
-  var changed = copy @pieces
-  changed.set(@picked, measure, value)
+fn number_in(field: Field, shown: Layout) -> Int {
+  if field is :measure(piece, measure) { shown.get(piece, measure) } else { @allowance }
+}
+
+pub fn text_in(field: Field) -> Text {
+  if @typing is some((it, typed)) and it == field { typed } else { "{number_in(field, @pieces)}" }
+}
+
+pub fn type_in(field: Field, typed: Str) { @typing = (field, Text(typed)) }
+
+// What's typed counts only now, so the 3 of 30 takes nobody's soap.
+pub fn finish_typing() {
+  (field, typed) = @typing.take() else return
+  if not @is_on or (field is :measure(piece, _) and not @settled.all().has(piece)) { return }
+  set_number(field, typed.trim().to_int() else return refuse("That has to be a whole number."))
+}
+
+pub fn step_by(field: Field, amount: Int) {
+  finish_typing()
+  set_number(field, number_in(field, @settled) + amount)
+}
+
+fn set_number(field: Field, number: Int) {
+  :measure(piece, measure) = field else return propose(@settled, number)
+  var changed = copy @settled
+  changed.set(piece, measure, number)
   propose(changed, @allowance)
 }
 
-pub fn set_allowance(dabs: Int) { propose(@pieces, dabs) }
-
 pub fn add(kind: Extra) {
-  var changed = copy @pieces
+  var changed = copy @settled
   added = placing.add(edit changed, kind) else return refuse(words.no_room_for(kind))
   propose(changed, @allowance)
   pick(added)
 }
 
 pub fn remove_picked() {
-  var changed = copy @pieces
+  var changed = copy @settled
   changed.remove(@picked)
   propose(changed, @allowance)
   pick(:berth(workshop.selected))
 }
 
-pub fn refuse(why: Str) {
+// `slack` is how many millimeters the press may miss by. A second finger is ignored.
+pub fn press(pointer: Int, point: Vector, slack: F64) {
+  if @held is some(it) and it.pointer != pointer { return }
+
+  // A finger's press comes before the field hears that it has been left.
+  finish_typing()
+  grip = Grip.at(@settled, @picked, point, slack) else return
+  pick(grip.piece)
+  @drag = Drag { pointer, begun_on: workshop.fleet.venue, grip, from: point }
+}
+
+// A finger that only means to pick a piece wobbles a little, which mustn't cost the tray its stars.
+pub fn drag_to(pointer: Int, point: Vector, wobble: F64) {
+  it = @held else return
+  if it.pointer != pointer or (it.moved is none and point.distance_to(it.from) < wobble) { return }
+  @drag = Drag { ..it, moved: point - it.from }
+  @latest_remark = none
+}
+
+// The drag goes on until `keyboard` is released, so an arrow that's held down is one step to undo.
+pub fn drag_by_key(step: Vector) {
+  it = @held else Drag { pointer: keyboard, begun_on: workshop.fleet.venue, grip: Grip { piece: @picked }, from: Vector {} }
+  if it.pointer == keyboard { @drag = Drag { ..it, moved: (it.moved else Vector {}) + step } }
+}
+
+pub fn release(pointer: Int) {
+  if @drag?.pointer != pointer { return }
+  dropped = copy @pieces
+  @drag = none
+  if dropped != @settled { propose(dropped, @allowance) }
+}
+
+pub fn cancel(pointer: Int) {
+  if @drag?.pointer == pointer { @drag = none }
+}
+
+fn refuse(why: Str) {
   @latest_remark = (workshop.fleet, Remark { text: why, is_refusal: true })
 }
 

@@ -37,6 +37,7 @@ pub fn close() {
 
 pub fn leave_for(level: Level) {
   close()
+  drafting.stop()
   workshop.open(level.name)
 }
 

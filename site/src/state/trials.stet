@@ -5,26 +5,31 @@ import ../rules/course { Course }
 import ../rules/crew { Crew }
 import ../rules/race { Entry }
 import ../rules/voyage { Voyage }
+import ./drafting
 import ./workshop
 
 data Trial { tray: Course, outcome: Voyage }
 
 var latest = Map<Crew, Trial>()
 
-live overdue: Entry? =
+// There's no forecast while a piece is being dragged across an illegal spot.
+live overdue: Entry? = if drafting.flaw is none {
   workshop.fleet.entries().first_where(it => of(it.crew)?.boat.design != it.design)
+} else {
+  none
+}
 
 // This is none until the boat has been tried in the present tray.
 pub fn of(boat: Crew) -> Voyage? {
   trial = try @latest.get(boat)
-  if trial.tray == workshop.tray { trial.outcome } else { none }
+  if trial.tray == drafting.tray { trial.outcome } else { none }
 }
 
 task keep_up {
   loop {
     await until @overdue is not none
     entry = @overdue else continue
-    tray = workshop.tray
+    tray = drafting.tray
     outcome = await worker.run(() => race.trial(tray, entry)) else race.trial(tray, entry)
     @latest[entry.crew] = Trial { tray, outcome }
   }

@@ -7,12 +7,9 @@ import ../rules/levels { Level, Stirring }
 import ../rules/logbook { Logbook, Score }
 import ../rules/plan { Plan }
 import ../rules/puzzle { Puzzle }
-import ../rules/race { Entry }
 import ../rules/recording { Recording }
 import ../rules/shelf { Name, Shelf, Version }
-import ../rules/snapshot { Snapshot }
 import ../rules/vector { Vector }
-import ../rules/voyage { Voyage }
 
 pub type Tool = soap | scissors
 
@@ -59,9 +56,6 @@ pub live on_mat = @fleet.design(@selected)
 pub live can_undo = @history.can_undo()
 pub live can_redo = @history.can_redo()
 pub live scissors: Vector? = if @gesture?.grip is some(:scissors(at)) { at } else { none }
-pub live tray = @fleet.venue.tray(@stirring)
-pub live starting_soap = Snapshot.of(@tray.starting_water())
-pub live lineup = race.line_up(@tray, @fleet.entries())
 
 // `key` is a venue's. This is none if there's no such level or tray.
 fn saved_plan(key: Str) -> Plan? {

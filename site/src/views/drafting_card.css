@@ -1,12 +1,12 @@
 .side-card { gap: 8px; padding-top: 14px; grid-template-columns: minmax(0, 1fr); }
-button, select, .input, .picker :global(button) { height: 44px; font-weight: 700; }
+button, select, input, .picker :global(button) { height: 44px; font-weight: 700; }
 button.icon, .picker :global(button) { flex: none; width: 44px; }
 
 .picker, .field, .extras { display: flex; align-items: center; gap: 6px; }
 select { flex: 1; min-width: 0; font-size: 1.05rem; }
-.label { flex: 1; font-weight: 700; }
-.input { flex: none; display: flex; width: 88px; }
-input { min-width: 0; font-size: 1rem; font-weight: 700; text-align: end; }
+.label { flex: 1; font-size: 1rem; font-weight: 700; line-height: 1.2; }
+small { display: block; color: #55606b; font-size: 0.8rem; font-weight: 400; }
+input { flex: none; width: 68px; padding-inline: 4px; font-size: 1.1rem; text-align: center; }
 .extras, .forecasts { padding-top: 8px; border-top: 1px solid var(--line); }
 .extras button { flex: 1; padding-inline: 4px; }
 .forecasts { display: grid; gap: 4px; }

@@ -1,8 +1,8 @@
 // The tools for laying out a tray, which take the workbench's place.
 import icons { Icon }
 import ../rules/crew { Crew }
-import ../rules/layout { Measure, Piece }
-import ../state/drafting
+import ../rules/layout { Piece }
+import ../state/drafting { Field }
 import ../words
 import ./bench { Forecast, UndoButtons }
 
@@ -17,13 +17,7 @@ pub view DraftingCard() {
       <button on.click={drafting.add(:duck)}><Icon name={icons.bird}/>"Add a duck"</button>
       <button on.click={drafting.add(:spill)}><Icon name={icons.bubbles}/>"Add a spill"</button>
     </div>
-    <NumberField
-      label="Allowance"
-      unit="dabs"
-      number={drafting.allowance}
-      step={1}
-      on.set={drafting.set_allowance(value)}
-    />
+    <NumberField field={:allowance}/>
     <div class="forecasts">
       for boat in Crew.all { <Forecast boat={boat}/> }
     </div>
@@ -43,27 +37,18 @@ view PiecePicker() {
   </select>
 }
 
-table field_for(measure: Measure) -> (Str, Str, Int) {
-  :x       => ("Across (x)", "mm", 5)
-  :y       => ("Down (y)", "mm", 5)
-  :heading => ("Heading", "°", 15)
-  :radius  => ("Radius", "mm", 2)
+table caption_of(field: Field) -> (Str, Str, Int) {
+  :allowance            => ("Allowance", "dabs of soap", 1)
+  :measure(_, :x)       => ("Across (x)", "millimeters", 5)
+  :measure(_, :y)       => ("Down (y)", "millimeters", 5)
+  :measure(_, :heading) => ("Heading", "degrees", 15)
+  :measure(_, :radius)  => ("Radius", "millimeters", 2)
 }
 
 view PieceNumbers(piece: Piece) {
-  for measure in piece.measures() {
-    (label, unit, step) = field_for(measure)
-    <NumberField
-      label={label}
-      unit={unit}
-      number={drafting.pieces.get(piece, measure)}
-      step={step}
-      on.set={drafting.set_measure(measure, value)}
-    />
-  }
+  for measure in piece.measures() { <NumberField field={:measure(piece, measure)}/> }
   if piece is :duck(_) | :spill(_) {
     <button
-      class="remove"
       on.click={
         drafting.remove_picked()
         Window.focus("piece")
@@ -74,29 +59,24 @@ view PieceNumbers(piece: Piece) {
   }
 }
 
-// What's typed counts at Enter, or on leaving the field, so the 3 of 30 takes nobody's soap.
-view NumberField(label: Str, unit: Str, number: Int, step: Int, on.set: Int) {
-  fn enter(typed: Str) {
-    whole = typed.trim().to_int() else return drafting.refuse("{label} has to be a whole number.")
-    on.set(whole)
-  }
+view NumberField(field: Field) {
+  (label, unit, step) = caption_of(field)
 
   <div class="field">
-    <span class="label">{label}</span>
-    <button class="icon" aria-label="{label}: less" on.click={on.set(number - step)}>
+    <span class="label">{label}<small>{unit}</small></span>
+    <button class="icon" aria-label="{label}: less" on.click={drafting.step_by(field, -step)}>
       <Icon name={icons.minus}/>
     </button>
-    <label class="input">
-      <input
-        aria-label={label}
-        inputmode="numeric"
-        autocomplete="off"
-        value="{number}"
-        on.change={enter(value)}
-      />
-      <span>{unit}</span>
-    </label>
-    <button class="icon" aria-label="{label}: more" on.click={on.set(number + step)}>
+    <input
+      aria-label={label}
+      inputmode="numeric"
+      autocomplete="off"
+      value={drafting.text_in(field)}
+      on.input={drafting.type_in(field, value)}
+      on.keydown.enter={drafting.finish_typing()}
+      on.blur={drafting.finish_typing()}
+    />
+    <button class="icon" aria-label="{label}: more" on.click={drafting.step_by(field, step)}>
       <Icon name={icons.plus}/>
     </button>
   </div>
@@ -104,7 +84,9 @@ view NumberField(label: Str, unit: Str, number: Int, step: Int, on.set: Int) {
 
 // This stays with the tray, so that on a phone it's in view whichever tool is in use.
 pub view DraftingRemark() {
+  hint = "Drag any piece. The white knob {if drafting.picked is :berth(_) { "turns" } else { "resizes" }} {words.piece_name(drafting.picked)}."
+
   <p class="remark" class.refusal={drafting.remark?.is_refusal else false} role="status">
-    {drafting.remark?.text else "Pick a piece, and change its numbers."}
+    {drafting.remark?.text else hint}
   </p>
 }

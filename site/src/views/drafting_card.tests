@@ -88,7 +88,7 @@ test "an illegal number is refused with a reason, keeps the stars, and adds no s
   for typed in ["", "12.5", "duck"] {
     tab.type("Radius", typed)
     tab.press("enter")
-    expect remark(tab) == "Radius has to be a whole number." and tab.value("Radius") == "52"
+    expect remark(tab) == "That has to be a whole number." and tab.value("Radius") == "52"
   }
 
   enter(tab, "Down (y)", Int.max_value())

@@ -1,9 +1,10 @@
 import json
-import test_tabs { BrowserTab, css, wait }
+import test_tabs { BrowserTab, css, open_blank_tab, wait }
 import ../helpers {
-  add_dabs, choose_level, dish, drag_on_mat, launch_first, open_level, race_to_the_end,
-  saved_logbook,
+  add_dabs, arrivals, choose_level, numbers, dish, drag_on_mat, launch_first, open_level,
+  race_to_the_end, saved_logbook,
 }
+import ../rules/hull { Resize }
 import ../rules/logbook { Logbook }
 import ../rules/plan { Plan }
 import ../rules/race
@@ -127,4 +128,38 @@ test "a save without sizes keeps its stars, and its fleet races as it did" {
   finished = race.run(fleet.venue.course(), fleet.entries(), (_, _) => {})
   expect finished.steps == 380
   expect finished.voyages[2].boat.pose.position.distance_to(Vector(286.375684, 188.113925)) < 1e-6
+}
+
+test "an older save is all there, and on a phone a finger lays out a copy of its level" {
+  set_time_limit(120s)
+  var book = json.decode<Logbook>(save_without_sizes()), resized = Plan(:level(:fan))
+  resized.resize(:sunny, Resize.smaller)
+  book.keep(resized)
+  tab = open_blank_tab()
+  tab.add_touch_screen()
+  tab.store(:local, "logbook", json.encode(book))
+  tab.store(:local, "level", `"crossroads"`)
+  tab.visit("/")
+  tab.set_frame_rate(4)
+  tab.resize(320, 640)
+  expect stars(tab, 3) == 2 and dish(tab) == "Soap: 0 left, 7 placed"
+  tab.tap("My trays")
+  expect tab.has_text(css(".shelf"), "You have no trays yet. Press New tray")
+  tab.tap("New tray")
+  wait(600ms)
+
+  box = tab.bounding_box(css("#tray"))
+  scale = box.width / 540.0
+  tab.finger_down(css("#tray"), 475.0 * scale, 180.0 * scale)
+  tab.finger_move(css("#tray"), 455.0 * scale, 80.0 * scale)
+  tab.finger_up()
+  expect numbers(tab) == ["455", "80", "55"] and tab.bounding_box(css("#tray")) == box
+  tab.tap("Undo")
+  expect numbers(tab) == ["475", "180", "55"] and tab.is_disabled("Undo")
+
+  tab.tap("Play")
+  for (boat, count) in [("Coral", 1), ("Sunny", 1), ("Iris", 2)] { add_dabs(tab, boat, count) }
+  race_to_the_end(tab)
+  expect arrivals(tab) == ["Coral 3.8 s", "Sunny 5.8 s"]
+  expect saved_logbook(tab) == book
 }

@@ -15,3 +15,5 @@ canvas {
   border-radius: clamp(8px, 1vw, 12px);
   background: #127091;
 }
+
+.drafting { cursor: grab; touch-action: none; }

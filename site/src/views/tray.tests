@@ -1,11 +1,18 @@
 import test_tabs { BrowserTab, css }
-import ../helpers { forecast, hue, open_level, race_to_the_end, tray_color }
+import ../helpers {
+  arrivals, choose_level, dish, enter, forecast, hue, make_tray, numbers, open_beside, open_level,
+  open_own_lanes, race_to_the_end, remark, stars_shown, tray_color,
+}
 
 with test_tabs
 
-fn touch_tray(tab: BrowserTab, x: F64, y: F64) {
+fn point_in_tray(tab: BrowserTab, x: F64, y: F64) {
   scale = tab.bounding_box(css("#tray")).width / 540.0
   tab.point_at(css("#tray"), x * scale, y * scale)
+}
+
+fn touch_tray(tab: BrowserTab, x: F64, y: F64) {
+  point_in_tray(tab, x, y)
   tab.pointer_down()
   tab.pointer_up()
 }
@@ -52,4 +59,121 @@ test "the tightest harbor can be reached with the buttons alone" {
   expect forecast(tab) != "Alone in the tray, Iris would dock."
   for _ in 0..4 { tab.click("Smaller") }
   expect forecast(tab) == "Alone in the tray, Iris would dock."
+}
+
+// Presses at the first place, and moves through the others without letting go.
+fn hold_along(tab: BrowserTab, path: [(F64, F64)]) {
+  for i, (x, y) in path {
+    point_in_tray(tab, x, y)
+    if i == 0 { tab.pointer_down() }
+  }
+}
+
+fn open_drafting() -> BrowserTab {
+  tab = open_level(1)
+  make_tray(tab)
+  tab
+}
+
+test "a piece can be dragged across an illegal spot, which shows, and the drag is one step" {
+  set_time_limit(120s)
+  tab = open_drafting()
+  expect hue(tray_color(tab, 120.0, 90.0)) == "water"
+  hold_along(tab, [(260.0, 70.0), (130.0, 70.0)])
+  expect remark(tab) == "Coral's berth has to be at least 50 mm outside Coral's harbor."
+  expect hue(tray_color(tab, 120.0, 90.0)) == "coral" and numbers(tab) == ["120", "60", "48"]
+  point_in_tray(tab, 210.0, 200.0)
+  expect forecast(tab) == "Alone in the tray, Coral wouldn't dock."
+    and tab.count(css(".refusal")) == 0
+  tab.pointer_up()
+  expect numbers(tab) == ["200", "190", "48"]
+  tab.click("Undo")
+  expect numbers(tab) == ["250", "60", "48"] and tab.is_disabled("Undo")
+}
+
+test "a piece that's dropped on an illegal spot goes back, and that or a tap keeps the stars" {
+  set_time_limit(120s)
+  tab = open_own_lanes()
+  race_to_the_end(tab)
+  tab.reload()
+  tab.click("Lay out")
+  hold_along(tab, [(470.0, 180.0), (471.0, 181.0)])
+  tab.pointer_up()
+  hold_along(tab, [(470.0, 180.0), (400.0, 180.0), (600.0, 180.0)])
+  tab.pointer_up()
+  expect remark(tab) == "Sunny's harbor has to be all inside the tray."
+  expect numbers(tab) == ["470", "180", "56"] and stars_shown(tab) == 3 and tab.is_disabled("Undo")
+}
+
+test "the knob turns a berth and resizes a circle" {
+  set_time_limit(120s)
+  tab = open_drafting()
+  hold_along(tab, [(99.0, 60.0), (55.0, 20.0)])
+  tab.pointer_up()
+  expect numbers(tab) == ["55", "60", "270"]
+  touch_tray(tab, 250.0, 60.0)
+  hold_along(tab, [(324.0, 60.0), (306.0, 60.0)])
+  tab.pointer_up()
+  expect numbers(tab) == ["250", "60", "30"]
+}
+
+test "the arrows move the picked piece, and one that's held down is one step" {
+  set_time_limit(120s)
+  tab = open_drafting()
+  tab.type("Piece", "Sunny's berth")
+  tab.press_in(css("#tray"), "shift+up")
+  tab.key_down("right")
+  for _ in 0..3 { tab.key_repeat("right") }
+  tab.key_up("right")
+  expect numbers(tab) == ["75", "179", "0"]
+  tab.press("ctrl+z")
+  for _ in 0..3 { tab.press("left") }
+  expect numbers(tab) == ["45", "179", "0"]
+  expect remark(tab) == "Sunny's berth has to be at least 45 mm from each side."
+}
+
+test "a drag is called off by a launch, by Undo or by another tab's change" {
+  set_time_limit(120s)
+  tab = open_drafting()
+  other = open_beside(tab)
+  other.click("Lay out")
+  tab.click("Add a duck")
+  duck = numbers(tab).map(it => it.to_float() else panic("not a number"))
+  hold_along(tab, [(duck[0], duck[1]), (200.0, 250.0)])
+  tab.press("ctrl+z")
+  tab.pointer_up()
+  expect tab.count(css("#piece option")) == 6
+
+  hold_along(tab, [(250.0, 60.0), (300.0, 60.0)])
+  enter(other, "Allowance", 9)
+  tab.pointer_up()
+  expect numbers(tab) == ["250", "60", "48"] and dish(tab) == "Soap: 6 left, 3 placed"
+
+  hold_along(tab, [(250.0, 60.0), (400.0, 60.0)])
+  tab.press("l")
+  tab.pointer_up()
+  tab.click("Skip to the end")
+  expect arrivals(tab) == ["Coral 3.6 s"] and stars_shown(tab) == 1
+}
+
+test "a level's pieces can't be dragged" {
+  set_time_limit(120s)
+  tab = open_drafting()
+  choose_level(tab, 1)
+  hold_along(tab, [(250.0, 60.0), (400.0, 60.0)])
+  tab.pointer_up()
+  expect forecast(tab) == "Alone in the tray, Coral would dock." and tab.is_disabled("Undo")
+  expect not tab.is_visible("Lay out")
+}
+
+test "a number that's being typed goes to its own piece when a finger picks another" {
+  set_time_limit(120s)
+  tab = open_drafting()
+  tab.type("Across (x)", "70")
+  scale = tab.bounding_box(css("#tray")).width / 540.0
+  tab.finger_down(css("#tray"), 470.0 * scale, 180.0 * scale)
+  tab.finger_up()
+  expect numbers(tab) == ["470", "180", "56"]
+  tab.type("Piece", "Coral's berth")
+  expect numbers(tab) == ["70", "60", "0"]
 }
