@@ -160,3 +160,27 @@ pub fn open_beside(tab: BrowserTab) -> BrowserTab {
   other.set_frame_rate(4)
   other
 }
+
+// The pieces are moved in an order that's legal at each step.
+pub fn lay_out_take_turns() -> BrowserTab {
+  tab = open_level(8)
+  make_tray(tab)
+  rename_tray(tab, "My tray 1", "Take Turns")
+  enter(tab, "Allowance", 6)
+  for (piece, x, y, third) in [
+    ("Coral's berth", 310, 130, 180),
+    ("Coral's harbor", 50, 130, 50),
+    ("Sunny's berth", 230, 300, 270),
+    ("Sunny's harbor", 230, 60, 50),
+    ("Iris's berth", 100, 240, 0),
+    ("Iris's harbor", 350, 240, 50),
+  ] {
+    tab.type("Piece", piece)
+    enter(tab, if piece.ends_with("berth") { "Heading" } else { "Radius" }, third)
+    enter(tab, "Across (x)", x)
+    enter(tab, "Down (y)", y)
+    expect numbers(tab) == ["{x}", "{y}", "{third}"]
+  }
+
+  tab
+}

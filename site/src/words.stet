@@ -149,3 +149,12 @@ pub fn dabs_taken(before: Plan, after: Plan) -> Text? {
   last = try losses.pop()
   if losses.is_empty() { "Took {last}." } else { "Took {losses.join(", ")} and {last}." }
 }
+
+pub fn who_docks(docked: [Crew]) -> Text {
+  match docked {
+    [] => "Nobody docks"
+    [only] => "Only {only.title} docks"
+    [first, second] => "{first.title} and {second.title} dock"
+    else => "All three dock!"
+  }
+}

@@ -3,10 +3,10 @@ import random
 import ./crew { Crew }
 import ./design { Design, Notch }
 import ./hull { Hull, Reach }
-import ./layout { Circle, Layout }
+import ./layout { Berth, Circle, Layout }
 import ./levels { Level }
 import ./patterns { Pattern }
-import ./puzzle { flaw_in }
+import ./puzzle { Puzzle, flaw_in }
 import ./race { Entry }
 
 // Half of the hulls are patterns, and half of the notches are near the stern, so that boats get far
@@ -49,4 +49,14 @@ pub fn drawn_layout(seed: Int) -> Layout {
   }
 
   pieces
+}
+
+// With two dabs each, every boat would dock alone, but only one launch order docks all three.
+pub fn take_turns() -> Puzzle {
+  pieces = Layout {
+    berths: [Berth(310, 130, 180), Berth(230, 300, 270), Berth(100, 240, 0)],
+    harbors: [Circle(50, 130, 50), Circle(230, 60, 50), Circle(350, 240, 50)],
+  }
+
+  Puzzle(pieces, 6) catch _ { panic("it's legal") }
 }

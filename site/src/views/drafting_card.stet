@@ -5,6 +5,7 @@ import ../rules/layout { Piece }
 import ../state/drafting { Field }
 import ../words
 import ./bench { Forecast, UndoButtons }
+import ./order_list { OrderList }
 
 pub view DraftingCard() {
   <section class="side-card" aria-label="Laying out">
@@ -18,6 +19,7 @@ pub view DraftingCard() {
       <button on.click={drafting.add(:spill)}><Icon name={icons.bubbles}/>"Add a spill"</button>
     </div>
     <NumberField field={:allowance}/>
+    <OrderList/>
     <div class="forecasts">
       for boat in Crew.all { <Forecast boat={boat}/> }
     </div>

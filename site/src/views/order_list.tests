@@ -1,0 +1,58 @@
+import test_tabs { BrowserTab, becomes_true, css, wait }
+import ../helpers { add_dabs, enter, launch_first, lay_out_take_turns, my_trays, open_own_lanes }
+
+with test_tabs
+
+fn listed(tab: BrowserTab) -> List<Text> {
+  tab.texts(css(`[aria-label="Who docks in each order"] li`))
+}
+
+fn try_every_order(tab: BrowserTab) {
+  tab.click("Try every order")
+  expect becomes_true(10s, () => listed(tab).size == 6)
+}
+
+test "only one order wins Take Turns, and trying them all changes nothing" {
+  set_time_limit(120s)
+  tab = lay_out_take_turns()
+  tab.click("Play")
+  for boat in ["Coral", "Sunny", "Iris"] { add_dabs(tab, boat, 1) }
+  tab.click("Lay out")
+  expect becomes_true(10s, () => tab.count(css(".forecast.good")) == 3)
+
+  saved = tab.stored(:local, "trays")
+  try_every_order(tab)
+  expect listed(tab) == [
+    "Coral, Sunny, Iris Coral and Sunny dock",
+    "Coral, Iris, Sunny Coral and Iris dock",
+    "Sunny, Coral, Iris Only Sunny docks",
+    "Sunny, Iris, Coral Sunny and Iris dock",
+    "Iris, Coral, Sunny Iris and Coral dock",
+    "Iris, Sunny, Coral All three dock!",
+  ]
+  expect tab.stored(:local, "trays") == saved and my_trays(tab) == [("Take Turns", 0)]
+  expect tab.texts(css(".entrant")) == ["Coral", "Sunny", "Iris"]
+}
+
+test "the list outlasts a new order or a refusal, but not a new layout, hull or notch" {
+  set_time_limit(120s)
+  tab = open_own_lanes()
+  tab.click("Lay out")
+  try_every_order(tab)
+  launch_first(tab, "iris")
+  enter(tab, "Across (x)", 44)
+  expect listed(tab).size == 6
+  enter(tab, "Across (x)", 45)
+  expect listed(tab) == []
+  tab.click("Undo")
+  wait(1s)
+  expect listed(tab) == []
+
+  for presses in [["Move notch A left"], ["Add a dab to notch A"], ["Scissors", "Smaller"]] {
+    try_every_order(tab)
+    tab.click("Play")
+    for button in presses { tab.click(button) }
+    tab.click("Lay out")
+    expect listed(tab) == []
+  }
+}
