@@ -5,6 +5,7 @@ import widgets/tooltips
 import ./rules/levels { briefing }
 import ./state/commands
 import ./state/drafting
+import ./state/links { BrowserCopier, Copier }
 import ./state/playback
 import ./state/sound
 import ./state/workshop
@@ -20,6 +21,8 @@ import ./views/replay { ReplayControls }
 import ./views/slipway { Slipway }
 import ./views/stirring { StirringChoice }
 import ./views/tray { Tray }
+
+with Copier = BrowserCopier {}
 
 view Page() {
   <div class="regatta light" on.keydown={commands.press(event)}>

@@ -4,6 +4,7 @@ import ./rules/crew { Crew, Source }
 import ./rules/hull { Bearing, astern }
 import ./rules/layout { Piece }
 import ./rules/levels { Stirring }
+import ./rules/link { BadLink }
 import ./rules/placing { Extra }
 import ./rules/plan { Plan }
 import ./rules/puzzle { Flaw }
@@ -102,6 +103,7 @@ pub fn advice(sailed: Voyage, stirring: Stirring, docks_alone: Bool) -> Text {
   "Move {name}'s notch to steer it into clear water."
 }
 
+pub const bad_name = "A name needs 1 to {shelf.longest_name} characters."
 pub const shelf_is_full =
   "You have {shelf.most_trays} trays already. Delete one to make room for another."
 
@@ -156,5 +158,13 @@ pub fn who_docks(docked: [Crew]) -> Text {
     [only] => "Only {only.title} docks"
     [first, second] => "{first.title} and {second.title} dock"
     else => "All three dock!"
+  }
+}
+
+pub fn bad_link(fault: BadLink) -> Text {
+  match fault {
+    :unreadable => "That link can't be read. It may have been cut short, so ask for it again."
+    :bad_name => "That link's tray breaks a rule. {bad_name}"
+    :illegal(flaw) => "That link's tray breaks a rule. {refusal(flaw)}"
   }
 }

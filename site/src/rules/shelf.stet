@@ -73,6 +73,24 @@ pub fn Shelf.add(edit self, name: Name, set: Puzzle) -> Int? {
   id
 }
 
+// Returns the id of the tray that has this name and puzzle, which is added if there's none.
+pub fn Shelf.receive(edit self, name: Name, set: Puzzle) -> Int? {
+  spec is_known = any _, tray in old @trays { tray.name == name and tray.puzzle == set }
+  claim (result is none) == (not is_known and old @trays.size == 12)
+  claim if is_known or result is none { identical(self, old self) }
+  claim if result is some(id) {
+    @trays.get(id) is some(tray) and tray.name == name and tray.puzzle == set
+  }
+
+  claim every id, tray in old @trays { @trays.get(id) == tray }
+
+  for id, tray in @trays {
+    if tray.name == name and tray.puzzle == set { return id }
+  }
+
+  @add(name, set)
+}
+
 pub fn Shelf.unused_name(self) -> Name {
   var number = 1
   while @trays.any((_, tray) => tray.name == "My tray {number}") { number += 1 }

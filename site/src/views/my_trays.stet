@@ -1,7 +1,7 @@
 // The list of the players' own trays.
 import icons { Icon }
 import widgets/dialog
-import ../rules/shelf { OwnTray, longest_name, most_trays, name_from }
+import ../rules/shelf { OwnTray, most_trays, name_from }
 import ../state/playback
 import ../state/workshop
 import ../words
@@ -128,7 +128,7 @@ view NameForm(id: Int, present: Str, on.close) {
     <button class="primary">"Save"</button>
     <button type="button" on.click={on.close()}>"Cancel"</button>
     if @was_refused {
-      <p role="alert">"A name needs 1 to {longest_name} characters."</p>
+      <p role="alert">{words.bad_name}</p>
     }
   </form>
 }

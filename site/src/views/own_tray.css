@@ -4,7 +4,11 @@
 .title > :global(.stars) { flex: none; }
 .segmented { flex: 1 0 auto; white-space: nowrap; }
 .segmented button { flex: 1; font-weight: 700; }
+.copy { flex: none; width: 108px; padding: 0; font-weight: 700; }
+textarea { width: 100%; max-height: 40dvh; word-break: break-all; }
+.done { width: 100%; height: 44px; margin-top: 10px; }
 
 @media (width < 900px) {
   .segmented button { height: 40px; }
+  .copy { height: 44px; }
 }

@@ -1,6 +1,8 @@
 // What's above one of the players' own trays.
 import icons { Icon }
+import widgets/dialog
 import ../state/drafting
+import ../state/links
 import ../state/playback
 import ../state/workshop
 import ./race_log { Stars }
@@ -19,5 +21,18 @@ pub view OwnBriefing() {
         <Icon name={icons.move}/>"Lay out"
       </button>
     </div>
+    <button class="copy" aria-live="polite" on.click={links.copy_link()}>
+      <Icon name={if links.is_copied { icons.check } else { icons.link }}/>
+      if links.is_copied { "Copied!" } else { "Copy link" }
+    </button>
   </div>
+  if links.was_refused { <LinkAsText/> }
+}
+
+view LinkAsText() {
+  <dialog.Dialog aria-label="Copy the link" on.close={links.dismiss()}>
+    <p>"This browser wouldn't copy the link, so select it and copy it yourself."</p>
+    <textarea aria-label="Link" readonly autofocus value={links.address}></textarea>
+    <button class="primary done" on.click={links.dismiss()}>"Done"</button>
+  </dialog.Dialog>
 }
