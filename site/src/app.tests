@@ -1,5 +1,8 @@
 import test_tabs { BrowserTab, css, wait }
-import ./helpers { choose_level, dish, hue, mat_color, open_level, race_to_the_end, tray_color }
+import ./helpers {
+  choose_level, dish, hue, make_tray, rename_tray, mat_color, open_level, race_to_the_end,
+  tray_color,
+}
 
 with test_tabs
 
@@ -37,6 +40,8 @@ test "the help opens and closes, and keeps the keys to itself" {
   tab.press("l")
   expect tab.is_visible("Why does a soap boat go?")
   expect tab.has_text(css(".help"), "Until its turn, a boat hangs above the water")
+  expect tab.texts(css(".help ol:last-of-type strong"))
+    == ["My trays", "Lay out", "The allowance", "Try every order", "Copy link"]
   tab.click("Let's sail")
   expect not tab.is_visible("Why does a soap boat go?") and tab.is_visible("Launch!")
 }
@@ -60,6 +65,24 @@ test "the workbench and the replay both fit any phone" {
   expect widths_that_overflow(tab) == []
   race_to_the_end(tab)
   expect widths_that_overflow(tab) == []
+}
+
+test "laying out and My trays fit any phone, even with the widest name" {
+  set_time_limit(120s)
+  tab = open_level(8)
+  make_tray(tab)
+  rename_tray(tab, "My tray 1", "W".repeat(24))
+  for button in ["Add a duck", "Try every order"] { tab.click(button) }
+  wait(1s)
+  expect widths_that_overflow(tab) == [] and not tab.overflows_horizontally(css(".side-card input"))
+  for box in tab.bounding_boxes(css(".side-card :is(button, input, select)")) {
+    expect box.width >= 44.0 and box.height >= 44.0
+  }
+
+  tab.click("My trays")
+  expect not tab.overflows_horizontally(css(".shelf"))
+  tab.click("Rename {"W".repeat(24)}")
+  expect not tab.overflows_horizontally(css(".shelf"))
 }
 
 test "a mat that's 300 pixels wide shows the hull where the scissors will find it" {
@@ -97,6 +120,13 @@ test "Launch is in view on a small laptop" {
 test "nothing that a child might press breaks the page" {
   set_time_limit(120s)
   open_level(1).run_random_steps(40)
+}
+
+test "nor does anything that they might press while laying out" {
+  set_time_limit(120s)
+  tab = open_level(7)
+  make_tray(tab)
+  tab.run_random_steps(40)
 }
 
 test "the sound stays off after a reload" {

@@ -2,6 +2,7 @@ import icons { Icon }
 import widgets/dialog
 import widgets/shortcuts
 import ../rules/boat { seconds_per_dab }
+import ../rules/shelf
 import ../state/commands
 
 pub view HelpButton() {
@@ -43,6 +44,7 @@ view Help(on.close) {
         "Until its turn, a boat hangs above the water from a balloon, and others can sail beneath it."
       </li>
     </ol>
+    <OwnTrays/>
     <p>
       <strong>"Try it for real. "</strong>
       "Cut a boat from a milk carton, float it in a tray, and touch its notch with dish soap. "
@@ -52,11 +54,43 @@ view Help(on.close) {
       <summary>"Keys"</summary><shortcuts.Sheet commands={commands.all}/>
       <p>
         "On the mat, the arrows move the scissors, which cut while Shift is held. "
-        "With Shift, a notch's buttons move it by half a degree."
+        "With Shift, a notch's buttons move it by half a degree. "
+        "On a tray that's being laid out, the arrows move the picked piece by 5 mm, or 1 mm with Shift."
       </p>
     </details>
     <button class="primary" on.click={on.close()}>"Let's sail"</button>
   </dialog.Dialog>
+}
+
+view OwnTrays() {
+  <h2>"Set a puzzle of your own"</h2>
+  <ol>
+    <li>
+      <strong>"My trays "</strong>
+      "holds up to {shelf.most_trays}. A new one starts as a copy of whatever is open."
+    </li>
+    <li>
+      <strong>"Lay out "</strong>
+      "lets you drag the harbors, ducks, spills and berths, where the boats start. "
+      "Drag the white knob to turn or resize a piece, or type its numbers. "
+      "They count from the top left, and a heading goes clockwise from east. "
+      "Everything has to fit in the tray, ducks keep out of harbors, and berths need room. "
+      "A piece turns red where it can't go."
+    </li>
+    <li>
+      <strong>"The allowance "</strong>
+      "is how many dabs the fleet gets. Changing it or the layout clears the tray's stars, "
+      "and Undo brings them back."
+    </li>
+    <li>
+      <strong>"Try every order "</strong>
+      "races your boats all six ways, and lists who docks. It earns no stars."
+    </li>
+    <li>
+      <strong>"Copy link "</strong>
+      "lets you send the tray to someone. They get the puzzle, but not your boats or your stars."
+    </li>
+  </ol>
 }
 
 // `bow` and `stern` are the lengths of the arrows that show the pull at each end.

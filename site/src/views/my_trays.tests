@@ -102,3 +102,15 @@ test "a tray that's deleted in another tab stays deleted, and its race counts fo
   race_to_the_end(first)
   expect arrivals(first) == ["Coral 3.6 s"]
 }
+
+test "a saved tray that's illegal isn't opened, and costs the levels nothing" {
+  set_time_limit(120s)
+  tab = open_level(1)
+  add_dabs(tab, "Coral", 1)
+  make_tray(tab)
+  saved = tab.stored(:local, "trays") else panic("nothing was saved")
+  tab.store(:local, "trays", saved.replace(`"x":470`, `"x":485`), is_heard: false)
+  tab.reload()
+  expect title(tab) == "Three Lanes" and dish(tab) == "Soap: 4 left, 4 placed"
+  expect my_trays(tab) == []
+}
