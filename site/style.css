@@ -151,4 +151,5 @@ button.go svg { width: 1.2em; height: 1.2em; }
 @media (width < 900px) and (orientation: portrait) {
   .stage { position: sticky; top: 2px; z-index: 2; }
   html { scroll-padding-top: min(70vw, 460px); }
+  html:has(.remark) { scroll-padding-top: calc(min(70vw, 460px) + 46px); }
 }

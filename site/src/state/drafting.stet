@@ -44,6 +44,7 @@ pub live tray = Course { ..@pieces.course(), stirred_soap: workshop.stirring.soa
 pub live starting_soap = Snapshot.of(@tray.starting_water())
 pub live lineup = race.line_up(@tray, workshop.fleet.entries())
 
+pub live is_typing = @typing is not none
 pub live allowance = workshop.fleet.venue.allowance()
 
 // Undo or another tab may have removed the piece that was chosen.
@@ -104,6 +105,7 @@ fn set_number(field: Field, number: Int) {
 }
 
 pub fn add(kind: Extra) {
+  finish_typing()
   var changed = copy @settled
   added = placing.add(edit changed, kind) else return refuse(words.no_room_for(kind))
   propose(changed, @allowance)
@@ -111,6 +113,7 @@ pub fn add(kind: Extra) {
 }
 
 pub fn remove_picked() {
+  finish_typing()
   var changed = copy @settled
   changed.remove(@picked)
   propose(changed, @allowance)

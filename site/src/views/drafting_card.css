@@ -7,7 +7,7 @@ select { flex: 1; min-width: 0; font-size: 1.05rem; }
 .label { flex: 1; font-size: 1rem; font-weight: 700; line-height: 1.2; }
 small { display: block; color: #55606b; font-size: 0.8rem; font-weight: 400; }
 input { flex: none; width: 68px; padding-inline: 4px; font-size: 1.1rem; text-align: center; }
-.extras, .forecasts { padding-top: 8px; border-top: 1px solid var(--line); }
+hr { width: 100%; margin: 0; border-color: var(--line); }
 .extras button { flex: 1; padding-inline: 4px; }
 .forecasts { display: grid; gap: 4px; }
 

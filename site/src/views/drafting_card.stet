@@ -2,6 +2,7 @@
 import icons { Icon }
 import ../rules/crew { Crew }
 import ../rules/layout { Piece }
+import ../state/commands
 import ../state/drafting { Field }
 import ../words
 import ./bench { Forecast, UndoButtons }
@@ -9,17 +10,21 @@ import ./order_list { OrderList }
 
 pub view DraftingCard() {
   <section class="side-card" aria-label="Laying out">
+    // These come first, or a second press would land on the new piece's Remove.
+    <div class="extras">
+      <button on.click={drafting.add(:duck)}><Icon name={icons.bird}/>"Add a duck"</button>
+      <button on.click={drafting.add(:spill)}><Icon name={icons.bubbles}/>"Add a spill"</button>
+    </div>
+    <hr/>
     <div class="picker">
       <PiecePicker/>
       <UndoButtons/>
     </div>
     <PieceNumbers key={words.piece_name(drafting.picked)} piece={drafting.picked}/>
-    <div class="extras">
-      <button on.click={drafting.add(:duck)}><Icon name={icons.bird}/>"Add a duck"</button>
-      <button on.click={drafting.add(:spill)}><Icon name={icons.bubbles}/>"Add a spill"</button>
-    </div>
+    <hr/>
     <NumberField field={:allowance}/>
     <OrderList/>
+    <hr/>
     <div class="forecasts">
       for boat in Crew.all { <Forecast boat={boat}/> }
     </div>
@@ -75,13 +80,21 @@ view NumberField(field: Field) {
       autocomplete="off"
       value={drafting.text_in(field)}
       on.input={drafting.type_in(field, value)}
-      on.keydown.enter={drafting.finish_typing()}
+      on.keydown={key_in_field(event)}
       on.blur={drafting.finish_typing()}
     />
     <button class="icon" aria-label="{label}: more" on.click={drafting.step_by(field, step)}>
       <Icon name={icons.plus}/>
     </button>
   </div>
+}
+
+// Once a number has been entered, the keys for Undo and Redo are the tray's, and not the field's.
+fn key_in_field(event: KeyEvent) {
+  if event.key == "Enter" { drafting.finish_typing() }
+  if (event.ctrl or event.meta) and not drafting.is_typing {
+    commands.press(KeyEvent { ..event, in_text_field: false })
+  }
 }
 
 // This stays with the tray, so that on a phone it's in view whichever tool is in use.

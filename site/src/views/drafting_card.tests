@@ -112,7 +112,9 @@ test "ducks and spills come and go, and the forecasts follow" {
   wait(100ms)
   expect tab.count(css(".forecast.good")) == 3
 
+  button = tab.bounding_box("Add a duck")
   for _ in 0..7 { tab.click("Add a duck") }
+  expect tab.bounding_box("Add a duck") == button
   expect remark(tab) == "There's no room for another duck."
   for _ in 0..5 { tab.click("Add a spill") }
   expect remark(tab) == "There's no room for another spill."
@@ -129,6 +131,10 @@ test "a berth turns by its buttons, or to any number of degrees" {
   enter(tab, "Heading", 450)
   expect numbers(tab) == ["60", "60", "90"]
   expect forecast(tab) == "Alone in the tray, Coral wouldn't dock."
+
+  // The focus is still in the field.
+  for _ in 0..2 { tab.press("ctrl+z") }
+  expect numbers(tab) == ["55", "60", "345"]
 }
 
 fn dabs_on(tab: BrowserTab) -> List<List<Text>> {

@@ -33,7 +33,7 @@ li.current { border-color: var(--ink); }
 .name { display: block; font-weight: 800; overflow-wrap: anywhere; }
 
 form { flex: 1; display: flex; flex-flow: row wrap; gap: 6px; min-width: 0; padding: 6px; }
-form input { flex: 100 1 180px; width: 0; height: 44px; font-size: 1rem; }
+form input { width: 100%; height: 44px; font-size: 1rem; }
 form button { flex: 1; }
 form p { width: 100%; margin: 0; color: var(--refusal); font-weight: 700; }
 
