@@ -104,6 +104,7 @@ pub fn advice(sailed: Voyage, stirring: Stirring, docks_alone: Bool) -> Text {
 }
 
 pub const bad_name = "A name needs 1 to {shelf.longest_name} characters."
+
 pub const shelf_is_full =
   "You have {shelf.most_trays} trays already. Delete one to make room for another."
 

@@ -17,7 +17,9 @@ pub fn draw(pen: Pen, pieces: Layout, picked: Piece, is_illegal: Bool, pixel: F6
 
   for kind in [pieces.spills, pieces.ducks] {
     for i, circle in kind {
-      badge = circle.center() + Vector(0, F64(circle.radius) + 4.0 + 9.0 * pixel) * if circle.y < tray_height / 2 { 1.0 } else { -1.0 }
+      badge = circle.center()
+        + Vector(0, F64(circle.radius) + 4.0 + 9.0 * pixel)
+          * if circle.y < tray_height / 2 { 1.0 } else { -1.0 }
       disc(pen, badge, 8.0 * pixel, ink.css())
       write(pen, "{i + 1}", badge, 11.0 * pixel, white.css())
     }

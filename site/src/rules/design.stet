@@ -59,6 +59,7 @@ pub fn Design.give_back(edit self, wanted: Int) -> Int {
   require wanted >= 0
   claim result == min(wanted, old @dabs()) and @dabs() == old @dabs() - result
   claim @is_rationed(old self, old @dabs() - wanted)
+  claim if wanted == 0 { self == old self }
 
   var taken = 0
   for i in reverse 0..@notches.size {

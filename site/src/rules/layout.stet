@@ -91,7 +91,8 @@ pub fn Layout.course(self) -> Course {
     result.leg(boat).harbor == Harbor(home.x, home.y, home.radius)
   }
 
-  claim result.ducks.size == @ducks.size and result.stirred_soap == 0
+  claim identical(result.ducks, @ducks.map(it => Disc(F64(it.x), F64(it.y), F64(it.radius))))
+  claim result.stirred_soap == 0
 
   Course {
     legs: List.filled_by(3, i => leg_between(@berths[i], @harbors[i])),

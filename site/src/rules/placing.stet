@@ -16,6 +16,14 @@ const elbow_room = 15.0
 // pieces if it can, and after that as near to the middle as it can.
 pub fn add(edit pieces: Layout, kind: Extra) -> Piece? {
   claim if result is none { pieces == old pieces } else { is_legal(pieces) }
+  claim (pieces.berths, pieces.harbors) == (old pieces.berths, old pieces.harbors)
+  claim if result == :duck(old pieces.ducks.size) {
+    pieces.ducks[..pieces.ducks.size - 1] == old pieces.ducks and pieces.spills == old pieces.spills
+  } else if result is not none {
+    result == :spill(old pieces.spills.size)
+      and pieces.spills[..pieces.spills.size - 1] == old pieces.spills
+      and pieces.ducks == old pieces.ducks
+  }
 
   var spots = List<Circle>()
   for y in grid..tray_height by grid {

@@ -226,16 +226,24 @@ pub fn Plan.set_puzzle(edit self, set: Puzzle) {
   claim @dabs_remaining == max(@venue.allowance() - (old self).dabs_placed(), 0)
 
   // Each boat keeps as much as the boats that launch before it have left of the allowance.
-  claim every place, boat in @launch_order {
-    ahead = @launch_order[..place].sum(it => (old self).design(it).dabs())
-    @design(boat).is_rationed((old self).design(boat), @venue.allowance() - ahead)
+  spec first = old @design(@launch_order[0])
+  spec second = old @design(@launch_order[1])
+  spec third = old @design(@launch_order[2])
+  claim if @venue is :own(_, _) {
+    @design(@launch_order[0]).is_rationed(first, set.allowance)
+      and @design(@launch_order[1]).is_rationed(second, set.allowance - first.dabs())
+      and @design(@launch_order[2]).is_rationed(third, set.allowance - first.dabs() - second.dabs())
   }
+
+  // No boat is touched while there's soap enough for them all.
+  claim if set.allowance >= (old self).dabs_placed() { @designs == old @designs }
 
   :own(id, _) = @venue else return
-  var designs = @designs, dish = set.allowance - @dabs_placed()
-  for boat in reverse @launch_order {
-    if dish < 0 { dish += designs[Int(boat)].give_back(-dish) }
-  }
-
-  self = Plan { ..self, venue: :own(id, set), designs, dabs_remaining: dish }
+  spare = set.allowance - @dabs_placed()
+  var designs = @designs, owed = max(-spare, 0)
+  prove @dabs_placed() == first.dabs() + second.dabs() + third.dabs()
+  owed -= designs[Int(@launch_order[2])].give_back(owed)
+  owed -= designs[Int(@launch_order[1])].give_back(owed)
+  _ = designs[Int(@launch_order[0])].give_back(owed)
+  self = Plan { ..self, venue: :own(id, set), designs, dabs_remaining: max(spare, 0) }
 }

@@ -141,8 +141,16 @@ pub fn drag_to(pointer: Int, point: Vector, wobble: F64) {
 
 // The drag goes on until `keyboard` is released, so an arrow that's held down is one step to undo.
 pub fn drag_by_key(step: Vector) {
-  it = @held else Drag { pointer: keyboard, begun_on: workshop.fleet.venue, grip: Grip { piece: @picked }, from: Vector {} }
-  if it.pointer == keyboard { @drag = Drag { ..it, moved: (it.moved else Vector {}) + step } }
+  it = @held else Drag {
+    pointer: keyboard,
+    begun_on: workshop.fleet.venue,
+    grip: Grip { piece: @picked },
+    from: Vector {},
+  }
+
+  if it.pointer == keyboard {
+    @drag = Drag { ..it, moved: (it.moved else Vector {}) + step }
+  }
 }
 
 pub fn release(pointer: Int) {

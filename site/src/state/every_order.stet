@@ -9,7 +9,12 @@ import ./workshop
 // The launch order and the allowance make no difference to the list.
 data Question { tray: Int?, pieces: Layout, designs: List<Design> }
 
-live present = Question { tray: workshop.own_id, pieces: drafting.settled, designs: workshop.fleet.designs }
+live present = Question {
+  tray: workshop.own_id,
+  pieces: drafting.settled,
+  designs: workshop.fleet.designs,
+}
+
 var asked: Question? = none
 var answers = List<Outcome>()
 

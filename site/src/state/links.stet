@@ -24,7 +24,8 @@ data Attempt { fragment: Text, was_copied: Bool }
 
 var latest: Attempt? = none
 
-live fragment: Text? = if workshop.own_id is some(id) and workshop.my_trays.trays.get(id) is some(tray) {
+live fragment: Text? = if workshop.own_id is some(id)
+    and workshop.my_trays.trays.get(id) is some(tray) {
   link.write(tray.name, tray.puzzle)
 } else {
   none
@@ -66,9 +67,8 @@ task receive {
 
 fn open(arrived: Str) {
   (name, set) = link.read(arrived) catch fault { return workshop.set_notice(words.bad_link(fault)) }
-  id = workshop.receive_tray(name, set) else {
-    return workshop.set_notice("That link's tray wasn't added. {words.shelf_is_full}")
-  }
+  id = workshop.receive_tray(name, set)
+    else return workshop.set_notice("That link's tray wasn't added. {words.shelf_is_full}")
 
   playback.leave_for_own(id)
 }

@@ -85,7 +85,9 @@ pub fn copy_to_new_tray() -> Int? {
   @saved_trays.change(it => it.add(it.unused_name(), set))
 }
 
-pub fn receive_tray(name: Name, set: Puzzle) -> Int? { @saved_trays.change(it => it.receive(name, set)) }
+pub fn receive_tray(name: Name, set: Puzzle) -> Int? {
+  @saved_trays.change(it => it.receive(name, set))
+}
 
 pub fn rename_tray(id: Int, name: Name) { @saved_trays.change(it => it.rename(id, name)) }
 
