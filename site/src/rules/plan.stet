@@ -201,6 +201,35 @@ pub fn Plan.resize(edit self, boat: Crew, way: Resize) {
   @designs[Int(boat)].resize(way)
 }
 
+// How a copy went. `short` has how many more dabs the dish would have needed.
+pub type Copying = copied | already_alike | short(dabs: Int)
+
+// Makes one boat the twin of another, with soap from the dish and from the notches that it had. If
+// that isn't enough, nothing is copied, since a boat with less soap would be no twin.
+pub fn Plan.copy_boat(edit self, original: Crew, twin: Crew) -> Copying {
+  spec wanted = Crew.all.sum(it => (old self).design(if it == twin { original } else { it }).dabs())
+  claim result
+    == if wanted > @venue.allowance() {
+      :short(wanted - @venue.allowance())
+    } else if old @design(twin) == old @design(original) {
+      :already_alike
+    } else {
+      :copied
+    }
+
+  claim if result == :copied { @design(twin) == old @design(original) } else { self == old self }
+
+  // A copy never changes the original, the third boat or the launch order.
+  claim @design(original) == old @design(original) and @differs_only_in(twin, old self)
+
+  if @design(twin) == @design(original) { return :already_alike }
+  extra = @design(original).dabs() - @design(twin).dabs()
+  if extra > @dabs_remaining { return :short(extra - @dabs_remaining) }
+  @designs[Int(twin)] = @design(original)
+  @dabs_remaining -= extra
+  :copied
+}
+
 // Moves a boat to this place in the launch order, where 0 is the first.
 pub fn Plan.launch_at(edit self, boat: Crew, place: Int) {
   require 0 <= place < 3

@@ -33,6 +33,34 @@ test "moving a boat in the launch order keeps the others in theirs" {
   expect plan.launch_order == [:coral, :iris, :sunny]
 }
 
+test "a twin's old dabs count toward its new ones, down to the last in the dish" {
+  var plan = Plan(:level(:crossroads))
+  for boat in [Crew.coral, :coral, :iris] { plan.add_dab(boat, 0) }
+  expect plan.copy_boat(:coral, :iris) == :copied
+  expect dabs_of(plan) == [[3], [1], [3]] and plan.dabs_remaining == 0
+  expect plan.copy_boat(:iris, :coral) == :already_alike
+  expect plan.copy_boat(:sunny, :coral) == :copied
+  expect dabs_of(plan) == [[1], [1], [3]] and plan.dabs_remaining == 2
+}
+
+test "a copy that the dish can't pay for changes nothing, not even the hull" {
+  var plan = Plan(:level(:lanes))
+  plan.set_hull(:coral, Pattern.dart.hull())
+  plan.add_notch(:coral, 300)
+  for _ in 0..2 { plan.add_dab(:coral, 1) }
+  before = copy plan
+  expect plan.copy_boat(:coral, :iris) == :short(1) and plan == before
+}
+
+test "a boat that only looks the same still gets the original's own shape and size" {
+  var plan = Plan(:level(:lanes))
+  plan.resize(:coral, :bigger)
+  plan.set_hull(:iris, copy plan.design(:coral).hull)
+  expect plan.copy_boat(:coral, :iris) == :copied
+  plan.resize(:iris, :smaller)
+  expect plan.design(:iris) == plan.design(:sunny) and plan.design(:coral).size() == 1
+}
+
 test "a saved plan comes back as it was, unless it has been tampered with" {
   var plan = Plan(:level(:sink))
   for boat in Crew.all {
