@@ -53,6 +53,11 @@ pub fn add_dabs(tab: BrowserTab, boat: Str, count: Int) {
   for _ in 0..count { tab.click("Add a dab to notch A") }
 }
 
+pub fn copy_to(tab: BrowserTab, twin: Str) {
+  tab.click("Copy to")
+  tab.click(role(:menuitem, twin))
+}
+
 pub fn dish(tab: BrowserTab) -> Text { tab.texts(css(".soap-dish h3"))[0] }
 
 pub fn mat_color(tab: BrowserTab, right: F64, down: F64) -> TestColor {

@@ -6,7 +6,7 @@ import ./rules/layout { Piece }
 import ./rules/levels { Stirring }
 import ./rules/link { BadLink }
 import ./rules/placing { Extra }
-import ./rules/plan { Plan }
+import ./rules/plan { Copying, Plan }
 import ./rules/puzzle { Flaw }
 import ./rules/shelf
 import ./rules/story { Happening }
@@ -32,6 +32,16 @@ pub fn forecast(trial: Voyage) -> Text {
   }
 
   "Alone in the tray, {trial.boat.crew.title} {outcome}."
+}
+
+pub fn copying(outcome: Copying, original: Crew, twin: Crew) -> Text {
+  (from, to) = (original.title, twin.title)
+  match outcome {
+    :copied => "{to} is now a twin of {from}."
+    :already_alike => "{to} is already a twin of {from}."
+    :short(dabs) =>
+      "Not copied: the dish is {dabs.with_noun("dab", "dabs")} short. Try less soap on {from}."
+  }
 }
 
 pub fn time_of(step: F64) -> Text { "{(step / F64(steps_per_second)).to_fixed(1)} s" }

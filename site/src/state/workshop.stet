@@ -5,7 +5,7 @@ import ../rules/crew { Crew }
 import ../rules/hull { Hull, Resize, bearing_of, full_turn, turn_between }
 import ../rules/levels { Level, Stirring }
 import ../rules/logbook { Logbook, Score }
-import ../rules/plan { Plan }
+import ../rules/plan { Copying, Plan }
 import ../rules/puzzle { Puzzle }
 import ../rules/recording { Recording }
 import ../rules/shelf { Name, Shelf, Version }
@@ -182,6 +182,12 @@ pub fn add_notch() {
 }
 
 pub fn remove_notch(notch: Int) { change((it, boat) => it.remove_notch(boat, notch)) }
+
+pub fn copy_to(twin: Crew) -> Copying {
+  var outcome = Copying.already_alike
+  change((it, boat) => { outcome = it.copy_boat(boat, twin) })
+  outcome
+}
 
 // Moves a notch to the next whole degree, or half degree if `is_fine`. It goes clockwise if
 // `direction` is 1, or the other way if it's -1.

@@ -5,6 +5,7 @@ import ../rules/crew { Crew }
 import ../state/trials
 import ../state/workshop
 import ../words
+import ./copy_to { CopyTo }
 import ./cutting_mat { CuttingMat }
 import ./notches { Notches }
 import ./scissors { Scissors }
@@ -32,6 +33,7 @@ pub view Bench() {
         :soap => <Notches/>
         :scissors => <Scissors/>
       }
+      <CopyTo key={workshop.selected}/>
     </tabs.Panel>
   </section>
 }

@@ -1,5 +1,8 @@
-import test_tabs { BrowserTab, becomes_true, css, wait }
-import ../helpers { add_dabs, enter, launch_first, lay_out_take_turns, my_trays, open_own_lanes }
+import test_tabs { BrowserTab, becomes_true, css, role, wait }
+import ../helpers {
+  add_dabs, copy_to, enter, launch_first, lay_out_take_turns, my_trays, open_own_lanes,
+  race_to_the_end, stars_shown,
+}
 
 with test_tabs
 
@@ -55,4 +58,29 @@ test "the list outlasts a new order or a refusal, but not a new layout, hull or 
     tab.click("Lay out")
     expect listed(tab) == []
   }
+}
+
+test "a copied boat takes the list away, but leaves the tray its stars" {
+  set_time_limit(120s)
+  tab = open_own_lanes()
+  race_to_the_end(tab)
+  tab.click("Lay out")
+  try_every_order(tab)
+  tab.click("Play")
+  tab.click(role(:tab, "Coral"))
+  copy_to(tab, "Sunny")
+  tab.click(role(:tab, "Sunny"))
+  expect tab.texts(css(".dabs")) == ["1 dab"] and stars_shown(tab) == 3
+  tab.click("Lay out")
+  expect listed(tab) == []
+
+  for (button, dabs) in [("Undo", "3 dabs"), ("Redo", "1 dab")] {
+    for pressed in ["Play", button] { tab.click(pressed) }
+    tab.click(role(:tab, "Sunny"))
+    expect tab.texts(css(".dabs")) == [dabs] and stars_shown(tab) == 3
+  }
+
+  tab.reload()
+  tab.click(role(:tab, "Sunny"))
+  expect tab.texts(css(".dabs")) == ["1 dab"] and stars_shown(tab) == 3
 }
