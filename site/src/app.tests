@@ -1,7 +1,7 @@
 import test_tabs { BrowserTab, css, wait }
 import ./helpers {
-  choose_level, dish, hue, make_tray, rename_tray, mat_color, open_level, race_to_the_end,
-  tray_color,
+  choose_level, dish, hue, make_tray, rename_tray, mat_color, open_level, open_on_phone,
+  race_to_the_end, tray_color,
 }
 
 with test_tabs
@@ -65,6 +65,16 @@ test "the workbench and the replay both fit any phone" {
   expect widths_that_overflow(tab) == []
   race_to_the_end(tab)
   expect widths_that_overflow(tab) == []
+}
+
+test "the workbench fits a touch screen too, with either tool" {
+  set_time_limit(120s)
+  tab = open_on_phone()
+  for button in ["Add a notch", "Scissors"] {
+    tab.tap(button)
+    expect widths_that_overflow(tab) == []
+    expect not ["main", ".side-card", ".order"].any(it => tab.overflows_horizontally(css(it)))
+  }
 }
 
 test "laying out and My trays fit any phone, even with the widest name" {

@@ -1,12 +1,22 @@
 // Steps that the page tests share. Places in the tray are in its own millimeters.
 import json
-import test_tabs { BrowserTab, TestColor, css, open_tab, role, wait }
+import test_tabs { BrowserTab, TestColor, css, open_blank_tab, open_tab, role, wait }
 import ./rules/logbook { Logbook }
 
 pub fn open_level(number: Int) -> BrowserTab {
   tab = open_tab("/")
   tab.set_frame_rate(4)
   choose_level(tab, number)
+  tab
+}
+
+// The narrowest phone. Its touch screen gets larger buttons than a narrow window does.
+pub fn open_on_phone() -> BrowserTab {
+  tab = open_blank_tab()
+  tab.add_touch_screen()
+  tab.resize(320, 640)
+  tab.visit("/")
+  tab.set_frame_rate(4)
   tab
 }
 

@@ -15,3 +15,8 @@
 .tools { display: flex; align-items: center; gap: 4px; }
 .segmented { flex: 1; }
 .segmented button { flex: 1; height: 34px; font-weight: 700; }
+
+/* A touch screen's Undo and Redo are wider, and leave the tools less room. */
+@media (width < 360px) {
+  .segmented button { padding-inline: 2px; }
+}

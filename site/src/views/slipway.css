@@ -18,6 +18,8 @@
 }
 
 @media (width < 360px) {
-  .order :global(li) { padding-inline-end: 3px; }
+  .order :global(ul) { gap: 4px; }
+  .order :global(li) { padding-inline: 0 3px; }
   .entrant { gap: 3px; }
+  .pennant { width: 16px; }
 }
