@@ -40,6 +40,7 @@ test "the help opens and closes, and keeps the keys to itself" {
   tab.press("l")
   expect tab.is_visible("Why does a soap boat go?")
   expect tab.has_text(css(".help"), "Until its turn, a boat hangs above the water")
+  expect tab.has_text(css(".help"), "Copy to turns another boat into a twin")
   expect tab.texts(css(".help ol:last-of-type strong"))
     == ["My trays", "Lay out", "The allowance", "Try every order", "Copy link"]
   tab.click("Let's sail")

@@ -1,7 +1,7 @@
-import test_tabs { BrowserTab, css, role }
+import test_tabs { BrowserTab, css, role, wait }
 import ../helpers {
   add_dabs, arrivals, choose_level, copy_to, dish, drag_on_mat, forecast, launch_first, open_beside,
-  open_level, race_to_the_end, saved_logbook,
+  open_level, open_on_phone, open_own_lanes, point_on_mat, race_to_the_end, saved_logbook,
 }
 import ../rules/patterns { Pattern }
 
@@ -152,4 +152,76 @@ test "the other two boats are offered, and the sentence goes when anything moves
   }
 
   expect said(tab) == ""
+}
+
+test "a copy ends a stroke that's under way, and one Undo puts back just what it changed" {
+  set_time_limit(120s)
+  tab = open_level(1)
+  add_dabs(tab, "Sunny", 2)
+  for button in ["Add a notch", "Scissors", "Fish", "Bigger"] { tab.click(button) }
+  tab.click(role(:tab, "Coral"))
+  before = saved_logbook(tab).plan_for(:lanes)
+
+  point_on_mat(tab, 8.0, -10.0)
+  tab.pointer_down()
+  point_on_mat(tab, 8.0, 1.0)
+  tab.press_in("Copy to", "enter")
+  tab.press("enter")
+  point_on_mat(tab, 8.0, 12.0)
+  tab.pointer_up()
+  after = saved_logbook(tab).plan_for(:lanes)
+  expect after.designs[1] == after.designs[0] and after.designs[0] != before.designs[0]
+
+  tab.click("Undo")
+  expect saved_logbook(tab).plan_for(:lanes).designs == [after.designs[0]] + before.designs[1..]
+  tab.click("Undo")
+  expect saved_logbook(tab).plan_for(:lanes) == before
+}
+
+test "two tabs copy in one tray, and a menu that's open copies the boat as it is by then" {
+  set_time_limit(120s)
+  tab = open_own_lanes()
+  other = open_beside(tab)
+  tab.click("Copy to")
+  copy_to(other, "Iris")
+  tab.click(role(:menuitem, "Sunny"))
+  expect said(tab) == "Sunny is now a twin of Iris." and other.is_disabled("Undo")
+  for either in [tab, other] { expect dish(either) == "Soap: 5 left, 3 placed" }
+}
+
+test "a finger copies a boat on the narrowest phone, and the scissors stay in hand" {
+  set_time_limit(120s)
+  tab = open_on_phone()
+  for button in ["Scissors", "Dart"] { tab.tap(button) }
+
+  // Scrolling brings Copy to under the same spot, where an instant tap would be a double press.
+  wait(1s)
+  tab.tap("Copy to")
+  expect tab.count(role(:menuitem)) == 2
+  for box in tab.bounding_boxes(role(:menuitem)) + [tab.bounding_box("Copy to")] {
+    expect box.height >= 44.0 and 0.0 <= box.x and box.x + box.width <= 320.0
+  }
+
+  tab.tap(role(:menuitem, "Sunny"))
+  expect said(tab) == "Sunny is now a twin of Coral." and boat_on_mat(tab) == "Coral"
+  expect tab.attribute("Scissors", "aria-pressed") == "true"
+  expect not tab.overflows_horizontally(css("html"))
+  expect shown(tab, "Sunny") == ["Dart", "A center 1 dab"]
+}
+
+test "the keys alone copy a boat, and the focus comes back to Copy to" {
+  set_time_limit(120s)
+  tab = open_level(1)
+  tab.resize(320, 640)
+  for button in ["Scissors", "Dart"] { tab.press_in(button, "enter") }
+  tab.press_in("Bigger", "tab")
+
+  // In the menu, L looks for a name, and doesn't launch.
+  for key in ["enter", "l", "enter"] { tab.press(key) }
+  expect said(tab) == "Sunny is now a twin of Coral." and tab.is_focused("Copy to")
+  for key in ["space", "down", "enter"] { tab.press(key) }
+  expect said(tab) == "Iris is now a twin of Coral." and tab.is_focused("Copy to")
+  tab.press("ctrl+z")
+  expect tab.is_focused("Copy to")
+  expect [shown(tab, "Sunny")[0], shown(tab, "Iris")[0]] == ["Dart", "Skiff"]
 }

@@ -44,6 +44,11 @@ view Help(on.close) {
         "Until its turn, a boat hangs above the water from a balloon, and others can sail beneath it."
       </li>
     </ol>
+    <p>
+      <strong>"Copy to "</strong>
+      "turns another boat into a twin of the one on the mat: hull, notches, soap and all. "
+      "There has to be enough soap for both."
+    </p>
     <OwnTrays/>
     <p>
       <strong>"Try it for real. "</strong>
