@@ -76,6 +76,8 @@ test "the workbench fits a touch screen too, with either tool" {
     expect widths_that_overflow(tab) == []
     expect not ["main", ".side-card", ".order"].any(it => tab.overflows_horizontally(css(it)))
   }
+
+  expect not tab.overflows_horizontally(css(".options label"))
 }
 
 test "laying out and My trays fit any phone, even with the widest name" {

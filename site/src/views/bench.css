@@ -16,7 +16,8 @@
 .segmented { flex: 1; }
 .segmented button { flex: 1; height: 34px; font-weight: 700; }
 
-/* A touch screen's Undo and Redo are wider, and leave the tools less room. */
+/* A touch screen's text is larger, and its wider Undo and Redo leave the tools less room. */
 @media (width < 360px) {
-  .segmented button { padding-inline: 2px; }
+  .forecast, .segmented button { font-size: 0.875rem; }
+  .segmented button { flex: auto; padding-inline: 2px; }
 }

@@ -22,3 +22,9 @@
 
 .options { display: flex; align-items: center; gap: 6px; }
 .options label { margin-inline-end: auto; font-weight: 700; }
+
+/* At a touch screen's larger size, Smaller would cover Fold. */
+@media (width < 360px) {
+  .options label, .options button { font-size: 0.875rem; }
+  .options button { padding-inline: 6px; }
+}
