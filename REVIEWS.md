@@ -43,3 +43,38 @@ The built page was driven in Chromium by mouse, keys and emulated touch. The dra
 - 2,400 drawn races in levels and legal trays: none had a NaN or hit the time limit. In other races, 2,027 boats "Bumped to a stop", and each was at or within 8 mm of something at the time given.
 - Twelve trays, each with ten extra pieces, jagged hulls and 30 dabs: a copy took 0.07 s, Launch 0.4 s and Try every order 1.3 s.
 - Touch screens from 320 to 412 px wide, none of which scrolled sideways, and dark mode. At 320 px, a notch at "173.5° right" pushes the workbench a little past its card.
+
+## 2027-01-08, a second review, of 5e9b978
+
+Two more bugs. The code is as it was in the review above, whose bugs and questions are still open.
+
+### Bugs, worst first
+
+**1. A boat that has "Bumped to a stop" is swept a third of the way across the tray, by a boat that it barely slows.**
+
+- Input: the Kitchen Sink, in fresh water, from the starting fleet. Make Sunny a Fish, with her notch at 25° left and 2 dabs. Give Iris 3 dabs, and launch.
+- Right answer: the boats slide apart, or Iris is slowed by the boat that she's pushing. README.md says that bumps only take energy away, and that boats which overlap slide apart and no further. And the log mustn't leave a boat stopped that goes on at racing speed.
+- What happened: Sunny meets the bottom side, and her last line in the log is "Bumped to a stop, 7.1 s". Iris then comes alongside. Sunny, who has no soap left, goes from 13 to 78 mm a second, and travels 189 mm sideways. Iris keeps to 70 to 73 mm a second, and docks only 0.1 s later than if she had met nothing. The replay leaves the label where Sunny stopped, with no boat under it.
+- It takes only ordinary boats. In 53 of 5,000 drawn races of plain patterns, in Three Lanes, Crossroads and the Kitchen Sink, a boat went over 30 mm at over 30 mm a second after the log had ended its race. The furthest was about 200 mm, with three Skiffs in the Kitchen Sink: Coral at 15° left with 3 dabs, Sunny as she starts, and Iris at 15° left with 5.
+
+**2. Of two links that are opened together, one tray is lost without a word.**
+
+- Input: links to two trays with different names, opened in two tabs of one browser at the same moment, as "Open all" does for a folder of bookmarks. My trays is empty.
+- Right answer: both trays are added, and each tab shows its own. README.md says that opening a link adds its tray, and that one which isn't added gets a sentence.
+- What happened: only one tray was saved, and both tabs showed that one, with no sentence. The lost link had gone from its tab's address, so a reload can't bring it back. That happened in 8 of 8 tries at the same moment, 5 of 8 at 20 ms apart, 3 of 8 at 50 ms, and none of 16 at 100 ms or more. With three links at once, all three tabs showed the same tray.
+
+### For the owner to decide
+
+- **Should the page say "Soap on the left of the stern turns it right" of every hull?** In Three Lanes, make Sunny a Dart, with her notch at 10° left. She ends 25 mm to the right. Press Smaller three times and she ends 13 mm to the left, or 60 mm after five, with that sentence still under the mat. A full-size Dart goes left too, with 2 dabs at 30°. The dotted line does show it.
+- **Is a boat that drifts at 5 to 15 mm a second still "creeping"?** README.md gives 2 or 3. Of the boats that ended "Out of soap" in 3,000 drawn races, half were going at over 5 mm a second when the race was called, and one in ten at over 11. And 38 of those races' 9,000 boats docked on the very track that their forecast said wouldn't dock.
+- **Should the whole mat fit in a short window?** It's 352 px tall. At 683 by 690, the pinned tray leaves 250 px for it. On a phone that's on its side, at 568 by 320, it's taller than the screen, and the tray is out of view.
+
+### What was tried, and held
+
+The built page was driven in Chromium by mouse, keys and emulated touch. The drawn races ran on the rules alone, built as a native program. Both bugs were seen in the page.
+
+- The logs and forecasts of 3,000 races of resized patterns, in all eight levels. No boat that kept to a track that was forecast to dock failed to. Each pattern's steering, at ten sizes and eight angles. In 4,000 trays with a berth in another boat's path, no pair carried each other off.
+- Names with half an emoji, invisible or right-to-left characters, quotes or 24 family emoji: none spoiled the save. A name that's one zero-width space is accepted, and looks blank.
+- Links with 200,000 nested lists, 30,000 ducks, a number of 500,000 digits, a name of 900,000 letters, a query or a trailing period. Each opened or got its sentence within 3 s.
+- Dragging the launch order past its ends, and Launch or Undo while a boat is lifted. Letting go of a stroke off the mat. Double clicks on Launch and Remove. The piece list through Undo and Redo. The shortcuts after their button has gone.
+- No worker, sound or clipboard, and a server that goes down after the page has loaded. The notes were counted, and Mute stops them in mid-race. Memory stayed at about 5 MB through 60 races.
