@@ -367,3 +367,41 @@ test "a hull that's hemmed into a corner starts clear of the ducks, and is soon 
     pose => pieces.course().has_room_for(sailed.boat.body.corners_at(pose))
   )
 }
+
+// Sums up where each boat's bow was at each step, and when each line of its log came.
+fn fingerprint(race: Race) -> Int {
+  var sum = 0
+  for sailed in race.voyages {
+    bows = sailed.track.map(pose => sailed.boat.body.corners_at(pose)[0])
+    for number in bows.flat_map(it => [it.x, it.y]) + story.of(sailed).map(it => it.step) {
+      sum = (sum * 31 + number).floor_mod(1_000_003)
+    }
+  }
+
+  sum
+}
+
+// Saved stars were won in races like these, in which boats meet the sides and ducks, but not each
+// other.
+const recorded_races: List<(Int, Int)> = [
+  (2, 510471), (6, 17004), (14, 263956), (18, 864958), (22, 147983), (26, 99683), (30, 967260),
+  (42, 39733), (46, 178137), (50, 522789), (58, 98900), (66, 798612), (70, 843757), (74, 470454),
+  (78, 50251), (82, 746099), (86, 554702), (94, 759609), (98, 771613), (106, 70817),
+]
+
+test "a race in which no two boats touch goes exactly as it was recorded" {
+  set_time_limit(120s)
+  (seed, recorded) = each(recorded_races)
+  expect fingerprint(raced(drawn_fleet(seed), tray: drawn_layout(seed / 4).course())) == recorded
+}
+
+fn docking_times(race: Race) -> List<Text> {
+  race.voyages.filter_map(it => it.docked_at).map(step => (F64(step) / 30.0).to_fixed(1))
+}
+
+test "boats that keep to their lanes dock at their usual times" {
+  skiffs = [entry(:coral, :skiff, 1), entry(:sunny, :skiff, 3), entry(:iris, :skiff, 2)]
+  expect docking_times(raced(skiffs, tray: Level.lanes.course())) == ["3.6", "7.9", "8.7"]
+  darts = Crew.all.map(name => entry(name, :dart, 3))
+  expect docking_times(raced(darts, tray: Level.sink.course())) == ["5.3", "7.3", "9.3"]
+}
