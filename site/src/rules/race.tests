@@ -405,3 +405,28 @@ test "boats that keep to their lanes dock at their usual times" {
   darts = Crew.all.map(name => entry(name, :dart, 3))
   expect docking_times(raced(darts, tray: Level.sink.course())) == ["5.3", "7.3", "9.3"]
 }
+
+// The furthest that a boat goes in any second after her log has ended her race.
+fn most_covered_after_ending(sailed: Voyage) -> F64 {
+  places = sailed.track[sailed.ending().1 - sailed.launch_step..].map(it => it.position)
+  moves = List.filled_by(places.size - 1, i => places[i].distance_to(places[i + 1]))
+  List.filled_by(moves.size, i => moves[i..min(i + 30, moves.size)].sum()).max() else 0.0
+}
+
+test "a Fish that has bumped to a stop isn't swept along by a Skiff that she doesn't slow" {
+  (tray, iris) = (Level.sink.course(), entry(:iris, :skiff, 3))
+  race =
+    raced([entry(:coral, :skiff, 1), rigged(:sunny, :fish, [(astern + 50, 2)]), iris], tray: tray)
+  expect most_covered_after_ending(race.voyages[1]) < 30.0
+
+  // With nothing in her way, Iris keeps to 70 mm a second here.
+  track = race.voyages[2].track
+  expect track[90].position.distance_to(track[120].position) < 50.0
+}
+
+test "a Skiff that has bumped to a stop isn't swept along the side by another" {
+  (coral, iris) =
+    (rigged(:coral, :skiff, [(astern + 30, 3)]), rigged(:iris, :skiff, [(astern + 30, 5)]))
+  race = raced([coral, entry(:sunny, :skiff, 1), iris], tray: Level.sink.course())
+  expect most_covered_after_ending(race.voyages[0]) < 30.0
+}
