@@ -28,6 +28,19 @@ pub fn drawn_fleet(seed: Int) -> List<Entry> {
   entries
 }
 
+// A fleet such as a player would make: patterns, each with one notch within 30° of the stern.
+pub fn drawn_patterns(seed: Int) -> List<Entry> {
+  var chance = random.new(u64(seed))
+  var entries = Crew.all.map(name => {
+    paper = Pattern.all[chance.below(Pattern.all.size)].hull()
+    notch = Notch { bearing: 300 + chance.below(121), dabs: 1 + chance.below(5) }
+    Entry { crew: name, design: Design { hull: paper, notches: [notch] } }
+  })
+
+  chance.shuffle(edit entries)
+  entries
+}
+
 // A legal layout, in which many of the pieces have been pushed as far as they'll go.
 pub fn drawn_layout(seed: Int) -> Layout {
   var chance = random.new(u64(seed))

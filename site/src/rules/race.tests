@@ -3,7 +3,7 @@ import ./body { Pose }
 import ./course { Leg }
 import ./design { Notch }
 import ./harbor { Harbor }
-import ./helpers { drawn_fleet, drawn_layout }
+import ./helpers { drawn_fleet, drawn_layout, drawn_patterns }
 import ./hull { Hull, Reach, astern }
 import ./layout { Berth, Circle, Layout }
 import ./levels { Level }
@@ -429,4 +429,47 @@ test "a Skiff that has bumped to a stop isn't swept along the side by another" {
     (rigged(:coral, :skiff, [(astern + 30, 3)]), rigged(:iris, :skiff, [(astern + 30, 5)]))
   race = raced([coral, entry(:sunny, :skiff, 1), iris], tray: Level.sink.course())
   expect most_covered_after_ending(race.voyages[0]) < 30.0
+}
+
+test "no boat covers 30 mm in a second once her log has her stopped, stalled or out of soap" {
+  set_time_limit(120s)
+  seed = each(0..400)
+  race = if seed % 4 == 0 {
+    raced(drawn_fleet(seed), tray: drawn_layout(seed).course())
+  } else {
+    raced(drawn_patterns(seed), tray: Level.all[seed / 4 % Level.all.size].course())
+  }
+
+  for sailed in race.voyages {
+    // A boat that never had any soap is left to the pull of the water, which may be strong.
+    if sailed.ending().0 != :no_soap { expect most_covered_after_ending(sailed) < 30.0 }
+  }
+}
+
+test "a boat that lies in another's way is only nudged, whatever their hulls and however they meet" {
+  set_time_limit(120s)
+  var chance = random.new(u64(each(0..150)))
+  (home, across) = (Harbor(500, 40, 30), 135.0 + 90.0 * chance.float())
+  legs = [
+    leg(50, 180, 0, home),
+    leg(200, across, 360.0 * chance.float(), home),
+    leg(50, 50, 0, home),
+  ]
+  (idle, sailing) = (Pattern.all[chance.below(5)], Pattern.all[chance.below(5)])
+  tray = Course { legs }
+  var race = Race { voyages: line_up(tray, [entry(:sunny, idle, 0), entry(:coral, sailing, 4)]) }
+  var surface = tray.starting_water(), carried = 0.0
+  for _ in 0..300 {
+    was = copy race.voyages[0].boat
+    race.advance(tray, edit surface)
+    now = race.voyages[0].boat
+
+    // The other's wake pulls her along too, but that shows in her own speed.
+    carried += max(
+      was.pose.position.distance_to(now.pose.position) - max(was.speed(), now.speed()) / 30.0,
+      0.0,
+    )
+  }
+
+  expect carried < 20.0
 }
