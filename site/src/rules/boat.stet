@@ -86,10 +86,13 @@ pub fn Boat.shed_soap(edit self, edit surface: Water) {
   @steps_afloat += 1
 }
 
-// Sails for one step among the obstacles, and returns whether the boat touched any.
-pub fn Boat.take_step(edit self, surface: Water, tray: Course, other_boats: [Disc]) -> Bool {
+// What a boat touched in one step. Each Int is a position in the `other_boats` that it was given.
+pub data Bumps { is_any: Bool = false, with_boats: List<(Int, Contact)> = [] }
+
+// Sails for one step among the obstacles.
+pub fn Boat.take_step(edit self, surface: Water, tray: Course, other_boats: [Disc]) -> Bumps {
   // A boat that touches nothing does just what `sail` says.
-  claim if not result { identical(self, after_sailing(old self, surface)) }
+  claim if not result.is_any { identical(self, after_sailing(old self, surface)) }
 
   // In even water, not even a bump gets a boat under way.
   claim if surface.is_even() and (old @velocity).is_nil() { @velocity.is_nil() }
@@ -103,16 +106,20 @@ pub fn Boat.take_step(edit self, surface: Water, tray: Course, other_boats: [Dis
 
   start = @pose
   @sail(surface)
-  if @is_docked { return false }
-  has_bumped = @fend_off(tray.obstacles(other_boats))
+  if @is_docked { return Bumps {} }
+
+  // Backing out of one obstacle can push a hull into another, so the ones that never give come
+  // last.
+  with_boats = @fend_off(other_boats.map(it => Obstacle.disc(it)))
+  with_tray = @fend_off(tray.obstacles())
   if tray.has_room_for(@corners()) or not tray.has_room_for(@body.corners_at(start)) {
-    return has_bumped
+    return Bumps { is_any: with_boats.size + with_tray.size > 0, with_boats }
   }
 
   // It's wedged in a gap that's too narrow for it.
   @pose = start
   @velocity = Motion {}
-  true
+  Bumps { is_any: true, with_boats }
 }
 
 // A claim can't call `sail` itself, since that edits the boat.
@@ -183,32 +190,40 @@ pub fn Boat.fender(self) -> Disc {
   Disc { center: @pose.position, radius: (@body.area / math.pi).sqrt() }
 }
 
-// Backs out of each obstacle in turn, and returns whether the boat was in any.
-fn Boat.fend_off(edit self, obstacles: [Obstacle]) -> Bool {
+// Backs out of each obstacle in turn, and returns the position and contact of each that the boat
+// was in.
+fn Boat.fend_off(edit self, obstacles: [Obstacle]) -> List<(Int, Contact)> {
   claim if (old @velocity).is_nil() { @velocity.is_nil() }
-  claim if not result { identical(self, old self) }
+  claim if result.is_empty() { identical(self, old self) }
   claim @is_docked == old @is_docked
 
-  var corners = @corners(), has_bumped = false
-  for obstacle in obstacles {
+  var corners = @corners(), contacts = List<(Int, Contact)>()
+  for i, obstacle in obstacles {
     contact = obstacle.contact(corners, @pose.position) else continue
     @bump(contact)
     corners = @corners()
-    has_bumped = true
+    contacts.push((i, contact))
   }
 
-  has_bumped
+  contacts
 }
 
-// Stops the hull from going further into what it has hit. Wet paper doesn't bounce, so this only
-// ever takes energy away.
 fn Boat.bump(edit self, contact: Contact) {
   claim if (old @velocity).is_nil() { @velocity.is_nil() }
   claim if old @is_docked { identical(self, old self) }
 
   if @is_docked { return }
-  arm = contact.point - @pose.position
+  @stop_against(contact)
   @pose.position += contact.outward * min(contact.depth, longest_shove)
+}
+
+// Stops the hull from going further into what it has hit. Wet paper doesn't bounce, so this only
+// ever takes energy away.
+pub fn Boat.stop_against(edit self, contact: Contact) {
+  claim identical(self, Boat { ..old self, velocity: @velocity })
+  claim if (old @velocity).is_nil() { @velocity.is_nil() }
+
+  arm = contact.point - @pose.position
   closing_speed =
     -(@velocity.linear + arm.quarter_turned() * @velocity.angular).dot(contact.outward)
   if closing_speed <= 0.0 { return }

@@ -137,7 +137,7 @@ test "a boat that's wedged stays where it was, and loses its speed" {
   tray = Course { legs: List.filled(3, course.Leg { berth, harbor: out_of_the_way }), ducks }
   var boat = moving(Hull.uncut(), 0, 0, 0, 0)
   boat.velocity.linear.x = 300.0
-  expect boat.take_step(Water.even(0), tray, [])
+  expect boat.take_step(Water.even(0), tray, []).is_any
   expect boat.pose == berth and boat.velocity == Motion {}
 }
 

@@ -49,10 +49,7 @@ const sides: List<Obstacle> = [
   :side(Vector(0, F64(tray_height)), Vector(0, -1)),
 ]
 
-// Backing out of one obstacle can push a hull into another, so the ones that never give come last.
-pub fn Course.obstacles(self, other_boats: [Disc]) -> List<Obstacle> {
-  other_boats.map(it => Obstacle.disc(it)) + @ducks.map(it => Obstacle.disc(it)) + sides
-}
+pub fn Course.obstacles(self) -> List<Obstacle> { @ducks.map(it => Obstacle.disc(it)) + sides }
 
 // Finds the point of an outline that's deepest in this obstacle, if any is. `center` is the hull's.
 pub fn Obstacle.contact(self, corners: [Spot], center: Vector) -> Contact? {

@@ -123,5 +123,5 @@ test "even an uncut sheet starts clear of the ducks and the tray's sides" {
   tray = each(Level.all).course()
   berth = tray.leg(each(Crew.all)).berth
   corners = body.Body(Hull.uncut()).corners_at(berth)
-  expect tray.obstacles([]).all(it => it.contact(corners, berth.position) is none)
+  expect tray.obstacles().all(it => it.contact(corners, berth.position) is none)
 }

@@ -145,12 +145,11 @@ fn Race.advance(edit self, tray: Course, edit surface: Water) {
     // In dishwater, moving has got none of them under way.
     invariant if is_stuck { @is_becalmed() }
 
-    var others = List<Disc>()
-    for other in 0..afloat {
-      if other != place { others.push(@voyages[other].boat.fender()) }
+    others = List.filled_by(afloat, i => i).filter(it => it != place)
+    fenders = others.map(other => @voyages[other].boat.fender())
+    for (i, contact) in @voyages[place].take_step(surface, tray, fenders) {
+      @voyages[others[i]].feel_bump(contact)
     }
-
-    @voyages[place].take_step(surface, tray, others)
   }
 }
 

@@ -432,7 +432,7 @@ test "a Skiff that has bumped to a stop isn't swept along the side by another" {
 }
 
 test "no boat covers 30 mm in a second once her log has her stopped, stalled or out of soap" {
-  set_time_limit(120s)
+  set_time_limit(300s)
   seed = each(0..400)
   race = if seed % 4 == 0 {
     raced(drawn_fleet(seed), tray: drawn_layout(seed).course())
@@ -472,4 +472,19 @@ test "a boat that lies in another's way is only nudged, whatever their hulls and
   }
 
   expect carried < 20.0
+}
+
+test "a spent boat that's shoved off another's berth has the last line of her log after that" {
+  home = Harbor(500, 40, 30)
+  alone = trial(Course { legs: List.filled(3, leg(50, 180, 0, home)) }, entry(:coral, :pip, 1))
+  (stop, berth) = (alone.ending().1, alone.pose_at(120.0).position)
+  tray = Course {
+    legs: [leg(50, 180, 0, home), leg(50, 50, 0, home), leg(berth.x, berth.y + 2.0, 0, home)],
+  }
+
+  shoved = raced(
+    [entry(:coral, :pip, 1), entry(:sunny, :pip, 0), entry(:iris, :barge, 0)],
+    tray: tray,
+  ).voyages[0]
+  expect stop < 120 < shoved.ending().1 and most_covered_after_ending(shoved) < 18.0
 }

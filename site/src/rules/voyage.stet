@@ -1,7 +1,7 @@
 // The log of one boat's race. Times are in steps from the first launch.
 import ./boat { Boat }
 import ./body { Pose }
-import ./course { Course, Disc }
+import ./course { Contact, Course, Disc }
 import ./crew { Source, sources }
 import ./pull
 import ./spot { Spot }
@@ -44,6 +44,7 @@ pub type Voyage {
   // The last step at which the boat was doing more than drifting.
   last_under_way: Int,
   is_blocked: Bool = false,
+  has_met_a_boat: Bool = false,
 }
   claim @track.size > 0 and identical(@track[@track.size - 1], @boat.pose)
   // The log has a docking just if the boat has docked, and from then on the track is in the harbor.
@@ -74,26 +75,60 @@ pub fn Voyage.new(take vessel: Boat, launch_step: Int) -> Voyage {
 
 pub fn Voyage.shed_soap(edit self, edit surface: Water) { @boat.shed_soap(edit surface) }
 
-// Sails the boat for one step, and logs it.
-pub fn Voyage.take_step(edit self, surface: Water, tray: Course, other_boats: [Disc]) {
+// Sails the boat for one step, and logs it. Returns where it touched any of the other boats.
+pub fn Voyage.take_step(
+  edit self,
+  surface: Water,
+  tray: Course,
+  other_boats: [Disc],
+) -> List<(Int, Contact)> {
   claim identical(@track, old @track + [@boat.pose])
   claim if (old self).keeps_to(tray) { @keeps_to(tray) }
   claim if surface.is_even() and (old @boat.velocity).is_nil() { @boat.velocity.is_nil() }
 
   (step, speed_before) = (@launch_step + @track.size, @boat.speed())
-  has_bumped = @boat.take_step(surface, tray, other_boats)
+  bumps = @boat.take_step(surface, tray, other_boats)
   @track.push(@boat.pose)
+  if not bumps.with_boats.is_empty() { @has_met_a_boat = true }
   if @boat.is_docked {
     @docked_at = @docked_at else step
   } else {
-    @log_progress(step, surface, has_bumped, @boat.speed() - speed_before)
+    @log_progress(step, surface, bumps.is_any, @boat.speed() - speed_before)
   }
+
+  bumps.with_boats
+}
+
+// Another boat's hull has met this one's fender. This hull may be clear of the other's fender, so
+// without this it would sail on, and carry the other along at no cost.
+pub fn Voyage.feel_bump(edit self, theirs: Contact) {
+  claim identical(@track, old @track) and @docked_at == old @docked_at
+  claim if (old @boat.velocity).is_nil() { @boat.velocity.is_nil() }
+
+  if @boat.is_docked { return }
+  @boat.stop_against(Contact { ..theirs, outward: -theirs.outward })
+  if @is_racing(@launch_step + @track.size - 1) { @is_blocked = true }
+}
+
+fn Voyage.is_racing(self, step: Int) -> Bool { @boat.has_soap() or @last_under_way >= step - 1 }
+
+// A shove from another boat moves this one without giving it any speed, so this goes by the track.
+// It looks back a second, but not to before the boat was last under way.
+fn Voyage.has_been_shoved_on(self) -> Bool {
+  if not @has_met_a_boat { return false }
+  from = max(@last_under_way - @launch_step, @track.size - 1 - boat.steps_per_second)
+  var covered = 0.0
+  for i in from + 1..@track.size {
+    covered += @track[i - 1].position.distance_to(@track[i].position)
+  }
+
+  covered >= drifting_speed
 }
 
 fn Voyage.log_progress(edit self, step: Int, surface: Water, has_bumped: Bool, speed_gained: F64) {
   claim identical(@boat, old @boat) and identical(@track, old @track)
 
-  is_under_way = @boat.speed() >= drifting_speed
+  is_under_way = @boat.speed() >= drifting_speed or @has_been_shoved_on()
   if is_under_way {
     @last_under_way = step
     @is_blocked = false
@@ -102,10 +137,9 @@ fn Voyage.log_progress(edit self, step: Int, surface: Water, has_bumped: Bool, s
     }
   }
 
-  is_racing = @boat.has_soap() or @last_under_way >= step - 1
-  if has_bumped and is_racing { @is_blocked = true }
+  if has_bumped and @is_racing(step) { @is_blocked = true }
   is_gathering_way = @boat.speed() + speed_gained * F64(gathering_steps) >= drifting_speed
-  if is_racing and @boat.design.dabs() > 0 {
+  if @is_racing(step) and @boat.design.dabs() > 0 {
     @log_used_water(step, surface, is_under_way or is_gathering_way)
   }
 }

@@ -9,8 +9,10 @@ import ../rules/boat { Boat }
 import ../rules/body { Pose, edges_of }
 import ../rules/crew { Crew }
 import ../rules/helpers as drawn
+import ../rules/hull { astern }
 import ../rules/levels { Level }
 import ../rules/logbook { Logbook }
+import ../rules/patterns { Pattern }
 import ../rules/plan { Plan }
 import ../rules/race
 import ../rules/vector { Vector }
@@ -253,4 +255,23 @@ test "on a phone, a waiting boat's number shows on a balloon, which leaves after
   // Iris is at (55, 300), and its balloon is 50 mm above that.
   expect [0, 117, 135, 117].map(step => has_number_near(tab, step, Vector(55, 250)))
     == [true, true, false, true]
+}
+
+test "a boat that moves on after a bump has her last line, and her label, where she stops for good" {
+  set_time_limit(120s)
+  var fleet = Plan(:level(:sink))
+  fleet.set_hull(:sunny, Pattern.fish.hull())
+  fleet.move_notch(:sunny, 0, astern + 50)
+  for boat in [Crew.sunny, :iris, :iris] { fleet.add_dab(boat, 0) }
+  var saved = Logbook()
+  saved.keep(fleet)
+  tab = open_level(8)
+  tab.store(:local, "logbook", json.encode(saved))
+  race_to_the_end(tab)
+  expect tab.texts(css(".log.boat-sunny button")).last() == "Bumped to a stop 11.0 s"
+
+  // The label is above her, since she's against the bottom side.
+  sunny = race.run(fleet.venue.course(), fleet.entries(), (_, _) => {}).voyages[1]
+  place = sunny.pose_at(330.0).position
+  expect tray_color(tab, place.x, place.y - sunny.boat.body.reach() - 19.0).b < 100
 }
