@@ -488,3 +488,32 @@ test "a spent boat that's shoved off another's berth has the last line of her lo
   ).voyages[0]
   expect stop < 120 < shoved.ending().1 and most_covered_after_ending(shoved) < 18.0
 }
+
+// Its tail reaches 48 mm from its center of mass.
+const fan_with_tail = Hull {
+  reaches: List.filled_by(60, i => if i is 8..=29 | 31..=52 { 70 } else { 320 }),
+}
+
+// How many millimeters a hull is over each side of the tray, or 0 if it isn't.
+fn overhangs(sailed: Voyage, pose: Pose) -> List<F64> {
+  places = sailed.boat.body.outline.map(corner => pose.place(corner))
+  beyond = places.map(it => [-it.x, -it.y, it.x - 540.0, it.y - 360.0])
+  List.filled_by(4, side => max(beyond.map(it => it[side]).max() else 0.0, 0.0))
+}
+
+test "two boats that have docked over a berth don't shove its boat out through the side" {
+  pieces = Layout {
+    berths: [Berth(130, 135, 160), Berth(130, 225, 210), Berth(45, 180, 0)],
+    harbors: [Circle(50, 160, 30), Circle(50, 200, 30), Circle(400, 180, 60)],
+  }
+
+  design = Design { hull: fan_with_tail, notches: [Notch { bearing: astern, dabs: 2 }] }
+  entries = [entry(:coral, :skiff, 2), entry(:sunny, :skiff, 2), Entry { crew: :iris, design }]
+  race = raced(entries, tray: pieces.course())
+  expect flaw_in(pieces) is none and docking_times(race) == ["1.8", "3.8"]
+
+  iris = race.voyages[2]
+  over_the_left = iris.track.map(pose => overhangs(iris, pose)[0])
+  expect over_the_left[0].is_near(2.9, 0.05)
+  expect over_the_left.all(it => it <= 3.4) and over_the_left[2..].all(it => it < 0.01)
+}
