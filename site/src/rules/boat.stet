@@ -104,6 +104,9 @@ pub fn Boat.take_step(edit self, surface: Water, tray: Course, other_boats: [Dis
   // A hull that's inside the tray and out of the ducks stays so, unless its harbor takes it in.
   claim if tray.has_room_for(old @corners()) { @is_docked or tray.has_room_for(@corners()) }
 
+  // One that overhangs a side goes no further out.
+  claim @is_docked or course.is_no_further_out(@corners(), old @corners())
+
   start = @pose
   @sail(surface)
   if @is_docked { return Bumps {} }

@@ -93,6 +93,14 @@ fn is_in_tray(corner: Spot) -> Bool {
     and -give <= corner.y <= tray_height * ticks_per_mm + give
 }
 
+// Whether this outline is no further over any side than the earlier one, or than the paper's give.
+pub fn is_no_further_out(corners: [Spot], earlier: [Spot]) -> Bool {
+  corners.all(corner => (corner.x >= -give or earlier.any(it => it.x <= corner.x))
+    and (corner.y >= -give or earlier.any(it => it.y <= corner.y))
+    and (corner.x <= tray_width * ticks_per_mm + give or earlier.any(it => it.x >= corner.x))
+    and (corner.y <= tray_height * ticks_per_mm + give or earlier.any(it => it.y >= corner.y)))
+}
+
 fn is_clear_of(corners: [Spot], duck: Disc) -> Bool {
   distance = nearest_on_outline(corners, duck.center).distance_to(duck.center)
   distance >= duck.radius - F64(give) / F64(ticks_per_mm)
@@ -113,4 +121,14 @@ test "an outline has room until it's more than half a millimeter into a side or 
   // These edges pass a duck, though both of their corners are far from it.
   edges = [11_950, 11_949].map(x => [Spot { x, y: 5_000 }, Spot { x, y: 20_000 }])
   expect edges.map(edge => tray.has_room_for(edge)) == [true, false]
+}
+
+test "an outline may stay as far over a side as it was, but that's no leave to go over another" {
+  over = [(-300, 0), (0, -300), (54_300, 0), (0, 36_300)].map(((x, y)) => Spot { x, y })
+  further = [(-301, 0), (0, -301), (54_301, 0), (0, 36_301)].map(((x, y)) => Spot { x, y })
+  pressed = [Spot { x: -50, y: -50 }, Spot { x: 54_050, y: 36_050 }]
+  for side, was in over {
+    expect is_no_further_out(pressed, [was]) and not is_no_further_out([further[side]], over)
+    for now in over { expect is_no_further_out([now], [was]) == (now == was) }
+  }
 }

@@ -517,3 +517,31 @@ test "two boats that have docked over a berth don't shove its boat out through t
   expect over_the_left[0].is_near(2.9, 0.05)
   expect over_the_left.all(it => it <= 3.4) and over_the_left[2..].all(it => it < 0.01)
 }
+
+test "whatever boats lie at its berth, a hull goes no further out, and is inside within two steps" {
+  set_time_limit(120s)
+  var chance = random.new(u64(each(0..80)))
+  (x, y, inward) = [
+    (45, 180, 0), (270, 45, 90), (495, 180, 180), (270, 315, 270), (45, 45, 0), (495, 315, 270),
+  ][chance.below(6)]
+  (home, berth) = (Harbor(270, 180, 14), Vector(F64(x), F64(y)))
+  var legs = List.filled_by(2, _ => {
+    place = berth + Vector(30.0 * chance.float() - 15.0, 30.0 * chance.float() - 15.0)
+
+    // Half of them dock where they lie, and then nothing moves them.
+    there = Harbor(place.x.to_int_clamped(), place.y.to_int_clamped(), 40)
+    leg(place.x, place.y, 360.0 * chance.float(), if chance.below(2) == 0 { there } else { home })
+  })
+
+  legs.push(leg(berth.x, berth.y, F64(inward + chance.below(21) - 10), home))
+  design = Design { hull: fan_with_tail, notches: [Notch { bearing: chance.below(720), dabs: 2 }] }
+  idle = [Crew.coral, :sunny].map(name => entry(name, Pattern.all[chance.below(5)], 0))
+  iris = raced(idle + [Entry { crew: :iris, design }], tray: Course { legs }).voyages[2]
+  at_berth = overhangs(iris, iris.track[0])
+  expect at_berth.any(it => it > 2.0)
+  for step, pose in iris.track {
+    for side, over in overhangs(iris, pose) {
+      expect over < 0.51 + if step < 2 { at_berth[side] } else { 0.0 }
+    }
+  }
+}

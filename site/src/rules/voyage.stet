@@ -57,13 +57,15 @@ pub type Voyage {
     @boat.is_same_boat_as(old @boat) and identical(@track[0], old @track[0])
   }
 
-// If the hull started inside the tray and out of the ducks, it stayed so until it docked.
+// Until it docked, the hull went no further over a side than it was at its berth. If it started
+// inside the tray and out of the ducks, it stayed so.
 pub spec fn Voyage.keeps_to(self, tray: Course) -> Bool {
-  if tray.has_room_for(@boat.body.corners_at(@track[0])) {
-    every pose in @track {
-      tray.has_room_for(@boat.body.corners_at(pose))
-        or (@boat.is_docked and identical(pose, @boat.pose))
-    }
+  at_berth = @boat.body.corners_at(@track[0])
+  every pose in @track {
+    corners = @boat.body.corners_at(pose)
+    (@boat.is_docked and identical(pose, @boat.pose))
+      or (course.is_no_further_out(corners, at_berth)
+        and (tray.has_room_for(corners) or not tray.has_room_for(at_berth)))
   }
 }
 
