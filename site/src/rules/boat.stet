@@ -107,15 +107,20 @@ pub fn Boat.take_step(edit self, surface: Water, tray: Course, other_boats: [Dis
   // One that overhangs a side goes no further out.
   claim @is_docked or course.is_no_further_out(@corners(), old @corners())
 
-  start = @pose
+  (start, at_start) = (@pose, @corners())
   @sail(surface)
   if @is_docked { return Bumps {} }
 
+  // A hull that overhangs a side at its berth rides over other boats until it's inside, since two
+  // of them could shove it out faster than the side shoves it back.
+  in_the_way: [Disc] = if at_start.all(course.is_in_tray) { other_boats } else { [] }
+
   // Backing out of one obstacle can push a hull into another, so the ones that never give come
   // last.
-  with_boats = @fend_off(other_boats.map(it => Obstacle.disc(it)))
+  with_boats = @fend_off(in_the_way.map(it => Obstacle.disc(it)))
   with_tray = @fend_off(tray.obstacles())
-  if tray.has_room_for(@corners()) or not tray.has_room_for(@body.corners_at(start)) {
+  if tray.has_room_for(@corners())
+      or (not tray.has_room_for(at_start) and course.is_no_further_out(@corners(), at_start)) {
     return Bumps { is_any: with_boats.size + with_tray.size > 0, with_boats }
   }
 

@@ -88,7 +88,7 @@ pub fn Course.has_room_for(self, corners: [Spot]) -> Bool {
   corners.all(is_in_tray) and @ducks.all(duck => is_clear_of(corners, duck))
 }
 
-fn is_in_tray(corner: Spot) -> Bool {
+pub fn is_in_tray(corner: Spot) -> Bool {
   -give <= corner.x <= tray_width * ticks_per_mm + give
     and -give <= corner.y <= tray_height * ticks_per_mm + give
 }

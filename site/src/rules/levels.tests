@@ -96,8 +96,8 @@ test "every harbor is inside the tray, and clear of the ducks" {
   expect tray.ducks.all(duck => duck.center.distance_to(center) >= duck.radius + radius)
 }
 
-// It also leaves out a boat that starts in a side. A fan with a long tail reaches furthest from its
-// center of mass.
+// Of a boat that starts in a side, it says only that it goes no further. A fan with a long tail
+// reaches furthest from its center of mass.
 test "a hull that overhangs the side at its berth is inside the tray a moment after its launch" {
   var overhangs = 0
   for tail in [0, 15, 30, 45] {
