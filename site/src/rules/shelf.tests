@@ -1,3 +1,4 @@
+import random
 import ./levels { Level }
 
 fn lanes_with(allowance: Int) -> Puzzle { Puzzle(Level.lanes.layout(), allowance) }
@@ -59,4 +60,55 @@ test "a race counts for nothing once its tray has been changed or deleted" {
   trays.keep(shown.fleet)
   trays.record(shown, shown.race.steps)
   expect stars(trays) == [0]
+}
+
+// Each of these can join the character before or after it, and most do so without end: an accent, a
+// joiner, an emoji, a skin tone, a tag, Hangul's three parts, a sign that goes before a number, a
+// Devanagari letter with its virama, and half a flag.
+const joiners: List<Text> = [
+  "e",
+  " ",
+  "\u{301}",
+  "\u{200d}",
+  "👩\u{200d}",
+  "👩",
+  "\u{1f3fd}",
+  "\u{e0067}",
+  "\u{1100}",
+  "\u{1161}",
+  "\u{11a8}",
+  "\u{600}",
+  "\u{915}\u{94d}",
+  "🇳",
+]
+
+fn drawn_name(seed: Int) -> Text {
+  var chance = random.new(u64(seed))
+  runs = List.filled_by(
+    1 + chance.below(4),
+    _ => joiners[chance.below(joiners.size)].repeat([1, 2, 8, 15, 16, 17, 500][chance.below(7)]),
+  )
+  Text(unicode.trim(runs.join("")))
+}
+
+fn is_small(name: Str) -> Bool {
+  sizes = unicode.graphemes(name).list().map(it => it.char_count())
+  1 <= sizes.size <= 24 and sizes.all(it => it <= 16)
+}
+
+test "a name is accepted just if it has up to 24 characters, of up to 16 code points each" {
+  name = drawn_name(each(0..600))
+  expect (name_from(name) is not none) == is_small(name)
+}
+
+test "whatever name a tray was saved with, it's read back with a small one, and nothing else changes" {
+  name = drawn_name(each(0..600))
+  if not 1 <= unicode.grapheme_count(name) <= 24 { return }
+  var trays = Shelf()
+  for _ in 0..2 { _ = add_lanes(edit trays) }
+  var found = json.decode_saved<Shelf>(json.encode(trays).replace("My tray 2", name))
+  kept = found.trays.get(2)?.name else panic("it was lost")
+  expect is_small(kept) and (kept == name) == is_small(name)
+  found.rename(2, "My tray 2")
+  expect found == trays
 }
