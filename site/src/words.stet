@@ -8,7 +8,7 @@ import ./rules/link { BadLink }
 import ./rules/placing { Extra }
 import ./rules/plan { Copying, Plan }
 import ./rules/puzzle { Flaw }
-import ./rules/shelf
+import ./rules/shelf { BadName }
 import ./rules/story { Happening }
 import ./rules/voyage { Voyage }
 
@@ -113,7 +113,12 @@ pub fn advice(sailed: Voyage, stirring: Stirring, docks_alone: Bool) -> Text {
   "Move {name}'s notch to steer it into clear water."
 }
 
-pub const bad_name = "A name needs 1 to {shelf.longest_name} characters."
+pub fn bad_name(fault: BadName) -> Text {
+  match fault {
+    :wrong_length => "A name needs 1 to {shelf.longest_name} characters."
+    :overloaded => "A character in a name can have at most {shelf.most_code_points} parts, such as a letter and its accents."
+  }
+}
 
 pub const shelf_is_full =
   "You have {shelf.most_trays} trays already. Delete one to make room for another."
@@ -175,7 +180,7 @@ pub fn who_docks(docked: [Crew]) -> Text {
 pub fn bad_link(fault: BadLink) -> Text {
   match fault {
     :unreadable => "That link can't be read. It may have been cut short, so ask for it again."
-    :bad_name => "That link's tray breaks a rule. {bad_name}"
+    :bad_name(why) => "That link's tray breaks a rule. {bad_name(why)}"
     :illegal(flaw) => "That link's tray breaks a rule. {refusal(flaw)}"
   }
 }

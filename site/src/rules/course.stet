@@ -95,10 +95,12 @@ pub fn is_in_tray(corner: Spot) -> Bool {
 
 // Whether this outline is no further over any side than the earlier one, or than the paper's give.
 pub fn is_no_further_out(corners: [Spot], earlier: [Spot]) -> Bool {
-  corners.all(corner => (corner.x >= -give or earlier.any(it => it.x <= corner.x))
-    and (corner.y >= -give or earlier.any(it => it.y <= corner.y))
-    and (corner.x <= tray_width * ticks_per_mm + give or earlier.any(it => it.x >= corner.x))
-    and (corner.y <= tray_height * ticks_per_mm + give or earlier.any(it => it.y >= corner.y)))
+  corners.all(
+    corner => (corner.x >= -give or earlier.any(it => it.x <= corner.x))
+      and (corner.y >= -give or earlier.any(it => it.y <= corner.y))
+      and (corner.x <= tray_width * ticks_per_mm + give or earlier.any(it => it.x >= corner.x))
+      and (corner.y <= tray_height * ticks_per_mm + give or earlier.any(it => it.y >= corner.y))
+  )
 }
 
 fn is_clear_of(corners: [Spot], duck: Disc) -> Bool {

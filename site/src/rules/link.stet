@@ -3,7 +3,7 @@ import codec
 import json { Json }
 import ./layout { Layout }
 import ./puzzle { Flaw, Puzzle }
-import ./shelf { Name, name_from }
+import ./shelf { BadName, LegalName, Name, name_from }
 
 const prefix = "tray="
 
@@ -11,7 +11,7 @@ const prefix = "tray="
 data Sent { name: Text, layout: Layout, allowance: Int }
 Sent is Json { is_saved = true }
 
-pub type BadLink = unreadable | bad_name | illegal(Flaw)
+pub type BadLink = unreadable | bad_name(BadName) | illegal(Flaw)
 
 pub fn write(name: Name, set: Puzzle) -> Text {
   fragment_of(Sent { name, layout: set.layout, allowance: set.allowance })
@@ -19,9 +19,9 @@ pub fn write(name: Name, set: Puzzle) -> Text {
 
 fn fragment_of(sent: Sent) -> Text { prefix + codec.base64_url(json.encode(sent)) }
 
-pub fn read(fragment: Str) -> (Name, Puzzle) fails BadLink {
+pub fn read(fragment: Str) -> (LegalName, Puzzle) fails BadLink {
   sent = sent_in(fragment) else fail BadLink.unreadable
-  name = name_from(sent.name) else fail BadLink.bad_name
+  name = name_from(sent.name) catch fault { fail BadLink.bad_name(fault) }
   set = Puzzle(sent.layout, sent.allowance) catch flaw { fail BadLink.illegal(flaw) }
   (name, set)
 }

@@ -19,7 +19,9 @@ test "a link that's illegal says why" {
     :duck_in_harbor(0, :coral)
   )
   expect read(fragment_of(Sent { ..sent, allowance: 31 })) fails BadLink.illegal(:bad_allowance)
-  expect read(fragment_of(Sent { ..sent, name: each(" ", "x".repeat(25)) })) fails BadLink.bad_name
+  expect read(fragment_of(Sent { ..sent, name: each(" ", "x".repeat(25)) })) fails BadLink.bad_name(
+    :wrong_length
+  )
 }
 
 test "no numbers in a link can break the page" (piece: u8, measure: u8, number: Int) {

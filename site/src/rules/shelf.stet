@@ -9,11 +9,33 @@ import ./venue { Venue }
 
 pub const most_trays = 12
 pub const longest_name = 24
+pub const most_code_points = 16
 
-// A character is what a reader would count as one, even if it's a flag or has an accent.
+// A character is what a reader would count as one, even if it's a flag or has an accent. A save may
+// be from before a character's size was limited, so it's read with `Shelf.from_saved`.
 pub type Name = Text where 1 <= unicode.grapheme_count(it) <= longest_name
 
-pub fn name_from(typed: Str) -> Name? { Name.of(Text(unicode.trim(typed))) }
+// A browser takes minutes to draw a letter with enough accents.
+pub type LegalName = Name where not is_overloaded(it)
+
+fn is_overloaded(name: Str) -> Bool {
+  unicode.graphemes(name).list().any(it => it.char_count() > most_code_points)
+}
+
+pub type BadName = wrong_length | overloaded
+
+pub fn name_from(typed: Str) -> LegalName fails BadName {
+  trimmed = Text(unicode.trim(typed))
+  if is_overloaded(trimmed) { fail BadName.overloaded }
+  LegalName.of(trimmed) else fail BadName.wrong_length
+}
+
+// Cuts each character down to the limit. What's left of one may join the next, and be too large
+// again.
+fn lightened(name: Name) -> LegalName {
+  kept = unicode.graphemes(name).list().map(it => it.first_chars(most_code_points)).join("")
+  LegalName.of(name) else LegalName.of(kept) else LegalName("My tray")
+}
 
 pub data OwnTray { name: Name, puzzle: Puzzle, fleet: Fleet, best: Score? = none }
 
@@ -37,6 +59,25 @@ pub type Version { pub readonly fleet: Plan, best: Score? = none }
 
 pub fn Shelf.new() -> Shelf { Shelf {} }
 
+pub fn Shelf.from_saved(text: Str) -> Shelf? {
+  var found = try json.try_decode<Shelf>(text)
+  found.lighten_names()
+  found
+}
+
+fn Shelf.lighten_names(edit self) {
+  claim every _, tray in @trays { not is_overloaded(tray.name) }
+
+  // Every tray is kept, and only a name that's overloaded changes.
+  claim every id, was in old @trays {
+    @trays.get(id) is some(tray)
+      and tray == OwnTray { ..was, name: tray.name }
+      and (tray.name == was.name or is_overloaded(was.name))
+  }
+
+  for _, edit tray in @trays { tray.name = lightened(tray.name) }
+}
+
 // This is none for a level, and for a puzzle that its tray no longer has.
 pub fn Shelf.best(self, place: Venue) -> Score? {
   :own(id, set) = place else return none
@@ -56,7 +97,7 @@ spec fn Shelf.differs_only_in(self, id: Int, before: Shelf) -> Bool {
 }
 
 // Adds a tray with the starting fleet and no stars, and returns its id, unless the shelf is full.
-pub fn Shelf.add(edit self, name: Name, set: Puzzle) -> Int? {
+pub fn Shelf.add(edit self, name: LegalName, set: Puzzle) -> Int? {
   claim (result is none) == (old @trays.size == 12)
   claim if result is some(id) {
     id >= old @next_id
@@ -74,7 +115,7 @@ pub fn Shelf.add(edit self, name: Name, set: Puzzle) -> Int? {
 }
 
 // Returns the id of the tray that has this name and puzzle, which is added if there's none.
-pub fn Shelf.receive(edit self, name: Name, set: Puzzle) -> Int? {
+pub fn Shelf.receive(edit self, name: LegalName, set: Puzzle) -> Int? {
   spec is_known = any _, tray in old @trays { tray.name == name and tray.puzzle == set }
   claim (result is none) == (not is_known and old @trays.size == 12)
   claim if is_known or result is none { identical(self, old self) }
@@ -91,13 +132,13 @@ pub fn Shelf.receive(edit self, name: Name, set: Puzzle) -> Int? {
   @add(name, set)
 }
 
-pub fn Shelf.unused_name(self) -> Name {
+pub fn Shelf.unused_name(self) -> LegalName {
   var number = 1
   while @trays.any((_, tray) => tray.name == "My tray {number}") { number += 1 }
-  Name("My tray {number}")
+  LegalName("My tray {number}")
 }
 
-pub fn Shelf.rename(edit self, id: Int, name: Name) {
+pub fn Shelf.rename(edit self, id: Int, name: LegalName) {
   claim @trays.get(id) == (old @trays).get(id).map(tray => OwnTray { ..tray, name })
   claim @differs_only_in(id, old self)
 

@@ -12,9 +12,10 @@ fn stars(trays: Shelf) -> List<Int> { trays.trays.values().map(tray => tray.best
 
 test "a name has 1 to 24 characters, once it's trimmed" {
   expect name_from(" \u{a0}Take Turns\u{3000}") == "Take Turns"
-  expect name_from(each("", " \u{a0} ")) is none
+  expect name_from(each("", " \u{a0} ")) fails BadName.wrong_length
   letter = each("x", "e\u{308}", "🦆", "🇳🇴")
-  expect name_from(" {letter.repeat(24)} ") is not none and name_from(letter.repeat(25)) is none
+  expect name_from(" {letter.repeat(24)} ") == letter.repeat(24)
+  expect name_from(letter.repeat(25)) fails BadName.wrong_length
 }
 
 test "the shelf holds twelve trays, in the order that they came" {
@@ -98,7 +99,7 @@ fn is_small(name: Str) -> Bool {
 
 test "a name is accepted just if it has up to 24 characters, of up to 16 code points each" {
   name = drawn_name(each(0..600))
-  expect (name_from(name) is not none) == is_small(name)
+  if is_small(name) { expect name_from(name) == name } else { expect name_from(name) fails BadName }
 }
 
 test "whatever name a tray was saved with, it's read back with a small one, and nothing else changes" {
@@ -106,7 +107,7 @@ test "whatever name a tray was saved with, it's read back with a small one, and 
   if not 1 <= unicode.grapheme_count(name) <= 24 { return }
   var trays = Shelf()
   for _ in 0..2 { _ = add_lanes(edit trays) }
-  var found = json.decode_saved<Shelf>(json.encode(trays).replace("My tray 2", name))
+  var found = Shelf.from_saved(json.encode(trays).replace("My tray 2", name)) else panic("unread")
   kept = found.trays.get(2)?.name else panic("it was lost")
   expect is_small(kept) and (kept == name) == is_small(name)
   found.rename(2, "My tray 2")

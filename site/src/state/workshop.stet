@@ -8,7 +8,7 @@ import ../rules/logbook { Logbook, Score }
 import ../rules/plan { Copying, Plan }
 import ../rules/puzzle { Puzzle }
 import ../rules/recording { Recording }
-import ../rules/shelf { Name, Shelf, Version }
+import ../rules/shelf { LegalName, Shelf, Version }
 import ../rules/vector { Vector }
 
 pub type Tool = soap | scissors
@@ -25,7 +25,9 @@ pub const keyboard = -1
 live saved = storage.slot("logbook", Logbook(), on.outside_change: follow_other_tab())
 
 // The trays are kept apart, so that a page from before there were any can't save over them.
-live saved_trays = storage.slot("trays", Shelf(), on.outside_change: follow_other_tab())
+live saved_trays =
+  storage.slot("trays", Shelf(), from_text: Shelf.from_saved, on.outside_change: follow_other_tab())
+
 live last_level = storage.slot("level", Text(""))
 
 pub var fleet = saved_plan(@last_level.value) else @saved.value.plan_for(:lanes)
@@ -85,11 +87,11 @@ pub fn copy_to_new_tray() -> Int? {
   @saved_trays.change(it => it.add(it.unused_name(), set))
 }
 
-pub fn receive_tray(name: Name, set: Puzzle) -> Int? {
+pub fn receive_tray(name: LegalName, set: Puzzle) -> Int? {
   @saved_trays.change(it => it.receive(name, set))
 }
 
-pub fn rename_tray(id: Int, name: Name) { @saved_trays.change(it => it.rename(id, name)) }
+pub fn rename_tray(id: Int, name: LegalName) { @saved_trays.change(it => it.rename(id, name)) }
 
 pub fn delete_tray(id: Int) {
   @saved_trays.change(it => it.delete(id))

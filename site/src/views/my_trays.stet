@@ -1,7 +1,7 @@
 // The list of the players' own trays.
 import icons { Icon }
 import widgets/dialog
-import ../rules/shelf { OwnTray, most_trays, name_from }
+import ../rules/shelf { BadName, OwnTray, most_trays, name_from }
 import ../state/playback
 import ../state/workshop
 import ../words
@@ -111,11 +111,11 @@ fn ask_to_delete(id: Int, name: Str) {
 
 view NameForm(id: Int, present: Str, on.close) {
   var typed = Text(present)
-  var was_refused = false
+  var refusal: BadName? = none
 
   fn save() {
-    name = name_from(@typed) else {
-      @was_refused = true
+    name = name_from(@typed) catch fault {
+      @refusal = fault
       return
     }
 
@@ -127,8 +127,8 @@ view NameForm(id: Int, present: Str, on.close) {
     <input aria-label="Name" autofocus autocomplete="off" value={edit @typed}/>
     <button class="primary">"Save"</button>
     <button type="button" on.click={on.close()}>"Cancel"</button>
-    if @was_refused {
-      <p role="alert">{words.bad_name}</p>
+    if @refusal is some(fault) {
+      <p role="alert">{words.bad_name(fault)}</p>
     }
   </form>
 }
