@@ -113,6 +113,14 @@ try {
     await openAtOnce(0, ["One", "One"])
     await openAtOnce(11, ["One", "Two"])
   }
+
+  // Any few links, new, repeated or there already, with room for all, some or none of them.
+  let seed = 1
+  const below = limit => (seed = (seed * 48271) % 2147483647) % limit
+  for (let round = 0; round < 10; round++) {
+    const names = Array.from({ length: 2 + below(4) }, () => ["A", "B", "C", "D", "Old 1"][below(5)])
+    await openAtOnce([1, 2, 9, 10, 11, 12][below(6)], names, [0, 0, 5, 20, 50][below(5)])
+  }
 } finally {
   server.close().closeAllConnections()
   send("Browser.close")
