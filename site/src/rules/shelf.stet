@@ -78,6 +78,9 @@ fn Shelf.lighten_names(edit self) {
   for _, edit tray in @trays { tray.name = lightened(tray.name) }
 }
 
+// This counts the deleted ones too, so it never goes down.
+pub fn Shelf.ever_added(self) -> Int { @next_id - 1 }
+
 // This is none for a level, and for a puzzle that its tray no longer has.
 pub fn Shelf.best(self, place: Venue) -> Score? {
   :own(id, set) = place else return none

@@ -5,6 +5,7 @@ import ../rules/link
 import ../words
 import ./drafting
 import ./playback
+import ./turns
 import ./workshop
 
 // The clipboard is behind a port, so that a test can have it refuse.
@@ -57,18 +58,24 @@ fn own_path() -> Text { Text(router.url.cut('#').0) }
 task receive {
   restart on router.fragment()
 
-  arrived = router.fragment()
-  if arrived.is_empty() { return }
-  open(arrived)
-
-  // Left in the address, it would be opened again at each reload.
-  router.replace(Href.on_this_site(own_path()) else "/")
+  if not router.fragment().is_empty() { open(router.fragment()) }
 }
 
-fn open(arrived: Str) {
-  (name, set) = link.read(arrived) catch fault { return workshop.set_notice(words.bad_link(fault)) }
-  id = workshop.receive_tray(name, set)
-    else return workshop.set_notice("That link's tray wasn't added. {words.shelf_is_full}")
+action open(arrived: Text) {
+  queue if running
 
-  playback.leave_for_own(id)
+  await show_tray_in(arrived)
+
+  // Left in the address, it would be opened again at each reload.
+  if router.fragment() == arrived { router.replace(Href.on_this_site(own_path()) else "/") }
+}
+
+fn show_tray_in(arrived: Str) {
+  (name, set) = link.read(arrived) catch fault { return workshop.set_notice(words.bad_link(fault)) }
+  await turns.take_turn(() => {
+    id = workshop.receive_tray(name, set)
+      else return workshop.set_notice("That link's tray wasn't added. {words.shelf_is_full}")
+
+    playback.leave_for_own(id)
+  })
 }

@@ -1,6 +1,6 @@
 import codec
 import json
-import test_tabs { BrowserTab, css, open_blank_tab, open_tab }
+import test_tabs { BrowserTab, css, open_blank_tab, open_tab, wait }
 import ../helpers {
   add_dabs, arrivals, delete_tray, dish, enter, launch_first, lay_out_take_turns, my_trays,
   open_level, open_own_lanes, race_to_the_end, rename_tray, stars_shown, title,
@@ -118,6 +118,16 @@ test "with twelve trays, a new link is refused until one is deleted, but an old 
   delete_tray(tab, "Sent 2")
   tab.visit(link_with("Sent 13"))
   expect title(tab) == "Sent 13" and my_trays(tab).size == 12
+}
+
+test "a link waits only a moment for a tray that was saved and has since been cleared away" {
+  set_time_limit(120s)
+  tab = open_level(1)
+  for name in ["One", "Two"] { tab.visit(link_with(name)) }
+  tab.store(:local, "trays", none)
+  tab.visit(link_with("Three"))
+  wait(2.1s)
+  expect title(tab) == "Three" and my_trays(tab) == [("Three", 0)] and tab.address() == "/"
 }
 
 fn accented(count: Int) -> Text { "e" + "\u{301}".repeat(count) }
