@@ -195,3 +195,28 @@ test "nor does it if the racing tab never hears of the change" {
   tab.type("Piece", "Iris's harbor")
   expect numbers(tab) == ["371", "300", "52"] and stars_shown(tab) == 0
 }
+
+fn is_racing(tab: BrowserTab) -> Bool { tab.is_visible("And they're off!") }
+
+test "a press of Launch that refuses a typed number, or takes dabs, says so and doesn't launch" {
+  set_time_limit(120s)
+  tab = open_won_lanes()
+  tab.type("Across (x)", "10")
+  tab.click("Launch!")
+  expect not is_racing(tab) and stars_shown(tab) == 3 and tab.value("Across (x)") == "55"
+  expect remark(tab) == "Coral's berth has to be at least 45 mm from each side."
+
+  tab.type("Allowance", "3")
+  tab.click("Launch!")
+  expect not is_racing(tab)
+  expect remark(tab) == "Took 2 dabs from Iris's notch A and 1 dab from Sunny's notch A."
+  tab.click("Launch!")
+  expect is_racing(tab)
+
+  tab.click("Lay out")
+  tab.type("Across (x)", "60")
+  tab.click("Launch!")
+  expect is_racing(tab)
+  tab.click("Lay out")
+  expect numbers(tab) == ["60", "60", "0"]
+}
