@@ -1,7 +1,7 @@
 import test_tabs { BrowserTab, css, role, wait }
 import ../helpers {
   add_dabs, dish, enter, forecast, launch_first, make_tray, my_trays, numbers, open_beside,
-  open_level, open_own_lanes, race_to_the_end, remark, stars_shown,
+  open_level, open_on_phone, open_own_lanes, race_to_the_end, remark, stars_shown,
 }
 
 with test_tabs
@@ -219,4 +219,51 @@ test "a press of Launch that refuses a typed number, or takes dabs, says so and 
   expect is_racing(tab)
   tab.click("Lay out")
   expect numbers(tab) == ["60", "60", "0"]
+}
+
+// What Lay out shows of the tray and its fleet.
+fn drafted(tab: BrowserTab) -> List<Text> { numbers(tab) + [tab.value("Allowance"), dish(tab)] }
+
+test "whatever is typed, a press that would close Lay out says and does just what Enter would" {
+  set_time_limit(240s)
+  (button, is_touched) =
+    each(("Launch!", false), ("Launch!", true), ("Play", false), ("Play", true))
+  tab = if is_touched { open_on_phone() } else { open_level(1) }
+  make_tray(tab)
+  tab.click("Play")
+  add_dabs(tab, "Coral", 2)
+  tab.click("Lay out")
+  hint = remark(tab)
+  for (field, typed) in [
+    ("Across (x)", "44"), ("Down (y)", "70"), ("Heading", ""), ("Heading", "0"),
+    ("Allowance", "31"), ("Allowance", "5"), ("Allowance", "4"),
+  ] {
+    before = drafted(tab)
+    tab.type(field, typed)
+    tab.press("enter")
+    (said, entered) = ([remark(tab)].filter(it => it != hint), drafted(tab))
+    if entered != before { tab.click("Undo") }
+
+    tab.type(field, typed)
+    if is_touched { tab.tap(button) } else { tab.click(button) }
+    expect tab.texts(css(".remark, .notice")) == said
+    expect is_racing(tab) == (button == "Launch!" and said.is_empty())
+    if tab.is_visible("Dismiss") { tab.click("Dismiss") }
+    tab.click("Lay out")
+    expect drafted(tab) == entered
+  }
+}
+
+test "a sentence that came before the press doesn't hold up a launch" {
+  set_time_limit(120s)
+  tab = open_level(1)
+  make_tray(tab)
+  for key in ["enter", "tab"] {
+    tab.type("Across (x)", "10")
+    tab.press(key)
+    expect remark(tab) == "Coral's berth has to be at least 45 mm from each side."
+    tab.click("Launch!")
+    expect is_racing(tab)
+    tab.click("Lay out")
+  }
 }
