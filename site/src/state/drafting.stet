@@ -92,6 +92,17 @@ pub fn finish_typing() {
   set_number(field, typed.trim().to_int() else return refuse("That has to be a whole number."))
 }
 
+// The same, for a press that's about to close Lay out. Returns the sentence that the number got, if
+// it was refused or took dabs. The button mustn't take the focus on its way down, or the number
+// would have counted already, as its field was left.
+pub fn finish_typing_aloud() -> Text? {
+  if not @is_typing { return none }
+  @latest_remark = none
+  finish_typing()
+  (_, said) = try @latest_remark
+  said.text
+}
+
 pub fn step_by(field: Field, amount: Int) {
   finish_typing()
   set_number(field, number_in(field, @settled) + amount)

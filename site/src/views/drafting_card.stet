@@ -101,7 +101,12 @@ fn key_in_field(event: KeyEvent) {
 pub view DraftingRemark() {
   hint = "Drag any piece. The white knob {if drafting.picked is :berth(_) { "turns" } else { "resizes" }} {words.piece_name(drafting.picked)}."
 
-  <p class="remark" class.refusal={drafting.remark?.is_refusal else false} role="status">
+  <p
+    id="remark"
+    class="remark"
+    class.refusal={drafting.remark?.is_refusal else false}
+    role="status"
+  >
     {drafting.remark?.text else hint}
   </p>
 }

@@ -267,3 +267,18 @@ test "a sentence that came before the press doesn't hold up a launch" {
     tab.click("Lay out")
   }
 }
+
+test "the sentence that holds up a launch is in view, whatever the window's shape" {
+  set_time_limit(120s)
+  tab = open_level(1)
+  make_tray(tab)
+  for (width, height) in [(1280, 800), (360, 640), (700, 400)] {
+    tab.resize(width, height)
+    tab.type("Allowance", "31")
+    tab.click("Launch!")
+    wait(1s)
+    said = tab.bounding_box(css(".remark"))
+    expect 0.0 <= said.y <= F64(height) - said.height + 1.0 and tab.is_focused("Launch!")
+    if height > 400 { expect tab.bounding_box("Launch!").y < F64(height) }
+  }
+}

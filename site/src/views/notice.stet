@@ -1,7 +1,7 @@
 import icons { Icon }
 import ../state/workshop
 
-// News that didn't come from a press on this page.
+// News that has nothing on the page to stand beside.
 pub view Notice() {
   <div role="alert">
     if workshop.notice is some(news) {

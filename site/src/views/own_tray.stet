@@ -14,7 +14,12 @@ pub view OwnBriefing() {
       <Stars count={workshop.best?.docked else 0}/>
     </div>
     <div class="segmented" role="group" aria-label="What to do">
-      <button aria-pressed={not drafting.is_on} on.click={drafting.stop()}>
+      <button
+        id="play"
+        aria-pressed={not drafting.is_on}
+        on.mousedown={if drafting.is_typing { event.prevent_default() }}
+        on.click={play()}
+      >
         <Icon name={icons.sailboat}/>"Play"
       </button>
       <button aria-pressed={drafting.is_on} on.click={playback.leave_to_lay_out()}>
@@ -27,6 +32,12 @@ pub view OwnBriefing() {
     </button>
   </div>
   if links.was_refused { <LinkAsText/> }
+}
+
+fn play() {
+  if drafting.finish_typing_aloud() is some(said) { workshop.set_notice(said) }
+  drafting.stop()
+  Window.focus("play")
 }
 
 view LinkAsText() {

@@ -3,6 +3,7 @@ import icons { Icon }
 import extra/sortable { Sortable }
 import ../rules/crew { Crew }
 import ../rules/race { seconds_between_launches }
+import ../state/drafting
 import ../state/playback
 import ../state/workshop
 import ./dish { SoapDish }
@@ -27,7 +28,12 @@ pub view Slipway() {
     </Sortable>
   </section>
   <SoapDish/>
-  <button id="launch" class="go" on.click={playback.launch()}>
+  <button
+    id="launch"
+    class="go"
+    on.mousedown={if drafting.is_typing { event.prevent_default() }}
+    on.click={playback.launch()}
+  >
     <Icon name={icons.sailboat}/>"Launch!"
   </button>
 }
