@@ -17,6 +17,9 @@ const server = createServer((request, response) => {
     response.writeHead(error ? 404 : 200, { "content-type": types[extname(path)] ?? "" }).end(body)
   })
 })
+
+// Only Chromium keeps this script running, so it fails at once if that dies.
+server.on("connection", socket => socket.unref()).unref()
 await once(server.listen(0, "127.0.0.1"), "listening")
 const site = `http://127.0.0.1:${server.address().port}/`
 
@@ -82,7 +85,7 @@ async function openAtOnce(traysBefore, names, gap = 0) {
     await shownIn(first)
   }
 
-  await first("Page.navigate", { url: "about:blank" })
+  first("Page.close")
   const tabs = await Promise.all(names.map(() => openTab(browserContextId)))
   await Promise.all(tabs.map(async (tab, i) => {
     await sleep(i * gap)
@@ -93,8 +96,9 @@ async function openAtOnce(traysBefore, names, gap = 0) {
   // A tab that's going to lose its tray does so when it hears of another's save.
   await sleep(300)
   const shown = await Promise.all(tabs.map(shownIn))
-  await first("Page.navigate", { url: site })
-  const { saved } = await shownIn(first)
+  const last = await openTab(browserContextId)
+  await last("Page.navigate", { url: site })
+  const { saved } = await shownIn(last)
   await send("Target.disposeBrowserContext", { browserContextId })
 
   const seen = JSON.stringify({ traysBefore, names, gap, shown, saved })
@@ -122,7 +126,6 @@ try {
     await openAtOnce([1, 2, 9, 10, 11, 12][below(6)], names, [0, 0, 5, 20, 50][below(5)])
   }
 } finally {
-  server.close().closeAllConnections()
   send("Browser.close")
   await once(chromium, "exit")
   rmSync(profile, { recursive: true, force: true, maxRetries: 5 })
