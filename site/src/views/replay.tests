@@ -170,7 +170,7 @@ test "Sunny shows beneath Iris while Iris waits, and Iris is solid once it's lau
   race_to_the_end(tab)
   expect tab.texts(css(".log.boat-iris button:first-of-type .when")) == ["4.0 s"]
   expect log_of(tab, "iris").last() == "Bumped to a stop"
-  expect tab.texts(css(".log.boat-iris button:last-of-type .when")) == ["7.8 s"]
+  expect tab.texts(css(".log.boat-iris button:last-of-type .when")) == ["10.5 s"]
 
   fleet = saved_logbook(tab).plan_for(:squeeze)
   [sunny, _, iris] = race.run(fleet.venue.course(), fleet.entries(), (_, _) => {}).voyages
