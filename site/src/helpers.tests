@@ -2,6 +2,7 @@
 import json
 import test_tabs { BrowserTab, TestColor, css, open_blank_tab, open_tab, role, wait }
 import ./rules/logbook { Logbook }
+import ./rules/plan { Plan }
 
 pub fn open_level(number: Int) -> BrowserTab {
   tab = open_tab("/")
@@ -98,6 +99,17 @@ pub fn open_crossroads() -> BrowserTab {
   add_dabs(tab, "Coral", 1)
   add_dabs(tab, "Sunny", 1)
   add_dabs(tab, "Iris", 2)
+  tab
+}
+
+// Opens a level with this plan saved for it.
+pub fn open_planned(plan: Plan) -> BrowserTab {
+  :level(level) = plan.venue else panic("that plan is for a tray")
+  var book = Logbook()
+  book.keep(plan)
+  tab = open_level(Int(level) + 1)
+  tab.store(:local, "logbook", json.encode(book))
+  tab.reload()
   tab
 }
 

@@ -154,6 +154,18 @@ test "the other two boats are offered, and the sentence goes when anything moves
   expect said(tab) == ""
 }
 
+test "the sentence goes at Undo, and stays away at Redo" {
+  set_time_limit(120s)
+  tab = open_level(1)
+  add_dabs(tab, "Coral", 1)
+  copy_to(tab, "Iris")
+  expect said(tab) == "Iris is now a twin of Coral."
+  tab.click("Undo")
+  expect said(tab) == ""
+  tab.click("Redo")
+  expect said(tab) == "" and dish(tab) == "Soap: 3 left, 5 placed"
+}
+
 test "a copy ends a stroke that's under way, and one Undo puts back just what it changed" {
   set_time_limit(120s)
   tab = open_level(1)

@@ -137,6 +137,20 @@ test "a berth turns by its buttons, or to any number of degrees" {
   expect numbers(tab) == ["55", "60", "345"]
 }
 
+test "a field's + counts what's being typed there first, as a step of its own" {
+  set_time_limit(120s)
+  tab = open_level(1)
+  make_tray(tab)
+  tab.type("Across (x)", "10")
+  tab.click("Across (x): more")
+  expect tab.value("Across (x)") == "60" and tab.count(css(".refusal")) == 0
+  tab.type("Across (x)", "70")
+  tab.click("Across (x): more")
+  expect tab.value("Across (x)") == "75"
+  tab.click("Undo")
+  expect tab.value("Across (x)") == "70"
+}
+
 fn dabs_on(tab: BrowserTab) -> List<List<Text>> {
   tab.click("Play")
   dabs = ["Coral", "Sunny", "Iris"].map(boat => {
@@ -167,6 +181,20 @@ test "a lower allowance takes dabs from the last boat, and Undo gives them back"
   for _ in 0..3 { tab.click("Undo") }
   expect tab.value("Allowance") == "8"
   expect dabs_on(tab) == [["2 dabs", "1 dab"], ["3 dabs"], ["2 dabs"]]
+}
+
+test "the sentence about the dabs that were taken goes at Undo, and comes back at Redo" {
+  set_time_limit(120s)
+  tab = open_own_lanes()
+  tab.click("Lay out")
+  hint = remark(tab)
+  took = "Took 2 dabs from Iris's notch A and 1 dab from Sunny's notch A."
+  enter(tab, "Allowance", 3)
+  expect remark(tab) == took
+  tab.click("Undo")
+  expect remark(tab) == hint
+  tab.click("Redo")
+  expect remark(tab) == took
 }
 
 test "a tray that's changed in another tab gets no star from a race that had begun" {

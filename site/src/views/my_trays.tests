@@ -76,6 +76,21 @@ test "a name that's blank or too long is refused, and a tray is only deleted aft
   expect title(tab) == "Three Lanes" and tab.has_text(css(".shelf"), "You have no trays yet.")
 }
 
+test "pressing the open level's tab keeps Undo, but picking the open tray starts it afresh" {
+  set_time_limit(120s)
+  tab = open_level(1)
+  add_dabs(tab, "Coral", 1)
+  choose_level(tab, 1)
+  expect tab.is_enabled("Undo")
+
+  make_tray(tab)
+  tab.click("Add a duck")
+  expect tab.is_enabled("Undo")
+  tab.click("My trays")
+  tab.click(css(".shelf .open"))
+  expect tab.is_disabled("Undo") and tab.attribute("Play", "aria-pressed") == "true"
+}
+
 test "the keyboard can get back to the levels from a tray" {
   set_time_limit(120s)
   tab = open_level(3)

@@ -1,7 +1,7 @@
 import test_tabs { BrowserTab, becomes_true, css, role, wait }
 import ../helpers {
-  add_dabs, copy_to, enter, launch_first, lay_out_take_turns, my_trays, open_own_lanes,
-  race_to_the_end, stars_shown,
+  add_dabs, copy_to, enter, launch_first, lay_out_take_turns, make_tray, my_trays, open_level,
+  open_own_lanes, race_to_the_end, remark, stars_shown,
 }
 
 with test_tabs
@@ -35,6 +35,25 @@ test "only one order wins Take Turns, and trying them all changes nothing" {
   ]
   expect tab.stored(:local, "trays") == saved and my_trays(tab) == [("Take Turns", 0)]
   expect tab.texts(css(".entrant")) == ["Coral", "Sunny", "Iris"]
+}
+
+test "every order is listed even if nobody docks" {
+  set_time_limit(120s)
+  tab = open_level(8)
+  make_tray(tab)
+  try_every_order(tab)
+  expect tab.texts(css(`[aria-label="Who docks in each order"] span`))
+    == List.filled(6, Text("Nobody docks"))
+}
+
+test "a number that's being typed counts before the orders are tried, and keeps its sentence" {
+  set_time_limit(120s)
+  tab = open_own_lanes()
+  tab.click("Lay out")
+  tab.type("Allowance", "3")
+  try_every_order(tab)
+  expect remark(tab) == "Took 2 dabs from Iris's notch A and 1 dab from Sunny's notch A."
+  expect listed(tab).all(row => row.ends_with(" Only Coral docks"))
 }
 
 test "the list outlasts a new order or a refusal, but not a new layout, hull or notch" {

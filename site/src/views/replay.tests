@@ -2,8 +2,8 @@ import json
 import test_tabs { BrowserTab, TestColor, css, wait }
 import ../draw/brush { color_of, white }
 import ../helpers {
-  add_dabs, dish, hue, launch_first, open_crossroads, open_level, race_to_the_end, saved_logbook,
-  tray_color,
+  add_dabs, dish, hue, launch_first, open_crossroads, open_level, open_planned, race_to_the_end,
+  saved_logbook, tray_color,
 }
 import ../rules/boat { Boat }
 import ../rules/body { Pose, edges_of }
@@ -274,4 +274,41 @@ test "a boat that moves on after a bump has her last line, and her label, where 
   sunny = race.run(fleet.venue.course(), fleet.entries(), (_, _) => {}).voyages[1]
   place = sunny.pose_at(330.0).position
   expect tray_color(tab, place.x, place.y - sunny.boat.body.reach() - 19.0).b < 100
+}
+
+// Each boat has a pattern, and one notch that's this many degrees to the left, with these dabs.
+fn open_rigged(level: Level, rigs: [(Crew, Pattern, Int, Int)]) -> BrowserTab {
+  var plan = Plan(:level(level))
+  for (boat, pattern, degrees, dabs) in rigs {
+    plan.set_hull(boat, pattern.hull())
+    plan.move_notch(boat, 0, astern + 2 * degrees)
+    for _ in 1..dabs { expect plan.add_dab(boat, 0) }
+  }
+
+  open_planned(plan)
+}
+
+fn timed_log_of(tab: BrowserTab, boat: Str) -> List<Text> {
+  tab.texts(css(".log.boat-{boat} button"))
+}
+
+fn last_lines(tab: BrowserTab) -> List<Text> { tab.texts(css(".log button:last-of-type")) }
+
+test "a race is called at 30 s, and a boat that docks just before that has her star" {
+  set_time_limit(120s)
+  tab = open_rigged(:suds, [
+    (:coral, :skiff, -10, 5), (:sunny, :fish, -15, 3), (:iris, :barge, -25, 1),
+  ])
+  race_to_the_end(tab)
+  expect last_lines(tab) == ["Bumped to a stop 8.6 s", "Docked! 29.6 s", "Bumped to a stop 7.6 s"]
+  expect clock(tab) == "30.0 s" and tab.is_visible("One boat home")
+}
+
+test "a boat that's still under way after her last dab is out of soap only once she slows" {
+  set_time_limit(120s)
+  tab = open_rigged(:sink, [(:coral, :skiff, 15, 3), (:iris, :skiff, 15, 5)])
+  race_to_the_end(tab)
+  expect timed_log_of(tab, "coral")
+    == ["Launched 0.0 s", "Met Iris's wake 10.2 s", "Out of soap 13.0 s"]
+  expect last_lines(tab)[1..] == ["Out of soap 8.0 s", "Docked! 16.6 s"] and clock(tab) == "17.5 s"
 }

@@ -117,6 +117,17 @@ test "the knob turns a berth and resizes a circle" {
   expect numbers(tab) == ["250", "60", "30"]
 }
 
+test "a circle's knob stops at the largest and the smallest radius, with no refusal" {
+  set_time_limit(120s)
+  tab = open_drafting()
+  tab.type("Piece", "Coral's harbor")
+  for (knob, dropped_at, radius) in [(324.0, 450.0, "60"), (336.0, 255.0, "14")] {
+    hold_along(tab, [(knob, 60.0), (dropped_at, 60.0)])
+    tab.pointer_up()
+    expect numbers(tab) == ["250", "60", radius] and tab.count(css(".refusal")) == 0
+  }
+}
+
 test "the arrows move the picked piece, and one that's held down is one step" {
   set_time_limit(120s)
   tab = open_drafting()
