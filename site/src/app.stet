@@ -8,7 +8,7 @@ import ./state/drafting
 import ./state/links { BrowserCopier, Copier }
 import ./state/playback
 import ./state/sound
-import ./state/workshop
+import ./state/venues
 import ./views/bench { Bench }
 import ./views/drafting_card { DraftingCard, DraftingRemark }
 import ./views/help { HelpButton }
@@ -47,7 +47,7 @@ view Page() {
 
 view TableTop() {
   <tabs.Panel id="levels" class="table-top">
-    if workshop.level is some(level) {
+    if venues.level is some(level) {
       <div class="briefing">
         <h2>{level.title}</h2>
         <p>{briefing(level)}</p>

@@ -8,13 +8,30 @@ import ./puzzle { Puzzle }
 // or a race always knows which puzzle it was for.
 pub type Venue = level(Level) | own(id: Int, puzzle: Puzzle)
 
-// What the browser remembers it by.
-pub fn Venue.key(self) -> Text {
+// Which level or tray a venue is, whatever its puzzle.
+pub type VenueId = level(Level) | own(Int)
+
+pub fn Venue.id(self) -> VenueId {
   match self {
-    :level(level) => level.name
-    :own(id, _) => "{id}"
+    :level(level) => :level(level)
+    :own(id, _) => :own(id)
   }
 }
+
+// What the browser remembers it by.
+pub fn VenueId.key(self) -> Text {
+  match self {
+    :level(level) => level.name
+    :own(id) => "{id}"
+  }
+}
+
+pub fn VenueId.from_key(key: Str) -> VenueId? {
+  if Level.from_name(key) is some(level) { :level(level) } else { :own(try key.to_int()) }
+}
+
+expect ["fan", "12", ""].map(VenueId.from_key) == [:level(:fan), :own(12), none]
+expect [VenueId.level(:fan), :own(12)].map(it => it.key()) == ["fan", "12"]
 
 pub fn Venue.allowance(self) -> Int {
   claim 3 <= result <= 30

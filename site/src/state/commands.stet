@@ -1,7 +1,7 @@
 // The keyboard shortcuts.
 import widgets/shortcuts { Command }
+import ./planning
 import ./playback
-import ./workshop
 
 pub type Action = launch | undo | redo | leave_race
 
@@ -24,8 +24,8 @@ pub fn press(event: KeyEvent) {
   chosen = @listener.press(event, available) else return
   match chosen {
     :launch => playback.launch()
-    :undo => workshop.go_back()
-    :redo => workshop.go_forward()
+    :undo => planning.go_back()
+    :redo => planning.go_forward()
     :leave_race => playback.close()
   }
 }

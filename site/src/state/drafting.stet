@@ -10,7 +10,10 @@ import ../rules/snapshot { Snapshot }
 import ../rules/vector { Vector }
 import ../rules/venue { Venue }
 import ../words
-import ./workshop { keyboard }
+import ./planning
+import ./pointers { keyboard }
+import ./venues
+import ./workshop
 
 pub type Field = allowance | measure(Piece, Measure)
 pub data Remark { text: Text, is_refusal: Bool }
@@ -26,11 +29,11 @@ var chosen = Piece.berth(:coral)
 // A remark is about the fleet and the tray as they were just after it, and goes when they change.
 var latest_remark: (Plan, Remark)? = none
 
-pub live is_on = workshop.own_id is not none and @tray_in_hand == workshop.own_id
+pub live is_on = venues.tray_id is not none and @tray_in_hand == venues.tray_id
 
 // A drag is void once Undo, a field or another tab has changed the tray under it.
-live held: Drag? = if @drag?.begun_on == workshop.fleet.venue { @drag } else { none }
-pub live settled = workshop.fleet.venue.layout()
+live held: Drag? = if @drag?.begun_on == venues.current { @drag } else { none }
+pub live settled = venues.current.layout()
 
 // These are as they're shown, with a piece wherever it has been dragged to.
 pub live pieces = if @held is some(it) and it.moved is some(moved) {
@@ -40,26 +43,26 @@ pub live pieces = if @held is some(it) and it.moved is some(moved) {
 }
 
 pub live flaw = flaw_in(@pieces)
-pub live tray = Course { ..@pieces.course(), stirred_soap: workshop.stirring.soap }
+pub live tray = Course { ..@pieces.course(), stirred_soap: venues.stirring.soap }
 pub live starting_soap = Snapshot.of(@tray.starting_water())
-pub live lineup = race.line_up(@tray, workshop.fleet.entries())
+pub live lineup = race.line_up(@tray, planning.plan.entries())
 
 pub live is_typing = @typing is not none
-pub live allowance = workshop.fleet.venue.allowance()
+pub live allowance = venues.current.allowance()
 
 // Undo or another tab may have removed the piece that was chosen.
 pub live picked = if @pieces.all().has(@chosen) { @chosen } else { Piece.berth(workshop.selected) }
 
 pub live remark: Remark? = if @flaw is some(it) {
   Remark { text: words.refusal(it), is_refusal: true }
-} else if @latest_remark is some((about, said)) and about == workshop.fleet {
+} else if @latest_remark is some((about, said)) and about == planning.plan {
   said
 } else {
   none
 }
 
 pub fn start() {
-  @tray_in_hand = workshop.own_id
+  @tray_in_hand = venues.tray_id
   @latest_remark = none
   pick(:berth(workshop.selected))
 }
@@ -139,7 +142,7 @@ pub fn press(pointer: Int, point: Vector, slack: F64) {
   finish_typing()
   grip = Grip.at(@settled, @picked, point, slack) else return
   pick(grip.piece)
-  @drag = Drag { pointer, begun_on: workshop.fleet.venue, grip, from: point }
+  @drag = Drag { pointer, begun_on: venues.current, grip, from: point }
 }
 
 // A finger that only means to pick a piece wobbles a little, which mustn't cost the tray its stars.
@@ -154,7 +157,7 @@ pub fn drag_to(pointer: Int, point: Vector, wobble: F64) {
 pub fn drag_by_key(step: Vector) {
   it = @held else Drag {
     pointer: keyboard,
-    begun_on: workshop.fleet.venue,
+    begun_on: venues.current,
     grip: Grip { piece: @picked },
     from: Vector {},
   }
@@ -176,13 +179,13 @@ pub fn cancel(pointer: Int) {
 }
 
 fn refuse(why: Str) {
-  @latest_remark = (workshop.fleet, Remark { text: why, is_refusal: true })
+  @latest_remark = (planning.plan, Remark { text: why, is_refusal: true })
 }
 
 fn propose(changed: Layout, dabs: Int) {
   set = Puzzle(changed, dabs) catch flaw { return refuse(words.refusal(flaw)) }
-  before = copy workshop.fleet
-  workshop.set_puzzle(set)
-  @latest_remark = words.dabs_taken(before, workshop.fleet)
-    .map(text => (workshop.fleet, Remark { text, is_refusal: false }))
+  before = copy planning.plan
+  planning.change(it => it.set_puzzle(set))
+  @latest_remark = words.dabs_taken(before, planning.plan)
+    .map(text => (planning.plan, Remark { text, is_refusal: false }))
 }

@@ -4,15 +4,16 @@ import ../rules/design { Design }
 import ../rules/layout { Layout }
 import ../rules/orders { Outcome, every_order }
 import ./drafting
-import ./workshop
+import ./planning
+import ./venues
 
 // The launch order and the allowance make no difference to the list.
 data Question { tray: Int?, pieces: Layout, designs: List<Design> }
 
 live present = Question {
-  tray: workshop.own_id,
+  tray: venues.tray_id,
   pieces: drafting.settled,
-  designs: workshop.fleet.designs,
+  designs: planning.plan.designs,
 }
 
 var asked: Question? = none
@@ -38,7 +39,7 @@ task answer {
     return
   }
 
-  fleet = copy workshop.fleet
+  fleet = copy planning.plan
   for order in every_order[@answers.size..] {
     outcome = await worker.run(() => Outcome.of(copy fleet, order)) else {
       // With no worker, the page at least gets a frame between the races.

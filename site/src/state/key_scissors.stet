@@ -2,6 +2,8 @@
 // button, so they cut while it's held.
 import ../rules/hull { sheet_radius }
 import ../rules/vector { Vector }
+import ./gestures
+import ./pointers { keyboard }
 import ./workshop
 
 var place = Vector(sheet_radius, 0)
@@ -26,7 +28,7 @@ pub fn key_down(event: KeyEvent) {
   @is_in_use = true
   next = @place + step
   if max(next.x.abs(), next.y.abs()) > sheet_radius { return }
-  if event.shift { workshop.drag_by_key(@place, next) } else { end_stroke() }
+  if event.shift { gestures.drag_by_key(@place, next) } else { end_stroke() }
   @place = next
 }
 
@@ -41,4 +43,4 @@ pub fn put_down() {
   end_stroke()
 }
 
-fn end_stroke() { workshop.release(workshop.keyboard) }
+fn end_stroke() { gestures.release(keyboard) }

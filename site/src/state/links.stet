@@ -4,9 +4,11 @@ import router
 import ../rules/link
 import ../words
 import ./drafting
+import ./notice
 import ./playback
+import ./saves
 import ./turns
-import ./workshop
+import ./venues
 
 // The clipboard is behind a port, so that a test can have it refuse.
 pub port Copier {
@@ -25,8 +27,8 @@ data Attempt { fragment: Text, was_copied: Bool }
 
 var latest: Attempt? = none
 
-live fragment: Text? = if workshop.own_id is some(id)
-    and workshop.my_trays.trays.get(id) is some(tray) {
+live fragment: Text? = if venues.tray_id is some(id)
+    and saves.my_trays.trays.get(id) is some(tray) {
   link.write(tray.name, tray.puzzle)
 } else {
   none
@@ -71,11 +73,11 @@ action open(arrived: Text) {
 }
 
 fn show_tray_in(arrived: Str) {
-  (name, set) = link.read(arrived) catch fault { return workshop.set_notice(words.bad_link(fault)) }
+  (name, set) = link.read(arrived) catch fault { return notice.show(words.bad_link(fault)) }
   await turns.take_turn(() => {
-    id = workshop.receive_tray(name, set)
-      else return workshop.set_notice("That link's tray wasn't added. {words.shelf_is_full}")
+    id = saves.receive_tray(name, set)
+      else return notice.show("That link's tray wasn't added. {words.shelf_is_full}")
 
-    playback.leave_for_own(id)
+    playback.leave_for(:own(id))
   })
 }

@@ -1,11 +1,14 @@
 // The race that's being watched, if there is one.
 import ../rules/boat { steps_per_second }
-import ../rules/levels { Level }
 import ../rules/recording { Recording }
 import ../rules/story
+import ../rules/venue { VenueId }
 import ./drafting
+import ./notice
+import ./planning
+import ./saves
 import ./sound
-import ./workshop
+import ./venues
 
 pub var showing: Frozen<Recording>? = none
 pub var step = 0.0
@@ -21,10 +24,10 @@ pub live steps_revealed = if @is_over { @last_step } else { @whole_step }
 
 pub fn launch() {
   if drafting.finish_typing_aloud() is not none { return hold_launch() }
-  workshop.finish_gesture()
+  planning.finish_gesture()
   drafting.stop()
   sound.warm_up()
-  @showing = Frozen.of(Recording(workshop.fleet, workshop.stirring))
+  @showing = Frozen.of(Recording(planning.plan, venues.stirring))
   @step = 0.0
   @is_playing = true
   @is_tinted = false
@@ -42,16 +45,10 @@ pub fn close() {
   @is_playing = false
 }
 
-pub fn leave_for(level: Level) {
+pub fn leave_for(id: VenueId) {
   close()
   drafting.stop()
-  workshop.open(level.name)
-}
-
-pub fn leave_for_own(id: Int) {
-  close()
-  drafting.stop()
-  workshop.open("{id}")
+  venues.open(id)
 }
 
 pub fn leave_to_lay_out() {
@@ -61,13 +58,13 @@ pub fn leave_to_lay_out() {
 
 // A race is called off if its tray is deleted, or if another tab changes it.
 task call_off {
-  restart on workshop.fleet.venue
+  restart on venues.current
 
   raced = @showing?.fleet.venue else return
-  if raced == workshop.fleet.venue { return }
+  if raced == venues.current { return }
   close()
-  if raced.key() == workshop.fleet.venue.key() {
-    workshop.set_notice("This tray was changed in another tab, so that race is over.")
+  if raced.id() == venues.current.id() {
+    notice.show("This tray was changed in another tab, so that race is over.")
   }
 }
 
@@ -77,7 +74,7 @@ pub fn finish() {
   @is_over = true
   @is_tinted = true
   shown = @showing else return
-  workshop.record_score(shown, @last_step)
+  saves.record_score(shown, @last_step)
 }
 
 pub fn seek(to: Int) {
@@ -118,6 +115,6 @@ fn advance_to(next: F64) {
   stars_before = shown.race.docked_by(@steps_revealed)
   @step = next
   if shown.race.docked_by(@steps_revealed) > stars_before {
-    workshop.record_score(shown, @steps_revealed)
+    saves.record_score(shown, @steps_revealed)
   }
 }

@@ -6,7 +6,7 @@ import ../rules/crew { Crew }
 import ../rules/race { Entry }
 import ../rules/voyage { Voyage }
 import ./drafting
-import ./workshop
+import ./planning
 
 data Trial { tray: Course, outcome: Voyage }
 
@@ -14,7 +14,7 @@ var latest = Map<Crew, Trial>()
 
 // There's no forecast while a piece is being dragged across an illegal spot.
 live overdue: Entry? = if drafting.flaw is none {
-  workshop.fleet.entries().first_where(it => of(it.crew)?.boat.design != it.design)
+  planning.plan.entries().first_where(it => of(it.crew)?.boat.design != it.design)
 } else {
   none
 }

@@ -5,7 +5,7 @@
 // of what the next tab has to have heard.
 import browser
 import json { Json }
-import ./workshop
+import ./saves
 
 // A save that hasn't been heard of by now has failed, or has been cleared away.
 const patience = 2s
@@ -13,14 +13,14 @@ const patience = 2s
 data Note is Json { trays_added: Int, at: Moment }
 
 fn Note.is_news(self) -> Bool {
-  @trays_added > workshop.my_trays.ever_added() and @at - patience < Clock.now() < @at + patience
+  @trays_added > saves.my_trays.ever_added() and @at - patience < Clock.now() < @at + patience
 }
 
 // Calls `add_tray` once. A browser that refuses IndexedDB still gets its tray.
 pub fn take_turn(add_tray: fn()) {
   notes = await wait_for_turn() catch _ { return add_tray() }
   add_tray()
-  note = Note { trays_added: workshop.my_trays.ever_added(), at: Clock.now() }
+  note = Note { trays_added: saves.my_trays.ever_added(), at: Clock.now() }
   _ = notes.put(json.encode(note), key: "latest") catch _ {}
 }
 

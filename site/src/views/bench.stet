@@ -2,6 +2,7 @@
 import icons { Icon }
 import widgets/tabs
 import ../rules/crew { Crew }
+import ../state/planning
 import ../state/trials
 import ../state/workshop
 import ../words
@@ -67,8 +68,8 @@ pub view UndoButtons() {
     class="ghost icon"
     aria-label="Undo"
     data-tip="Undo"
-    disabled={not workshop.can_undo}
-    on.click={workshop.go_back()}
+    disabled={not planning.can_undo}
+    on.click={planning.go_back()}
   >
     <Icon name={icons.undo_2}/>
   </button>
@@ -76,8 +77,8 @@ pub view UndoButtons() {
     class="ghost icon"
     aria-label="Redo"
     data-tip="Redo"
-    disabled={not workshop.can_redo}
-    on.click={workshop.go_forward()}
+    disabled={not planning.can_redo}
+    on.click={planning.go_forward()}
   >
     <Icon name={icons.redo_2}/>
   </button>

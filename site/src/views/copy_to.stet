@@ -3,6 +3,7 @@ import icons { Icon }
 import widgets/menus
 import ../rules/crew { Crew }
 import ../rules/plan { Plan }
+import ../state/planning
 import ../state/workshop
 import ../words
 
@@ -15,16 +16,16 @@ pub view CopyTo() {
   fn copy_to(twin: Crew) {
     outcome = workshop.copy_to(twin)
     @report = Report {
-      about: workshop.fleet,
+      about: planning.plan,
       text: words.copying(outcome, workshop.selected, twin),
       is_refusal: outcome is :short(_),
     }
   }
 
   task forget {
-    restart on workshop.fleet
+    restart on planning.plan
 
-    if @report?.about != workshop.fleet { @report = none }
+    if @report?.about != planning.plan { @report = none }
   }
 
   <div class="copy-to">

@@ -2,6 +2,7 @@ import browser
 import ../draw/brush
 import ../draw/mat
 import ../rules/vector { Vector }
+import ../state/gestures
 import ../state/key_scissors
 import ../state/workshop
 
@@ -14,10 +15,10 @@ pub view CuttingMat() {
     role={if @is_cutting { "application" } else { "img" }}
     tabindex={if @is_cutting { 0 } else { -1 }}
     aria-label="{workshop.selected.title}'s hull on the cutting mat"
-    on.pointerdown={if event.button == 0 { workshop.press(event.id, on_sheet(event)) }}
-    on.pointermove={workshop.drag(event.id, on_sheet(event))}
-    on.pointerup={workshop.release(event.id)}
-    on.pointercancel={workshop.cancel(event.id)}
+    on.pointerdown={if event.button == 0 { gestures.press(event.id, on_sheet(event)) }}
+    on.pointermove={gestures.drag(event.id, on_sheet(event))}
+    on.pointerup={gestures.release(event.id)}
+    on.pointercancel={gestures.cancel(event.id)}
     on.keydown={key_scissors.key_down(event)}
     on.keyup={key_scissors.key_up(event)}
     on.blur={key_scissors.put_down()}
@@ -36,7 +37,7 @@ fn animate(canvas: HTMLCanvasElement) {
     match workshop.tool {
       :soap => mat.draw_handles(pen, workshop.on_mat)
       :scissors =>
-        mat.draw_cutting_guides(pen, workshop.is_folded, workshop.scissors else key_scissors.shown)
+        mat.draw_cutting_guides(pen, workshop.is_folded, gestures.scissors else key_scissors.shown)
     }
 
     _ = await Window.next_frame()

@@ -3,14 +3,15 @@ import icons { Icon }
 import widgets/dialog
 import ../rules/shelf { BadName, OwnTray, most_trays, name_from }
 import ../state/playback
-import ../state/workshop
+import ../state/saves
+import ../state/venues
 import ../words
 import ./race_log { Stars }
 
 pub view MyTraysButton() {
   var is_open = false
 
-  <button class="my-trays" class.current={workshop.own_id is not none} on.click={@is_open = true}>
+  <button class="my-trays" class.current={venues.tray_id is not none} on.click={@is_open = true}>
     <Icon name={icons.pencil_ruler}/>"My trays"
   </button>
   if @is_open { <MyTrays on.close={@is_open = false}/> }
@@ -18,15 +19,15 @@ pub view MyTraysButton() {
 
 view MyTrays(on.close) {
   var was_refused = false
-  live trays = workshop.my_trays.trays
+  live trays = saves.my_trays.trays
 
   fn make_tray() {
-    id = workshop.copy_to_new_tray() else {
+    id = saves.add_tray(venues.current.puzzle()) else {
       @was_refused = true
       return
     }
 
-    playback.leave_for_own(id)
+    playback.leave_for(:own(id))
     playback.leave_to_lay_out()
     on.close()
   }
@@ -50,7 +51,7 @@ view MyTrays(on.close) {
           id={id}
           tray={tray}
           on.open={
-            playback.leave_for_own(id)
+            playback.leave_for(:own(id))
             on.close()
           }
         />
@@ -60,7 +61,7 @@ view MyTrays(on.close) {
       <p class="alert warning" role="alert">{words.shelf_is_full}</p>
     }
     <button class="primary new" on.click={make_tray()}><Icon name={icons.plus}/>"New tray"</button>
-    <p class="hint">"It starts as a copy of {workshop.title}."</p>
+    <p class="hint">"It starts as a copy of {venues.title}."</p>
   </dialog.Dialog>
 }
 
@@ -72,11 +73,11 @@ view TrayRow(id: Int, tray: OwnTray, on.open) {
     Window.focus("rename-{id}")
   }
 
-  <li class.current={workshop.own_id == id}>
+  <li class.current={venues.tray_id == id}>
     if @is_renaming {
       <NameForm id={id} present={tray.name} on.close={stop_renaming()}/>
     } else {
-      <button class="plain open" aria-current={workshop.own_id == id} on.click={on.open()}>
+      <button class="plain open" aria-current={venues.tray_id == id} on.click={on.open()}>
         <span class="name">{tray.name}</span><Stars count={tray.best?.docked else 0}/>
       </button>
       <button
@@ -106,7 +107,7 @@ fn ask_to_delete(id: Int, name: Str) {
     decline: "Keep it",
     is_destructive: true,
   )
-  if is_sure { workshop.delete_tray(id) }
+  if is_sure { venues.delete_tray(id) }
 }
 
 view NameForm(id: Int, present: Str, on.close) {
@@ -119,7 +120,7 @@ view NameForm(id: Int, present: Str, on.close) {
       return
     }
 
-    workshop.rename_tray(id, name)
+    saves.rename_tray(id, name)
     on.close()
   }
 

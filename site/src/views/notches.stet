@@ -1,5 +1,6 @@
 import icons { Icon }
 import ../rules/design { Notch, max_notches, notch_capacity }
+import ../state/planning
 import ../state/workshop
 import ../words
 
@@ -15,7 +16,7 @@ pub view Notches() {
   <p class="hint">
     if workshop.on_mat.notches.is_empty() {
       "A boat needs a notch to hold its soap."
-    } else if workshop.fleet.dabs_remaining == 0 {
+    } else if planning.plan.dabs_remaining == 0 {
       "The dish is empty. Take a dab off one notch to use it on another."
     } else {
       "Drag a bubble round the boat to move its notch. Soap on the left of the stern turns it right."
@@ -58,7 +59,7 @@ view NotchRow(index: Int, notch: Notch) {
       <button
         class="ghost icon"
         aria-label="Add a dab to {@name}"
-        disabled={notch.dabs == notch_capacity or workshop.fleet.dabs_remaining == 0}
+        disabled={notch.dabs == notch_capacity or planning.plan.dabs_remaining == 0}
         on.click={workshop.add_dab(index)}
       >
         <Icon name={icons.plus}/>

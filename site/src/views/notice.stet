@@ -1,13 +1,12 @@
 import icons { Icon }
-import ../state/workshop
+import ../state/notice
 
-// News that has nothing on the page to stand beside.
 pub view Notice() {
   <div role="alert">
-    if workshop.notice is some(news) {
+    if notice.news is some(news) {
       <p class="notice">
         <span>{news}</span>
-        <button class="ghost icon" aria-label="Dismiss" on.click={workshop.set_notice(none)}>
+        <button class="ghost icon" aria-label="Dismiss" on.click={notice.dismiss()}>
           <Icon name={icons.x}/>
         </button>
       </p>

@@ -3,15 +3,16 @@ import icons { Icon }
 import widgets/dialog
 import ../state/drafting
 import ../state/links
+import ../state/notice
 import ../state/playback
-import ../state/workshop
+import ../state/venues
 import ./race_log { Stars }
 
 pub view OwnBriefing() {
   <div class="briefing own">
     <div class="title">
-      <h2>{workshop.title}</h2>
-      <Stars count={workshop.best?.docked else 0}/>
+      <h2>{venues.title}</h2>
+      <Stars count={venues.best?.docked else 0}/>
     </div>
     <div class="segmented" role="group" aria-label="What to do">
       <button
@@ -35,7 +36,7 @@ pub view OwnBriefing() {
 }
 
 fn play() {
-  if drafting.finish_typing_aloud() is some(said) { workshop.set_notice(said) }
+  if drafting.finish_typing_aloud() is some(said) { notice.show(said) }
   drafting.stop()
   Window.focus("play")
 }

@@ -3,7 +3,7 @@ import ../rules/race { Race }
 import ../rules/voyage { Voyage }
 import ../state/playback
 import ../state/trials
-import ../state/workshop
+import ../state/venues
 import ../words
 import ./scissors { Silhouette }
 
@@ -22,8 +22,8 @@ pub view RaceLog(shown: Race) {
     if playback.is_over {
       if shown.voyages.first_where(it => not it.boat.is_docked) is some(lost) {
         docks_alone = trials.of(lost.boat.crew)?.docked_at is not none
-        <p class="advice">{words.advice(lost, workshop.stirring, docks_alone)}</p>
-      } else if workshop.best is some(best) {
+        <p class="advice">{words.advice(lost, venues.stirring, docks_alone)}</p>
+      } else if venues.best is some(best) {
         <p class="score">"You used {shown.dabs_used()} dabs. Your best is {best.dabs_used}."</p>
       }
       <p class="hint">

@@ -2,11 +2,11 @@
 import icons { Icon }
 import ../rules/race { Race }
 import ../state/playback
-import ../state/workshop
+import ../state/venues
 import ../words
 
 pub view ReplayControls(shown: Race) {
-  live next = if playback.is_over and shown.is_won() { workshop.level?.next() } else { none }
+  live next = if playback.is_over and shown.is_won() { venues.level?.next() } else { none }
 
   <div class="player">
     if playback.is_over {
@@ -22,7 +22,7 @@ pub view ReplayControls(shown: Race) {
     <Icon name={icons.scissors}/>"Change boats"
   </button>
   if @next is some(next) {
-    <button class="go" on.click={playback.leave_for(next)}>"Next level"</button>
+    <button class="go" on.click={playback.leave_for(:level(next))}>"Next level"</button>
   }
 }
 

@@ -4,8 +4,8 @@ import extra/sortable { Sortable }
 import ../rules/crew { Crew }
 import ../rules/race { seconds_between_launches }
 import ../state/drafting
+import ../state/planning
 import ../state/playback
-import ../state/workshop
 import ./dish { SoapDish }
 
 pub view Slipway() {
@@ -15,12 +15,12 @@ pub view Slipway() {
       <span class="hint">"Drag to change. They go {seconds_between_launches} s apart."</span>
     </h3>
     <Sortable
-      items={workshop.fleet.launch_order}
+      items={planning.plan.launch_order}
       id={boat => Int(boat)}
       name={boat => Text(boat.title)}
       label="Launch order"
       flow={:across}
-      on.move={workshop.launch_at(Crew.all[value.id], value.to.index)}
+      on.move={planning.change(it => it.launch_at(Crew.all[value.id], value.to.index))}
     >
       view row(boat) {
         <span class="entrant boat-{boat.name}"><span class="pennant"></span>{boat.title}</span>

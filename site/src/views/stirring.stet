@@ -1,6 +1,6 @@
 import ../rules/levels { Stirring }
 import ../state/playback
-import ../state/workshop
+import ../state/venues
 
 // The Kitchen Sink's experiment, which shows that evenly soapy water gives no push.
 pub view StirringChoice() {
@@ -8,8 +8,8 @@ pub view StirringChoice() {
     for choice in Stirring.all {
       <button
         disabled={playback.showing is not none}
-        aria-pressed={workshop.stirring == choice}
-        on.click={workshop.stir(choice)}
+        aria-pressed={venues.stirring == choice}
+        on.click={venues.stir(choice)}
       >
         {choice.title}
       </button>

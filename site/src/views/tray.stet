@@ -14,8 +14,9 @@ import ../rules/recording { Recording }
 import ../rules/vector { Vector }
 import ../state/drafting
 import ../state/playback
+import ../state/pointers { keyboard }
 import ../state/trials
-import ../state/workshop { keyboard }
+import ../state/workshop
 
 pub view Tray() {
   <div class="tray">
