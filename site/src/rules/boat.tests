@@ -1,16 +1,13 @@
-import ./design { Notch }
+import ./helpers { entry, rigged }
 import ./hull { Hull, astern }
 import ./patterns { Pattern }
+import ./race { Entry }
 
 const berth = Pose { position: Vector(60.0, 181.0), heading: 0.0 }
 const out_of_the_way = Harbor(0, 0, 1)
 
-fn notched(pattern: Pattern, bearing: Int, dabs: Int = 5) -> Design {
-  Design { hull: pattern.hull(), notches: [Notch { bearing, dabs }] }
-}
-
-fn sailed(built: Design, seconds: Int, soap: i32 = 0, home: Harbor = out_of_the_way) -> Boat {
-  var boat = Boat(:coral, built, berth, home), surface = Water.even(soap)
+fn sailed(built: Entry, seconds: Int, soap: i32 = 0, home: Harbor = out_of_the_way) -> Boat {
+  var boat = Boat(built.crew, built.design, berth, home), surface = Water.even(soap)
   for _ in 0..seconds * steps_per_second {
     boat.shed_soap(edit surface)
     surface.spread()
@@ -21,64 +18,65 @@ fn sailed(built: Design, seconds: Int, soap: i32 = 0, home: Harbor = out_of_the_
 }
 
 test "a notch in the middle of the stern drives any pattern straight ahead" {
-  boat = sailed(notched(each(Pattern.all), astern), 3)
+  boat = sailed(entry(:coral, each(Pattern.all), 5), 3)
   expect boat.pose.position.x > 160.0
   expect boat.pose.position.y.is_near(181.0, 3.0)
 }
 
 test "a notch to port turns any pattern to starboard, and one to starboard turns it to port" {
   pattern = each(Pattern.all)
-  turning_right = sailed(notched(pattern, astern + 30), 3).pose
-  turning_left = sailed(notched(pattern, astern - 30), 3).pose
+  turning_right = sailed(entry(:coral, pattern, 5, bearing: astern + 30), 3).pose
+  turning_left = sailed(entry(:coral, pattern, 5, bearing: astern - 30), 3).pose
   expect turning_right.heading > 0.2 and turning_right.position.y > 195.0
   expect turning_left.heading < -0.2 and turning_left.position.y < 167.0
 }
 
 test "a boat with no soap stays exactly where it is, however soapy the water" {
-  expect sailed(notched(:skiff, astern, dabs: 0), 1, soap: each(0, 3_000, 10_000)).pose == berth
+  expect sailed(entry(:coral, :skiff, 0), 1, soap: each(0, 3_000, 10_000)).pose == berth
 }
 
 test "no boat moves in water that's full of soap" (built: Design) {
-  expect sailed(built, 1, soap: 10_000).pose == berth
+  expect sailed(Entry { crew: :coral, design: built }, 1, soap: 10_000).pose == berth
 }
 
 fn coasting_distance(pattern: Pattern) -> F64 {
-  built = notched(pattern, astern, dabs: 1)
+  built = entry(:coral, pattern, 1)
   sailed(built, 4).pose.position.x - sailed(built, 2).pose.position.x
 }
 
 test "the patterns have the habits that they're said to" {
-  expect Pattern.all.max_by(it => sailed(notched(it, astern), 4).speed()) == :dart
-  expect Pattern.all.min_by(it => sailed(notched(it, astern + 50), 3).pose.heading) == :dart
+  expect Pattern.all.max_by(it => sailed(entry(:coral, it, 5), 4).speed()) == :dart
+  expect Pattern.all.min_by(
+    it => sailed(entry(:coral, it, 5, bearing: astern + 50), 3).pose.heading
+  ) == :dart
   expect coasting_distance(:barge) > coasting_distance(:pip)
-  expect sailed(notched(:fish, astern + 60), 3).pose.heading
-    > sailed(notched(:skiff, astern + 60), 3).pose.heading
+  expect sailed(entry(:coral, :fish, 5, bearing: astern + 60), 3).pose.heading
+    > sailed(entry(:coral, :skiff, 5, bearing: astern + 60), 3).pose.heading
 }
 
 test "a lopsided hull curves, though its notch is in the middle" {
-  var built = notched(:skiff, astern)
-  built.hull.cut(Vector(20, 7), Vector(-16.5, 7), is_folded: false)
+  var built = entry(:coral, :skiff, 5)
+  built.design.hull.cut(Vector(20, 7), Vector(-16.5, 7), is_folded: false)
   expect sailed(built, 3).pose.heading.abs() > 0.2
 }
 
 test "a dab lasts two seconds" {
-  built = notched(:skiff, astern, dabs: 2)
+  built = entry(:coral, :skiff, 2)
   expect sailed(built, 3).has_soap() and not sailed(built, 4).has_soap()
 }
 
 test "a small hull docks in a harbor that a large one sails through" {
   home = Harbor(160, 181, 24)
-  small = sailed(notched(:pip, astern), 4, home: home)
+  small = sailed(entry(:coral, :pip, 5), 4, home: home)
   expect small.is_docked and small.pose.position.x < 160.0
-  large = sailed(notched(:barge, astern), 4, home: home)
+  large = sailed(entry(:coral, :barge, 5), 4, home: home)
   expect not large.is_docked and large.pose.position.x > 184.0
 }
 
 test "the smallest and the spikiest hulls sail steadily with all the soap that they can carry" {
   spike_gap = each(2, 30, 60, 99)
   spiky = Hull { reaches: List.filled_by(60, i => if (i + 1) % spike_gap == 0 { 320 } else { 70 }) }
-  notches = [340, 360, 400].map(bearing => Notch { bearing, dabs: 5 })
-  boat = sailed(Design { hull: spiky, notches }, 3)
+  boat = sailed(rigged(:coral, spiky, [(340, 5), (360, 5), (400, 5)]), 3)
   expect boat.speed() < 200.0 and boat.velocity.angular.abs() < 5.0
 }
 

@@ -1,13 +1,60 @@
 // What the tests of the rules share.
 import random
+import ./body { Pose }
+import ./course { Course, Leg }
 import ./crew { Crew }
 import ./design { Design, Notch }
-import ./hull { Hull, Reach }
+import ./harbor { Harbor }
+import ./hull { Hull, Reach, astern }
 import ./layout { Berth, Circle, Layout }
 import ./levels { Level }
 import ./patterns { Pattern }
 import ./puzzle { Puzzle, flaw_in }
-import ./race { Entry }
+import ./race { Entry, Race }
+import ./vector { Vector }
+
+// The notches are given as (bearing, dabs).
+pub fn rigged(name: Crew, paper: Hull, notches: [(Int, Int)]) -> Entry {
+  cut = notches.map(((bearing, dabs)) => Notch { bearing, dabs })
+  Entry { crew: name, design: Design { hull: paper, notches: cut } }
+}
+
+// The usual boat, which is a pattern with one notch.
+pub fn entry(name: Crew, pattern: Pattern, dabs: Int, bearing: Int = astern) -> Entry {
+  rigged(name, pattern.hull(), [(bearing, dabs)])
+}
+
+// No hull reaches further from its center of mass, which is some 48 mm. The tail is the one spoke
+// `tail`, and the fan has `width` spokes on each side of the one that's opposite.
+pub fn fan_with_tail(tail: Int, width: Int) -> Hull {
+  Hull {
+    reaches: List.filled_by(60, spoke => {
+      from_tail = (spoke - tail).floor_mod(60)
+      if from_tail == 0 or (from_tail - 30).abs() <= width { 320 } else { 70 }
+    }),
+  }
+}
+
+pub fn leg(x: F64, y: F64, degrees: F64, home: Harbor) -> Leg {
+  Leg { berth: Pose { position: Vector(x, y), heading: degrees.to_radians() }, harbor: home }
+}
+
+// Coral sails east, and Sunny sails south across its path. Iris is out of their way.
+pub const crossing = Course {
+  legs: [
+    leg(50.0, 180.0, 0.0, Harbor(400, 180, 45)),
+    leg(150.0, 40.0, 90.0, Harbor(150, 310, 45)),
+    leg(350.0, 45.0, 0.0, Harbor(470, 45, 40)),
+  ],
+}
+
+pub fn course_of(level: Level) -> Course { level.layout().course() }
+
+pub fn raced(entries: [Entry], tray: Course = crossing) -> Race {
+  race.run(tray, entries, (_, _) => {})
+}
+
+pub fn lanes_allowing(dabs: Int) -> Puzzle { Puzzle(Level.lanes.layout(), dabs) }
 
 // Half of the hulls are patterns, and half of the notches are near the stern, so that boats get far
 // enough to meet.
@@ -32,9 +79,9 @@ pub fn drawn_fleet(seed: Int) -> List<Entry> {
 pub fn drawn_patterns(seed: Int) -> List<Entry> {
   var chance = random.new(u64(seed))
   var entries = Crew.all.map(name => {
-    paper = Pattern.all[chance.below(Pattern.all.size)].hull()
-    notch = Notch { bearing: 300 + chance.below(121), dabs: 1 + chance.below(5) }
-    Entry { crew: name, design: Design { hull: paper, notches: [notch] } }
+    pattern = Pattern.all[chance.below(Pattern.all.size)]
+    bearing = 300 + chance.below(121)
+    entry(name, pattern, 1 + chance.below(5), bearing: bearing)
   })
 
   chance.shuffle(edit entries)

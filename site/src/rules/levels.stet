@@ -1,4 +1,3 @@
-import ./course { Course }
 import ./layout { Berth, Circle, Layout }
 import ./water { saturation }
 
@@ -33,8 +32,6 @@ pub table Stirring | title: Str    | soap: i32 {
   cloudy           | "Cloudy"      | saturation / 2
   dishwater        | "Dishwater"   | saturation
 }
-
-pub fn Level.course(self) -> Course { @layout().course() }
 
 pub fn Level.layout(self) -> Layout {
   match self {

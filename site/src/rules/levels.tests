@@ -1,6 +1,6 @@
 import ./body
 import ./crew { Crew }
-import ./design { Design }
+import ./helpers { course_of, fan_with_tail, rigged }
 import ./hull { Hull, astern }
 import ./patterns { Pattern }
 import ./plan { Plan }
@@ -43,7 +43,7 @@ fn raced(level: Level, rigs: [Rig]) -> race.Race {
     for _ in 1..dabs { expect fleet.add_dab(boat, 0) }
   }
 
-  race.run(level.course(), fleet.entries(), (_, _) => {})
+  race.run(course_of(level), fleet.entries(), (_, _) => {})
 }
 
 fn docked_count(level: Level, rigs: [Rig]) -> Int { raced(level, rigs).docked_count() }
@@ -58,7 +58,7 @@ test "a boat is drawn wholly inside its harbor from the step at which it docks" 
   level = each(Level.all)
   finished = raced(level, solution(level))
   for sailed in finished.voyages {
-    home = level.course().leg(sailed.boat.crew).harbor
+    home = course_of(level).leg(sailed.boat.crew).harbor
     for step in [sailed.ending().1, finished.steps] {
       for corner in sailed.boat.design.hull.outline() {
         place = sailed.pose_at(F64(step)).place(corner - sailed.boat.body.balance_point)
@@ -79,7 +79,7 @@ test "at the crossroads, the same boats lose in the wrong order" {
 
 test "no pattern fits the tightest harbor, so it needs the scissors" {
   outline = each(Pattern.all).hull().outline()
-  radius = Level.squeeze.course().leg(:iris).harbor.radius_mm()
+  radius = course_of(:squeeze).leg(:iris).harbor.radius_mm()
 
   // The patterns are symmetrical, so the best fit is somewhere along the keel.
   for tenths in -100..100 {
@@ -89,26 +89,20 @@ test "no pattern fits the tightest harbor, so it needs the scissors" {
 
 // The proof that a hull keeps to the tray leaves out a boat that's in its harbor.
 test "every harbor is inside the tray, and clear of the ducks" {
-  tray = each(Level.all).course()
+  tray = course_of(each(Level.all))
   home = tray.leg(each(Crew.all)).harbor
   (center, radius) = (home.center.vector(), home.radius_mm())
   expect radius <= center.x <= 540.0 - radius and radius <= center.y <= 360.0 - radius
   expect tray.ducks.all(duck => duck.center.distance_to(center) >= duck.radius + radius)
 }
 
-// Of a boat that starts in a side, it says only that it goes no further. A fan with a long tail
-// reaches furthest from its center of mass.
+// Of a boat that starts in a side, it says only that it goes no further.
 test "a hull that overhangs the side at its berth is inside the tray a moment after its launch" {
   var overhangs = 0
   for tail in [0, 15, 30, 45] {
-    fan = Hull {
-      reaches: List.filled_by(60, i => if (i + tail) % 60 is 0 | 22..=38 { 320 } else { 70 }),
-    }
-
-    for tray in Level.all.map(level => level.course()) {
+    for tray in Level.all.map(course_of) {
       for name in Crew.all {
-        sailed =
-          race.trial(tray, race.Entry { crew: name, design: Design { hull: fan, notches: [] } })
+        sailed = race.trial(tray, rigged(name, fan_with_tail(tail, 8), []))
         fits = sailed.track.map(pose => tray.has_room_for(sailed.boat.body.corners_at(pose)))
         expect not fits[2..].has(false)
         if not fits[0] { overhangs += 1 }
@@ -120,7 +114,7 @@ test "a hull that overhangs the side at its berth is inside the tray a moment af
 }
 
 test "even an uncut sheet starts clear of the ducks and the tray's sides" {
-  tray = each(Level.all).course()
+  tray = course_of(each(Level.all))
   berth = tray.leg(each(Crew.all)).berth
   corners = body.Body(Hull.uncut()).corners_at(berth)
   expect tray.obstacles().all(it => it.contact(corners, berth.position) is none)

@@ -1,4 +1,4 @@
-import ./levels
+import ./helpers { lanes_allowing }
 
 fn dabs_of(plan: Plan) -> List<List<Int>> {
   plan.designs.map(built => built.notches.map(notch => Int(notch.dabs)))
@@ -73,26 +73,24 @@ test "a saved plan comes back as it was, unless it has been tampered with" {
   expect Plan.restore(:level(:sink), plan.designs, [:iris, :iris, :coral]) is none
 }
 
-fn lanes_with(allowance: Int) -> Puzzle { Puzzle(levels.Level.lanes.layout(), allowance) }
-
 test "a lower allowance takes from the dish, and then from the last notch of the last boat" {
-  var plan = Plan(:own(1, lanes_with(9)))
+  var plan = Plan(:own(1, lanes_allowing(9)))
   plan.add_notch(:coral, 300)
   for boat in [Crew.coral, :sunny, :sunny, :iris] { plan.add_dab(boat, 0) }
   plan.launch_at(:iris, 0)
   plan.launch_at(:coral, 2)
-  plan.set_puzzle(lanes_with(8))
+  plan.set_puzzle(lanes_allowing(8))
   expect dabs_of(plan) == [[2, 1], [3], [2]] and plan.dabs_remaining == 0
-  plan.set_puzzle(lanes_with(6))
+  plan.set_puzzle(lanes_allowing(6))
   expect dabs_of(plan) == [[1, 0], [3], [2]]
-  plan.set_puzzle(lanes_with(4))
+  plan.set_puzzle(lanes_allowing(4))
   expect dabs_of(plan) == [[0, 0], [2], [2]]
-  plan.set_puzzle(lanes_with(30))
+  plan.set_puzzle(lanes_allowing(30))
   expect dabs_of(plan) == [[0, 0], [2], [2]] and plan.dabs_remaining == 26
 }
 
 test "a level's allowance can't be changed" {
   var plan = Plan(:level(:lanes))
-  plan.set_puzzle(lanes_with(30))
+  plan.set_puzzle(lanes_allowing(30))
   expect plan == Plan(:level(:lanes))
 }

@@ -1,9 +1,9 @@
 import random
-import ./body { Pose }
-import ./course { Leg }
-import ./design { Notch }
 import ./harbor { Harbor }
-import ./helpers { drawn_fleet, drawn_layout, drawn_patterns }
+import ./helpers {
+  course_of, crossing, drawn_fleet, drawn_layout, drawn_patterns, entry, fan_with_tail, leg, raced,
+  rigged,
+}
 import ./hull { Hull, Reach, astern }
 import ./layout { Berth, Circle, Layout }
 import ./levels { Level }
@@ -12,30 +12,7 @@ import ./puzzle { flaw_in }
 import ./story
 import ./vector { Vector }
 import ./venue { Venue }
-
-fn leg(x: F64, y: F64, degrees: F64, home: Harbor) -> Leg {
-  Leg { berth: Pose { position: Vector(x, y), heading: degrees.to_radians() }, harbor: home }
-}
-
-// Coral sails east, and Sunny sails south across its path. Iris is out of their way.
-const crossing = Course {
-  legs: [
-    leg(50.0, 180.0, 0.0, Harbor(400, 180, 45)),
-    leg(150.0, 40.0, 90.0, Harbor(150, 310, 45)),
-    leg(350.0, 45.0, 0.0, Harbor(470, 45, 40)),
-  ],
-}
-
-fn entry(name: Crew, pattern: Pattern, dabs: Int) -> Entry {
-  Entry {
-    crew: name,
-    design: Design { hull: pattern.hull(), notches: [Notch { bearing: astern, dabs }] },
-  }
-}
-
-fn raced(entries: [Entry], tray: Course = crossing) -> Race {
-  run(tray, entries, (_, _) => {})
-}
+import ./body
 
 test "the boats leave in the order given, two seconds apart" {
   race = raced([entry(:iris, :skiff, 1), entry(:coral, :skiff, 1), entry(:sunny, :skiff, 1)])
@@ -59,7 +36,10 @@ test "a star appears at the first step at which the hull is wholly inside" {
 
 test "each notch pours for as long as its own dabs last, even in the harbor" {
   var poured = List<Int>()
-  entries = [rigged(:iris, :skiff, [(astern, 1), (astern, 3)]), entry(:coral, :skiff, 3)]
+  entries = [
+    rigged(:iris, Pattern.skiff.hull(), [(astern, 1), (astern, 3)]),
+    entry(:coral, :skiff, 3),
+  ]
   race = run(crossing, entries, (_, surface) => {
     poured.push(surface.films[Int(Crew.iris)].amounts.sum(amount => Int(amount)))
   })
@@ -101,7 +81,7 @@ test "a boat that's short of soap is said to be" {
 }
 
 test "a barge that coasts into its harbor docks, whether it sails first, last or alone" {
-  (tray, barge) = (Level.lanes.course(), entry(:coral, :barge, 1))
+  (tray, barge) = (course_of(:lanes), entry(:coral, :barge, 1))
   (sunny, iris) = (entry(:sunny, :skiff, 3), entry(:iris, :skiff, 2))
   expect raced([barge, iris, sunny], tray: tray).is_won()
   expect raced([iris, sunny, barge], tray: tray).is_won()
@@ -131,13 +111,13 @@ test "a spill stalls a boat as a wake does" {
 }
 
 test "a boat that crosses both of the Spilled Suds is said to meet each" {
-  sailed = trial(Level.suds.course(), rigged(:iris, :skiff, [(390, 4)]))
+  sailed = trial(course_of(:suds), entry(:iris, :skiff, 4, bearing: 390))
   expect story.of(sailed).map(it => it.what) == [:launched, :met(:spill), :met(:spill), :blocked]
 }
 
 test "a boat that dips in and out of a spill's edge is said to meet it once" {
   // It crosses the first spill, and then skirts the second.
-  sailed = trial(Level.suds.course(), rigged(:coral, :skiff, [(410, 5)]))
+  sailed = trial(course_of(:suds), entry(:coral, :skiff, 5, bearing: 410))
   expect sailed.encounters.size > 2 and story.of(sailed).count(it => it.what is :met(_)) == 2
 }
 
@@ -178,9 +158,8 @@ test "a boat never sails through a duck" {
 
 test "a duck stops a hull's long edge, as it does a corner" {
   half_moon = Hull { reaches: List.filled_by(60, i => if 15 <= i <= 45 { 320 } else { 70 }) }
-  design = Design { hull: half_moon, notches: [Notch { bearing: astern, dabs: 3 }] }
   duck = Disc(140, 200, 20)
-  sailed = trial(Course { ..crossing, ducks: [duck] }, Entry { crew: :coral, design })
+  sailed = trial(Course { ..crossing, ducks: [duck] }, rigged(:coral, half_moon, [(astern, 3)]))
   middle = (sailed.boat.body.outline[14] + sailed.boat.body.outline[15]) / 2.0
   gaps = sailed.track.map(pose => pose.place(middle).distance_to(duck.center) - duck.radius)
   expect (gaps.min() else 9.0).is_near(0.0, 0.5)
@@ -249,18 +228,12 @@ fn points_along(corners: [Vector]) -> List<Vector> {
   points
 }
 
-// The notches are given as (bearing, dabs).
-fn rigged(name: Crew, pattern: Pattern, notches: [(Int, Int)]) -> Entry {
-  cut = notches.map(((bearing, dabs)) => Notch { bearing, dabs })
-  Entry { crew: name, design: Design { hull: pattern.hull(), notches: cut } }
-}
-
 test "two boats that meet at a berth don't carry each other off through the side" {
-  tray = Level.suds.course()
+  tray = course_of(:suds)
   entries = [
-    rigged(:iris, :fish, [(365, 5)]),
-    rigged(:sunny, :fish, [(34, 2), (327, 2), (342, 0)]),
-    rigged(:coral, :dart, []),
+    entry(:iris, :fish, 5, bearing: 365),
+    rigged(:sunny, Pattern.fish.hull(), [(34, 2), (327, 2), (342, 0)]),
+    rigged(:coral, Pattern.dart.hull(), []),
   ]
 
   race = raced(entries, tray: tray)
@@ -298,7 +271,7 @@ test "a boat that meets the side at a slant slides along it" {
 test "any fleet finishes in time, with every hull inside the tray and out of the ducks" {
   set_time_limit(120s)
   seed = each(0..90)
-  tray = Level.all.get(seed % (Level.all.size + 1))?.course() else crossing
+  tray = Level.all.get(seed % (Level.all.size + 1)).map(course_of) else crossing
   race = raced(drawn_fleet(seed), tray: tray)
   expect race.steps < step_limit
   expect deepest_intrusion(race, tray) < 0.51
@@ -317,12 +290,11 @@ test "any hull that's driven at a duck goes no further in than paper gives" {
   // A hull of six wide lobes has long edges that a duck can reach, unlike a jagged one.
   lobes = List.filled_by(6, _ => Reach(70 + chance.below(251)))
   paper = Hull { reaches: List.filled_by(60, spoke => lobes[spoke / 10]) }
-  design = Design { hull: paper, notches: [Notch { bearing: astern, dabs: 4 }] }
-  expect deepest_intrusion(raced([Entry { crew: :coral, design }], tray: tray), tray) < 0.51
+  expect deepest_intrusion(raced([rigged(:coral, paper, [(astern, 4)])], tray: tray), tray) < 0.51
 }
 
 test "in dishwater, no boat of any fleet leaves its berth" {
-  tray = Course { ..Level.sink.course(), stirred_soap: levels.Stirring.dishwater.soap }
+  tray = Course { ..course_of(:sink), stirred_soap: levels.Stirring.dishwater.soap }
   for sailed in raced(drawn_fleet(each(0..10)), tray: tray).voyages {
     expect sailed.track.all(pose => pose == tray.leg(sailed.boat.crew).berth)
   }
@@ -340,7 +312,7 @@ test "in any legal tray, any fleet finishes in time, inside the tray and out of 
   }
 }
 
-// No level has a berth like this. A fan with a long tail reaches furthest from its center of mass.
+// No level has a berth like this.
 test "a hull that's hemmed into a corner starts clear of the ducks, and is soon inside the tray" {
   set_time_limit(120s)
   pieces = Layout {
@@ -355,13 +327,8 @@ test "a hull that's hemmed into a corner starts clear of the ducks, and is soon 
   }
 
   expect flaw_in(pieces) is none
-  width = each(6, 8)
-  fan = Hull {
-    reaches: List.filled_by(60, i => if i == 0 or (i - 30).abs() <= width { 320 } else { 70 }),
-  }
-
-  design = Design { hull: fan, notches: [Notch { bearing: each(astern, 0), dabs: 2 }] }
-  sailed = trial(pieces.course(), Entry { crew: :coral, design })
+  fan = fan_with_tail(0, each(6, 8))
+  sailed = trial(pieces.course(), rigged(:coral, fan, [(each(astern, 0), 2)]))
   expect sailed.boat.body.reach() < 50.0
   expect sailed.track[2..].all(
     pose => pieces.course().has_room_for(sailed.boat.body.corners_at(pose))
@@ -401,9 +368,9 @@ fn docking_times(race: Race) -> List<Text> {
 
 test "boats that keep to their lanes dock at their usual times" {
   skiffs = [entry(:coral, :skiff, 1), entry(:sunny, :skiff, 3), entry(:iris, :skiff, 2)]
-  expect docking_times(raced(skiffs, tray: Level.lanes.course())) == ["3.6", "7.9", "8.7"]
+  expect docking_times(raced(skiffs, tray: course_of(:lanes))) == ["3.6", "7.9", "8.7"]
   darts = Crew.all.map(name => entry(name, :dart, 3))
-  expect docking_times(raced(darts, tray: Level.sink.course())) == ["5.3", "7.3", "9.3"]
+  expect docking_times(raced(darts, tray: course_of(:sink))) == ["5.3", "7.3", "9.3"]
 }
 
 // The furthest that a boat goes in any second after her log has ended her race.
@@ -414,9 +381,11 @@ fn most_covered_after_ending(sailed: Voyage) -> F64 {
 }
 
 test "a Fish that has bumped to a stop isn't swept along by a Skiff that she doesn't slow" {
-  (tray, iris) = (Level.sink.course(), entry(:iris, :skiff, 3))
-  race =
-    raced([entry(:coral, :skiff, 1), rigged(:sunny, :fish, [(astern + 50, 2)]), iris], tray: tray)
+  (tray, iris) = (course_of(:sink), entry(:iris, :skiff, 3))
+  race = raced(
+    [entry(:coral, :skiff, 1), entry(:sunny, :fish, 2, bearing: astern + 50), iris],
+    tray: tray,
+  )
   expect most_covered_after_ending(race.voyages[1]) < 30.0
 
   // With nothing in her way, Iris keeps to 70 mm a second here.
@@ -426,8 +395,8 @@ test "a Fish that has bumped to a stop isn't swept along by a Skiff that she doe
 
 test "a Skiff that has bumped to a stop isn't swept along the side by another" {
   (coral, iris) =
-    (rigged(:coral, :skiff, [(astern + 30, 3)]), rigged(:iris, :skiff, [(astern + 30, 5)]))
-  race = raced([coral, entry(:sunny, :skiff, 1), iris], tray: Level.sink.course())
+    (entry(:coral, :skiff, 3, bearing: astern + 30), entry(:iris, :skiff, 5, bearing: astern + 30))
+  race = raced([coral, entry(:sunny, :skiff, 1), iris], tray: course_of(:sink))
   expect most_covered_after_ending(race.voyages[0]) < 30.0
 }
 
@@ -437,7 +406,7 @@ test "no boat covers 30 mm in a second once her log has her stopped, stalled or 
   race = if seed % 4 == 0 {
     raced(drawn_fleet(seed), tray: drawn_layout(seed).course())
   } else {
-    raced(drawn_patterns(seed), tray: Level.all[seed / 4 % Level.all.size].course())
+    raced(drawn_patterns(seed), tray: course_of(Level.all[seed / 4 % Level.all.size]))
   }
 
   for sailed in race.voyages {
@@ -489,13 +458,8 @@ test "a spent boat that's shoved off another's berth has the last line of her lo
   expect stop < 120 < shoved.ending().1 and most_covered_after_ending(shoved) < 18.0
 }
 
-// Its tail reaches 48 mm from its center of mass.
-const fan_with_tail = Hull {
-  reaches: List.filled_by(60, i => if i is 8..=29 | 31..=52 { 70 } else { 320 }),
-}
-
 // How many millimeters a hull is over each side of the tray, or 0 if it isn't.
-fn overhangs(sailed: Voyage, pose: Pose) -> List<F64> {
+fn overhangs(sailed: Voyage, pose: body.Pose) -> List<F64> {
   places = sailed.boat.body.outline.map(corner => pose.place(corner))
   beyond = places.map(it => [-it.x, -it.y, it.x - 540.0, it.y - 360.0])
   List.filled_by(4, side => max(beyond.map(it => it[side]).max() else 0.0, 0.0))
@@ -507,8 +471,8 @@ test "two boats that have docked over a berth don't shove its boat out through t
     harbors: [Circle(50, 160, 30), Circle(50, 200, 30), Circle(400, 180, 60)],
   }
 
-  design = Design { hull: fan_with_tail, notches: [Notch { bearing: astern, dabs: 2 }] }
-  entries = [entry(:coral, :skiff, 2), entry(:sunny, :skiff, 2), Entry { crew: :iris, design }]
+  fan = rigged(:iris, fan_with_tail(30, 7), [(astern, 2)])
+  entries = [entry(:coral, :skiff, 2), entry(:sunny, :skiff, 2), fan]
   race = raced(entries, tray: pieces.course())
   expect flaw_in(pieces) is none and docking_times(race) == ["1.8", "3.8"]
 
@@ -534,9 +498,9 @@ test "whatever boats lie at its berth, a hull goes no further out, and is inside
   })
 
   legs.push(leg(berth.x, berth.y, F64(inward + chance.below(21) - 10), home))
-  design = Design { hull: fan_with_tail, notches: [Notch { bearing: chance.below(720), dabs: 2 }] }
+  fan = rigged(:iris, fan_with_tail(30, 7), [(chance.below(720), 2)])
   idle = [Crew.coral, :sunny].map(name => entry(name, Pattern.all[chance.below(5)], 0))
-  iris = raced(idle + [Entry { crew: :iris, design }], tray: Course { legs }).voyages[2]
+  iris = raced(idle + [fan], tray: Course { legs }).voyages[2]
   at_berth = overhangs(iris, iris.track[0])
   expect at_berth.any(it => it > 2.0)
   for step, pose in iris.track {

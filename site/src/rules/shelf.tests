@@ -1,10 +1,8 @@
 import random
-import ./levels { Level }
-
-fn lanes_with(allowance: Int) -> Puzzle { Puzzle(Level.lanes.layout(), allowance) }
+import ./helpers { lanes_allowing }
 
 fn add_lanes(edit trays: Shelf) -> Plan {
-  id = trays.add(trays.unused_name(), lanes_with(8)) else panic("the shelf is full")
+  id = trays.add(trays.unused_name(), lanes_allowing(8)) else panic("the shelf is full")
   trays.plan_for(id) else panic("it wasn't added")
 }
 
@@ -21,7 +19,7 @@ test "a name has 1 to 24 characters, once it's trimmed" {
 test "the shelf holds twelve trays, in the order that they came" {
   var trays = Shelf()
   for _ in 0..12 { _ = add_lanes(edit trays) }
-  expect trays.add("One more", lanes_with(8)) is none
+  expect trays.add("One more", lanes_allowing(8)) is none
   trays.delete(2)
   _ = add_lanes(edit trays)
   expect trays.trays.keys() == [1, 3, 4, 5, 6, 7, 8, 9, 10, 11, 12, 13]
@@ -40,7 +38,7 @@ test "a new puzzle clears the stars, and going back to the old one's version res
   expect stars(trays) == [1]
 
   raced = trays.version_of(fleet)
-  fleet.set_puzzle(lanes_with(9))
+  fleet.set_puzzle(lanes_allowing(9))
   trays.keep(fleet)
   expect stars(trays) == [0]
   trays.restore(raced)
@@ -51,7 +49,7 @@ test "a race counts for nothing once its tray has been changed or deleted" {
   var trays = Shelf()
   var fleet = add_lanes(edit trays)
   shown = Recording(fleet, :fresh)
-  fleet.set_puzzle(lanes_with(9))
+  fleet.set_puzzle(lanes_allowing(9))
   trays.keep(fleet)
   trays.record(shown, shown.race.steps)
   expect stars(trays) == [0]

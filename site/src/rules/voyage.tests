@@ -1,8 +1,7 @@
 import ./course { Leg }
 import ./crew { Crew }
-import ./design { Design, Notch }
 import ./harbor { Harbor }
-import ./helpers { drawn_fleet }
+import ./helpers { course_of, crossing, drawn_fleet, entry, raced, rigged }
 import ./hull { astern }
 import ./levels { Level }
 import ./patterns { Pattern }
@@ -10,18 +9,8 @@ import ./race { Entry }
 import ./story
 import ./vector { Vector }
 
-// Coral sails east, and Sunny sails south across its path. Iris stays out of their way.
-const crossing = Course {
-  legs: [(50.0, 180.0, 0.0), (150.0, 40.0, 90.0), (480.0, 45.0, 0.0)].map(((x, y, degrees)) => Leg {
-    berth: Pose { position: Vector(x, y), heading: degrees.to_radians() },
-    harbor: Harbor(0, 0, 1),
-  }),
-}
-
-fn entry(name: Crew, bearings: [Int], pattern: Pattern = :skiff) -> Entry {
-  notches = bearings.map(bearing => Notch { bearing, dabs: 2 })
-  Entry { crew: name, design: Design { hull: pattern.hull(), notches } }
-}
+// No harbor can take a boat here, so none docks before it has met the water that's in its way.
+const harborless = Course { legs: crossing.legs.map(it => Leg { ..it, harbor: Harbor(0, 0, 1) }) }
 
 // Whose used water a hull is in, worked out plainly from the water.
 fn plain_source(name: Crew, corners: [Spot], surface: Water) -> Source? {
@@ -41,7 +30,7 @@ fn plain_source(name: Crew, corners: [Spot], surface: Water) -> Source? {
 // Returns whose water the last boat's log says that it was in, stretch by stretch. It first runs
 // the race again, to compare that log with the water at each step while the boat had soap.
 fn checked_log(tray: Course, entries: [Entry]) -> List<Source> {
-  sailed = race.run(tray, entries, (_, _) => {}).voyages[entries.size - 1]
+  sailed = raced(entries, tray: tray).voyages[entries.size - 1]
   _ = race.run(tray, entries, (step, surface) => {
     afloat = step - sailed.launch_step
     if not 0 < afloat < 120 { return }
@@ -58,31 +47,36 @@ fn checked_log(tray: Course, entries: [Entry]) -> List<Source> {
 }
 
 test "two spills with clean water between them are two stretches" {
-  tray = Course { ..crossing, spills: [Disc(110, 180, 14), Disc(215, 180, 30)] }
-  expect checked_log(tray, [entry(:coral, [astern])]) == [:spill, :spill]
+  tray = Course { ..harborless, spills: [Disc(110, 180, 14), Disc(215, 180, 30)] }
+  expect checked_log(tray, [entry(:coral, :skiff, 2)]) == [:spill, :spill]
 }
 
 test "a boat that sails straight from a spill into a wake has a stretch in each" {
-  tray = Course { ..crossing, spills: [Disc(150, 115, 28)] }
-  entries = [entry(:coral, [astern]), entry(:sunny, [astern])]
+  tray = Course { ..harborless, spills: [Disc(150, 115, 28)] }
+  entries = [entry(:coral, :skiff, 2), entry(:sunny, :skiff, 2)]
   expect checked_log(tray, entries) == [:spill, :boat(:coral)]
 }
 
 test "a boat with soap on every side is in its own wake" {
-  expect checked_log(crossing, [entry(:iris, [0, 240, 480], pattern: :pip)]) == [:boat(:iris)]
+  smothered = rigged(:iris, Pattern.pip.hull(), [(0, 2), (240, 2), (480, 2)])
+  expect checked_log(harborless, [smothered]) == [:boat(:iris)]
 }
 
 test "a boat that slides along the side of the tray meets a spill there" {
-  slanted = Leg { ..crossing.leg(:coral), berth: Pose { position: Vector(60, 30), heading: -0.5 } }
+  slanted = Leg {
+    ..harborless.leg(:coral),
+    berth: Pose { position: Vector(60, 30), heading: -0.5 },
+  }
+
   tray = Course { legs: List.filled(3, slanted), spills: [Disc(125, 5, 16)] }
-  expect checked_log(tray, [entry(:coral, [astern - 30])]) == [:spill]
+  expect checked_log(tray, [entry(:coral, :skiff, 2, bearing: astern - 30)]) == [:spill]
 }
 
 test "while any boat has soap, its log has it in another's water just when it is" {
   set_time_limit(120s)
   seed = each(0..40)
-  (tray, entries) = (Level.all[seed % Level.all.size].course(), drawn_fleet(seed))
-  finished = race.run(tray, entries, (_, _) => {})
+  (tray, entries) = (course_of(Level.all[seed % Level.all.size]), drawn_fleet(seed))
+  finished = raced(entries, tray: tray)
   _ = race.run(tray, entries, (step, surface) => {
     for sailed in finished.voyages {
       (vessel, afloat) = (sailed.boat, step - sailed.launch_step)
@@ -98,8 +92,8 @@ test "while any boat has soap, its log has it in another's water just when it is
 test "a stretch of used water starts with a ring, unless the boat has barely left that water" {
   var returns = 0
   for x in 150..300 by 5 {
-    tray = Course { ..crossing, spills: [Disc(110, 180, 14), Disc(F64(x), 180, 30)] }
-    sailed = race.trial(tray, entry(:coral, [astern], pattern: Pattern.all[x / 5 % 5]))
+    tray = Course { ..harborless, spills: [Disc(110, 180, 14), Disc(F64(x), 180, 30)] }
+    sailed = race.trial(tray, entry(:coral, Pattern.all[x / 5 % 5], 2))
     rings = story.of(sailed).filter(it => it.what == :met(:spill)).map(it => it.step)
     expect rings[0] == sailed.encounters[0].first_step
     for i in 1..sailed.encounters.size {
@@ -115,8 +109,8 @@ test "a stretch of used water starts with a ring, unless the boat has barely lef
 
 test "however soapy the water, a boat stalls under soap just if it can't get under way" {
   set_time_limit(120s)
-  tray = Course { ..crossing, stirred_soap: i32(500 * each(6..=20)) }
-  sailed = race.trial(tray, entry(:coral, [astern], pattern: each(Pattern.all)))
+  tray = Course { ..harborless, stirred_soap: i32(500 * each(6..=20)) }
+  sailed = race.trial(tray, entry(:coral, each(Pattern.all), 2))
   speeds = List.filled_by(
     119,
     i => 30.0 * sailed.track[i].position.distance_to(sailed.track[i + 1].position),

@@ -215,7 +215,7 @@ test "whatever the hulls, a boat is solid only from its launch, and hides none b
   tab.click("Tint")
 
   [first, _, last] =
-    race.run(level.course(), entries, (_, _) => {}).voyages else panic("a fleet has three boats")
+    race.run(drawn.course_of(level), entries, (_, _) => {}).voyages else panic("a fleet has three boats")
   berth = last.track[0].position
   nearest = List
       .filled_by(last.launch_step, step => step)
