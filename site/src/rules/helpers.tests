@@ -120,3 +120,42 @@ pub fn take_turns() -> Puzzle {
 
   Puzzle(pieces, 6) catch _ { panic("it's legal") }
 }
+
+pub fn docking_times(race: Race) -> List<Text> {
+  race.voyages.filter_map(it => it.docked_at).map(step => (F64(step) / 30.0).to_fixed(1))
+}
+
+// How many millimeters any part of an outline ever went into a side or a duck. This places the
+// outline as the drawing does, and not as the rules do.
+pub fn deepest_intrusion(race: Race, tray: Course) -> F64 {
+  var deepest = 0.0
+  for sailed in race.voyages {
+    outline = points_along(sailed.boat.design.hull.outline())
+    for pose in sailed.track {
+      for point in outline {
+        place = pose.place(point - sailed.boat.body.balance_point)
+        for depth in [-place.x, -place.y, place.x - 540.0, place.y - 360.0] {
+          deepest = max(deepest, depth)
+        }
+
+        for duck in tray.ducks {
+          deepest = max(deepest, duck.radius - place.distance_to(duck.center))
+        }
+      }
+    }
+  }
+
+  deepest
+}
+
+// These are the corners, and points no more than 4 mm apart between them.
+fn points_along(corners: [Vector]) -> List<Vector> {
+  var points = List<Vector>()
+  for i, from in corners {
+    edge = corners[(i + 1) % corners.size] - from
+    parts = (edge.length() / 4.0).ceil().to_int_clamped()
+    for part in 0..parts { points.push(from + edge * (F64(part) / F64(parts))) }
+  }
+
+  points
+}
