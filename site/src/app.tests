@@ -1,7 +1,7 @@
 import test_tabs { BrowserTab, css, wait }
 import ./helpers {
-  choose_level, dish, hue, make_tray, rename_tray, mat_color, open_level, open_on_phone,
-  race_to_the_end, tray_color,
+  choose_level, dish, hue, mat_color, open_drafting, open_level, open_on_phone, race_to_the_end,
+  rename_tray, tray_color,
 }
 
 with test_tabs
@@ -82,8 +82,7 @@ test "the workbench fits a touch screen too, with either tool" {
 
 test "laying out and My trays fit any phone, even with the widest name" {
   set_time_limit(120s)
-  tab = open_level(8)
-  make_tray(tab)
+  tab = open_drafting(8)
   rename_tray(tab, "My tray 1", "W".repeat(24))
   for button in ["Add a duck", "Try every order"] { tab.click(button) }
   wait(1s)
@@ -137,8 +136,7 @@ test "nothing that a child might press breaks the page" {
 
 test "nor does anything that they might press while laying out" {
   set_time_limit(120s)
-  tab = open_level(7)
-  make_tray(tab)
+  tab = open_drafting(7)
   tab.run_random_steps(40)
 }
 

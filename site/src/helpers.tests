@@ -1,12 +1,21 @@
 // Steps that the page tests share. Places in the tray are in its own millimeters.
 import json
-import test_tabs { BrowserTab, TestColor, css, open_blank_tab, open_tab, role, wait }
+import test_tabs { BrowserTab, TestColor, css, open_blank_tab, role, wait }
 import ./rules/logbook { Logbook }
 import ./rules/plan { Plan }
+import ./rules/race { Race }
+import ./rules/vector { Vector }
+
+// The page paints every frame, even while a test only waits, so 60 a second would make tests slow.
+// Four is the fewest at which a race keeps time, since a frame never counts for over 250 ms.
+pub fn load(tab: BrowserTab, address: Str) -> ignorable BrowserTab {
+  tab.visit(address)
+  tab.set_frame_rate(4)
+  tab
+}
 
 pub fn open_level(number: Int) -> BrowserTab {
-  tab = open_tab("/")
-  tab.set_frame_rate(4)
+  tab = load(open_blank_tab(), "/")
   choose_level(tab, number)
   tab
 }
@@ -16,19 +25,35 @@ pub fn open_on_phone() -> BrowserTab {
   tab = open_blank_tab()
   tab.add_touch_screen()
   tab.resize(320, 640)
-  tab.visit("/")
-  tab.set_frame_rate(4)
-  tab
+  load(tab, "/")
 }
+
+pub fn open_beside(tab: BrowserTab) -> BrowserTab { load(open_blank_tab(), tab.address()) }
 
 pub fn choose_level(tab: BrowserTab, number: Int) {
   tab.click(css(".levels [role=tab]:nth-child({number})"))
 }
 
-pub fn tray_color(tab: BrowserTab, x: F64, y: F64) -> TestColor {
-  wait(300ms)
+pub fn level_stars(tab: BrowserTab, number: Int) -> Int {
+  tab.count(css(".levels > :nth-child({number}) .earned"))
+}
+
+// Converts a place in the tray to pixels.
+pub fn tray_pixel(tab: BrowserTab, x: F64, y: F64) -> (F64, F64) {
   scale = tab.bounding_box(css("#tray")).width / 540.0
-  tab.color_at(css("#tray"), x * scale, y * scale)
+  (x * scale, y * scale)
+}
+
+pub fn tray_colors(tab: BrowserTab, places: [Vector]) -> List<TestColor> {
+  wait(300ms)
+  places.map(place => {
+    (x, y) = tray_pixel(tab, place.x, place.y)
+    tab.color_at(css("#tray"), x, y)
+  })
+}
+
+pub fn tray_color(tab: BrowserTab, x: F64, y: F64) -> TestColor {
+  tray_colors(tab, [Vector(x, y)])[0]
 }
 
 // Names a color roughly, as a person would.
@@ -58,6 +83,8 @@ pub fn drag_on_mat(tab: BrowserTab, path: [(F64, F64)]) {
 
   tab.pointer_up()
 }
+
+pub fn boat_on_mat(tab: BrowserTab) -> Text { tab.texts(css(".boats [aria-selected=true]"))[0] }
 
 pub fn add_dabs(tab: BrowserTab, boat: Str, count: Int) {
   tab.click(role(:tab, boat))
@@ -113,6 +140,11 @@ pub fn open_planned(plan: Plan) -> BrowserTab {
   tab
 }
 
+// The race that the page will show for this plan.
+pub fn race_of(plan: Plan) -> Race {
+  race.run(plan.venue.course(), plan.entries(), (_, _) => {})
+}
+
 pub fn saved_logbook(tab: BrowserTab) -> Logbook {
   json.decode<Logbook>(tab.stored(:local, "logbook") else panic("nothing was saved"))
 }
@@ -120,6 +152,13 @@ pub fn saved_logbook(tab: BrowserTab) -> Logbook {
 pub fn make_tray(tab: BrowserTab) {
   tab.click("My trays")
   tab.click("New tray")
+}
+
+// Makes a tray from this level, and leaves it in Lay out.
+pub fn open_drafting(level: Int) -> BrowserTab {
+  tab = open_level(level)
+  make_tray(tab)
+  tab
 }
 
 // Each row of My trays, as its name and how many stars it has.
@@ -141,6 +180,9 @@ pub fn rename_tray(tab: BrowserTab, from: Str, to: Str) {
   for key in ["enter", "escape"] { tab.press(key) }
 }
 
+// One character, which is made of `count` + 1 code points.
+pub fn accented(count: Int) -> Text { "e" + "\u{301}".repeat(count) }
+
 pub fn delete_tray(tab: BrowserTab, name: Str) {
   tab.click("My trays")
   tab.click("Delete {name}")
@@ -161,11 +203,19 @@ pub fn arrivals(tab: BrowserTab) -> List<Text> {
 
 // Makes a tray from Three Lanes, with a fleet that wins it.
 pub fn open_own_lanes() -> BrowserTab {
-  tab = open_level(1)
-  make_tray(tab)
+  tab = open_drafting(1)
   tab.click("Play")
   add_dabs(tab, "Sunny", 2)
   add_dabs(tab, "Iris", 1)
+  tab
+}
+
+// The same tray in Lay out, with its three stars and nothing to undo.
+pub fn open_won_lanes() -> BrowserTab {
+  tab = open_own_lanes()
+  race_to_the_end(tab)
+  tab.reload()
+  tab.click("Lay out")
   tab
 }
 
@@ -182,16 +232,9 @@ pub fn numbers(tab: BrowserTab) -> List<Text> {
 
 pub fn remark(tab: BrowserTab) -> Text { tab.texts(css(".remark"))[0] }
 
-pub fn open_beside(tab: BrowserTab) -> BrowserTab {
-  other = open_tab(tab.address())
-  other.set_frame_rate(4)
-  other
-}
-
 // The pieces are moved in an order that's legal at each step.
 pub fn lay_out_take_turns() -> BrowserTab {
-  tab = open_level(8)
-  make_tray(tab)
+  tab = open_drafting(8)
   rename_tray(tab, "My tray 1", "Take Turns")
   enter(tab, "Allowance", 6)
   for (piece, x, y, third) in [

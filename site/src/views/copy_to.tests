@@ -1,14 +1,14 @@
 import test_tabs { BrowserTab, css, role, wait }
 import ../helpers {
-  add_dabs, arrivals, choose_level, copy_to, dish, drag_on_mat, forecast, launch_first, open_beside,
-  open_level, open_on_phone, open_own_lanes, point_on_mat, race_to_the_end, saved_logbook,
+  add_dabs, arrivals, boat_on_mat, choose_level, copy_to, dish, drag_on_mat, forecast, launch_first,
+  open_beside, open_level, open_on_phone, open_own_lanes, point_on_mat, race_to_the_end,
+  saved_logbook,
 }
 import ../rules/patterns { Pattern }
 
 with test_tabs
 
 fn said(tab: BrowserTab) -> Text { tab.texts(css(".copy-to [role=status]")).join("") }
-fn boat_on_mat(tab: BrowserTab) -> Text { tab.texts(css(".boats [aria-selected=true]"))[0] }
 
 fn cut_as(tab: BrowserTab, boat: Str, pattern: Str) {
   tab.click(role(:tab, boat))

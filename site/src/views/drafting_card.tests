@@ -1,18 +1,11 @@
 import test_tabs { BrowserTab, css, role, wait }
 import ../helpers {
   add_dabs, dish, enter, forecast, launch_first, make_tray, my_trays, numbers, open_beside,
-  open_level, open_on_phone, open_own_lanes, race_to_the_end, remark, stars_shown,
+  open_drafting, open_level, open_on_phone, open_own_lanes, open_won_lanes, race_to_the_end, remark,
+  stars_shown,
 }
 
 with test_tabs
-
-fn open_won_lanes() -> BrowserTab {
-  tab = open_own_lanes()
-  race_to_the_end(tab)
-  tab.reload()
-  tab.click("Lay out")
-  tab
-}
 
 test "a change clears the stars, and Undo and Redo bring back the ones that went with each layout" {
   set_time_limit(120s)
@@ -123,8 +116,7 @@ test "ducks and spills come and go, and the forecasts follow" {
 
 test "a berth turns by its buttons, or to any number of degrees" {
   set_time_limit(120s)
-  tab = open_level(1)
-  make_tray(tab)
+  tab = open_drafting(1)
   tab.click("Heading: less")
   tab.click("Across (x): more")
   expect numbers(tab) == ["60", "60", "345"]
@@ -139,8 +131,7 @@ test "a berth turns by its buttons, or to any number of degrees" {
 
 test "a field's + counts what's being typed there first, as a step of its own" {
   set_time_limit(120s)
-  tab = open_level(1)
-  make_tray(tab)
+  tab = open_drafting(1)
   tab.type("Across (x)", "10")
   tab.click("Across (x): more")
   expect tab.value("Across (x)") == "60" and tab.count(css(".refusal")) == 0
@@ -284,8 +275,7 @@ test "whatever is typed, a press that would close Lay out says and does just wha
 
 test "a sentence that came before the press doesn't hold up a launch" {
   set_time_limit(120s)
-  tab = open_level(1)
-  make_tray(tab)
+  tab = open_drafting(1)
   for key in ["enter", "tab"] {
     tab.type("Across (x)", "10")
     tab.press(key)
@@ -298,8 +288,7 @@ test "a sentence that came before the press doesn't hold up a launch" {
 
 test "the sentence that holds up a launch is in view, whatever the window's shape" {
   set_time_limit(120s)
-  tab = open_level(1)
-  make_tray(tab)
+  tab = open_drafting(1)
   for (width, height) in [(1280, 800), (360, 640), (700, 400)] {
     tab.resize(width, height)
     tab.type("Allowance", "31")

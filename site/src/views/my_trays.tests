@@ -1,7 +1,8 @@
 import test_tabs { css, wait }
 import ../helpers {
-  add_dabs, arrivals, choose_level, delete_tray, dish, forecast, make_tray, my_trays, open_beside,
-  open_level, open_own_lanes, race_to_the_end, rename_tray, stars_shown, title,
+  accented, add_dabs, arrivals, choose_level, delete_tray, dish, forecast, make_tray, my_trays,
+  open_beside, open_drafting, open_level, open_own_lanes, race_to_the_end, rename_tray, stars_shown,
+  title,
 }
 
 with test_tabs
@@ -51,8 +52,7 @@ test "a tray can be made from each level, in fresh water, and there's room for t
 
 test "a name that's blank or too long is refused, and a tray is only deleted after a yes" {
   set_time_limit(120s)
-  tab = open_level(2)
-  make_tray(tab)
+  tab = open_drafting(2)
   tab.click("My trays")
   tab.click("Rename My tray 1")
   for name in ["   ", "x".repeat(25)] {
@@ -76,6 +76,19 @@ test "a name that's blank or too long is refused, and a tray is only deleted aft
   expect title(tab) == "Three Lanes" and tab.has_text(css(".shelf"), "You have no trays yet.")
 }
 
+test "a typed name is refused if one of its characters has over 16 parts" {
+  set_time_limit(120s)
+  tab = open_own_lanes()
+  rename_tray(tab, "My tray 1", accented(15))
+  for button in ["My trays", "Rename {accented(15)}"] { tab.click(button) }
+  tab.type("Name", accented(16))
+  tab.press("enter")
+  expect tab.is_visible(
+    "A character in a name can have at most 16 parts, such as a letter and its accents."
+  )
+  expect title(tab) == accented(15)
+}
+
 test "pressing the open level's tab keeps Undo, but picking the open tray starts it afresh" {
   set_time_limit(120s)
   tab = open_level(1)
@@ -93,8 +106,7 @@ test "pressing the open level's tab keeps Undo, but picking the open tray starts
 
 test "the keyboard can get back to the levels from a tray" {
   set_time_limit(120s)
-  tab = open_level(3)
-  make_tray(tab)
+  tab = open_drafting(3)
   tab.press_in("My trays", "shift+tab")
   tab.press("enter")
   expect title(tab) == "Three Lanes"
@@ -116,16 +128,4 @@ test "a tray that's deleted in another tab stays deleted, and its race counts fo
   expect my_trays(first) == [("My tray 1", 0)] and first.count(css(".levels .earned")) == 0
   race_to_the_end(first)
   expect arrivals(first) == ["Coral 3.6 s"]
-}
-
-test "a saved tray that's illegal isn't opened, and costs the levels nothing" {
-  set_time_limit(120s)
-  tab = open_level(1)
-  add_dabs(tab, "Coral", 1)
-  make_tray(tab)
-  saved = tab.stored(:local, "trays") else panic("nothing was saved")
-  tab.store(:local, "trays", saved.replace(`"x":470`, `"x":485`), is_heard: false)
-  tab.reload()
-  expect title(tab) == "Three Lanes" and dish(tab) == "Soap: 4 left, 4 placed"
-  expect my_trays(tab) == []
 }

@@ -1,6 +1,6 @@
 import test_tabs { BrowserTab, becomes_true, css, role, wait }
 import ../helpers {
-  add_dabs, copy_to, enter, launch_first, lay_out_take_turns, make_tray, my_trays, open_level,
+  add_dabs, copy_to, enter, launch_first, lay_out_take_turns, my_trays, open_drafting,
   open_own_lanes, race_to_the_end, remark, stars_shown,
 }
 
@@ -39,8 +39,7 @@ test "only one order wins Take Turns, and trying them all changes nothing" {
 
 test "every order is listed even if nobody docks" {
   set_time_limit(120s)
-  tab = open_level(8)
-  make_tray(tab)
+  tab = open_drafting(8)
   try_every_order(tab)
   expect tab.texts(css(`[aria-label="Who docks in each order"] span`))
     == List.filled(6, Text("Nobody docks"))

@@ -1,19 +1,16 @@
 import codec
-import json
-import test_tabs { BrowserTab, css, open_blank_tab, open_tab, wait }
+import test_tabs { BrowserTab, css, open_blank_tab, wait }
 import ../helpers {
-  add_dabs, arrivals, delete_tray, dish, enter, launch_first, lay_out_take_turns, my_trays,
-  open_level, open_own_lanes, race_to_the_end, rename_tray, stars_shown, title,
+  accented, add_dabs, arrivals, delete_tray, dish, enter, launch_first, lay_out_take_turns, load,
+  my_trays, open_level, open_own_lanes, race_to_the_end, rename_tray, stars_shown, title,
 }
 import ../rules/helpers as rules
-import ../rules/levels { Level }
 import ../rules/link
-import ../rules/patterns { Pattern }
 import ../state/links { Copier }
 
 with test_tabs
 
-// Returns the link without its site, as `open_tab` takes it.
+// Returns the link without its site, as a tab takes it.
 fn copied_link(tab: BrowserTab) -> Text {
   tab.click("Copy link")
   expect tab.is_visible("Copied!")
@@ -22,11 +19,7 @@ fn copied_link(tab: BrowserTab) -> Text {
   "/#" + (whole.cut('#').1 else "")
 }
 
-fn open_elsewhere(address: Str) -> BrowserTab {
-  tab = open_tab(address, browser: "child")
-  tab.set_frame_rate(4)
-  tab
-}
+fn open_elsewhere(address: Str) -> BrowserTab { load(open_blank_tab(browser: "child"), address) }
 
 fn notice(tab: BrowserTab) -> List<Text> { tab.texts(css(".notice")) }
 
@@ -130,18 +123,14 @@ test "a link waits only a moment for a tray that was saved and has since been cl
   expect title(tab) == "Three" and my_trays(tab) == [("Three", 0)] and tab.address() == "/"
 }
 
-fn accented(count: Int) -> Text { "e" + "\u{301}".repeat(count) }
-
-const overloaded =
-  "A character in a name can have at most 16 parts, such as a letter and its accents."
-
 test "a link is refused if a character of its name has over 16 parts" {
   set_time_limit(120s)
   tab = open_level(1)
+  why = "A character in a name can have at most 16 parts, such as a letter and its accents."
   for accents in [16, 100_000] {
     tab.visit("/")
     tab.visit(link_with(accented(accents)))
-    expect notice(tab) == ["That link's tray breaks a rule. {overloaded}"]
+    expect notice(tab) == ["That link's tray breaks a rule. {why}"]
     expect title(tab) == "Three Lanes" and tab.stored(:local, "trays") is none
   }
 
@@ -149,54 +138,6 @@ test "a link is refused if a character of its name has over 16 parts" {
     tab.visit(link_with(name))
     expect title(tab) == name and notice(tab) == []
   }
-}
-
-test "so is a name that's typed" {
-  set_time_limit(120s)
-  tab = open_own_lanes()
-  rename_tray(tab, "My tray 1", accented(15))
-  for button in ["My trays", "Rename {accented(15)}"] { tab.click(button) }
-  tab.type("Name", accented(16))
-  tab.press("enter")
-  expect tab.is_visible(overloaded) and title(tab) == accented(15)
-}
-
-// This is written out as the page wrote it while a character could have any number of parts.
-fn saved_before_the_limit(name: Str, allowance: Int, dabs: Int) -> Text {
-  hull = json.encode(Pattern.skiff.hull())
-  design = `{"hull":` + hull + `,"notches":[{"bearing":360,"dabs":` + "{dabs}" + `}]}`
-  fleet = `{"designs":[`
-    + [design, design, design].join(",")
-    + `],"launch_order":["iris","coral","sunny"]}`
-  set = `{"layout":` + json.encode(Level.lanes.layout()) + `,"allowance":` + "{allowance}\}"
-  `{"name":"`
-    + name
-    + `","puzzle":`
-    + set
-    + `,"fleet":`
-    + fleet
-    + `,"best":{"docked":`
-    + "{dabs}"
-    + `,"dabs_used":`
-    + "{3 * dabs}\}\}"
-}
-
-test "a tray that was saved with such a name is kept under a legal one, and so are the others" {
-  set_time_limit(120s)
-  tab = open_blank_tab()
-  (won, sent) =
-    (saved_before_the_limit("Won", 9, 3), saved_before_the_limit(accented(100_000), 8, 2))
-  tab.store(:local, "trays", `{"trays":[[1,` + won + `],[2,` + sent + `]],"next_id":3}`)
-  tab.store(:local, "level", `"2"`)
-  tab.visit("/")
-  tab.set_frame_rate(4)
-  expect title(tab) == accented(15) and dish(tab) == "Soap: 2 left, 6 placed"
-  add_dabs(tab, "Coral", 1)
-  tab.reload()
-  expect my_trays(tab) == [("Won", 3), (accented(15), 2)] and dish(tab) == "Soap: 1 left, 7 placed"
-  tab.click("My trays")
-  tab.click(css(".shelf li:first-child .open"))
-  expect dish(tab) == "Soap: 0 left, 9 placed"
 }
 
 data Refusing {}

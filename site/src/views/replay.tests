@@ -1,20 +1,17 @@
-import json
 import test_tabs { BrowserTab, TestColor, css, wait }
 import ../draw/brush { color_of, white }
 import ../helpers {
-  add_dabs, dish, hue, launch_first, open_crossroads, open_level, open_planned, race_to_the_end,
-  saved_logbook, tray_color,
+  add_dabs, dish, hue, launch_first, open_crossroads, open_level, open_planned, race_of,
+  race_to_the_end, saved_logbook, tray_color, tray_colors,
 }
 import ../rules/boat { Boat }
 import ../rules/body { Pose, edges_of }
 import ../rules/crew { Crew }
-import ../rules/helpers as drawn
+import ../rules/helpers as rules
 import ../rules/hull { astern }
 import ../rules/levels { Level }
-import ../rules/logbook { Logbook }
 import ../rules/patterns { Pattern }
 import ../rules/plan { Plan }
-import ../rules/race
 import ../rules/vector { Vector }
 import ../rules/voyage { Voyage }
 
@@ -76,7 +73,7 @@ test "the replay marks where a boat met used water and where it stalled, but not
   set_time_limit(120s)
   var fleet = Plan(:level(:crossroads))
   for boat in [Crew.coral, :sunny, :iris, :iris] { fleet.add_dab(boat, 0) }
-  iris = race.run(fleet.venue.course(), fleet.entries(), (_, _) => {}).voyages[2]
+  iris = race_of(fleet).voyages[2]
   steps = [iris.encounters[0].first_step, iris.encounters[0].stalled_at else panic("no stall")]
   places = steps.map(step => iris.track[step - 120].position)
 
@@ -120,9 +117,7 @@ test "a double click launches once, and a double click goes back once" {
 
 fn colors_at(tab: BrowserTab, step: Int, places: [Vector]) -> List<TestColor> {
   tab.type("Replay time", "{step}")
-  wait(300ms)
-  scale = tab.bounding_box(css("#tray")).width / 540.0
-  places.map(place => tab.color_at(css("#tray"), place.x * scale, place.y * scale))
+  tray_colors(tab, places)
 }
 
 // A ring of places on the hull, `share` of the way out to its edge, and clear of its fold.
@@ -173,8 +168,7 @@ test "Sunny shows beneath Iris while Iris waits, and Iris is solid once it's lau
   expect tab.texts(css(".log.boat-iris button:last-of-type .when")) == ["10.5 s"]
 
   fleet = saved_logbook(tab).plan_for(:squeeze)
-  [sunny, _, iris] = race.run(fleet.venue.course(), fleet.entries(), (_, _) => {}).voyages
-    else panic("a fleet has three boats")
+  [sunny, _, iris] = race_of(fleet).voyages else panic("a fleet has three boats")
   tab.click("Tint")
   for _ in 0..2 {
     // Two of the places are under Iris's rim and its string, which change their hue.
@@ -202,20 +196,15 @@ const crossings: List<(Level, Int)> = [
 test "whatever the hulls, a boat is solid only from its launch, and hides none before that" {
   set_time_limit(240s)
   (level, seed) = each(crossings)
-  entries = drawn.drawn_fleet(seed)
+  entries = rules.drawn_fleet(seed)
   designs = entries.sorted_by(it => Int(it.crew)).map(it => it.design)
-  var book = Logbook()
-  book.keep(
+  plan =
     Plan.restore(:level(level), designs, entries.map(it => it.crew)) else panic("too much soap")
-  )
-  tab = open_level(Int(level) + 1)
-  tab.store(:local, "logbook", json.encode(book))
-  tab.reload()
+  tab = open_planned(plan)
   race_to_the_end(tab)
   tab.click("Tint")
 
-  [first, _, last] =
-    race.run(drawn.course_of(level), entries, (_, _) => {}).voyages else panic("a fleet has three boats")
+  [first, _, last] = race_of(plan).voyages else panic("a fleet has three boats")
   berth = last.track[0].position
   nearest = List
       .filled_by(last.launch_step, step => step)
@@ -263,15 +252,12 @@ test "a boat that moves on after a bump has her last line, and her label, where 
   fleet.set_hull(:sunny, Pattern.fish.hull())
   fleet.move_notch(:sunny, 0, astern + 50)
   for boat in [Crew.sunny, :iris, :iris] { fleet.add_dab(boat, 0) }
-  var saved = Logbook()
-  saved.keep(fleet)
-  tab = open_level(8)
-  tab.store(:local, "logbook", json.encode(saved))
+  tab = open_planned(fleet)
   race_to_the_end(tab)
   expect tab.texts(css(".log.boat-sunny button")).last() == "Bumped to a stop 11.0 s"
 
   // The label is above her, since she's against the bottom side.
-  sunny = race.run(fleet.venue.course(), fleet.entries(), (_, _) => {}).voyages[1]
+  sunny = race_of(fleet).voyages[1]
   place = sunny.pose_at(330.0).position
   expect tray_color(tab, place.x, place.y - sunny.boat.body.reach() - 19.0).b < 100
 }

@@ -1,14 +1,15 @@
 import test_tabs { BrowserTab, css }
 import ../helpers {
-  arrivals, choose_level, dish, enter, forecast, hue, make_tray, numbers, open_beside, open_level,
-  open_own_lanes, race_to_the_end, remark, stars_shown, tray_color,
+  arrivals, boat_on_mat, choose_level, dish, enter, forecast, hue, numbers, open_beside,
+  open_drafting, open_level, open_won_lanes, race_to_the_end, remark, stars_shown, tray_color,
+  tray_pixel,
 }
 
 with test_tabs
 
 fn point_in_tray(tab: BrowserTab, x: F64, y: F64) {
-  scale = tab.bounding_box(css("#tray")).width / 540.0
-  tab.point_at(css("#tray"), x * scale, y * scale)
+  (across, down) = tray_pixel(tab, x, y)
+  tab.point_at(css("#tray"), across, down)
 }
 
 fn touch_tray(tab: BrowserTab, x: F64, y: F64) {
@@ -17,15 +18,13 @@ fn touch_tray(tab: BrowserTab, x: F64, y: F64) {
   tab.pointer_up()
 }
 
-fn selected(tab: BrowserTab) -> Text { tab.texts(css(".boats [aria-selected=true]"))[0] }
-
 test "a boat is chosen by its berth or its harbor, and not by open water" {
   tab = open_level(1)
   touch_tray(tab, 55.0, 300.0)
-  expect selected(tab) == "Iris"
+  expect boat_on_mat(tab) == "Iris"
   touch_tray(tab, 470.0, 180.0)
   touch_tray(tab, 200.0, 240.0)
-  expect selected(tab) == "Sunny"
+  expect boat_on_mat(tab) == "Sunny"
 }
 
 test "a boat is drawn pointing the way that it will sail" {
@@ -69,15 +68,9 @@ fn hold_along(tab: BrowserTab, path: [(F64, F64)]) {
   }
 }
 
-fn open_drafting() -> BrowserTab {
-  tab = open_level(1)
-  make_tray(tab)
-  tab
-}
-
 test "a piece can be dragged across an illegal spot, which shows, and the drag is one step" {
   set_time_limit(120s)
-  tab = open_drafting()
+  tab = open_drafting(1)
   expect hue(tray_color(tab, 120.0, 90.0)) == "water"
   hold_along(tab, [(260.0, 70.0), (130.0, 70.0)])
   expect remark(tab) == "Coral's berth has to be at least 50 mm outside Coral's harbor."
@@ -93,10 +86,7 @@ test "a piece can be dragged across an illegal spot, which shows, and the drag i
 
 test "a piece that's dropped on an illegal spot goes back, and that or a tap keeps the stars" {
   set_time_limit(120s)
-  tab = open_own_lanes()
-  race_to_the_end(tab)
-  tab.reload()
-  tab.click("Lay out")
+  tab = open_won_lanes()
   hold_along(tab, [(470.0, 180.0), (471.0, 181.0)])
   tab.pointer_up()
   hold_along(tab, [(470.0, 180.0), (400.0, 180.0), (600.0, 180.0)])
@@ -107,7 +97,7 @@ test "a piece that's dropped on an illegal spot goes back, and that or a tap kee
 
 test "the knob turns a berth and resizes a circle" {
   set_time_limit(120s)
-  tab = open_drafting()
+  tab = open_drafting(1)
   hold_along(tab, [(99.0, 60.0), (55.0, 20.0)])
   tab.pointer_up()
   expect numbers(tab) == ["55", "60", "270"]
@@ -119,7 +109,7 @@ test "the knob turns a berth and resizes a circle" {
 
 test "a circle's knob stops at the largest and the smallest radius, with no refusal" {
   set_time_limit(120s)
-  tab = open_drafting()
+  tab = open_drafting(1)
   tab.type("Piece", "Coral's harbor")
   for (knob, dropped_at, radius) in [(324.0, 450.0, "60"), (336.0, 255.0, "14")] {
     hold_along(tab, [(knob, 60.0), (dropped_at, 60.0)])
@@ -130,7 +120,7 @@ test "a circle's knob stops at the largest and the smallest radius, with no refu
 
 test "the arrows move the picked piece, and one that's held down is one step" {
   set_time_limit(120s)
-  tab = open_drafting()
+  tab = open_drafting(1)
   tab.type("Piece", "Sunny's berth")
   tab.press_in(css("#tray"), "shift+up")
   tab.key_down("right")
@@ -145,7 +135,7 @@ test "the arrows move the picked piece, and one that's held down is one step" {
 
 test "a drag is called off by a launch, by Undo or by another tab's change" {
   set_time_limit(120s)
-  tab = open_drafting()
+  tab = open_drafting(1)
   other = open_beside(tab)
   other.click("Lay out")
   tab.click("Add a duck")
@@ -169,7 +159,7 @@ test "a drag is called off by a launch, by Undo or by another tab's change" {
 
 test "a level's pieces can't be dragged" {
   set_time_limit(120s)
-  tab = open_drafting()
+  tab = open_drafting(1)
   choose_level(tab, 1)
   hold_along(tab, [(250.0, 60.0), (400.0, 60.0)])
   tab.pointer_up()
@@ -179,10 +169,10 @@ test "a level's pieces can't be dragged" {
 
 test "a number that's being typed goes to its own piece when a finger picks another" {
   set_time_limit(120s)
-  tab = open_drafting()
+  tab = open_drafting(1)
   tab.type("Across (x)", "70")
-  scale = tab.bounding_box(css("#tray")).width / 540.0
-  tab.finger_down(css("#tray"), 470.0 * scale, 180.0 * scale)
+  (x, y) = tray_pixel(tab, 470.0, 180.0)
+  tab.finger_down(css("#tray"), x, y)
   tab.finger_up()
   expect numbers(tab) == ["470", "180", "56"]
   tab.type("Piece", "Coral's berth")
