@@ -86,11 +86,17 @@ pub fn Boat.shed_soap(edit self, edit surface: Water) {
   @steps_afloat += 1
 }
 
-// What a boat touched in one step. Each Int is a position in the `other_boats` that it was given.
-pub data Bumps { is_any: Bool = false, with_boats: List<(Int, Contact)> = [] }
+// To the other boats, a hull is a disc of the same area.
+pub data Fender { owner: Crew, disc: Disc }
+
+// Where a hull has run into another boat's fender.
+pub data Collision { other: Crew, contact: Contact }
+
+// What a boat touched in one step. `is_any` counts the sides and the ducks too.
+pub data Bumps { is_any: Bool = false, collisions: List<Collision> = [] }
 
 // Sails for one step among the obstacles.
-pub fn Boat.take_step(edit self, surface: Water, tray: Course, other_boats: [Disc]) -> Bumps {
+pub fn Boat.take_step(edit self, surface: Water, tray: Course, other_boats: [Fender]) -> Bumps {
   // A boat that touches nothing does just what `sail` says.
   claim if not result.is_any { identical(self, after_sailing(old self, surface)) }
 
@@ -113,21 +119,36 @@ pub fn Boat.take_step(edit self, surface: Water, tray: Course, other_boats: [Dis
 
   // A hull that overhangs a side at its berth rides over other boats until it's inside, since two
   // of them could shove it out faster than the side shoves it back.
-  in_the_way: [Disc] = if at_start.all(course.is_in_tray) { other_boats } else { [] }
+  in_the_way: [Fender] = if at_start.all(course.is_in_tray) { other_boats } else { [] }
 
   // Backing out of one obstacle can push a hull into another, so the ones that never give come
   // last.
-  with_boats = @fend_off(in_the_way.map(it => Obstacle.disc(it)))
-  with_tray = @fend_off(tray.obstacles())
-  if tray.has_room_for(@corners())
-      or (not tray.has_room_for(at_start) and course.is_no_further_out(@corners(), at_start)) {
-    return Bumps { is_any: with_boats.size + with_tray.size > 0, with_boats }
+  var corners = @corners(), bumps = Bumps {}
+  for fender in in_the_way {
+    contact = @back_out_of(:disc(fender.disc), edit corners) else continue
+    bumps.collisions.push(Collision { other: fender.owner, contact })
+    bumps.is_any = true
   }
 
-  // It's wedged in a gap that's too narrow for it.
-  @pose = start
-  @velocity = Motion {}
-  Bumps { is_any: true, with_boats }
+  for obstacle in tray.obstacles() {
+    if @back_out_of(obstacle, edit corners) is not none { bumps.is_any = true }
+  }
+
+  if is_wedged(@corners(), at_start, tray) {
+    @pose = start
+    @velocity = Motion {}
+    bumps.is_any = true
+  }
+
+  bumps
+}
+
+// A hull that has backed out of everything, and still has no room, is in a gap that's too narrow
+// for it. One that had none at the start of the step is only wedged if it has gone further over a
+// side.
+fn is_wedged(corners: [Spot], at_start: [Spot], tray: Course) -> Bool {
+  if tray.has_room_for(corners) { return false }
+  tray.has_room_for(at_start) or not course.is_no_further_out(corners, at_start)
 }
 
 // A claim can't call `sail` itself, since that edits the boat.
@@ -193,27 +214,24 @@ fn force_of(sum: Pull) -> Motion {
   Motion { linear, angular: F64(sum.twist) / (2.0 * ticks * ticks) } * pull_strength
 }
 
-// Other boats bump into this disc, which is about as large as the hull.
-pub fn Boat.fender(self) -> Disc {
-  Disc { center: @pose.position, radius: (@body.area / math.pi).sqrt() }
+pub fn Boat.fender(self) -> Fender {
+  Fender {
+    owner: @crew,
+    disc: Disc { center: @pose.position, radius: (@body.area / math.pi).sqrt() },
+  }
 }
 
-// Backs out of each obstacle in turn, and returns the position and contact of each that the boat
-// was in.
-fn Boat.fend_off(edit self, obstacles: [Obstacle]) -> List<(Int, Contact)> {
+// Returns where the hull was in the obstacle, if it was. `corners` are the hull's, which are kept
+// up to date so that they needn't be worked out again for each obstacle.
+fn Boat.back_out_of(edit self, obstacle: Obstacle, edit corners: List<Spot>) -> Contact? {
   claim if (old @velocity).is_nil() { @velocity.is_nil() }
-  claim if result.is_empty() { identical(self, old self) }
+  claim if result is none { identical(self, old self) }
   claim @is_docked == old @is_docked
 
-  var corners = @corners(), contacts = List<(Int, Contact)>()
-  for i, obstacle in obstacles {
-    contact = obstacle.contact(corners, @pose.position) else continue
-    @bump(contact)
-    corners = @corners()
-    contacts.push((i, contact))
-  }
-
-  contacts
+  contact = try obstacle.contact(corners, @pose.position)
+  @bump(contact)
+  corners = @corners()
+  contact
 }
 
 fn Boat.bump(edit self, contact: Contact) {

@@ -139,4 +139,4 @@ test "a boat that's wedged stays where it was, and loses its speed" {
   expect boat.pose == berth and boat.velocity == Motion {}
 }
 
-expect moving(Hull.uncut(), 0, 0, 0, 0).fender().radius.is_near(32.0, 0.1)
+expect moving(Hull.uncut(), 0, 0, 0, 0).fender().disc.radius.is_near(32.0, 0.1)

@@ -32,7 +32,7 @@ test "a boat that's launched on top of another slides off it, and no further" {
   // Neither has any soap, so all that they do is get out of each other's way.
   boats = raced(entries, tray: Course { legs }).voyages.map(it => it.boat)
   for i, vessel in boats {
-    fender = boats[1 - i].fender()
+    fender = boats[1 - i].fender().disc
     expect vessel.corners().all(it => it.vector().distance_to(fender.center) > fender.radius - 0.1)
     expect vessel.pose.position.distance_to(berth) < 40.0
   }

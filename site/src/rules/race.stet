@@ -1,6 +1,6 @@
 // A race has no chance in it, so the same boats in the same order always end the same way.
 import ./boat { Boat, steps_per_second }
-import ./course { Course, Disc }
+import ./course { Course }
 import ./crew { Crew }
 import ./design { Design }
 import ./voyage { Voyage }
@@ -11,7 +11,8 @@ pub const seconds_between_launches = 2
 // The race goes on this long after the last boat has stopped, to let the tray settle.
 const settling_steps = steps_per_second
 
-// No boat has soap for anything like this long.
+// A race is called at this step at the latest. That's long after the last dab has gone, but in a
+// rare race the spreading soap still has a boat under way.
 const step_limit = 30 * steps_per_second
 
 pub data Entry { crew: Crew, design: Design }
@@ -145,12 +146,16 @@ fn Race.advance(edit self, tray: Course, edit surface: Water) {
     // In dishwater, moving has got none of them under way.
     invariant if is_stuck { @is_becalmed() }
 
-    others = List.filled_by(afloat, i => i).filter(it => it != place)
-    fenders = others.map(other => @voyages[other].boat.fender())
-    for (i, contact) in @voyages[place].take_step(surface, tray, fenders) {
-      @voyages[others[i]].feel_bump(contact)
+    var fenders = @voyages[..afloat].map(it => it.boat.fender())
+    _ = fenders.remove(place)
+    for collision in @voyages[place].take_step(surface, tray, fenders) {
+      @voyages[@place_of(collision.other)].feel_bump(collision.contact)
     }
   }
+}
+
+fn Race.place_of(self, name: Crew) -> Int {
+  @voyages.find_where(it => it.boat.crew == name) else panic("that boat isn't in the race")
 }
 
 // These are the earlier race's voyages, and none that kept to the tray has left it.

@@ -1,7 +1,7 @@
 // The log of one boat's race. Times are in steps from the first launch.
-import ./boat { Boat }
+import ./boat { Boat, Collision, Fender }
 import ./body { Pose }
-import ./course { Contact, Course, Disc }
+import ./course { Contact, Course }
 import ./crew { Source, sources }
 import ./pull
 import ./spot { Spot }
@@ -77,13 +77,13 @@ pub fn Voyage.new(take vessel: Boat, launch_step: Int) -> Voyage {
 
 pub fn Voyage.shed_soap(edit self, edit surface: Water) { @boat.shed_soap(edit surface) }
 
-// Sails the boat for one step, and logs it. Returns where it touched any of the other boats.
+// Sails the boat for one step, and logs it. Each boat that it ran into has yet to feel that bump.
 pub fn Voyage.take_step(
   edit self,
   surface: Water,
   tray: Course,
-  other_boats: [Disc],
-) -> List<(Int, Contact)> {
+  other_boats: [Fender],
+) -> List<Collision> {
   claim identical(@track, old @track + [@boat.pose])
   claim if (old self).keeps_to(tray) { @keeps_to(tray) }
   claim if surface.is_even() and (old @boat.velocity).is_nil() { @boat.velocity.is_nil() }
@@ -91,14 +91,14 @@ pub fn Voyage.take_step(
   (step, speed_before) = (@launch_step + @track.size, @boat.speed())
   bumps = @boat.take_step(surface, tray, other_boats)
   @track.push(@boat.pose)
-  if not bumps.with_boats.is_empty() { @has_met_a_boat = true }
+  if not bumps.collisions.is_empty() { @has_met_a_boat = true }
   if @boat.is_docked {
     @docked_at = @docked_at else step
   } else {
     @log_progress(step, surface, bumps.is_any, @boat.speed() - speed_before)
   }
 
-  bumps.with_boats
+  bumps.collisions
 }
 
 // Another boat's hull has met this one's fender. This hull may be clear of the other's fender, so

@@ -1,4 +1,4 @@
-import ./course { Leg }
+import ./course { Disc, Leg }
 import ./crew { Crew }
 import ./harbor { Harbor }
 import ./helpers { course_of, crossing, drawn_fleet, entry, raced, rigged }
