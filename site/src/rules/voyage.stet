@@ -1,14 +1,12 @@
 // The log of one boat's race. Times are in steps from the first launch.
-import ./boat { Boat, Collision, Fender }
+import ./boat { Boat, Bumps, Collision, Fender }
 import ./body { Pose }
 import ./course { Contact, Course }
 import ./crew { Source, sources }
+import ./headway { Headway, drifting_speed }
 import ./pull
 import ./spot { Spot }
 import ./water { Water }
-
-// A boat that's slower than this, in millimeters a second, is only drifting.
-const drifting_speed = 18.0
 
 // A slow boat hasn't stalled if it's gaining enough speed to be under way within this many steps.
 const gathering_steps = 2 * boat.steps_per_second
@@ -41,10 +39,7 @@ pub type Voyage {
   pub readonly track: List<Pose>,
   pub readonly encounters: List<Encounter> = [],
   pub readonly docked_at: Int? = none,
-  // The last step at which the boat was doing more than drifting.
-  last_under_way: Int,
-  is_blocked: Bool = false,
-  has_met_a_boat: Bool = false,
+  headway: Headway,
 }
   claim @track.size > 0 and identical(@track[@track.size - 1], @boat.pose)
   // The log has a docking just if the boat has docked, and from then on the track is in the harbor.
@@ -72,7 +67,7 @@ pub spec fn Voyage.keeps_to(self, tray: Course) -> Bool {
 pub fn Voyage.new(take vessel: Boat, launch_step: Int) -> Voyage {
   proved require not vessel.is_docked
 
-  Voyage { track: [vessel.pose], boat: vessel, launch_step, last_under_way: launch_step }
+  Voyage { track: [vessel.pose], boat: vessel, launch_step, headway: Headway(launch_step) }
 }
 
 pub fn Voyage.shed_soap(edit self, edit surface: Water) { @boat.shed_soap(edit surface) }
@@ -91,11 +86,10 @@ pub fn Voyage.take_step(
   (step, speed_before) = (@launch_step + @track.size, @boat.speed())
   bumps = @boat.take_step(surface, tray, other_boats)
   @track.push(@boat.pose)
-  if not bumps.collisions.is_empty() { @has_met_a_boat = true }
   if @boat.is_docked {
     @docked_at = @docked_at else step
   } else {
-    @log_progress(step, surface, bumps.is_any, @boat.speed() - speed_before)
+    @log_progress(step, surface, bumps, @boat.speed() - speed_before)
   }
 
   bumps.collisions
@@ -109,39 +103,21 @@ pub fn Voyage.feel_bump(edit self, theirs: Contact) {
 
   if @boat.is_docked { return }
   @boat.stop_against(Contact { ..theirs, outward: -theirs.outward })
-  if @is_racing(@launch_step + @track.size - 1) { @is_blocked = true }
+  @headway.note_bump(@boat, @launch_step + @track.size - 1)
 }
 
-fn Voyage.is_racing(self, step: Int) -> Bool { @boat.has_soap() or @last_under_way >= step - 1 }
-
-// A shove from another boat moves this one without giving it any speed, so this goes by the track.
-// It looks back a second, but not to before the boat was last under way.
-fn Voyage.has_been_shoved_on(self) -> Bool {
-  if not @has_met_a_boat { return false }
-  from = max(@last_under_way - @launch_step, @track.size - 1 - boat.steps_per_second)
-  var covered = 0.0
-  for i in from + 1..@track.size {
-    covered += @track[i - 1].position.distance_to(@track[i].position)
-  }
-
-  covered >= drifting_speed
-}
-
-fn Voyage.log_progress(edit self, step: Int, surface: Water, has_bumped: Bool, speed_gained: F64) {
+fn Voyage.log_progress(edit self, step: Int, surface: Water, bumps: Bumps, speed_gained: F64) {
   claim identical(@boat, old @boat) and identical(@track, old @track)
 
-  is_under_way = @boat.speed() >= drifting_speed or @has_been_shoved_on()
+  is_under_way = @headway.note_step(@boat, step, @track, bumps)
   if is_under_way {
-    @last_under_way = step
-    @is_blocked = false
     for edit encounter in @encounters {
       if encounter.is_stalled() { encounter.freed_at = step }
     }
   }
 
-  if has_bumped and @is_racing(step) { @is_blocked = true }
   is_gathering_way = @boat.speed() + speed_gained * F64(gathering_steps) >= drifting_speed
-  if @is_racing(step) and @boat.design.dabs() > 0 {
+  if @headway.is_racing(@boat, step) and @boat.design.dabs() > 0 {
     @log_used_water(step, surface, is_under_way or is_gathering_way)
   }
 }
@@ -151,11 +127,11 @@ fn Voyage.log_used_water(edit self, step: Int, surface: Water, is_making_way: Bo
 
   // A boat's own soap always catches up with it after the last dab, or when something's in its way,
   // which isn't worth a mention.
-  if source == :boat(@boat.crew) and (@is_blocked or not @boat.has_soap()) { return }
+  if source == :boat(@boat.crew) and (@headway.is_blocked or not @boat.has_soap()) { return }
 
   has_had_time_to_start = step - @launch_step > boat.steps_per_second
   stalls_now = has_had_time_to_start
-    and not (is_making_way or @is_blocked)
+    and not (is_making_way or @headway.is_blocked)
     and not @encounters.any(it => it.is_stalled())
   carries_on = @encounters.last() is some(last)
     and last.last_step == step - 1
@@ -220,8 +196,8 @@ pub fn Voyage.ending(self) -> (Ending, Int) {
     }
   }
 
-  if @is_blocked { return (:blocked, @last_under_way) }
-  (:out_of_soap, max(@last_under_way, @launch_step + @boat.steps_of_soap()))
+  if @headway.is_blocked { return (:blocked, @headway.last_under_way) }
+  (:out_of_soap, max(@headway.last_under_way, @launch_step + @boat.steps_of_soap()))
 }
 
 // The step may fall between two of the race's own.
