@@ -47,20 +47,20 @@ pub fn copying(outcome: Copying, original: Crew, twin: Crew) -> Text {
 pub fn time_of(step: F64) -> Text { "{(step / F64(steps_per_second)).to_fixed(1)} s" }
 
 pub table headline_of(what: Happening) -> Str {
-  :launched    => "Launched"
-  :met(_)      => "Used water"
-  :stalled(_)  => "Stalled"
-  :freed       => "Drifted free"
-  :docked      => "Docked!"
-  :no_soap     => "Had no soap"
-  :blocked     => "Bumped to a stop"
-  :out_of_soap => "Out of soap"
+  :launched              => "Launched"
+  :met(_)                => "Used water"
+  :freed                 => "Drifted free"
+  :stopped(:stalled(_))  => "Stalled"
+  :stopped(:docked)      => "Docked!"
+  :stopped(:no_soap)     => "Had no soap"
+  :stopped(:blocked)     => "Bumped to a stop"
+  :stopped(:out_of_soap) => "Out of soap"
 }
 
 pub fn account_of(what: Happening, name: Crew) -> Text {
   match what {
     :met(source) => "Met {used_water(source, name)}"
-    :stalled(source) => "Stalled in {used_water(source, name)}"
+    :stopped(:stalled(source)) => "Stalled in {used_water(source, name)}"
     else => headline_of(what)
   }
 }

@@ -28,7 +28,7 @@ pub fn draw_incidents(pen: Pen, sailed: Voyage, step: Int) {
   for incident in story.of(sailed).filter(it => it.step <= step) {
     place = sailed.pose_at(F64(incident.step)).position
     if incident.what is :met(_) { draw_meeting(pen, place) }
-    if incident.what is :stalled(_) { draw_stall(pen, place) }
+    if incident.what is :stopped(:stalled(_)) { draw_stall(pen, place) }
   }
 
   // Only the latest has a label, since they're often close together.

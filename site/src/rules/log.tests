@@ -33,7 +33,7 @@ test "a stalled boat can drift free, and still dock" {
   race = raced([entry(:coral, :skiff, 3), entry(:iris, :skiff, 0), entry(:sunny, :skiff, 3)])
   wake = Source.boat(:coral)
   expect story.of(race.voyages[2]).map(it => it.what)
-    == [:launched, :met(wake), :stalled(wake), :freed, :docked]
+    == [:launched, :met(wake), :stopped(:stalled(wake)), :freed, :stopped(:docked)]
 }
 
 test "a spill stalls a boat as a wake does" {
@@ -43,7 +43,8 @@ test "a spill stalls a boat as a wake does" {
 
 test "a boat that crosses both of the Spilled Suds is said to meet each" {
   sailed = trial(course_of(:suds), entry(:iris, :skiff, 4, bearing: 390))
-  expect story.of(sailed).map(it => it.what) == [:launched, :met(:spill), :met(:spill), :blocked]
+  expect story.of(sailed).map(it => it.what)
+    == [:launched, :met(:spill), :met(:spill), :stopped(:blocked)]
 }
 
 test "a boat that dips in and out of a spill's edge is said to meet it once" {
@@ -60,7 +61,8 @@ test "in water that's full of soap, a boat stalls at its berth" {
 
 test "a skiff in cloudy water stalls once, when its soap has gone" {
   sailed = trial(Venue.level(:sink).tray(:cloudy), entry(:coral, :skiff, 2))
-  expect story.of(sailed).map(it => it.what) == [:launched, :met(:spill), :stalled(:spill)]
+  expect story.of(sailed).map(it => it.what)
+    == [:launched, :met(:spill), :stopped(:stalled(:spill))]
   expect sailed.ending().1 > 120
 }
 
@@ -68,6 +70,6 @@ test "a boat that has bumped to a stop isn't stalled by the suds that reach it l
   legs = List.filled(3, leg(480, 60, -45, Harbor(60, 60, 40)))
   stopped = trial(Course { legs, spills: [Disc(520, 140, 70)] }, entry(:coral, :barge, 5))
   incidents = story.of(stopped)
-  expect incidents.map(it => it.what) == [:launched, :blocked, :met(:spill)]
+  expect incidents.map(it => it.what) == [:launched, :stopped(:blocked), :met(:spill)]
   expect [0, 999].map(step => story.latest(stopped, step)) == [incidents[0], incidents[1]]
 }

@@ -102,7 +102,7 @@ test "in a level or any legal tray, any fleet finishes in time, inside it and ou
   for sailed in race.voyages {
     expect sailed.track.all(pose => 0.0 < pose.position.x < 540.0 and 0.0 < pose.position.y < 360.0)
     expect sailed.launch_step <= sailed.ending().1 <= race.steps
-    expect story.of(sailed).any(it => it.what == :docked) == sailed.boat.is_docked
+    expect story.of(sailed).any(it => it.what == :stopped(:docked)) == sailed.boat.is_docked
   }
 }
 

@@ -1,20 +1,12 @@
 // The moments of a voyage that are worth telling. The race log lists them and the replay marks
 // them.
 import ./crew { Source }
-import ./voyage { Encounter, Voyage }
+import ./voyage { Encounter, Stop, Voyage }
 
 // A boat has left used water behind once it's this many millimeters on, or about a hull's width.
 const clear_distance = 30.0
 
-pub type Happening =
-  | launched
-  | met(Source)
-  | stalled(Source)
-  | freed
-  | docked
-  | no_soap
-  | blocked
-  | out_of_soap
+pub type Happening = launched | met(Source) | stopped(Stop) | freed
 
 pub data Incident { step: Int, what: Happening }
 
@@ -26,7 +18,7 @@ pub fn of(sailed: Voyage) -> List<Incident> {
     }
 
     if encounter.stalled_at is some(step) {
-      incidents.push(Incident { step, what: :stalled(encounter.source) })
+      incidents.push(Incident { step, what: :stopped(:stalled(encounter.source)) })
     }
 
     if encounter.freed_at is some(step) { incidents.push(Incident { step, what: :freed }) }
@@ -54,14 +46,6 @@ pub fn latest(sailed: Voyage, step: Int) -> Incident? {
 }
 
 fn ending_of(sailed: Voyage) -> Incident {
-  (ending, step) = sailed.ending()
-  what: Happening = match ending {
-    :stalled(source) => :stalled(source)
-    :docked => :docked
-    :no_soap => :no_soap
-    :blocked => :blocked
-    :out_of_soap => :out_of_soap
-  }
-
-  Incident { step, what }
+  (stop, step) = sailed.ending()
+  Incident { step, what: :stopped(stop) }
 }

@@ -30,7 +30,8 @@ pub data Encounter {
 
 fn Encounter.is_stalled(self) -> Bool { @stalled_at is not none and @freed_at is none }
 
-pub type Ending = docked | no_soap | stalled(Source) | blocked | out_of_soap
+// Why a boat has stopped. One that has stalled may yet drift free.
+pub type Stop = docked | no_soap | stalled(Source) | blocked | out_of_soap
 
 pub type Voyage {
   pub readonly boat: Boat,
@@ -182,7 +183,7 @@ fn Voyage.distance_to_go(self, pose: Pose) -> F64 {
 }
 
 // Returns how a finished voyage ended, and at which step.
-pub fn Voyage.ending(self) -> (Ending, Int) {
+pub fn Voyage.ending(self) -> (Stop, Int) {
   claim (result.0 == :docked) == @boat.is_docked
 
   if @boat.is_docked {

@@ -16,10 +16,10 @@ pub fn warm_up() {
 }
 
 table tune(what: Happening) -> List<F64> {
-  :launched or :freed                     => [392, 523]
-  :docked                                 => [523, 659, 784, 1047]
-  :stalled(_) or :blocked or :out_of_soap => [262, 196]
-  :met(_) or :no_soap                     => []
+  :launched or :freed           => [392, 523]
+  :stopped(:docked)             => [523, 659, 784, 1047]
+  :stopped(:stalled(_)) or :stopped(:blocked) or :stopped(:out_of_soap) => [262, 196]
+  :met(_) or :stopped(:no_soap) => []
 }
 
 pub fn announce(what: Happening) {

@@ -68,8 +68,8 @@ view Mark(incident: Incident) {
   <span
     class="mark"
     class.met={incident.what is :met(_)}
-    class.stalled={incident.what is :stalled(_)}
-    class.docked={incident.what == :docked}
+    class.stalled={incident.what is :stopped(:stalled(_))}
+    class.docked={incident.what == :stopped(:docked)}
     aria-hidden="true"
   ></span>
 }
