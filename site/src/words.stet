@@ -1,9 +1,9 @@
 // How the page puts things in words.
 import ./rules/boat { steps_per_second }
+import ./rules/course { Stirring }
 import ./rules/crew { Crew, Source }
 import ./rules/hull { Bearing, astern }
 import ./rules/layout { Piece }
-import ./rules/levels { Stirring }
 import ./rules/link { BadLink }
 import ./rules/placing { Extra }
 import ./rules/plan { Copying, Plan }

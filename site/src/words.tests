@@ -2,7 +2,6 @@ import ./rules/helpers { course_of, drawn_fleet, entry, rigged }
 import ./rules/levels { Level }
 import ./rules/patterns { Pattern }
 import ./rules/race
-import ./rules/venue { Venue }
 
 fn advice_for(level: Level, name: Crew, pattern: Pattern, offset: Int, dabs: Int) -> Text {
   sailed = race.trial(course_of(level), entry(name, pattern, dabs, bearing: astern + offset))
@@ -27,7 +26,7 @@ test "the words about any boat speak only of water that's there, and of soap tha
   set_time_limit(120s)
   stirring = each(Stirring.all)
   for drawn in drawn_fleet(each(0..15)) {
-    sailed = race.trial(Venue.level(:sink).tray(stirring), drawn)
+    sailed = race.trial(course_of(:sink).stirred(stirring), drawn)
     said = forecast(sailed) + advice(sailed, stirring, docks_alone: false)
     expect not said.contains(if stirring == :fresh { "suds" } else { "clear water" })
     if stirring == :dishwater {

@@ -14,6 +14,13 @@ pub fn Disc.new(x: F64, y: F64, radius: F64) -> Disc { Disc { center: Vector(x, 
 // Where one boat starts, and where it has to get to.
 pub data Leg { berth: Pose, harbor: Harbor }
 
+// How much soap the players have stirred into the Kitchen Sink.
+pub table Stirring | title: Str    | soap: i32 {
+  fresh            | "Fresh water" | 0
+  cloudy           | "Cloudy"      | saturation / 2
+  dishwater        | "Dishwater"   | saturation
+}
+
 pub data Course {
   legs: List<Leg>,
   ducks: List<Disc> = [],
@@ -23,6 +30,10 @@ pub data Course {
 } where legs.size == Crew.all.size
 
 pub fn Course.leg(self, boat: Crew) -> Leg { @legs[Int(boat)] }
+
+pub fn Course.stirred(self, stirring: Stirring) -> Course {
+  Course { ..self, stirred_soap: stirring.soap }
+}
 
 pub fn Course.starting_water(self) -> Water {
   claim if @spills.is_empty() { result.is_even() }

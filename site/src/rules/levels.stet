@@ -1,5 +1,4 @@
 import ./layout { Berth, Circle, Layout }
-import ./water { saturation }
 
 // The allowance is how many dabs the whole fleet has to share.
 pub table Level | title: Str      | allowance: Int {
@@ -24,13 +23,6 @@ pub table briefing(level: Level) -> Str {
   :suds       => "Someone has dripped soap in the tray. Find the clean water."
   :regatta    => "Ducks, suds, a tiny harbor and crossing wakes. Good luck, skipper!"
   :sink       => "Heaps of soap! What if you stir some in first?"
-}
-
-// How much soap the players have stirred into the Kitchen Sink.
-pub table Stirring | title: Str    | soap: i32 {
-  fresh            | "Fresh water" | 0
-  cloudy           | "Cloudy"      | saturation / 2
-  dishwater        | "Dishwater"   | saturation
 }
 
 pub fn Level.layout(self) -> Layout {

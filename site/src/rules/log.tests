@@ -5,7 +5,6 @@ import ./harbor { Harbor }
 import ./helpers { course_of, crossing, entry, leg, raced }
 import ./race { trial }
 import ./story
-import ./venue { Venue }
 
 test "a boat that's short of soap is said to be" {
   expect trial(crossing, entry(:coral, :skiff, 0)).ending() == (:no_soap, 0)
@@ -60,7 +59,7 @@ test "in water that's full of soap, a boat stalls at its berth" {
 }
 
 test "a skiff in cloudy water stalls once, when its soap has gone" {
-  sailed = trial(Venue.level(:sink).tray(:cloudy), entry(:coral, :skiff, 2))
+  sailed = trial(course_of(:sink).stirred(:cloudy), entry(:coral, :skiff, 2))
   expect story.of(sailed).map(it => it.what)
     == [:launched, :met(:spill), :stopped(:stalled(:spill))]
   expect sailed.ending().1 > 120

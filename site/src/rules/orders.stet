@@ -16,7 +16,7 @@ pub data Outcome { order: List<Crew>, docked: List<Crew> }
 
 pub fn Outcome.of(take fleet: Plan, order: [Crew]) -> Outcome {
   for place, boat in order { fleet.launch_at(boat, place) }
-  finished = race.run(fleet.venue.tray(:fresh), fleet.entries(), (_, _) => {})
+  finished = race.run(fleet.venue.course(), fleet.entries(), (_, _) => {})
   Outcome {
     order: fleet.launch_order,
     docked: finished.voyages.filter(it => it.boat.is_docked).map(it => it.boat.crew),

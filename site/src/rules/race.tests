@@ -61,7 +61,7 @@ test "each notch pours for as long as its own dabs last, even in the harbor" {
 }
 
 test "in dishwater, no boat of any fleet leaves its berth" {
-  tray = Course { ..course_of(:sink), stirred_soap: levels.Stirring.dishwater.soap }
+  tray = course_of(:sink).stirred(:dishwater)
   for sailed in raced(drawn_fleet(each(0..10)), tray: tray).voyages {
     expect sailed.track.all(pose => pose == tray.leg(sailed.boat.crew).berth)
   }

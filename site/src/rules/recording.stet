@@ -1,7 +1,7 @@
 // A whole race, worked out ahead so that it can be shown from any moment.
 import ./body { Body }
+import ./course { Stirring }
 import ./glitter
-import ./levels { Stirring }
 import ./plan { Plan }
 import ./race { Race }
 import ./snapshot { Snapshot }
@@ -36,7 +36,7 @@ pub fn Recording.new(fleet: Plan, stirring: Stirring) -> Recording {
   claim if stirring == :dishwater { result.race.is_becalmed() }
 
   var frames = List<Frame>(), specks = copy glitter.sprinkled
-  finished = race.run(fleet.venue.tray(stirring), fleet.entries(), (step, surface) => {
+  finished = race.run(fleet.venue.course().stirred(stirring), fleet.entries(), (step, surface) => {
     if step % steps_per_frame != 0 { return }
     frames.push(Frame { soap: Snapshot.of(surface), specks })
     for edit speck in specks { speck = glitter.drifted(speck, surface) }

@@ -1,7 +1,7 @@
 // Where a fleet sails.
 import ./course { Course }
 import ./layout { Layout }
-import ./levels { Level, Stirring }
+import ./levels { Level }
 import ./puzzle { Puzzle }
 
 // One of the players' own trays is named along with its puzzle, since that can change. So a fleet
@@ -54,7 +54,3 @@ pub fn Venue.puzzle(self) -> Puzzle {
 }
 
 pub fn Venue.course(self) -> Course { @layout().course() }
-
-pub fn Venue.tray(self, stirring: Stirring) -> Course {
-  Course { ..@course(), stirred_soap: stirring.soap }
-}

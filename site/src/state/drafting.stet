@@ -1,12 +1,9 @@
 // Laying out one of the players' own trays.
-import ../rules/course { Course }
 import ../rules/grip { Grip }
 import ../rules/layout { Layout, Measure, Piece }
 import ../rules/placing { Extra }
 import ../rules/plan { Plan }
 import ../rules/puzzle { Puzzle, flaw_in }
-import ../rules/race
-import ../rules/snapshot { Snapshot }
 import ../rules/vector { Vector }
 import ../rules/venue { Venue }
 import ../words
@@ -43,9 +40,6 @@ pub live pieces = if @held is some(it) and it.moved is some(moved) {
 }
 
 pub live flaw = flaw_in(@pieces)
-pub live tray = Course { ..@pieces.course(), stirred_soap: venues.stirring.soap }
-pub live starting_soap = Snapshot.of(@tray.starting_water())
-pub live lineup = race.line_up(@tray, planning.plan.entries())
 
 pub live is_typing = @typing is not none
 pub live allowance = venues.current.allowance()

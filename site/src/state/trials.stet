@@ -7,6 +7,7 @@ import ../rules/race { Entry }
 import ../rules/voyage { Voyage }
 import ./drafting
 import ./planning
+import ./preview
 
 data Trial { tray: Course, outcome: Voyage }
 
@@ -22,14 +23,14 @@ live overdue: Entry? = if drafting.flaw is none {
 // This is none until the boat has been tried in the present tray.
 pub fn of(boat: Crew) -> Voyage? {
   trial = try @latest.get(boat)
-  if trial.tray == drafting.tray { trial.outcome } else { none }
+  if trial.tray == preview.course { trial.outcome } else { none }
 }
 
 task keep_up {
   loop {
     await until @overdue is not none
     entry = @overdue else continue
-    tray = drafting.tray
+    tray = preview.course
     outcome = await worker.run(() => race.trial(tray, entry)) else race.trial(tray, entry)
     @latest[entry.crew] = Trial { tray, outcome }
   }

@@ -1,5 +1,6 @@
 // Which level or tray is open.
-import ../rules/levels { Level, Stirring }
+import ../rules/course { Stirring }
+import ../rules/levels { Level }
 import ../rules/venue { VenueId }
 import ../rules/plan { Plan }
 import ./notice

@@ -1,4 +1,4 @@
-import ../rules/levels { Stirring }
+import ../rules/course { Stirring }
 import ../state/playback
 import ../state/venues
 

@@ -15,6 +15,7 @@ import ../rules/vector { Vector }
 import ../state/drafting
 import ../state/playback
 import ../state/pointers { keyboard }
+import ../state/preview
 import ../state/trials
 import ../state/workshop
 
@@ -72,7 +73,7 @@ fn key_down(event: KeyEvent) {
 // A boat can be chosen by its berth or by its harbor.
 fn select_boat_at(point: Vector) {
   for boat in Crew.all {
-    leg = drafting.tray.leg(boat)
+    leg = preview.course.leg(boat)
     is_on_berth = point.distance_to(leg.berth.position) < 40.0
     is_in_harbor = point.distance_to(leg.harbor.center.vector()) < leg.harbor.radius_mm()
     if is_on_berth or is_in_harbor { workshop.select(boat) }
@@ -105,15 +106,15 @@ fn animate(canvas: HTMLCanvasElement) {
 }
 
 fn draw_plan(pen: Pen, layer: OffscreenCanvas, seconds: F64) {
-  suds.draw(pen, layer, drafting.starting_soap, is_tinted: true)
+  suds.draw(pen, layer, preview.starting_soap, is_tinted: true)
   scenery.draw_glitter(pen, glitter.sprinkled, seconds)
-  scenery.draw_fixtures(pen, drafting.tray, drafting.settled, seconds)
+  scenery.draw_fixtures(pen, preview.course, drafting.settled, seconds)
   for boat in Crew.all {
     trial = trials.of(boat) else continue
     chart.draw_trial(pen, trial, boat == workshop.selected, seconds)
   }
 
-  for place, planned in drafting.lineup {
+  for place, planned in preview.lineup {
     is_selected = planned.boat.crew == workshop.selected and not drafting.is_on
     chart.draw_planned(pen, planned, place, is_selected)
   }
