@@ -1,5 +1,6 @@
 // The keyboard shortcuts.
 import widgets/shortcuts { Command }
+import ./exits
 import ./planning
 import ./playback
 
@@ -23,7 +24,7 @@ pub fn press(event: KeyEvent) {
   available = if playback.showing is none { at_the_bench } else { in_a_race }
   chosen = @listener.press(event, available) else return
   match chosen {
-    :launch => playback.launch()
+    :launch => exits.launch()
     :undo => planning.go_back()
     :redo => planning.go_forward()
     :leave_race => playback.close()

@@ -82,20 +82,17 @@ pub fn text_in(field: Field) -> Text {
 
 pub fn type_in(field: Field, typed: Str) { @typing = (field, Text(typed)) }
 
-// What's typed counts only now, so the 3 of 30 takes nobody's soap.
-pub fn finish_typing() {
-  (field, typed) = @typing.take() else return
-  if not @is_on or (field is :measure(piece, _) and not @settled.all().has(piece)) { return }
-  set_number(field, typed.trim().to_int() else return refuse("That has to be a whole number."))
-}
+// What's typed counts only now, so the 3 of 30 takes nobody's soap. Returns the sentence that the
+// number got, if it was refused or took dabs.
+pub fn finish_typing() -> ignorable Text? {
+  (field, typed) = try @typing.take()
+  if not @is_on or (field is :measure(piece, _) and not @settled.all().has(piece)) { return none }
+  if typed.trim().to_int() is some(number) {
+    set_number(field, number)
+  } else {
+    refuse("That has to be a whole number.")
+  }
 
-// The same, for a press that's about to close Lay out. Returns the sentence that the number got, if
-// it was refused or took dabs. The button mustn't take the focus on its way down, or the number
-// would have counted already, as its field was left.
-pub fn finish_typing_aloud() -> Text? {
-  if not @is_typing { return none }
-  @latest_remark = none
-  finish_typing()
   (_, said) = try @latest_remark
   said.text
 }

@@ -22,8 +22,8 @@ pub live last_step = @showing?.race.steps else 0
 pub live whole_step = @step.to_int_clamped()
 pub live steps_revealed = if @is_over { @last_step } else { @whole_step }
 
-pub fn launch() {
-  if drafting.finish_typing_aloud() is not none { return hold_launch() }
+// The players get here by `exits.launch`, which may hold the race back.
+pub fn start() {
   planning.finish_gesture()
   drafting.stop()
   sound.warm_up()
@@ -32,12 +32,6 @@ pub fn launch() {
   @is_playing = true
   @is_tinted = false
   @is_over = false
-}
-
-// Lay out stays open, so that its sentence can be read. That's pinned in view on an upright screen.
-fn hold_launch() {
-  Window.focus("launch")
-  if Window.matches_media("(orientation: landscape)") { Window.scroll_into_view("remark") }
 }
 
 pub fn close() {

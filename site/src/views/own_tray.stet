@@ -2,8 +2,8 @@
 import icons { Icon }
 import widgets/dialog
 import ../state/drafting
+import ../state/exits
 import ../state/links
-import ../state/notice
 import ../state/playback
 import ../state/venues
 import ./race_log { Stars }
@@ -18,8 +18,8 @@ pub view OwnBriefing() {
       <button
         id="play"
         aria-pressed={not drafting.is_on}
-        on.mousedown={if drafting.is_typing { event.prevent_default() }}
-        on.click={play()}
+        on.mousedown={exits.keep_focus_in_field(event)}
+        on.click={exits.play()}
       >
         <Icon name={icons.sailboat}/>"Play"
       </button>
@@ -33,12 +33,6 @@ pub view OwnBriefing() {
     </button>
   </div>
   if links.was_refused { <LinkAsText/> }
-}
-
-fn play() {
-  if drafting.finish_typing_aloud() is some(said) { notice.show(said) }
-  drafting.stop()
-  Window.focus("play")
 }
 
 view LinkAsText() {

@@ -3,9 +3,8 @@ import icons { Icon }
 import extra/sortable { Sortable }
 import ../rules/crew { Crew }
 import ../rules/race { seconds_between_launches }
-import ../state/drafting
+import ../state/exits
 import ../state/planning
-import ../state/playback
 import ./dish { SoapDish }
 
 pub view Slipway() {
@@ -31,8 +30,8 @@ pub view Slipway() {
   <button
     id="launch"
     class="go"
-    on.mousedown={if drafting.is_typing { event.prevent_default() }}
-    on.click={playback.launch()}
+    on.mousedown={exits.keep_focus_in_field(event)}
+    on.click={exits.launch()}
   >
     <Icon name={icons.sailboat}/>"Launch!"
   </button>
