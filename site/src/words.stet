@@ -5,10 +5,11 @@ import ./rules/crew { Crew, Source }
 import ./rules/hull { Bearing, astern }
 import ./rules/layout { Piece }
 import ./rules/link { BadLink }
+import ./rules/names { BadName }
 import ./rules/placing { Extra }
 import ./rules/plan { Copying, Plan }
 import ./rules/puzzle { Flaw }
-import ./rules/shelf { BadName }
+import ./rules/shelf
 import ./rules/story { Happening }
 import ./rules/voyage { Voyage }
 
@@ -115,8 +116,8 @@ pub fn advice(sailed: Voyage, stirring: Stirring, docks_alone: Bool) -> Text {
 
 pub fn bad_name(fault: BadName) -> Text {
   match fault {
-    :wrong_length => "A name needs 1 to {shelf.longest_name} characters."
-    :overloaded => "A character in a name can have at most {shelf.most_code_points} parts, such as a letter and its accents."
+    :wrong_length => "A name needs 1 to {names.longest_name} characters."
+    :oversized_character => "A character in a name can have at most {names.most_code_points} parts, such as a letter and its accents."
   }
 }
 

@@ -2,8 +2,8 @@
 import codec
 import json { Json }
 import ./layout { Layout }
+import ./names { BadName, Name, name_from }
 import ./puzzle { Flaw, Puzzle }
-import ./shelf { BadName, LegalName, Name, name_from }
 
 const prefix = "tray="
 
@@ -19,7 +19,7 @@ pub fn write(name: Name, set: Puzzle) -> Text {
 
 fn fragment_of(sent: Sent) -> Text { prefix + codec.base64_url(json.encode(sent)) }
 
-pub fn read(fragment: Str) -> (LegalName, Puzzle) fails BadLink {
+pub fn read(fragment: Str) -> (Name, Puzzle) fails BadLink {
   sent = sent_in(fragment) else fail BadLink.unreadable
   name = name_from(sent.name) catch fault { fail BadLink.bad_name(fault) }
   set = Puzzle(sent.layout, sent.allowance) catch flaw { fail BadLink.illegal(flaw) }

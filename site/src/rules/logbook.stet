@@ -1,23 +1,10 @@
 // What's kept in the browser between visits: each level's fleet, and its best race.
 import json { Json }
-import ./crew { Crew }
-import ./design { Design }
+import ./fleet { Fleet }
 import ./levels { Level }
 import ./plan { Plan }
 import ./recording { Recording }
-import ./venue { Venue }
-
-pub data Score is Json { docked: Int, dabs_used: Int }
-pub data Fleet is Json { designs: List<Design>, launch_order: List<Crew> }
-
-pub fn Fleet.of(fleet: Plan) -> Fleet {
-  Fleet { designs: fleet.designs, launch_order: fleet.launch_order }
-}
-
-// A saved fleet that breaks the rules is ignored.
-pub fn Fleet.plan_at(self, place: Venue) -> Plan {
-  Plan.restore(place, @designs, @launch_order) else Plan(place)
-}
+import ./score { Score, better_of }
 
 // The keys are the levels' names, so a level that's gone can't make the rest unreadable.
 pub type Logbook { fleets: Map<Text, Fleet> = Map(), best_scores: Map<Text, Score> = Map() }
@@ -57,30 +44,6 @@ pub fn Logbook.record(edit self, shown: Recording, step: Int) {
 
   :level(level) = shown.fleet.venue else return
   @keep_if_better(level, Score.of(shown, step))
-}
-
-// A race scores a star for each boat that has docked by this step.
-pub fn Score.of(shown: Recording, step: Int) -> Score {
-  claim result.docked
-    == shown.race.voyages.count(it => it.docked_at is some(arrival) and arrival <= step)
-  claim result.dabs_used == shown.fleet.venue.allowance() - shown.fleet.dabs_remaining
-
-  Score { docked: shown.race.docked_by(step), dabs_used: shown.dabs_used() }
-}
-
-// More boats home is better, and after that, less soap.
-pub spec fn better_of(earlier: Score?, latest: Score) -> Score {
-  best = earlier else return latest
-  if latest.docked != best.docked {
-    return if latest.docked > best.docked { latest } else { best }
-  }
-
-  if latest.dabs_used < best.dabs_used { latest } else { best }
-}
-
-pub fn Score.beats(self, earlier: Score?) -> Bool {
-  best = earlier else return true
-  (@docked, -@dabs_used) > (best.docked, -best.dabs_used)
 }
 
 fn Logbook.keep_if_better(edit self, level: Level, score: Score) {

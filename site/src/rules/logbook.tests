@@ -1,3 +1,4 @@
+import ./crew { Crew }
 import ./design { Notch }
 import ./helpers { drawn_fleet }
 import ./hull { Resize }

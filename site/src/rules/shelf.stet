@@ -1,43 +1,16 @@
 // My trays: the ones that the players have laid out, or been sent. They're kept in the browser.
 import json { Json }
-import unicode
-import ./logbook { Fleet, Score, better_of }
+import ./fleet { Fleet }
+import ./names { Name, SavedName, has_oversized_character }
 import ./plan { Plan }
 import ./puzzle { Puzzle }
 import ./recording { Recording }
+import ./score { Score, better_of }
 import ./venue { Venue }
 
 pub const most_trays = 12
-pub const longest_name = 24
-pub const most_code_points = 16
 
-// A character is what a reader would count as one, even if it's a flag or has an accent. A save may
-// be from before a character's size was limited, so it's read with `Shelf.from_saved`.
-pub type Name = Text where 1 <= unicode.grapheme_count(it) <= longest_name
-
-// A browser takes minutes to draw a letter with enough accents.
-pub type LegalName = Name where not is_overloaded(it)
-
-fn is_overloaded(name: Str) -> Bool {
-  unicode.graphemes(name).list().any(it => it.char_count() > most_code_points)
-}
-
-pub type BadName = wrong_length | overloaded
-
-pub fn name_from(typed: Str) -> LegalName fails BadName {
-  trimmed = Text(unicode.trim(typed))
-  if is_overloaded(trimmed) { fail BadName.overloaded }
-  LegalName.of(trimmed) else fail BadName.wrong_length
-}
-
-// Cuts each character down to the limit. What's left of one may join the next, and be too large
-// again.
-fn lightened(name: Name) -> LegalName {
-  kept = unicode.graphemes(name).list().map(it => it.first_chars(most_code_points)).join("")
-  LegalName.of(name) else LegalName.of(kept) else LegalName("My tray")
-}
-
-pub data OwnTray { name: Name, puzzle: Puzzle, fleet: Fleet, best: Score? = none }
+pub data OwnTray { name: SavedName, puzzle: Puzzle, fleet: Fleet, best: Score? = none }
 
 pub type Shelf { pub readonly trays: Map<Int, OwnTray> = Map(), next_id: Int = 1 }
   claim @trays.size <= 12
@@ -59,23 +32,24 @@ pub type Version { pub readonly fleet: Plan, best: Score? = none }
 
 pub fn Shelf.new() -> Shelf { Shelf {} }
 
+// Every name in the result is a Name, however it was saved.
 pub fn Shelf.from_saved(text: Str) -> Shelf? {
   var found = try json.try_decode<Shelf>(text)
-  found.lighten_names()
+  found.mend_names()
   found
 }
 
-fn Shelf.lighten_names(edit self) {
-  claim every _, tray in @trays { not is_overloaded(tray.name) }
+fn Shelf.mend_names(edit self) {
+  claim every _, tray in @trays { not has_oversized_character(tray.name) }
 
-  // Every tray is kept, and only a name that's overloaded changes.
+  // Every tray is kept, and only a name with an oversized character changes.
   claim every id, was in old @trays {
     @trays.get(id) is some(tray)
       and tray == OwnTray { ..was, name: tray.name }
-      and (tray.name == was.name or is_overloaded(was.name))
+      and (tray.name == was.name or has_oversized_character(was.name))
   }
 
-  for _, edit tray in @trays { tray.name = lightened(tray.name) }
+  for _, edit tray in @trays { tray.name = names.mended(tray.name) }
 }
 
 // This counts the deleted ones too, so it never goes down.
@@ -100,7 +74,7 @@ spec fn Shelf.differs_only_in(self, id: Int, before: Shelf) -> Bool {
 }
 
 // Adds a tray with the starting fleet and no stars, and returns its id, unless the shelf is full.
-pub fn Shelf.add(edit self, name: LegalName, set: Puzzle) -> Int? {
+pub fn Shelf.add(edit self, name: Name, set: Puzzle) -> Int? {
   claim (result is none) == (old @trays.size == 12)
   claim if result is some(id) {
     id >= old @next_id
@@ -118,7 +92,7 @@ pub fn Shelf.add(edit self, name: LegalName, set: Puzzle) -> Int? {
 }
 
 // Returns the id of the tray that has this name and puzzle, which is added if there's none.
-pub fn Shelf.receive(edit self, name: LegalName, set: Puzzle) -> Int? {
+pub fn Shelf.receive(edit self, name: Name, set: Puzzle) -> Int? {
   spec is_known = any _, tray in old @trays { tray.name == name and tray.puzzle == set }
   claim (result is none) == (not is_known and old @trays.size == 12)
   claim if is_known or result is none { identical(self, old self) }
@@ -135,13 +109,13 @@ pub fn Shelf.receive(edit self, name: LegalName, set: Puzzle) -> Int? {
   @add(name, set)
 }
 
-pub fn Shelf.unused_name(self) -> LegalName {
+pub fn Shelf.unused_name(self) -> Name {
   var number = 1
   while @trays.any((_, tray) => tray.name == "My tray {number}") { number += 1 }
-  LegalName("My tray {number}")
+  Name("My tray {number}")
 }
 
-pub fn Shelf.rename(edit self, id: Int, name: LegalName) {
+pub fn Shelf.rename(edit self, id: Int, name: Name) {
   claim @trays.get(id) == (old @trays).get(id).map(tray => OwnTray { ..tray, name })
   claim @differs_only_in(id, old self)
 

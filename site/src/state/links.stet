@@ -2,6 +2,7 @@
 import browser
 import router
 import ../rules/link
+import ../rules/names { Name }
 import ../words
 import ./drafting
 import ./notice
@@ -29,7 +30,7 @@ var latest: Attempt? = none
 
 live fragment: Text? = if venues.tray_id is some(id)
     and saves.my_trays.trays.get(id) is some(tray) {
-  link.write(tray.name, tray.puzzle)
+  link.write(Name(tray.name), tray.puzzle)
 } else {
   none
 }

@@ -1,11 +1,13 @@
 // What the browser keeps between visits. The levels and the trays are saved apart, and only this
 // file knows which is where.
 import storage
-import ../rules/logbook { Logbook, Score }
+import ../rules/logbook { Logbook }
+import ../rules/names { Name }
 import ../rules/plan { Plan }
 import ../rules/puzzle { Puzzle }
 import ../rules/recording { Recording }
-import ../rules/shelf { LegalName, Shelf, Version }
+import ../rules/score { Score }
+import ../rules/shelf { Shelf, Version }
 import ../rules/venue { Venue, VenueId }
 import ./venues { follow_other_tab }
 
@@ -56,9 +58,7 @@ pub fn record_score(shown: Recording, step: Int) {
 // These two return the tray's id, unless there's no room for it.
 pub fn add_tray(set: Puzzle) -> Int? { @trays.change(it => it.add(it.unused_name(), set)) }
 
-pub fn receive_tray(name: LegalName, set: Puzzle) -> Int? {
-  @trays.change(it => it.receive(name, set))
-}
+pub fn receive_tray(name: Name, set: Puzzle) -> Int? { @trays.change(it => it.receive(name, set)) }
 
-pub fn rename_tray(id: Int, name: LegalName) { @trays.change(it => it.rename(id, name)) }
+pub fn rename_tray(id: Int, name: Name) { @trays.change(it => it.rename(id, name)) }
 pub fn delete_tray(id: Int) { @trays.change(it => it.delete(id)) }

@@ -1,7 +1,8 @@
 // The list of the players' own trays.
 import icons { Icon }
 import widgets/dialog
-import ../rules/shelf { BadName, OwnTray, most_trays, name_from }
+import ../rules/names { BadName, name_from }
+import ../rules/shelf { OwnTray, most_trays }
 import ../state/playback
 import ../state/saves
 import ../state/venues
