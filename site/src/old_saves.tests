@@ -79,7 +79,7 @@ test "an older save is all there, and on a phone a finger lays out a copy of its
 fn saved_before_the_limit(name: Str, allowance: Int, dabs: Int) -> Text {
   hull = json.encode(Pattern.skiff.hull())
   design = `{"hull":` + hull + `,"notches":[{"bearing":360,"dabs":` + "{dabs}" + `}]}`
-  fleet = `{"designs":[`
+  plan = `{"designs":[`
     + [design, design, design].join(",")
     + `],"launch_order":["iris","coral","sunny"]}`
   set = `{"layout":` + json.encode(Level.lanes.layout()) + `,"allowance":` + "{allowance}\}"
@@ -88,7 +88,7 @@ fn saved_before_the_limit(name: Str, allowance: Int, dabs: Int) -> Text {
     + `","puzzle":`
     + set
     + `,"fleet":`
-    + fleet
+    + plan
     + `,"best":{"docked":`
     + "{dabs}"
     + `,"dabs_used":`

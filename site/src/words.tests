@@ -1,4 +1,4 @@
-import ./rules/helpers { course_of, drawn_fleet, entry, rigged }
+import ./rules/helpers { course_of, drawn_entries, entry, rigged }
 import ./rules/levels { Level }
 import ./rules/patterns { Pattern }
 import ./rules/race
@@ -25,7 +25,7 @@ test "a boat that's smothered by its own soap doesn't blame the suds" {
 test "the words about any boat speak only of water that's there, and of soap that could help" {
   set_time_limit(120s)
   stirring = each(Stirring.all)
-  for drawn in drawn_fleet(each(0..15)) {
+  for drawn in drawn_entries(each(0..15)) {
     sailed = race.trial(course_of(:sink).stirred(stirring), drawn)
     said = forecast(sailed) + advice(sailed, stirring, docks_alone: false)
     expect not said.contains(if stirring == :fresh { "suds" } else { "clear water" })

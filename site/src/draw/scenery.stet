@@ -39,10 +39,10 @@ pub fn draw_glitter(pen: Pen, specks: [Vector], seconds: F64) {
 }
 
 // Where a duck stands in `settled` decides which way it faces, so it doesn't spin as it's dragged.
-pub fn draw_fixtures(pen: Pen, tray: Course, settled: Layout, seconds: F64) {
-  for spill in tray.spills { draw_foam(pen, spill, seconds) }
-  for boat in Crew.all { draw_harbor(pen, tray.leg(boat).harbor, boat) }
-  for i, duck in tray.ducks { draw_duck(pen, duck, settled.ducks[i].center(), seconds) }
+pub fn draw_fixtures(pen: Pen, course: Course, settled: Layout, seconds: F64) {
+  for spill in course.spills { draw_foam(pen, spill, seconds) }
+  for boat in Crew.all { draw_harbor(pen, course.leg(boat).harbor, boat) }
+  for i, duck in course.ducks { draw_duck(pen, duck, settled.ducks[i].center(), seconds) }
 }
 
 fn draw_foam(pen: Pen, spill: Disc, seconds: F64) {

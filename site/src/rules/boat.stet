@@ -1,7 +1,7 @@
 // One boat on the water.
 import math
 import ./body { Body, Motion, Pose }
-import ./course { Contact, Course, Disc, Obstacle }
+import ./course { Contact, Course, Disc, Obstacle, is_in_tray, is_no_further_out }
 import ./crew { Crew }
 import ./design { Design }
 import ./harbor { Harbor }
@@ -96,7 +96,7 @@ pub data Collision { other: Crew, contact: Contact }
 pub data Bumps { is_any: Bool = false, collisions: List<Collision> = [] }
 
 // Sails for one step among the obstacles.
-pub fn Boat.take_step(edit self, surface: Water, tray: Course, other_boats: [Fender]) -> Bumps {
+pub fn Boat.take_step(edit self, surface: Water, course: Course, other_boats: [Fender]) -> Bumps {
   // A boat that touches nothing does just what `sail` says.
   claim if not result.is_any { identical(self, after_sailing(old self, surface)) }
 
@@ -108,10 +108,10 @@ pub fn Boat.take_step(edit self, surface: Water, tray: Course, other_boats: [Fen
   claim if old @is_docked { identical(self, old self) }
 
   // A hull that's inside the tray and out of the ducks stays so, unless its harbor takes it in.
-  claim if tray.has_room_for(old @corners()) { @is_docked or tray.has_room_for(@corners()) }
+  claim if course.has_room_for(old @corners()) { @is_docked or course.has_room_for(@corners()) }
 
   // One that overhangs a side goes no further out.
-  claim @is_docked or course.is_no_further_out(@corners(), old @corners())
+  claim @is_docked or is_no_further_out(@corners(), old @corners())
 
   (start, at_start) = (@pose, @corners())
   @sail(surface)
@@ -119,7 +119,7 @@ pub fn Boat.take_step(edit self, surface: Water, tray: Course, other_boats: [Fen
 
   // A hull that overhangs a side at its berth rides over other boats until it's inside, since two
   // of them could shove it out faster than the side shoves it back.
-  in_the_way: [Fender] = if at_start.all(course.is_in_tray) { other_boats } else { [] }
+  in_the_way: [Fender] = if at_start.all(is_in_tray) { other_boats } else { [] }
 
   // Backing out of one obstacle can push a hull into another, so the ones that never give come
   // last.
@@ -130,11 +130,11 @@ pub fn Boat.take_step(edit self, surface: Water, tray: Course, other_boats: [Fen
     bumps.is_any = true
   }
 
-  for obstacle in tray.obstacles() {
+  for obstacle in course.obstacles() {
     if @back_out_of(obstacle, edit corners) is not none { bumps.is_any = true }
   }
 
-  if is_wedged(@corners(), at_start, tray) {
+  if is_wedged(@corners(), at_start, course) {
     @pose = start
     @velocity = Motion {}
     bumps.is_any = true
@@ -146,9 +146,9 @@ pub fn Boat.take_step(edit self, surface: Water, tray: Course, other_boats: [Fen
 // A hull that has backed out of everything, and still has no room, is in a gap that's too narrow
 // for it. One that had none at the start of the step is only wedged if it has gone further over a
 // side.
-fn is_wedged(corners: [Spot], at_start: [Spot], tray: Course) -> Bool {
-  if tray.has_room_for(corners) { return false }
-  tray.has_room_for(at_start) or not course.is_no_further_out(corners, at_start)
+fn is_wedged(corners: [Spot], at_start: [Spot], course: Course) -> Bool {
+  if course.has_room_for(corners) { return false }
+  course.has_room_for(at_start) or not is_no_further_out(corners, at_start)
 }
 
 // A claim can't call `sail` itself, since that edits the boat.

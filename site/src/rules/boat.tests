@@ -1,3 +1,4 @@
+import ./course { Leg }
 import ./helpers { entry, rigged }
 import ./hull { Hull, astern }
 import ./patterns { Pattern }
@@ -132,10 +133,10 @@ test "a bump never gives a boat energy" (
 
 test "a boat that's wedged stays where it was, and loses its speed" {
   ducks = [-1.0, 1.0].map(side => Disc(70, 181.0 + 51.0 * side, 20))
-  tray = Course { legs: List.filled(3, course.Leg { berth, harbor: out_of_the_way }), ducks }
+  course = Course { legs: List.filled(3, Leg { berth, harbor: out_of_the_way }), ducks }
   var boat = moving(Hull.uncut(), 0, 0, 0, 0)
   boat.velocity.linear.x = 300.0
-  expect boat.take_step(Water.even(0), tray, []).is_any
+  expect boat.take_step(Water.even(0), course, []).is_any
   expect boat.pose == berth and boat.velocity == Motion {}
 }
 

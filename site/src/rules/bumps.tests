@@ -2,7 +2,7 @@
 import random
 import ./course { Course }
 import ./harbor { Harbor }
-import ./helpers { course_of, drawn_fleet, drawn_layout, drawn_patterns, entry, leg, raced }
+import ./helpers { course_of, drawn_entries, drawn_layout, drawn_patterns, entry, leg, raced }
 import ./hull { astern }
 import ./levels { Level }
 import ./patterns { Pattern }
@@ -12,11 +12,11 @@ import ./voyage { Voyage }
 
 test "a boat never sails through another" {
   home = Harbor(500, 40, 30)
-  tray = Course {
+  course = Course {
     legs: [leg(50.0, 180.0, 0.0, home), leg(200.0, 180.0, 0.0, home), leg(50.0, 50.0, 0.0, home)],
   }
 
-  race = raced([entry(:sunny, :barge, 0), entry(:coral, :skiff, 3)], tray: tray)
+  race = raced([entry(:sunny, :barge, 0), entry(:coral, :skiff, 3)], course: course)
   for step in 0..race.steps {
     places = race.voyages.map(it => it.pose_at(F64(step)).position)
     expect places[0].distance_to(places[1]) > 30.0
@@ -30,7 +30,7 @@ test "a boat that's launched on top of another slides off it, and no further" {
   entries = [entry(:sunny, each(Pattern.fish, :barge, :pip), 0), entry(:coral, :dart, 0)]
 
   // Neither has any soap, so all that they do is get out of each other's way.
-  boats = raced(entries, tray: Course { legs }).voyages.map(it => it.boat)
+  boats = raced(entries, course: Course { legs }).voyages.map(it => it.boat)
   for i, vessel in boats {
     fender = boats[1 - i].fender().disc
     expect vessel.corners().all(it => it.vector().distance_to(fender.center) > fender.radius - 0.1)
@@ -48,10 +48,10 @@ test "a boat that lies in another's way is only nudged, whatever their hulls and
     leg(50, 50, 0, home),
   ]
   (idle, sailing) = (Pattern.all[chance.below(5)], Pattern.all[chance.below(5)])
-  tray = Course { legs }
+  course = Course { legs }
   entries = [entry(:sunny, idle, 0), entry(:coral, sailing, 4)]
-  var was = line_up(tray, entries)[0].boat, carried = 0.0
-  _ = sailed_for(300, tray, entries, race => {
+  var was = line_up(course, entries)[0].boat, carried = 0.0
+  _ = sailed_for(300, course, entries, race => {
     now = race.voyages[0].boat
 
     // The other's wake pulls her along too, but that shows in her own speed.
@@ -73,10 +73,10 @@ fn most_covered_after_ending(sailed: Voyage) -> F64 {
 }
 
 test "a Fish that has bumped to a stop isn't swept along by a Skiff that she doesn't slow" {
-  (tray, iris) = (course_of(:sink), entry(:iris, :skiff, 3))
+  (course, iris) = (course_of(:sink), entry(:iris, :skiff, 3))
   race = raced(
     [entry(:coral, :skiff, 1), entry(:sunny, :fish, 2, bearing: astern + 50), iris],
-    tray: tray,
+    course: course,
   )
   expect most_covered_after_ending(race.voyages[1]) < 30.0
 
@@ -88,7 +88,7 @@ test "a Fish that has bumped to a stop isn't swept along by a Skiff that she doe
 test "a Skiff that has bumped to a stop isn't swept along the side by another" {
   (coral, iris) =
     (entry(:coral, :skiff, 3, bearing: astern + 30), entry(:iris, :skiff, 5, bearing: astern + 30))
-  race = raced([coral, entry(:sunny, :skiff, 1), iris], tray: course_of(:sink))
+  race = raced([coral, entry(:sunny, :skiff, 1), iris], course: course_of(:sink))
   expect most_covered_after_ending(race.voyages[0]) < 30.0
 }
 
@@ -96,13 +96,13 @@ test "a spent boat that's shoved off another's berth has the last line of her lo
   home = Harbor(500, 40, 30)
   alone = trial(Course { legs: List.filled(3, leg(50, 180, 0, home)) }, entry(:coral, :pip, 1))
   (stop, berth) = (alone.ending().1, alone.pose_at(120.0).position)
-  tray = Course {
+  course = Course {
     legs: [leg(50, 180, 0, home), leg(50, 50, 0, home), leg(berth.x, berth.y + 2.0, 0, home)],
   }
 
   shoved = raced(
     [entry(:coral, :pip, 1), entry(:sunny, :pip, 0), entry(:iris, :barge, 0)],
-    tray: tray,
+    course: course,
   ).voyages[0]
   expect stop < 120 < shoved.ending().1 and most_covered_after_ending(shoved) < 18.0
 }
@@ -111,9 +111,9 @@ test "no boat covers 30 mm in a second once her log has her stopped, stalled or 
   set_time_limit(300s)
   seed = each(0..400)
   race = if seed % 4 == 0 {
-    raced(drawn_fleet(seed), tray: drawn_layout(seed).course())
+    raced(drawn_entries(seed), course: drawn_layout(seed).course())
   } else {
-    raced(drawn_patterns(seed), tray: course_of(Level.all[seed / 4 % Level.all.size]))
+    raced(drawn_patterns(seed), course: course_of(Level.all[seed / 4 % Level.all.size]))
   }
 
   for sailed in race.voyages {

@@ -121,19 +121,19 @@ fn is_clear_of(corners: [Spot], duck: Disc) -> Bool {
 
 test "an outline has room until it's more than half a millimeter into a side or a duck" {
   home = Leg { berth: Pose { position: Vector {}, heading: 0.0 }, harbor: Harbor(0, 0, 1) }
-  tray = Course { legs: List.filled(3, home), ducks: [Disc(300, 50, 9), Disc(100, 100, 20)] }
+  course = Course { legs: List.filled(3, home), ducks: [Disc(300, 50, 9), Disc(100, 100, 20)] }
   middle = Spot { x: 27_000, y: 18_000 }
   for (x, y) in [(-50, -50), (54_050, 36_050), (11_950, 10_000)] {
-    expect tray.has_room_for([middle, Spot { x, y }])
+    expect course.has_room_for([middle, Spot { x, y }])
   }
 
   for (x, y) in [(-51, 0), (0, -51), (54_051, 0), (0, 36_051), (11_949, 10_000)] {
-    expect not tray.has_room_for([middle, Spot { x, y }])
+    expect not course.has_room_for([middle, Spot { x, y }])
   }
 
   // These edges pass a duck, though both of their corners are far from it.
   edges = [11_950, 11_949].map(x => [Spot { x, y: 5_000 }, Spot { x, y: 20_000 }])
-  expect edges.map(edge => tray.has_room_for(edge)) == [true, false]
+  expect edges.map(edge => course.has_room_for(edge)) == [true, false]
 }
 
 test "an outline may stay as far over a side as it was, but that's no leave to go over another" {

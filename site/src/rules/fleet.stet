@@ -7,8 +7,8 @@ import ./venue { Venue }
 
 pub data Fleet is Json { designs: List<Design>, launch_order: List<Crew> }
 
-pub fn Fleet.of(fleet: Plan) -> Fleet {
-  Fleet { designs: fleet.designs, launch_order: fleet.launch_order }
+pub fn Fleet.of(plan: Plan) -> Fleet {
+  Fleet { designs: plan.designs, launch_order: plan.launch_order }
 }
 
 // A saved fleet that breaks the rules is ignored.

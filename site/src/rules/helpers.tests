@@ -50,15 +50,15 @@ pub const crossing = Course {
 
 pub fn course_of(level: Level) -> Course { level.layout().course() }
 
-pub fn raced(entries: [Entry], tray: Course = crossing) -> Race {
-  race.run(tray, entries, (_, _) => {})
+pub fn raced(entries: [Entry], course: Course = crossing) -> Race {
+  race.run(course, entries, (_, _) => {})
 }
 
 pub fn lanes_allowing(dabs: Int) -> Puzzle { Puzzle(Level.lanes.layout(), dabs) }
 
 // Half of the hulls are patterns, and half of the notches are near the stern, so that boats get far
 // enough to meet.
-pub fn drawn_fleet(seed: Int) -> List<Entry> {
+pub fn drawn_entries(seed: Int) -> List<Entry> {
   var chance = random.new(u64(seed))
   var entries = Crew.all.map(name => {
     jagged = Hull { reaches: List.filled_by(60, _ => Reach(70 + chance.below(251))) }
@@ -127,7 +127,7 @@ pub fn docking_times(race: Race) -> List<Text> {
 
 // How many millimeters any part of an outline ever went into a side or a duck. This places the
 // outline as the drawing does, and not as the rules do.
-pub fn deepest_intrusion(race: Race, tray: Course) -> F64 {
+pub fn deepest_intrusion(race: Race, course: Course) -> F64 {
   var deepest = 0.0
   for sailed in race.voyages {
     outline = points_along(sailed.boat.design.hull.outline())
@@ -138,7 +138,7 @@ pub fn deepest_intrusion(race: Race, tray: Course) -> F64 {
           deepest = max(deepest, depth)
         }
 
-        for duck in tray.ducks {
+        for duck in course.ducks {
           deepest = max(deepest, duck.radius - place.distance_to(duck.center))
         }
       }

@@ -35,15 +35,15 @@ table solution(level: Level) -> List<Rig> {
 }
 
 fn raced(level: Level, rigs: [Rig]) -> race.Race {
-  var fleet = Plan(:level(level))
+  var plan = Plan(:level(level))
   for place, (boat, paper, offset, dabs) in rigs {
-    fleet.launch_at(boat, place)
-    fleet.set_hull(boat, paper)
-    fleet.move_notch(boat, 0, astern + offset)
-    for _ in 1..dabs { expect fleet.add_dab(boat, 0) }
+    plan.launch_at(boat, place)
+    plan.set_hull(boat, paper)
+    plan.move_notch(boat, 0, astern + offset)
+    for _ in 1..dabs { expect plan.add_dab(boat, 0) }
   }
 
-  race.run(course_of(level), fleet.entries(), (_, _) => {})
+  race.run(course_of(level), plan.entries(), (_, _) => {})
 }
 
 fn docked_count(level: Level, rigs: [Rig]) -> Int { raced(level, rigs).docked_count() }
@@ -89,21 +89,21 @@ test "no pattern fits the tightest harbor, so it needs the scissors" {
 
 // The proof that a hull keeps to the tray leaves out a boat that's in its harbor.
 test "every harbor is inside the tray, and clear of the ducks" {
-  tray = course_of(each(Level.all))
-  home = tray.leg(each(Crew.all)).harbor
+  course = course_of(each(Level.all))
+  home = course.leg(each(Crew.all)).harbor
   (center, radius) = (home.center.vector(), home.radius_mm())
   expect radius <= center.x <= 540.0 - radius and radius <= center.y <= 360.0 - radius
-  expect tray.ducks.all(duck => duck.center.distance_to(center) >= duck.radius + radius)
+  expect course.ducks.all(duck => duck.center.distance_to(center) >= duck.radius + radius)
 }
 
 // Of a boat that starts in a side, it says only that it goes no further.
 test "a hull that overhangs the side at its berth is inside the tray a moment after its launch" {
   var overhangs = 0
   for tail in [0, 15, 30, 45] {
-    for tray in Level.all.map(course_of) {
+    for course in Level.all.map(course_of) {
       for name in Crew.all {
-        sailed = race.trial(tray, rigged(name, fan_with_tail(tail, 8), []))
-        fits = sailed.track.map(pose => tray.has_room_for(sailed.boat.body.corners_at(pose)))
+        sailed = race.trial(course, rigged(name, fan_with_tail(tail, 8), []))
+        fits = sailed.track.map(pose => course.has_room_for(sailed.boat.body.corners_at(pose)))
         expect not fits[2..].has(false)
         if not fits[0] { overhangs += 1 }
       }
@@ -114,8 +114,8 @@ test "a hull that overhangs the side at its berth is inside the tray a moment af
 }
 
 test "even an uncut sheet starts clear of the ducks and the tray's sides" {
-  tray = course_of(each(Level.all))
-  berth = tray.leg(each(Crew.all)).berth
+  course = course_of(each(Level.all))
+  berth = course.leg(each(Crew.all)).berth
   corners = body.Body(Hull.uncut()).corners_at(berth)
-  expect tray.obstacles().all(it => it.contact(corners, berth.position) is none)
+  expect course.obstacles().all(it => it.contact(corners, berth.position) is none)
 }

@@ -36,8 +36,8 @@ test "a stalled boat can drift free, and still dock" {
 }
 
 test "a spill stalls a boat as a wake does" {
-  tray = Course { ..crossing, spills: [Disc(220.0, 180.0, 110.0)] }
-  expect trial(tray, entry(:coral, :skiff, 3)).ending().0 == :stalled(:spill)
+  course = Course { ..crossing, spills: [Disc(220.0, 180.0, 110.0)] }
+  expect trial(course, entry(:coral, :skiff, 3)).ending().0 == :stalled(:spill)
 }
 
 test "a boat that crosses both of the Spilled Suds is said to meet each" {

@@ -18,16 +18,16 @@ pub fn Logbook.plan_for(self, level: Level) -> Plan {
   @fleets.get(level.name)?.plan_at(:level(level)) else Plan(:level(level))
 }
 
-pub fn Logbook.keep(edit self, fleet: Plan) {
-  // A level's fleet comes back just as it was kept, and nothing else is touched.
+pub fn Logbook.keep(edit self, plan: Plan) {
+  // A level's plan comes back just as it was kept, and nothing else is touched.
   claim every it: Level {
-    @plan_for(it) == if fleet.venue == :level(it) { fleet } else { (old self).plan_for(it) }
+    @plan_for(it) == if plan.venue == :level(it) { plan } else { (old self).plan_for(it) }
   }
 
   claim identical(@best_scores, old @best_scores)
 
-  :level(level) = fleet.venue else return
-  @fleets[level.name] = Fleet.of(fleet)
+  :level(level) = plan.venue else return
+  @fleets[level.name] = Fleet.of(plan)
 }
 
 pub fn Logbook.best(self, level: Level) -> Score? { @best_scores.get(level.name) }
@@ -37,12 +37,12 @@ pub fn Logbook.record(edit self, shown: Recording, step: Int) {
   claim every it: Level {
     was = (old self).best(it)
     @best(it)
-      == if shown.fleet.venue == :level(it) { better_of(was, Score.of(shown, step)) } else { was }
+      == if shown.plan.venue == :level(it) { better_of(was, Score.of(shown, step)) } else { was }
   }
 
   claim identical(@fleets, old @fleets)
 
-  :level(level) = shown.fleet.venue else return
+  :level(level) = shown.plan.venue else return
   @keep_if_better(level, Score.of(shown, step))
 }
 

@@ -1,6 +1,6 @@
 import ./crew { Crew }
 import ./design { Notch }
-import ./helpers { drawn_fleet }
+import ./helpers { drawn_entries }
 import ./hull { Resize }
 
 test "any fleet is the same after it has been written out and read back" (
@@ -9,24 +9,24 @@ test "any fleet is the same after it has been written out and read back" (
   presses: List<(Crew, Resize)>,
   notches: List<(Crew, Notch)>,
 ) {
-  var fleet = Plan(:level(level)), book = Logbook {}
-  for entry in drawn_fleet(seed) { fleet.set_hull(entry.crew, entry.design.hull) }
-  for (boat, way) in presses { fleet.resize(boat, way) }
+  var plan = Plan(:level(level)), book = Logbook {}
+  for entry in drawn_entries(seed) { plan.set_hull(entry.crew, entry.design.hull) }
+  for (boat, way) in presses { plan.resize(boat, way) }
   for (boat, notch) in notches {
-    fleet.launch_at(boat, 0)
-    fleet.add_notch(boat, notch.bearing)
-    for _ in 0..notch.dabs { fleet.add_dab(boat, fleet.design(boat).notches.size - 1) }
+    plan.launch_at(boat, 0)
+    plan.add_notch(boat, notch.bearing)
+    for _ in 0..notch.dabs { plan.add_dab(boat, plan.design(boat).notches.size - 1) }
   }
 
-  book.keep(fleet)
-  expect json.decode<Logbook>(json.encode(book)).plan_for(level) == fleet
+  book.keep(plan)
+  expect json.decode<Logbook>(json.encode(book)).plan_for(level) == plan
 }
 
 test "a race's stars and dabs go to the level that it was sailed on" {
-  var fleet = Plan(:level(:lanes)), book = Logbook {}
-  fleet.add_dab(:iris, 0)
-  fleet.launch_at(:iris, 0)
-  shown = Recording(fleet, :fresh)
+  var plan = Plan(:level(:lanes)), book = Logbook {}
+  plan.add_dab(:iris, 0)
+  plan.launch_at(:iris, 0)
+  shown = Recording(plan, :fresh)
   book.record(shown, shown.race.steps)
   expect Level.all.filter_map(level => book.best(level)) == [Score { docked: 2, dabs_used: 4 }]
   expect book.best(:lanes) is not none

@@ -14,11 +14,11 @@ pub const every_order: List<List<Crew>> = [
 
 pub data Outcome { order: List<Crew>, docked: List<Crew> }
 
-pub fn Outcome.of(take fleet: Plan, order: [Crew]) -> Outcome {
-  for place, boat in order { fleet.launch_at(boat, place) }
-  finished = race.run(fleet.venue.course(), fleet.entries(), (_, _) => {})
+pub fn Outcome.of(take plan: Plan, order: [Crew]) -> Outcome {
+  for place, boat in order { plan.launch_at(boat, place) }
+  finished = race.run(plan.venue.course(), plan.entries(), (_, _) => {})
   Outcome {
-    order: fleet.launch_order,
+    order: plan.launch_order,
     docked: finished.voyages.filter(it => it.boat.is_docked).map(it => it.boat.crew),
   }
 }

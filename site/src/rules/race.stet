@@ -21,13 +21,13 @@ pub data Entry { crew: Crew, design: Design }
 pub type Race { pub readonly voyages: List<Voyage>, pub readonly steps: Int = 0 }
 
 // Each entry sails once, as it was built, from its own berth for its own harbor.
-pub spec fn Race.is_between(self, entries: [Entry], tray: Course) -> Bool {
+pub spec fn Race.is_between(self, entries: [Entry], course: Course) -> Bool {
   @voyages.size == entries.size
-    and (every place, sailed in @voyages { is_voyage_of(sailed, entries[place], tray) })
+    and (every place, sailed in @voyages { is_voyage_of(sailed, entries[place], course) })
 }
 
-spec fn is_voyage_of(sailed: Voyage, entry: Entry, tray: Course) -> Bool {
-  leg = tray.legs[Int(entry.crew)]
+spec fn is_voyage_of(sailed: Voyage, entry: Entry, course: Course) -> Bool {
+  leg = course.legs[Int(entry.crew)]
   (sailed.boat.crew, sailed.boat.design) == (entry.crew, entry.design)
     and sailed.boat.harbor == leg.harbor
     and identical(sailed.track[0], leg.berth)
@@ -51,8 +51,8 @@ spec fn has_sailed_until(sailed: Voyage, place: Int, step: Int) -> Bool {
     and (sailed.docked_at else step) <= step
 }
 
-spec fn Race.keeps_to(self, tray: Course) -> Bool {
-  every sailed in @voyages { sailed.keeps_to(tray) }
+spec fn Race.keeps_to(self, course: Course) -> Bool {
+  every sailed in @voyages { sailed.keeps_to(course) }
 }
 
 pub spec fn Race.is_becalmed(self) -> Bool {
@@ -60,22 +60,22 @@ pub spec fn Race.is_becalmed(self) -> Bool {
 }
 
 // Launches the entries in turn. `watch` is shown the water at the start, and after each step.
-pub fn run(tray: Course, entries: [Entry], watch: fn(Int, Water)) -> Race {
-  claim result.is_between(entries, tray)
+pub fn run(course: Course, entries: [Entry], watch: fn(Int, Water)) -> Race {
+  claim result.is_between(entries, course)
   claim result.keeps_time()
-  claim result.keeps_to(tray)
+  claim result.keeps_to(course)
 
   // In dishwater no boat gets under way, however much soap the fleet pours.
-  claim if tray.stirred_soap >= saturation { result.is_becalmed() }
+  claim if course.stirred_soap >= saturation { result.is_becalmed() }
 
-  var race = Race { voyages: line_up(tray, entries) }
-  var surface = tray.starting_water(), quiet_steps = 0
+  var race = Race { voyages: line_up(course, entries) }
+  var surface = course.starting_water(), quiet_steps = 0
   watch(0, surface)
   while quiet_steps < settling_steps and race.steps < step_limit {
-    invariant race.is_between(entries, tray) and race.keeps_time() and race.keeps_to(tray)
-    invariant if tray.stirred_soap >= saturation { surface.is_dishwater() and race.is_becalmed() }
+    invariant race.is_between(entries, course) and race.keeps_time() and race.keeps_to(course)
+    invariant if course.stirred_soap >= saturation { surface.is_dishwater() and race.is_becalmed() }
 
-    race.advance(tray, edit surface)
+    race.advance(course, edit surface)
     watch(race.steps, surface)
     quiet_steps = if race.voyages.all(it => it.is_over()) { quiet_steps + 1 } else { 0 }
   }
@@ -84,8 +84,8 @@ pub fn run(tray: Course, entries: [Entry], watch: fn(Int, Water)) -> Race {
 }
 
 // Sails one boat with the tray to itself.
-pub fn trial(tray: Course, entry: Entry) -> Voyage {
-  run(tray, [entry], (_, _) => {}).voyages[0]
+pub fn trial(course: Course, entry: Entry) -> Voyage {
+  run(course, [entry], (_, _) => {}).voyages[0]
 }
 
 pub fn Race.docked_count(self) -> Int { @voyages.count(it => it.boat.is_docked) }
@@ -102,26 +102,26 @@ pub fn Race.docked_by(self, step: Int) -> Int {
 }
 
 // Returns the voyages as they are before the first launch.
-pub fn line_up(tray: Course, entries: [Entry]) -> List<Voyage> {
+pub fn line_up(course: Course, entries: [Entry]) -> List<Voyage> {
   List.filled_by(entries.size, place => {
     entry = entries[place]
-    leg = tray.leg(entry.crew)
+    leg = course.leg(entry.crew)
     launch_step = place * seconds_between_launches * steps_per_second
     Voyage(Boat(entry.crew, entry.design, leg.berth, leg.harbor), launch_step)
   })
 }
 
-fn Race.advance(edit self, tray: Course, edit surface: Water) {
+fn Race.advance(edit self, course: Course, edit surface: Water) {
   proved require @keeps_time()
   spec is_stuck = (old surface).is_dishwater() and (old self).is_becalmed()
-  claim @carries_on(old self, tray) and @keeps_time()
+  claim @carries_on(old self, course) and @keeps_time()
   claim if is_stuck { surface.is_dishwater() and @is_becalmed() }
 
   afloat = @voyages.find_where(it => it.launch_step > @steps) else @voyages.size
   @steps += 1
   for place in 0..afloat {
     // The boats before this one have shed this step's soap, and none has moved.
-    invariant @carries_on(old self, tray)
+    invariant @carries_on(old self, course)
     invariant every i, sailed in @voyages {
       has_sailed_until(sailed, i, old @steps)
         and has_shed_until(sailed, if i < place { @steps } else { old @steps })
@@ -137,7 +137,7 @@ fn Race.advance(edit self, tray: Course, edit surface: Water) {
 
   for place in 0..afloat {
     // Every boat has shed its soap, and the ones before this have moved.
-    invariant @carries_on(old self, tray)
+    invariant @carries_on(old self, course)
     invariant every i, sailed in @voyages {
       has_sailed_until(sailed, i, if i < place { @steps } else { old @steps })
         and has_shed_until(sailed, @steps)
@@ -148,7 +148,7 @@ fn Race.advance(edit self, tray: Course, edit surface: Water) {
 
     var fenders = @voyages[..afloat].map(it => it.boat.fender())
     _ = fenders.remove(place)
-    for collision in @voyages[place].take_step(surface, tray, fenders) {
+    for collision in @voyages[place].take_step(surface, course, fenders) {
       @voyages[@place_of(collision.other)].feel_bump(collision.contact)
     }
   }
@@ -159,12 +159,12 @@ fn Race.place_of(self, name: Crew) -> Int {
 }
 
 // These are the earlier race's voyages, and none that kept to the tray has left it.
-spec fn Race.carries_on(self, earlier: Race, tray: Course) -> Bool {
+spec fn Race.carries_on(self, earlier: Race, course: Course) -> Bool {
   @voyages.size == earlier.voyages.size
     and (every place, sailed in @voyages {
       was = earlier.voyages[place]
       sailed.boat.is_same_boat_as(was.boat)
         and identical(sailed.track[0], was.track[0])
-        and (sailed.keeps_to(tray) or not was.keeps_to(tray))
+        and (sailed.keeps_to(course) or not was.keeps_to(course))
     })
 }

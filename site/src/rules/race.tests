@@ -2,7 +2,7 @@
 // sides.tests have what happens to them on the way.
 import ./harbor { Harbor }
 import ./helpers {
-  course_of, crossing, deepest_intrusion, docking_times, drawn_fleet, drawn_layout, entry, leg,
+  course_of, crossing, deepest_intrusion, docking_times, drawn_entries, drawn_layout, entry, leg,
   raced, rigged,
 }
 import ./hull { astern }
@@ -13,10 +13,10 @@ import ./vector { Vector }
 
 // Sails for just this many steps, whether or not the race would have been called. `watch` is shown
 // the race after each.
-pub fn sailed_for(steps: Int, tray: Course, entries: [Entry], watch: fn(Race)) -> Race {
-  var race = Race { voyages: line_up(tray, entries) }, surface = tray.starting_water()
+pub fn sailed_for(steps: Int, course: Course, entries: [Entry], watch: fn(Race)) -> Race {
+  var race = Race { voyages: line_up(course, entries) }, surface = course.starting_water()
   for _ in 0..steps {
-    race.advance(tray, edit surface)
+    race.advance(course, edit surface)
     watch(race)
   }
 
@@ -61,18 +61,18 @@ test "each notch pours for as long as its own dabs last, even in the harbor" {
 }
 
 test "in dishwater, no boat of any fleet leaves its berth" {
-  tray = course_of(:sink).stirred(:dishwater)
-  for sailed in raced(drawn_fleet(each(0..10)), tray: tray).voyages {
-    expect sailed.track.all(pose => pose == tray.leg(sailed.boat.crew).berth)
+  course = course_of(:sink).stirred(:dishwater)
+  for sailed in raced(drawn_entries(each(0..10)), course: course).voyages {
+    expect sailed.track.all(pose => pose == course.leg(sailed.boat.crew).berth)
   }
 }
 
 test "a barge that coasts into its harbor docks, whether it sails first, last or alone" {
-  (tray, barge) = (course_of(:lanes), entry(:coral, :barge, 1))
+  (course, barge) = (course_of(:lanes), entry(:coral, :barge, 1))
   (sunny, iris) = (entry(:sunny, :skiff, 3), entry(:iris, :skiff, 2))
-  expect raced([barge, iris, sunny], tray: tray).is_won()
-  expect raced([iris, sunny, barge], tray: tray).is_won()
-  expect trial(tray, barge).boat.is_docked
+  expect raced([barge, iris, sunny], course: course).is_won()
+  expect raced([iris, sunny, barge], course: course).is_won()
+  expect trial(course, barge).boat.is_docked
 }
 
 // The first boat away has four seconds longer than the last, which mustn't be what gets it home.
@@ -81,9 +81,9 @@ test "no race ends on a boat that would have docked in another four seconds" {
   sailing = entry(:coral, each(Pattern.all), 1)
   var dockings = 0
   for x in 230..335 by 3 {
-    tray = Course { legs: List.filled(3, leg(50, 180, 0, Harbor(x, 180, 45))) }
-    sailed = trial(tray, sailing)
-    longer = sailed_for(sailed.track.size - 1 + 120, tray, [sailing], _ => {})
+    course = Course { legs: List.filled(3, leg(50, 180, 0, Harbor(x, 180, 45))) }
+    sailed = trial(course, sailing)
+    longer = sailed_for(sailed.track.size - 1 + 120, course, [sailing], _ => {})
     expect sailed.docked_at == longer.voyages[0].docked_at
     if sailed.boat.is_docked { dockings += 1 }
   }
@@ -96,9 +96,14 @@ test "in a level or any legal tray, any fleet finishes in time, inside it and ou
   is_laid_out = each(false, true)
   seed = each(0..if is_laid_out { 60 } else { 90 })
   ready_made = Level.all.map(course_of) + [crossing]
-  tray = if is_laid_out { drawn_layout(seed).course() } else { ready_made[seed % ready_made.size] }
-  race = raced(drawn_fleet(seed), tray: tray)
-  expect race.steps < step_limit and deepest_intrusion(race, tray) < 0.51
+  course = if is_laid_out {
+    drawn_layout(seed).course()
+  } else {
+    ready_made[seed % ready_made.size]
+  }
+
+  race = raced(drawn_entries(seed), course: course)
+  expect race.steps < step_limit and deepest_intrusion(race, course) < 0.51
   for sailed in race.voyages {
     expect sailed.track.all(pose => 0.0 < pose.position.x < 540.0 and 0.0 < pose.position.y < 360.0)
     expect sailed.launch_step <= sailed.ending().1 <= race.steps
@@ -108,9 +113,9 @@ test "in a level or any legal tray, any fleet finishes in time, inside it and ou
 
 test "boats that keep to their lanes dock at their usual times" {
   skiffs = [entry(:coral, :skiff, 1), entry(:sunny, :skiff, 3), entry(:iris, :skiff, 2)]
-  expect docking_times(raced(skiffs, tray: course_of(:lanes))) == ["3.6", "7.9", "8.7"]
+  expect docking_times(raced(skiffs, course: course_of(:lanes))) == ["3.6", "7.9", "8.7"]
   darts = Crew.all.map(name => entry(name, :dart, 3))
-  expect docking_times(raced(darts, tray: course_of(:sink))) == ["5.3", "7.3", "9.3"]
+  expect docking_times(raced(darts, course: course_of(:sink))) == ["5.3", "7.3", "9.3"]
 }
 
 // Sums up where each boat's bow was at each step, and when each line of its log came.
@@ -137,5 +142,6 @@ const recorded_races: List<(Int, Int)> = [
 test "a race in which no two boats touch goes exactly as it was recorded" {
   set_time_limit(120s)
   (seed, recorded) = each(recorded_races)
-  expect fingerprint(raced(drawn_fleet(seed), tray: drawn_layout(seed / 4).course())) == recorded
+  expect fingerprint(raced(drawn_entries(seed), course: drawn_layout(seed / 4).course()))
+    == recorded
 }

@@ -2,7 +2,7 @@
 import ./body { Body }
 import ./course { Stirring }
 import ./glitter
-import ./plan { Plan }
+import ./plan { Plan, launches_every_dab }
 import ./race { Race }
 import ./snapshot { Snapshot }
 import ./vector { Vector }
@@ -11,48 +11,46 @@ const steps_per_frame = 2
 
 data Frame { soap: Snapshot, specks: List<Vector> }
 
-pub type Recording { pub readonly fleet: Plan, pub readonly race: Race, frames: List<Frame> }
+pub type Recording { pub readonly plan: Plan, pub readonly race: Race, frames: List<Frame> }
   // Each of the three boats sails once, as it was planned and in its turn.
-  claim @race.voyages.map(it => it.boat.crew) == @fleet.launch_order
-  claim every sailed in @race.voyages { sailed.boat.design == @fleet.design(sailed.boat.crew) }
+  claim @race.voyages.map(it => it.boat.crew) == @plan.launch_order
+  claim every sailed in @race.voyages { sailed.boat.design == @plan.design(sailed.boat.crew) }
   claim @race.keeps_time()
   // The ducks that it keeps out of are the venue's own.
-  claim every sailed in @race.voyages { sailed.keeps_to(@fleet.venue.course()) }
+  claim every sailed in @race.voyages { sailed.keeps_to(@plan.venue.course()) }
   // From the step at which a boat docks, all of the hull that was cut for it is inside the harbor
   // that the venue gives it.
   claim every sailed in @race.voyages {
     (name, arrival) = (sailed.boat.crew, sailed.docked_at)
     every i, pose in sailed.track {
       if arrival is some(step) and sailed.launch_step + i >= step {
-        @fleet.venue.course()
-          .leg(name).harbor
-          .holds(Body(@fleet.design(name).hull).corners_at(pose))
+        @plan.venue.course().leg(name).harbor.holds(Body(@plan.design(name).hull).corners_at(pose))
       }
     }
   }
 
-pub fn Recording.new(fleet: Plan, stirring: Stirring) -> Recording {
-  claim result.fleet == fleet
+pub fn Recording.new(plan: Plan, stirring: Stirring) -> Recording {
+  claim result.plan == plan
   claim if stirring == :dishwater { result.race.is_becalmed() }
 
   var frames = List<Frame>(), specks = copy glitter.sprinkled
-  finished = race.run(fleet.venue.course().stirred(stirring), fleet.entries(), (step, surface) => {
+  finished = race.run(plan.venue.course().stirred(stirring), plan.entries(), (step, surface) => {
     if step % steps_per_frame != 0 { return }
     frames.push(Frame { soap: Snapshot.of(surface), specks })
     for edit speck in specks { speck = glitter.drifted(speck, surface) }
   })
 
-  Recording { fleet, race: finished, frames }
+  Recording { plan, race: finished, frames }
 }
 
 pub fn Recording.dabs_used(self) -> Int {
   // The boats carried just the soap that was taken from the dish.
-  claim result + @fleet.dabs_remaining == @fleet.venue.allowance()
+  claim result + @plan.dabs_remaining == @plan.venue.allowance()
 
   spec carried = @race.voyages.map(it => it.boat.design)
   prove @race.voyages.size == 3
   prove @race.dabs_used() == carried[0].dabs() + carried[1].dabs() + carried[2].dabs()
-  proof plan.launches_every_dab(@fleet)
+  proof launches_every_dab(@plan)
   @race.dabs_used()
 }
 

@@ -8,7 +8,7 @@ pub data Score is Json { docked: Int, dabs_used: Int }
 pub fn Score.of(shown: Recording, step: Int) -> Score {
   claim result.docked
     == shown.race.voyages.count(it => it.docked_at is some(arrival) and arrival <= step)
-  claim result.dabs_used == shown.fleet.venue.allowance() - shown.fleet.dabs_remaining
+  claim result.dabs_used == shown.plan.venue.allowance() - shown.plan.dabs_remaining
 
   Score { docked: shown.race.docked_by(step), dabs_used: shown.dabs_used() }
 }

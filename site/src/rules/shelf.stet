@@ -26,9 +26,9 @@ pub type Shelf { pub readonly trays: Map<Int, OwnTray> = Map(), next_id: Int = 1
 
 pub Shelf is Json
 
-// A step of Undo: a fleet, and the best score that its tray had for that very puzzle. Only the
+// A step of Undo: a plan, and the best score that its tray had for that very puzzle. Only the
 // shelf can make one.
-pub type Version { pub readonly fleet: Plan, best: Score? = none }
+pub type Version { pub readonly plan: Plan, best: Score? = none }
 
 pub fn Shelf.new() -> Shelf { Shelf {} }
 
@@ -128,36 +128,36 @@ pub fn Shelf.delete(edit self, id: Int) {
   @trays.retain((other, _) => other != id)
 }
 
-// Saves a fleet, along with the puzzle that it's for.
-pub fn Shelf.keep(edit self, fleet: Plan) {
-  claim @has_restored(Version { fleet }, old self)
+// Saves a plan's fleet, along with the puzzle that it's for.
+pub fn Shelf.keep(edit self, plan: Plan) {
+  claim @has_restored(Version { plan }, old self)
 
-  @restore(Version { fleet })
+  @restore(Version { plan })
 }
 
-pub fn Shelf.version_of(self, fleet: Plan) -> Version {
-  claim result.fleet == fleet and result.best == @best(fleet.venue)
+pub fn Shelf.version_of(self, plan: Plan) -> Version {
+  claim result.plan == plan and result.best == @best(plan.venue)
 
-  Version { fleet, best: @best(fleet.venue) }
+  Version { plan, best: @best(plan.venue) }
 }
 
 pub fn Shelf.restore(edit self, earlier: Version) {
   claim @has_restored(earlier, old self)
 
-  :own(id, set) = earlier.fleet.venue else return
+  :own(id, set) = earlier.plan.venue else return
   if edit @trays.get(id) is some(tray) {
     if tray.puzzle != set { tray.best = earlier.best }
     tray.puzzle = set
-    tray.fleet = Fleet.of(earlier.fleet)
+    tray.fleet = Fleet.of(earlier.plan)
   }
 }
 
-// The fleet comes back just as it was. The tray keeps its score if the puzzle is the same, and
+// The plan comes back just as it was. The tray keeps its score if the puzzle is the same, and
 // otherwise has the version's. A tray that has been deleted doesn't come back.
 spec fn Shelf.has_restored(self, earlier: Version, before: Shelf) -> Bool {
-  :own(id, set) = earlier.fleet.venue else return identical(self, before)
+  :own(id, set) = earlier.plan.venue else return identical(self, before)
   was = before.trays.get(id) else return identical(self, before)
-  @plan_for(id) == earlier.fleet
+  @plan_for(id) == earlier.plan
     and @best(:own(id, set)) == (if was.puzzle == set { was.best } else { earlier.best })
     and @trays.get(id)?.name == was.name
     and @differs_only_in(id, before)
@@ -168,7 +168,7 @@ spec fn Shelf.has_restored(self, earlier: Version, before: Shelf) -> Bool {
 pub fn Shelf.record(edit self, shown: Recording, step: Int) {
   claim every id: Int {
     @trays.get(id) == (old @trays).get(id).map(was => {
-      if shown.fleet.venue == :own(id, was.puzzle) {
+      if shown.plan.venue == :own(id, was.puzzle) {
         OwnTray { ..was, best: better_of(was.best, Score.of(shown, step)) }
       } else {
         was
@@ -176,7 +176,7 @@ pub fn Shelf.record(edit self, shown: Recording, step: Int) {
     })
   }
 
-  :own(id, set) = shown.fleet.venue else return
+  :own(id, set) = shown.plan.venue else return
   score = Score.of(shown, step)
   if edit @trays.get(id) is some(tray) and tray.puzzle == set and score.beats(tray.best) {
     tray.best = score

@@ -22,34 +22,34 @@ test "the shelf holds twelve trays, in the order that they came" {
 
 test "a new puzzle clears the stars, and going back to the old one's version restores them" {
   var trays = Shelf()
-  var fleet = add_lanes(edit trays)
-  unraced = trays.version_of(fleet)
-  shown = Recording(fleet, :fresh)
+  var plan = add_lanes(edit trays)
+  unraced = trays.version_of(plan)
+  shown = Recording(plan, :fresh)
   trays.record(shown, shown.race.steps)
   trays.rename(1, "Easy")
   trays.restore(unraced)
   expect stars(trays) == [1]
 
-  raced = trays.version_of(fleet)
-  fleet.set_puzzle(lanes_allowing(9))
-  trays.keep(fleet)
+  raced = trays.version_of(plan)
+  plan.set_puzzle(lanes_allowing(9))
+  trays.keep(plan)
   expect stars(trays) == [0]
   trays.restore(raced)
-  expect stars(trays) == [1] and trays.plan_for(1) == shown.fleet
+  expect stars(trays) == [1] and trays.plan_for(1) == shown.plan
 }
 
 test "a race counts for nothing once its tray has been changed or deleted" {
   var trays = Shelf()
-  var fleet = add_lanes(edit trays)
-  shown = Recording(fleet, :fresh)
-  fleet.set_puzzle(lanes_allowing(9))
-  trays.keep(fleet)
+  var plan = add_lanes(edit trays)
+  shown = Recording(plan, :fresh)
+  plan.set_puzzle(lanes_allowing(9))
+  trays.keep(plan)
   trays.record(shown, shown.race.steps)
   expect stars(trays) == [0]
 
   trays.delete(1)
   _ = add_lanes(edit trays)
-  trays.keep(shown.fleet)
+  trays.keep(shown.plan)
   trays.record(shown, shown.race.steps)
   expect stars(trays) == [0]
 }

@@ -17,15 +17,15 @@ import ./vector { Vector }
 import ./voyage { Voyage }
 
 test "the side of the tray stops a boat" {
-  tray = Course { legs: List.filled(3, leg(400.0, 180.0, 0.0, Harbor(60, 60, 40))) }
-  stopped = trial(tray, entry(:coral, :barge, 2))
+  course = Course { legs: List.filled(3, leg(400.0, 180.0, 0.0, Harbor(60, 60, 40))) }
+  stopped = trial(course, entry(:coral, :barge, 2))
   expect stopped.ending().0 == :blocked
   expect stopped.boat.corners().all(corner => corner.x <= 54_010)
 }
 
 test "a boat that meets the side at a slant slides along it" {
-  tray = Course { legs: List.filled(3, leg(60, 50, -20, Harbor(60, 300, 40))) }
-  sailed = trial(tray, entry(:coral, :skiff, 3))
+  course = Course { legs: List.filled(3, leg(60, 50, -20, Harbor(60, 300, 40))) }
+  sailed = trial(course, entry(:coral, :skiff, 3))
   touched = sailed.track.first_where(pose => sailed.boat.body.corners_at(pose).any(it => it.y <= 1))
     else panic("it missed the side")
   expect sailed.boat.pose.position.x > touched.position.x + 150.0
@@ -51,44 +51,45 @@ test "a duck stops a hull's long edge, as it does a corner" {
 test "any hull that's driven at a duck goes no further in than paper gives" {
   set_time_limit(120s)
   var chance = random.new(u64(each(0..30)))
-  tray = Course { ..crossing, ducks: [Disc(120, 160.0 + 40.0 * chance.float(), 20)] }
+  course = Course { ..crossing, ducks: [Disc(120, 160.0 + 40.0 * chance.float(), 20)] }
 
   // A hull of six wide lobes has long edges that a duck can reach, unlike a jagged one.
   lobes = List.filled_by(6, _ => Reach(70 + chance.below(251)))
   paper = Hull { reaches: List.filled_by(60, spoke => lobes[spoke / 10]) }
-  expect deepest_intrusion(raced([rigged(:coral, paper, [(astern, 4)])], tray: tray), tray) < 0.51
+  expect deepest_intrusion(raced([rigged(:coral, paper, [(astern, 4)])], course: course), course)
+    < 0.51
 }
 
 test "a boat sticks in a gap that's too narrow for it, and a smaller one gets through" {
-  tray = Course {
+  course = Course {
     legs: List.filled(3, leg(60, 180, 0, Harbor(330, 180, 60))),
     ducks: [Disc(200, 138, 25), Disc(200, 222, 25)],
   }
 
-  wide = raced([entry(:coral, :barge, 3)], tray: tray)
-  expect wide.voyages[0].ending().0 == :blocked and deepest_intrusion(wide, tray) < 0.51
+  wide = raced([entry(:coral, :barge, 3)], course: course)
+  expect wide.voyages[0].ending().0 == :blocked and deepest_intrusion(wide, course) < 0.51
   expect wide.voyages[0].ending().1 < 120  // That's long before its soap runs out.
-  expect trial(tray, entry(:coral, :pip, 3)).boat.is_docked
+  expect trial(course, entry(:coral, :pip, 3)).boat.is_docked
 }
 
 test "two boats that meet at a berth don't carry each other off through the side" {
-  tray = course_of(:suds)
+  course = course_of(:suds)
   entries = [
     entry(:iris, :fish, 5, bearing: 365),
     rigged(:sunny, Pattern.fish.hull(), [(34, 2), (327, 2), (342, 0)]),
     rigged(:coral, Pattern.dart.hull(), []),
   ]
 
-  race = raced(entries, tray: tray)
-  expect deepest_intrusion(race, tray) < 0.01
-  expect race.voyages[2].boat.pose.position.distance_to(tray.leg(:coral).berth.position) < 40.0
+  race = raced(entries, course: course)
+  expect deepest_intrusion(race, course) < 0.01
+  expect race.voyages[2].boat.pose.position.distance_to(course.leg(:coral).berth.position) < 40.0
 }
 
 test "a boat that's launched on another doesn't shove it through the side" {
   home = Harbor(500, 40, 30)
-  tray = Course { legs: [leg(20, 20, 45, home), leg(34, 34, 0, home), leg(270, 180, 0, home)] }
-  race = raced([entry(:coral, :pip, 0), entry(:sunny, :barge, 0)], tray: tray)
-  expect deepest_intrusion(race, tray) < 0.01
+  course = Course { legs: [leg(20, 20, 45, home), leg(34, 34, 0, home), leg(270, 180, 0, home)] }
+  race = raced([entry(:coral, :pip, 0), entry(:sunny, :barge, 0)], course: course)
+  expect deepest_intrusion(race, course) < 0.01
 }
 
 // No level has a berth like this.
@@ -129,7 +130,7 @@ test "two boats that have docked over a berth don't shove its boat out through t
 
   fan = rigged(:iris, fan_with_tail(30, 7), [(astern, 2)])
   entries = [entry(:coral, :skiff, 2), entry(:sunny, :skiff, 2), fan]
-  race = raced(entries, tray: pieces.course())
+  race = raced(entries, course: pieces.course())
   expect flaw_in(pieces) is none and docking_times(race) == ["1.8", "3.8"]
 
   iris = race.voyages[2]
@@ -156,7 +157,7 @@ test "whatever boats lie at its berth, a hull goes no further out, and is inside
   legs.push(leg(berth.x, berth.y, F64(inward + chance.below(21) - 10), home))
   fan = rigged(:iris, fan_with_tail(30, 7), [(chance.below(720), 2)])
   idle = [Crew.coral, :sunny].map(name => entry(name, Pattern.all[chance.below(5)], 0))
-  iris = raced(idle + [fan], tray: Course { legs }).voyages[2]
+  iris = raced(idle + [fan], course: Course { legs }).voyages[2]
   at_berth = overhangs(iris, iris.track[0])
   expect at_berth.any(it => it > 2.0)
   for step, pose in iris.track {

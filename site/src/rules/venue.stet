@@ -4,7 +4,7 @@ import ./layout { Layout }
 import ./levels { Level }
 import ./puzzle { Puzzle }
 
-// One of the players' own trays is named along with its puzzle, since that can change. So a fleet
+// One of the players' own trays is named along with its puzzle, since that can change. So a plan
 // or a race always knows which puzzle it was for.
 pub type Venue = level(Level) | own(id: Int, puzzle: Puzzle)
 

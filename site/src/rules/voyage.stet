@@ -1,7 +1,7 @@
 // The log of one boat's race. Times are in steps from the first launch.
 import ./boat { Boat, Bumps, Collision, Fender }
 import ./body { Pose }
-import ./course { Contact, Course }
+import ./course { Contact, Course, is_no_further_out }
 import ./crew { Source, sources }
 import ./headway { Headway, drifting_speed }
 import ./pull
@@ -55,13 +55,13 @@ pub type Voyage {
 
 // Until it docked, the hull went no further over a side than it was at its berth. If it started
 // inside the tray and out of the ducks, it stayed so.
-pub spec fn Voyage.keeps_to(self, tray: Course) -> Bool {
+pub spec fn Voyage.keeps_to(self, course: Course) -> Bool {
   at_berth = @boat.body.corners_at(@track[0])
   every pose in @track {
     corners = @boat.body.corners_at(pose)
     (@boat.is_docked and identical(pose, @boat.pose))
-      or (course.is_no_further_out(corners, at_berth)
-        and (tray.has_room_for(corners) or not tray.has_room_for(at_berth)))
+      or (is_no_further_out(corners, at_berth)
+        and (course.has_room_for(corners) or not course.has_room_for(at_berth)))
   }
 }
 
@@ -77,15 +77,15 @@ pub fn Voyage.shed_soap(edit self, edit surface: Water) { @boat.shed_soap(edit s
 pub fn Voyage.take_step(
   edit self,
   surface: Water,
-  tray: Course,
+  course: Course,
   other_boats: [Fender],
 ) -> List<Collision> {
   claim identical(@track, old @track + [@boat.pose])
-  claim if (old self).keeps_to(tray) { @keeps_to(tray) }
+  claim if (old self).keeps_to(course) { @keeps_to(course) }
   claim if surface.is_even() and (old @boat.velocity).is_nil() { @boat.velocity.is_nil() }
 
   (step, speed_before) = (@launch_step + @track.size, @boat.speed())
-  bumps = @boat.take_step(surface, tray, other_boats)
+  bumps = @boat.take_step(surface, course, other_boats)
   @track.push(@boat.pose)
   if @boat.is_docked {
     @docked_at = @docked_at else step

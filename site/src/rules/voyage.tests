@@ -1,7 +1,7 @@
 import ./course { Disc, Leg }
 import ./crew { Crew }
 import ./harbor { Harbor }
-import ./helpers { course_of, crossing, drawn_fleet, entry, raced, rigged }
+import ./helpers { course_of, crossing, drawn_entries, entry, raced, rigged }
 import ./hull { astern }
 import ./levels { Level }
 import ./patterns { Pattern }
@@ -29,9 +29,9 @@ fn plain_source(name: Crew, corners: [Spot], surface: Water) -> Source? {
 
 // Returns whose water the last boat's log says that it was in, stretch by stretch. It first runs
 // the race again, to compare that log with the water at each step while the boat had soap.
-fn checked_log(tray: Course, entries: [Entry]) -> List<Source> {
-  sailed = raced(entries, tray: tray).voyages[entries.size - 1]
-  _ = race.run(tray, entries, (step, surface) => {
+fn checked_log(course: Course, entries: [Entry]) -> List<Source> {
+  sailed = raced(entries, course: course).voyages[entries.size - 1]
+  _ = race.run(course, entries, (step, surface) => {
     afloat = step - sailed.launch_step
     if not 0 < afloat < 120 { return }
     actual =
@@ -47,14 +47,14 @@ fn checked_log(tray: Course, entries: [Entry]) -> List<Source> {
 }
 
 test "two spills with clean water between them are two stretches" {
-  tray = Course { ..harborless, spills: [Disc(110, 180, 14), Disc(215, 180, 30)] }
-  expect checked_log(tray, [entry(:coral, :skiff, 2)]) == [:spill, :spill]
+  course = Course { ..harborless, spills: [Disc(110, 180, 14), Disc(215, 180, 30)] }
+  expect checked_log(course, [entry(:coral, :skiff, 2)]) == [:spill, :spill]
 }
 
 test "a boat that sails straight from a spill into a wake has a stretch in each" {
-  tray = Course { ..harborless, spills: [Disc(150, 115, 28)] }
+  course = Course { ..harborless, spills: [Disc(150, 115, 28)] }
   entries = [entry(:coral, :skiff, 2), entry(:sunny, :skiff, 2)]
-  expect checked_log(tray, entries) == [:spill, :boat(:coral)]
+  expect checked_log(course, entries) == [:spill, :boat(:coral)]
 }
 
 test "a boat with soap on every side is in its own wake" {
@@ -68,16 +68,16 @@ test "a boat that slides along the side of the tray meets a spill there" {
     berth: Pose { position: Vector(60, 30), heading: -0.5 },
   }
 
-  tray = Course { legs: List.filled(3, slanted), spills: [Disc(125, 5, 16)] }
-  expect checked_log(tray, [entry(:coral, :skiff, 2, bearing: astern - 30)]) == [:spill]
+  course = Course { legs: List.filled(3, slanted), spills: [Disc(125, 5, 16)] }
+  expect checked_log(course, [entry(:coral, :skiff, 2, bearing: astern - 30)]) == [:spill]
 }
 
 test "while any boat has soap, its log has it in another's water just when it is" {
   set_time_limit(120s)
   seed = each(0..40)
-  (tray, entries) = (course_of(Level.all[seed % Level.all.size]), drawn_fleet(seed))
-  finished = raced(entries, tray: tray)
-  _ = race.run(tray, entries, (step, surface) => {
+  (course, entries) = (course_of(Level.all[seed % Level.all.size]), drawn_entries(seed))
+  finished = raced(entries, course: course)
+  _ = race.run(course, entries, (step, surface) => {
     for sailed in finished.voyages {
       (vessel, afloat) = (sailed.boat, step - sailed.launch_step)
       has_docked = sailed.docked_at is some(arrival) and arrival <= step
@@ -92,8 +92,8 @@ test "while any boat has soap, its log has it in another's water just when it is
 test "a stretch of used water starts with a ring, unless the boat has barely left that water" {
   var returns = 0
   for x in 150..300 by 5 {
-    tray = Course { ..harborless, spills: [Disc(110, 180, 14), Disc(F64(x), 180, 30)] }
-    sailed = race.trial(tray, entry(:coral, Pattern.all[x / 5 % 5], 2))
+    course = Course { ..harborless, spills: [Disc(110, 180, 14), Disc(F64(x), 180, 30)] }
+    sailed = race.trial(course, entry(:coral, Pattern.all[x / 5 % 5], 2))
     rings = story.of(sailed).filter(it => it.what == :met(:spill)).map(it => it.step)
     expect rings[0] == sailed.encounters[0].first_step
     for i in 1..sailed.encounters.size {
@@ -109,8 +109,8 @@ test "a stretch of used water starts with a ring, unless the boat has barely lef
 
 test "however soapy the water, a boat stalls under soap just if it can't get under way" {
   set_time_limit(120s)
-  tray = Course { ..harborless, stirred_soap: i32(500 * each(6..=20)) }
-  sailed = race.trial(tray, entry(:coral, each(Pattern.all), 2))
+  course = Course { ..harborless, stirred_soap: i32(500 * each(6..=20)) }
+  sailed = race.trial(course, entry(:coral, each(Pattern.all), 2))
   speeds = List.filled_by(
     119,
     i => 30.0 * sailed.track[i].position.distance_to(sailed.track[i + 1].position),

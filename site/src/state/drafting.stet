@@ -20,13 +20,13 @@ data Drag { pointer: Int, begun_on: Venue, grip: Grip, from: Vector, moved: Vect
 
 var drag: Drag? = none
 var typing: (Field, Text)? = none
-var tray_in_hand: Int? = none
+var tray_id_in_hand: Int? = none
 var chosen = Piece.berth(:coral)
 
 // A remark is about the fleet and the tray as they were just after it, and goes when they change.
 var latest_remark: (Plan, Remark)? = none
 
-pub live is_on = venues.tray_id is not none and @tray_in_hand == venues.tray_id
+pub live is_on = venues.tray_id is not none and @tray_id_in_hand == venues.tray_id
 
 // A drag is void once Undo, a field or another tab has changed the tray under it.
 live held: Drag? = if @drag?.begun_on == venues.current { @drag } else { none }
@@ -56,14 +56,14 @@ pub live remark: Remark? = if @flaw is some(it) {
 }
 
 pub fn start() {
-  @tray_in_hand = venues.tray_id
+  @tray_id_in_hand = venues.tray_id
   @latest_remark = none
   pick(:berth(workshop.selected))
 }
 
 pub fn stop() {
   finish_typing()
-  @tray_in_hand = none
+  @tray_id_in_hand = none
   @drag = none
 }
 

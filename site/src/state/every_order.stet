@@ -8,10 +8,10 @@ import ./planning
 import ./venues
 
 // The launch order and the allowance make no difference to the list.
-data Question { tray: Int?, pieces: Layout, designs: List<Design> }
+data Question { tray_id: Int?, pieces: Layout, designs: List<Design> }
 
 live present = Question {
-  tray: venues.tray_id,
+  tray_id: venues.tray_id,
   pieces: drafting.settled,
   designs: planning.plan.designs,
 }
@@ -39,12 +39,12 @@ task answer {
     return
   }
 
-  fleet = copy planning.plan
+  plan = copy planning.plan
   for order in every_order[@answers.size..] {
-    outcome = await worker.run(() => Outcome.of(copy fleet, order)) else {
+    outcome = await worker.run(() => Outcome.of(copy plan, order)) else {
       // With no worker, the page at least gets a frame between the races.
       _ = await Window.next_frame()
-      @answers.push(Outcome.of(copy fleet, order))
+      @answers.push(Outcome.of(copy plan, order))
       continue
     }
 

@@ -53,7 +53,7 @@ pub fn go_forward() {
 }
 
 fn return_to(version: Version) {
-  @plan = version.fleet
+  @plan = version.plan
   saves.restore(version)
 }
 

@@ -54,7 +54,7 @@ pub fn leave_to_lay_out() {
 task call_off {
   restart on venues.current
 
-  raced = @showing?.fleet.venue else return
+  raced = @showing?.plan.venue else return
   if raced == venues.current { return }
   close()
   if raced.id() == venues.current.id() {

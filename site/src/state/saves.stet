@@ -48,11 +48,11 @@ pub fn keep(take plan: Plan) { change(plan.venue, it => it.keep(plan), it => it.
 
 // A level's stars aren't part of a version, since its puzzle never changes.
 pub fn restore(earlier: Version) {
-  change(earlier.fleet.venue, it => it.keep(earlier.fleet), it => it.restore(earlier))
+  change(earlier.plan.venue, it => it.keep(earlier.plan), it => it.restore(earlier))
 }
 
 pub fn record_score(shown: Recording, step: Int) {
-  change(shown.fleet.venue, it => it.record(shown, step), it => it.record(shown, step))
+  change(shown.plan.venue, it => it.record(shown, step), it => it.record(shown, step))
 }
 
 // These two return the tray's id, unless there's no room for it.

@@ -9,7 +9,7 @@ import ./drafting
 import ./planning
 import ./preview
 
-data Trial { tray: Course, outcome: Voyage }
+data Trial { course: Course, outcome: Voyage }
 
 var latest = Map<Crew, Trial>()
 
@@ -23,15 +23,15 @@ live overdue: Entry? = if drafting.flaw is none {
 // This is none until the boat has been tried in the present tray.
 pub fn of(boat: Crew) -> Voyage? {
   trial = try @latest.get(boat)
-  if trial.tray == preview.course { trial.outcome } else { none }
+  if trial.course == preview.course { trial.outcome } else { none }
 }
 
 task keep_up {
   loop {
     await until @overdue is not none
     entry = @overdue else continue
-    tray = preview.course
-    outcome = await worker.run(() => race.trial(tray, entry)) else race.trial(tray, entry)
-    @latest[entry.crew] = Trial { tray, outcome }
+    course = preview.course
+    outcome = await worker.run(() => race.trial(course, entry)) else race.trial(course, entry)
+    @latest[entry.crew] = Trial { course, outcome }
   }
 }

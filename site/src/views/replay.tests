@@ -71,9 +71,9 @@ test "the replay marks the stretch of used water, once the boat has reached it" 
 
 test "the replay marks where a boat met used water and where it stalled, but not ahead of time" {
   set_time_limit(120s)
-  var fleet = Plan(:level(:crossroads))
-  for boat in [Crew.coral, :sunny, :iris, :iris] { fleet.add_dab(boat, 0) }
-  iris = race_of(fleet).voyages[2]
+  var plan = Plan(:level(:crossroads))
+  for boat in [Crew.coral, :sunny, :iris, :iris] { plan.add_dab(boat, 0) }
+  iris = race_of(plan).voyages[2]
   steps = [iris.encounters[0].first_step, iris.encounters[0].stalled_at else panic("no stall")]
   places = steps.map(step => iris.track[step - 120].position)
 
@@ -167,8 +167,8 @@ test "Sunny shows beneath Iris while Iris waits, and Iris is solid once it's lau
   expect log_of(tab, "iris").last() == "Bumped to a stop"
   expect tab.texts(css(".log.boat-iris button:last-of-type .when")) == ["10.5 s"]
 
-  fleet = saved_logbook(tab).plan_for(:squeeze)
-  [sunny, _, iris] = race_of(fleet).voyages else panic("a fleet has three boats")
+  plan = saved_logbook(tab).plan_for(:squeeze)
+  [sunny, _, iris] = race_of(plan).voyages else panic("a fleet has three boats")
   tab.click("Tint")
   for _ in 0..2 {
     // Two of the places are under Iris's rim and its string, which change their hue.
@@ -196,7 +196,7 @@ const crossings: List<(Level, Int)> = [
 test "whatever the hulls, a boat is solid only from its launch, and hides none before that" {
   set_time_limit(240s)
   (level, seed) = each(crossings)
-  entries = rules.drawn_fleet(seed)
+  entries = rules.drawn_entries(seed)
   designs = entries.sorted_by(it => Int(it.crew)).map(it => it.design)
   plan =
     Plan.restore(:level(level), designs, entries.map(it => it.crew)) else panic("too much soap")
@@ -248,16 +248,16 @@ test "on a phone, a waiting boat's number shows on a balloon, which leaves after
 
 test "a boat that moves on after a bump has her last line, and her label, where she stops for good" {
   set_time_limit(120s)
-  var fleet = Plan(:level(:sink))
-  fleet.set_hull(:sunny, Pattern.fish.hull())
-  fleet.move_notch(:sunny, 0, astern + 50)
-  for boat in [Crew.sunny, :iris, :iris] { fleet.add_dab(boat, 0) }
-  tab = open_planned(fleet)
+  var plan = Plan(:level(:sink))
+  plan.set_hull(:sunny, Pattern.fish.hull())
+  plan.move_notch(:sunny, 0, astern + 50)
+  for boat in [Crew.sunny, :iris, :iris] { plan.add_dab(boat, 0) }
+  tab = open_planned(plan)
   race_to_the_end(tab)
   expect tab.texts(css(".log.boat-sunny button")).last() == "Bumped to a stop 11.0 s"
 
   // The label is above her, since she's against the bottom side.
-  sunny = race_of(fleet).voyages[1]
+  sunny = race_of(plan).voyages[1]
   place = sunny.pose_at(330.0).position
   expect tray_color(tab, place.x, place.y - sunny.boat.body.reach() - 19.0).b < 100
 }

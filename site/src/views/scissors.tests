@@ -265,12 +265,12 @@ fn Expected.check(edit self, shown: Hull) {
 test "in any session, each hull is its own shape at the size that the presses add up to" {
   set_time_limit(480s)
   var chance = random.new(each(1, 2)), boat = Crew.coral
-  var fleet = List.filled(3, Expected { shape: Pattern.skiff.hull() })
+  var boats = List.filled(3, Expected { shape: Pattern.skiff.hull() })
   tab = open_with("Pip")
-  fleet[0] = Expected { shape: Pattern.pip.hull() }
+  boats[0] = Expected { shape: Pattern.pip.hull() }
   for _ in 0..24 {
     before = saved_logbook(tab).plan_for(:lanes)
-    edit expected = fleet[Int(boat)]
+    edit expected = boats[Int(boat)]
     match chance.below(8) {
       0 => {
         pattern = Pattern.all[chance.below(5)]
@@ -305,7 +305,7 @@ test "in any session, each hull is its own shape at the size that the presses ad
     }
 
     for i, built in saved_logbook(tab).plan_for(:lanes).designs {
-      fleet[i].check(built.hull)
+      boats[i].check(built.hull)
       expect built.notches == before.designs[i].notches
     }
   }

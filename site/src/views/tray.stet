@@ -123,7 +123,7 @@ fn draw_plan(pen: Pen, layer: OffscreenCanvas, seconds: F64) {
 fn draw_race(pen: Pen, layer: OffscreenCanvas, shown: Recording, seconds: F64) {
   suds.draw(pen, layer, shown.soap_at(playback.step), is_tinted: playback.is_tinted)
   scenery.draw_glitter(pen, shown.glitter_at(playback.step), seconds)
-  scenery.draw_fixtures(pen, shown.fleet.venue.course(), shown.fleet.venue.layout(), seconds)
+  scenery.draw_fixtures(pen, shown.plan.venue.course(), shown.plan.venue.layout(), seconds)
   if playback.is_tinted {
     for sailed in shown.race.voyages { marks.draw_track(pen, sailed, playback.whole_step) }
   }
