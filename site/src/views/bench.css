@@ -9,15 +9,11 @@
 
 .work { display: grid; gap: 8px; margin: 0; padding: 0; }
 
-.forecast { display: flex; align-items: center; gap: 6px; margin: 0; font-weight: 700; }
-.forecast.good { color: #0d7350; }
-
 .tools { display: flex; align-items: center; gap: 4px; }
 .segmented { flex: 1; }
 .segmented button { flex: 1; height: 34px; font-weight: 700; }
 
 /* A touch screen's text is larger, and its wider Undo and Redo leave the tools less room. */
 @media (width < 360px) {
-  .forecast, .segmented button { font-size: 0.875rem; }
-  .segmented button { flex: auto; padding-inline: 2px; }
+  .segmented button { flex: auto; padding-inline: 2px; font-size: 0.875rem; }
 }

@@ -2,14 +2,13 @@
 import icons { Icon }
 import widgets/tabs
 import ../rules/crew { Crew }
-import ../state/planning
-import ../state/trials
 import ../state/workshop
-import ../words
 import ./copy_to { CopyTo }
 import ./cutting_mat { CuttingMat }
+import ./forecast { Forecast }
 import ./notches { Notches }
 import ./scissors { Scissors }
+import ./undo_buttons { UndoButtons }
 
 pub view Bench() {
   <section class="side-card" aria-label="Workbench">
@@ -39,16 +38,6 @@ pub view Bench() {
   </section>
 }
 
-pub view Forecast(boat: Crew) {
-  live trial = trials.of(boat)
-  live would_dock = @trial?.docked_at is not none
-
-  <p class="forecast" class.good={@would_dock} role="status">
-    <Icon name={if @would_dock { icons.circle_check } else { icons.circle_dashed }}/>
-    if @trial is some(trial) { {words.forecast(trial)} } else { "Testing the water…" }
-  </p>
-}
-
 view Tools() {
   <div class="tools">
     <div class="segmented" role="group" aria-label="Tool">
@@ -61,25 +50,4 @@ view Tools() {
     </div>
     <UndoButtons/>
   </div>
-}
-
-pub view UndoButtons() {
-  <button
-    class="ghost icon"
-    aria-label="Undo"
-    data-tip="Undo"
-    disabled={not planning.can_undo}
-    on.click={planning.go_back()}
-  >
-    <Icon name={icons.undo_2}/>
-  </button>
-  <button
-    class="ghost icon"
-    aria-label="Redo"
-    data-tip="Redo"
-    disabled={not planning.can_redo}
-    on.click={planning.go_forward()}
-  >
-    <Icon name={icons.redo_2}/>
-  </button>
 }

@@ -5,8 +5,9 @@ import ../rules/layout { Piece }
 import ../state/commands
 import ../state/drafting { Field }
 import ../words
-import ./bench { Forecast, UndoButtons }
+import ./forecast { Forecast }
 import ./order_list { OrderList }
+import ./undo_buttons { UndoButtons }
 
 pub view DraftingCard() {
   <section class="side-card" aria-label="Laying out">

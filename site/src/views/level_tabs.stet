@@ -3,7 +3,7 @@ import ../rules/levels { Level }
 import ../state/playback
 import ../state/saves
 import ../state/venues
-import ./race_log { Stars }
+import ./stars { Stars }
 
 // No level is selected while one of the players' own trays is open.
 pub view LevelTabs() {

@@ -7,7 +7,7 @@ import ../state/playback
 import ../state/saves
 import ../state/venues
 import ../words
-import ./race_log { Stars }
+import ./stars { Stars }
 
 pub view MyTraysButton() {
   var is_open = false

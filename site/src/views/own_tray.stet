@@ -6,7 +6,7 @@ import ../state/exits
 import ../state/links
 import ../state/playback
 import ../state/venues
-import ./race_log { Stars }
+import ./stars { Stars }
 
 pub view OwnBriefing() {
   <div class="briefing own">

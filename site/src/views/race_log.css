@@ -2,9 +2,6 @@ header { padding-block: 6px 2px; font-size: 2.8rem; text-align: center; }
 h3 { margin: 4px 0 0; font-size: 1.3rem; font-weight: 800; }
 h4 { margin: 0 0 2px; font-size: 1rem; font-weight: 800; }
 
-.stars { display: block; color: var(--unearned, #d9cfba); line-height: 1; }
-.earned { color: #f5a300; }
-
 .log {
   --silhouette-size: 54px;
   display: grid;

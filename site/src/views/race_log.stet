@@ -5,7 +5,8 @@ import ../state/playback
 import ../state/trials
 import ../state/venues
 import ../words
-import ./scissors { Silhouette }
+import ./silhouette { Silhouette }
+import ./stars { Stars }
 
 pub view RaceLog(shown: Race) {
   <section class="side-card" aria-label="Race log">
@@ -31,12 +32,6 @@ pub view RaceLog(shown: Race) {
       </p>
     }
   </section>
-}
-
-pub view Stars(count: Int) {
-  <span class="stars" role="img" aria-label="{count} of 3 stars">
-    for i in 0..3 { <span class.earned={i < count}>"★"</span> }
-  </span>
 }
 
 view BoatLog(sailed: Voyage) {

@@ -10,16 +10,6 @@
 
 .patterns [aria-pressed="true"] { border-color: var(--ink); box-shadow: 0 0 0 1px var(--ink); }
 
-.silhouette {
-  flex: none;
-  width: var(--silhouette-size, 46px);
-  height: var(--silhouette-size, 46px);
-  fill: var(--boat);
-  stroke: var(--ink);
-  stroke-width: 2;
-  stroke-linejoin: round;
-}
-
 .options { display: flex; align-items: center; gap: 6px; }
 .options label { margin-inline-end: auto; font-weight: 700; }
 

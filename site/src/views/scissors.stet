@@ -1,8 +1,9 @@
 import icons { Icon }
-import ../rules/hull { Hull, Resize }
+import ../rules/hull { Resize }
 import ../rules/patterns { Pattern }
 import ../state/key_scissors
 import ../state/workshop
+import ./silhouette { Silhouette }
 
 pub view Scissors() {
   <div class="patterns boat-{workshop.selected.name}" role="group" aria-label="Patterns">
@@ -53,12 +54,4 @@ view PatternButton(pattern: Pattern) {
     <Silhouette paper={@paper}/>
     {pattern.title}
   </button>
-}
-
-pub view Silhouette(paper: Hull) {
-  points = paper.outline().map(corner => "{corner.y.to_fixed(1)},{(-corner.x).to_fixed(1)}")
-
-  <svg class="silhouette" viewBox="-34 -34 68 68" aria-hidden="true">
-    <polygon points={points.join(" ")}/>
-  </svg>
 }

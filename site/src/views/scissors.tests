@@ -4,6 +4,7 @@ import ../helpers {
   choose_level, dish, drag_on_mat, hue, mat_color, open_level, race_to_the_end, saved_logbook,
 }
 import ../rules/crew { Crew }
+import ../rules/hull { Hull }
 import ../rules/vector { Vector }
 
 with test_tabs
