@@ -1,16 +1,10 @@
 import browser
-import ../draw/brush { Pen }
-import ../draw/chart
+import ../draw/brush
 import ../draw/handles
-import ../draw/marks
-import ../draw/racing
-import ../draw/scenery
+import ../draw/scene { Preview }
 import ../draw/suds
-import ../draw/waiting
 import ../rules/crew { Crew }
 import ../rules/film { tray_height, tray_width }
-import ../rules/glitter
-import ../rules/recording { Recording }
 import ../rules/vector { Vector }
 import ../state/drafting
 import ../state/playback
@@ -18,6 +12,12 @@ import ../state/pointers { keyboard }
 import ../state/preview
 import ../state/trials
 import ../state/workshop
+
+// A press that moves less than this share of its slack is still only a tap.
+const wobble_share = 0.4
+
+// A press within this many millimeters of a berth picks its boat.
+const berth_radius = 40.0
 
 pub view Tray() {
   <div class="tray">
@@ -30,7 +30,7 @@ pub view Tray() {
       tabindex={if drafting.is_on { 0 }}
       aria-label="A tray of water, with three boats and their harbors"
       on.pointerdown={press(event)}
-      on.pointermove={drafting.drag_to(event.id, in_tray(event), 0.4 * slack(event))}
+      on.pointermove={drafting.drag_to(event.id, in_tray(event), wobble_share * slack(event))}
       on.pointerup={drafting.release(event.id)}
       on.pointercancel={drafting.cancel(event.id)}
       on.keydown={key_down(event)}
@@ -74,7 +74,7 @@ fn key_down(event: KeyEvent) {
 fn select_boat_at(point: Vector) {
   for boat in Crew.all {
     leg = preview.course.leg(boat)
-    is_on_berth = point.distance_to(leg.berth.position) < 40.0
+    is_on_berth = point.distance_to(leg.berth.position) < berth_radius
     is_in_harbor = point.distance_to(leg.harbor.center.vector()) < leg.harbor.radius_mm()
     if is_on_berth or is_in_harbor { workshop.select(boat) }
   }
@@ -91,11 +91,21 @@ fn animate(canvas: HTMLCanvasElement) {
     }
 
     pen = brush.fitted_to(canvas, F64(tray_width), F64(tray_height)) else return
-    scenery.draw_water(pen, seconds)
     if playback.showing is some(shown) {
-      draw_race(pen, layer, shown, seconds)
+      scene.draw_race(pen, layer, shown, playback.step, playback.is_tinted, seconds)
     } else {
-      draw_plan(pen, layer, seconds)
+      forecasts = Crew.all.filter_map(trials.of)
+      planned = Preview {
+        course: preview.course,
+        settled: drafting.settled,
+        soap: preview.starting_soap,
+        lineup: preview.lineup,
+        trials: forecasts,
+        selected: workshop.selected,
+        is_laying_out: drafting.is_on,
+      }
+
+      scene.draw_plan(pen, layer, planned, seconds)
     }
 
     if drafting.is_on {
@@ -103,36 +113,4 @@ fn animate(canvas: HTMLCanvasElement) {
       handles.draw(pen, drafting.pieces, drafting.picked, drafting.flaw is not none, pixel)
     }
   }
-}
-
-fn draw_plan(pen: Pen, layer: OffscreenCanvas, seconds: F64) {
-  suds.draw(pen, layer, preview.starting_soap, is_tinted: true)
-  scenery.draw_glitter(pen, glitter.sprinkled, seconds)
-  scenery.draw_fixtures(pen, preview.course, drafting.settled, seconds)
-  for boat in Crew.all {
-    trial = trials.of(boat) else continue
-    chart.draw_trial(pen, trial, boat == workshop.selected, seconds)
-  }
-
-  for place, planned in preview.lineup {
-    is_selected = planned.boat.crew == workshop.selected and not drafting.is_on
-    chart.draw_planned(pen, planned, place, is_selected)
-  }
-}
-
-fn draw_race(pen: Pen, layer: OffscreenCanvas, shown: Recording, seconds: F64) {
-  suds.draw(pen, layer, shown.soap_at(playback.step), is_tinted: playback.is_tinted)
-  scenery.draw_glitter(pen, shown.glitter_at(playback.step), seconds)
-  scenery.draw_fixtures(pen, shown.plan.venue.course(), shown.plan.venue.layout(), seconds)
-  if playback.is_tinted {
-    for sailed in shown.race.voyages { marks.draw_track(pen, sailed, playback.whole_step) }
-  }
-
-  for sailed in shown.race.voyages { waiting.draw_below(pen, sailed, playback.step) }
-  racing.draw_boats(pen, shown.race, playback.step)
-  if playback.is_tinted {
-    for sailed in shown.race.voyages { marks.draw_incidents(pen, sailed, playback.whole_step) }
-  }
-
-  for place, sailed in shown.race.voyages { waiting.draw_above(pen, sailed, place, playback.step) }
 }
