@@ -40,7 +40,6 @@ pub live pieces = if @held is some(it) and it.moved is some(moved) {
 }
 
 pub live flaw = flaw_in(@pieces)
-
 pub live is_typing = @typing is not none
 pub live allowance = venues.current.allowance()
 

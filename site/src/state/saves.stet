@@ -11,6 +11,8 @@ import ../rules/shelf { Shelf, Version }
 import ../rules/venue { Venue, VenueId }
 import ./venues { follow_other_tab }
 
+// Another tab's change may come to light in the middle of a save, so it's followed at once and not
+// by a task. That's why this file and venues.stet import each other.
 live levels = storage.slot("logbook", Logbook(), on.outside_change: follow_other_tab())
 
 // With a slot of their own, a page from before there were any trays can't save over them.

@@ -1,8 +1,8 @@
 // Which level or tray is open.
 import ../rules/course { Stirring }
 import ../rules/levels { Level }
-import ../rules/venue { VenueId }
 import ../rules/plan { Plan }
+import ../rules/venue { VenueId }
 import ./notice
 import ./planning
 import ./saves
