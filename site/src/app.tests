@@ -1,10 +1,20 @@
-import test_tabs { BrowserTab, css, wait }
+import test_tabs { BrowserTab, css, open_blank_tab, wait }
 import ./helpers {
-  choose_level, dish, hue, mat_color, open_drafting, open_level, open_on_phone, race_to_the_end,
-  rename_tray, tray_color,
+  add_dabs, arrivals, choose_level, dish, hue, load, mat_color, open_drafting, open_level,
+  open_on_phone, race_to_the_end, rename_tray, title, tray_color,
 }
 
 with test_tabs
+
+test "a first race is won as README.md says" {
+  set_time_limit(120s)
+  tab = load(open_blank_tab(), "/")
+  add_dabs(tab, "Sunny", 2)
+  add_dabs(tab, "Iris", 1)
+  race_to_the_end(tab)
+  expect title(tab) == "Three Lanes" and tab.is_visible("The whole fleet is home!")
+  expect arrivals(tab) == ["Coral 3.6 s", "Sunny 7.9 s", "Iris 8.7 s"]
+}
 
 test "each level shows its own boats, ducks and spills" {
   set_time_limit(120s)
